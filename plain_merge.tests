@@ -1,6 +1,8 @@
 // The model that the package is tested against. It builds the whole merged list with std's stable
 // sort, and calls nothing of the package's.
 
+import random
+
 // With so few keys, most generated items tie with others.
 pub type Key = Int where 0 <= it <= 5
 
@@ -23,4 +25,26 @@ pub fn merged(lists: [List<Item>]) -> List<Item> {
   for list in lists { all.extend(list) }
   all.sort_with(by_key)
   all
+}
+
+// How many of the first `rank` merged items came from each list.
+pub fn plain_cuts(lists: [List<Item>], rank: Int) -> List<Size> {
+  var cuts = List<Size>.filled(lists.size, 0)
+  for item in merged(lists)[..rank] { cuts[item.list] += 1 }
+  cuts
+}
+
+// Generated lists are short, so these have up to 400 items each, which takes several rounds of
+// long strides. Some are empty, some overlap, some lie apart, and some are one long tie.
+pub fn long_lists(seed: u32) -> List<List<Item>> {
+  var rng = random.new(seed), lists = List<List<Item>>()
+  for list in 0..1 + rng.below(9) {
+    size = [0, 1, rng.below(20), rng.below(400), 400][rng.below(5)]
+    lowest = rng.below(3) * 100
+    spread = [1, 4, 100, 300][rng.below(4)]
+    keys = List.filled_by(size, _ => lowest + rng.below(spread))
+    lists.push(labeled(keys.sorted(), list))
+  }
+
+  lists
 }

@@ -50,6 +50,8 @@ pub fn Tournament.step<T>(edit self, lists: [[T]], before: fn(T, T) -> Bool) -> 
   winner
 }
 
+pub fn Tournament.into_cuts(take self) -> List<Size> { @cuts }
+
 fn entry<T>(lists: [[T]], list: Size, cut: Size, stride: Int) -> Position? {
   if stride <= lists[list].size - cut { Position { list, index: cut + stride - 1 } } else { none }
 }

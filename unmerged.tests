@@ -1,0 +1,97 @@
+import random
+import ./plain_merge { Key, by_key, long_lists, merged, plain_cuts, sorted_lists }
+
+const tied: List<List<Int>> = [[1, 4, 4], [], [2, 4, 9], [4]]
+
+fn ascending(a: Int, b: Int) -> Bool { a < b }
+
+fn tied_cuts_at(rank: Int) -> List<Size>? { cuts_at(borrow_all(tied), rank, ascending) }
+
+test tied_cuts_at {
+  -1              => none
+  0               => [0, 0, 0, 0]
+  2               => [1, 0, 1, 0]
+  3               => [2, 0, 1, 0]
+  4               => [3, 0, 1, 0]
+  5               => [3, 0, 2, 0]
+  6               => [3, 0, 2, 1]
+  7               => [3, 0, 3, 1]
+  8               => none
+  Int.max_value() => none
+  Int.min_value() => none
+}
+
+test "with no lists, only rank 0 has cuts" {
+  lists = List<[Int]>()
+  expect cuts_at(lists, 0, ascending) == []
+  expect cuts_at(lists, 1, ascending) is none
+}
+
+test "the cuts at every rank are a stable merge's" (keys: List<List<Key>>) {
+  owned = sorted_lists(keys)
+  lists = borrow_all(owned)
+  for rank in 0..=merged(owned).size {
+    expect cuts_at(lists, rank, by_key) == plain_cuts(owned, rank)
+  }
+}
+
+test "the cuts in long lists are a stable merge's" (seed: u32, pick: u32) {
+  owned = long_lists(seed)
+  total = merged(owned).size
+  for rank in [Int(pick) % (total + 1), total / 2, max(total - 1, 0), total] {
+    expect cuts_at(borrow_all(owned), rank, by_key) == plain_cuts(owned, rank)
+  }
+}
+
+test "no cut moves backward as the rank grows" (seed: u32, pick: u32) {
+  owned = long_lists(seed)
+  lists = borrow_all(owned)
+  start = Int(pick) % (total_size(lists) + 1)
+  for rank in start..min(start + 10, total_size(lists)) {
+    earlier = try cuts_at(lists, rank, by_key)
+    later = try cuts_at(lists, rank + 1, by_key)
+    expect every i in 0..lists.size { earlier[i] <= later[i] }
+  }
+}
+
+test "cuts add up and stay inside unsorted lists, whatever the comparison answers" (
+  owned: List<List<Int>>,
+  seed: u32,
+) {
+  lists = borrow_all(owned)
+  var rng = random.new(seed)
+  for rank in 0..=total_size(lists) {
+    cuts = try cuts_at(lists, rank, (_, _) => rng.below(2) == 0)
+    expect cuts.size == lists.size and cuts.sum() == rank
+    expect every i in 0..lists.size { cuts[i] <= lists[i].size }
+  }
+}
+
+// How forty lists' keys lie relative to each other.
+type Shape = interleaved | apart | apart_in_reverse | all_tied
+
+fn shaped_key(shape: Shape, list: Int, index: Int) -> Int {
+  match shape {
+    :interleaved => index * 40 + list
+    :apart => list * 1_000_000 + index
+    :apart_in_reverse => index - list * 1_000_000
+    :all_tied => 0
+  }
+}
+
+test "finding cuts doesn't scan: each doubling of the lists adds a few hundred comparisons" {
+  shape = each(Shape.all)
+  doublings = each(6, 10, 14)
+  size = 1 << doublings
+  owned = List.filled_by(40, list => List.filled_by(size, index => shaped_key(shape, list, index)))
+  for rank in [1, size, 9 * size + 7, 40 * size - 1, 40 * size] {
+    var comparisons = 0
+    cuts = cuts_at(borrow_all(owned), rank, (a, b) => {
+      comparisons += 1
+      a < b
+    })
+
+    // A round sets up 39 matches, and takes about 40 steps of at most 6 each.
+    expect cuts is not none and comparisons <= (doublings + 2) * (39 + 40 * 6)
+  }
+}
