@@ -10,7 +10,12 @@
 
 pub module
 
+import ./position
 import ./search { advance }
+import ./tournament { Tournament }
+
+// Where an item is: `lists[position.list][position.index]`.
+pub type Position = position.Position
 
 // Borrows each list as a slice, which is how the other functions take them. No item is copied.
 pub fn borrow_all<T>(lists: [List<T>]) -> List<[T]> { lists.map(list => list[..]) }
@@ -23,4 +28,39 @@ pub fn total_size<T>(lists: [[T]]) -> Int { lists.sum(list => list.size) }
 pub fn cuts_at<T>(lists: [[T]], rank: Int, before: fn(T, T) -> Bool) -> List<Size>? {
   if rank < 0 or rank > total_size(lists) { return none }
   advance(lists, List.filled(lists.size, 0), rank, before)
+}
+
+// Returns where the item of this rank is, or none unless `0 <= rank < total_size(lists)`.
+pub fn position_at<T>(lists: [[T]], rank: Int, before: fn(T, T) -> Bool) -> Position? {
+  if rank >= total_size(lists) { return none }
+  var merge = Tournament(lists, try cuts_at(lists, rank, before), 1, before)
+  merge.step(lists, before)
+}
+
+// Returns the item of this rank without copying it, or none unless `0 <= rank < total_size(lists)`.
+pub fn item_at<T>(lists: [[T]], rank: Int, before: fn(T, T) -> Bool) -> read T? {
+  found = try position_at(lists, rank, before)
+  lists[found.list][found.index]
+}
+
+// Returns copies of the items whose ranks are `start..end`, in order. Only those items are merged.
+// Returns none unless `0 <= start <= end <= total_size(lists)`.
+pub fn slice<T: Copy>(lists: [[T]], start: Int, end: Int, before: fn(T, T) -> Bool) -> List<T>? {
+  if end < start or end > total_size(lists) { return none }
+  var merge = Tournament(lists, try cuts_at(lists, start, before), 1, before), items = List<T>()
+  items.reserve(end - start)
+  for _ in start..end {
+    next = merge.step(lists, before)
+    items.push(lists[next.list][next.index])
+  }
+
+  items
+}
+
+// Like `slice`, but returns at most `limit` items, so the last page may be short or empty. Returns
+// none if `limit` is negative, or unless `0 <= start <= total_size(lists)`.
+pub fn page<T: Copy>(lists: [[T]], start: Int, limit: Int, before: fn(T, T) -> Bool) -> List<T>? {
+  total = total_size(lists)
+  if start < 0 or start > total or limit < 0 { return none }
+  slice(lists, start, start + min(limit, total - start), before)
 }

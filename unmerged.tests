@@ -95,3 +95,87 @@ test "finding cuts doesn't scan: each doubling of the lists adds a few hundred c
     expect cuts is not none and comparisons <= (doublings + 2) * (39 + 40 * 6)
   }
 }
+
+fn tied_position_at(rank: Int) -> Position? { position_at(borrow_all(tied), rank, ascending) }
+
+test tied_position_at {
+  -1 => none
+  0  => Position { list: 0, index: 0 }
+  2  => Position { list: 0, index: 1 }
+  3  => Position { list: 0, index: 2 }
+  4  => Position { list: 2, index: 1 }
+  5  => Position { list: 3, index: 0 }
+  6  => Position { list: 2, index: 2 }
+  7  => none
+}
+
+test "the item at every rank is a stable merge's" (keys: List<List<Key>>) {
+  owned = sorted_lists(keys)
+  lists = borrow_all(owned)
+  all = merged(owned)
+  for rank, item in all {
+    expect item_at(lists, rank, by_key) == item
+    expect position_at(lists, rank, by_key) == Position { list: item.list, index: item.index }
+  }
+
+  expect item_at(lists, -1, by_key) is none and item_at(lists, all.size, by_key) is none
+}
+
+fn tied_slice(start: Int, end: Int) -> List<Int>? { slice(borrow_all(tied), start, end, ascending) }
+
+test tied_slice {
+  0, 7                             => [1, 2, 4, 4, 4, 4, 9]
+  1, 3                             => [2, 4]
+  7, 7                             => []
+  -1, 2                            => none
+  3, 2                             => none
+  5, 8                             => none
+  Int.min_value(), Int.max_value() => none
+}
+
+fn tied_page(start: Int, limit: Int) -> List<Int>? {
+  page(borrow_all(tied), start, limit, ascending)
+}
+
+test tied_page {
+  0, 3               => [1, 2, 4]
+  5, 3               => [4, 9]
+  5, Int.max_value() => [4, 9]
+  2, 0               => []
+  7, 3               => []
+  8, 3               => none
+  -1, 3              => none
+  2, -1              => none
+  Int.min_value(), 1 => none
+}
+
+test "a slice or a page is that part of a stable merge" (seed: u32, a: u32, b: u32) {
+  owned = long_lists(seed)
+  lists = borrow_all(owned)
+  all = merged(owned)
+  start = Int(a) % (all.size + 1)
+  end = start + Int(b) % (all.size - start + 1)
+  expect slice(lists, start, end, by_key) == copy all[start..end]
+  expect page(lists, start, 25, by_key) == copy all[start..].first_items(25)
+}
+
+data Shard { names: List<Text> }
+
+test "lists can be fields of other values, hold text, and run from high to low" {
+  shards = [Shard { names: ["tern", "gull"] }, Shard { names: ["wren", "hawk", "crow"] }]
+  lists = shards.map(shard => shard.names[..])
+  expect slice(lists, 1, 4, (a, b) => a > b) == ["tern", "hawk", "gull"]
+  expect item_at(lists, 4, (a, b) => a > b) == "crow"
+}
+
+test "items can be borrowed" {
+  lists = ["a,c,e".split(',').list(), "b,d".split(',').list()]
+  expect (try page(borrow_all(lists), 1, 3, (a, b) => a < b)).join("") == "bcd"
+}
+
+unique type Ticket { number: Int }
+
+test "an item that can't be copied can still be found" {
+  lists: List<List<Ticket>> = [[Ticket { number: 1 }, Ticket { number: 3 }], [Ticket { number: 2 }]]
+  expect item_at(borrow_all(lists), 1, (a, b) => a.number < b.number)?.number == 2
+}
