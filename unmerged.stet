@@ -64,3 +64,28 @@ pub fn page<T: Copy>(lists: [[T]], start: Int, limit: Int, before: fn(T, T) -> B
   if start < 0 or start > total or limit < 0 { return none }
   slice(lists, start, start + min(limit, total - start), before)
 }
+
+// Returns the rank of the item at this position, or none if there's no item there.
+pub fn rank_of<T>(lists: [[T]], at: Position, before: fn(T, T) -> Bool) -> Int? {
+  item = try (try lists.get(at.list)).get(at.index)
+  var rank = 0
+  for list, items in lists {
+    rank += if list < at.list {
+      items.partition_point(other => not before(item, other))
+    } else if list > at.list {
+      items.partition_point(other => before(other, item))
+    } else {
+      at.index
+    }
+  }
+
+  rank
+}
+
+// Returns how many items come strictly before `value`, which needn't be in any list. That's the
+// rank of the first item that ties with it, or else of the first item after it.
+pub fn rank_of_value<T>(lists: [[T]], value: T, before: fn(T, T) -> Bool) -> Int {
+  var rank = 0
+  for items in lists { rank += items.partition_point(item => before(item, value)) }
+  rank
+}

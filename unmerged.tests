@@ -1,5 +1,5 @@
 import random
-import ./plain_merge { Key, by_key, long_lists, merged, plain_cuts, sorted_lists }
+import ./plain_merge { Item, Key, by_key, long_lists, merged, plain_cuts, sorted_lists }
 
 const tied: List<List<Int>> = [[1, 4, 4], [], [2, 4, 9], [4]]
 
@@ -178,4 +178,45 @@ unique type Ticket { number: Int }
 test "an item that can't be copied can still be found" {
   lists: List<List<Ticket>> = [[Ticket { number: 1 }, Ticket { number: 3 }], [Ticket { number: 2 }]]
   expect item_at(borrow_all(lists), 1, (a, b) => a.number < b.number)?.number == 2
+}
+
+fn tied_rank_of(list: Size, index: Size) -> Int? {
+  rank_of(borrow_all(tied), Position { list, index }, ascending)
+}
+
+test tied_rank_of {
+  0, 0 => 0
+  0, 1 => 2
+  0, 2 => 3
+  2, 1 => 4
+  3, 0 => 5
+  2, 2 => 6
+  0, 3 => none
+  1, 0 => none
+  4, 0 => none
+}
+
+fn tied_rank_of_value(value: Int) -> Int { rank_of_value(borrow_all(tied), value, ascending) }
+
+test tied_rank_of_value {
+  0  => 0
+  1  => 0
+  3  => 2
+  4  => 2
+  5  => 6
+  10 => 7
+}
+
+test "ranks are those of a stable merge" (seed: u32) {
+  owned = long_lists(seed)
+  lists = borrow_all(owned)
+  all = merged(owned)
+  for rank, item in all {
+    expect rank_of(lists, Position { list: item.list, index: item.index }, by_key) == rank
+  }
+
+  for key in -1..=500 by 25 {
+    value = Item { key, list: 0, index: 0 }
+    expect rank_of_value(lists, value, by_key) == all.count(item => item.key < key)
+  }
 }
