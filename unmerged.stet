@@ -89,3 +89,38 @@ pub fn rank_of_value<T>(lists: [[T]], value: T, before: fn(T, T) -> Bool) -> Int
   for items in lists { rank += items.partition_point(item => before(item, value)) }
   rank
 }
+
+// One worker's part of the combined order: the items whose ranks are `start..end`. In list i, those
+// are the items at `start_cuts[i]..end_cuts[i]`.
+pub data Share { start: Int, end: Int, start_cuts: List<Size>, end_cuts: List<Size> }
+
+// Divides the combined order into `count` consecutive shares, or returns none if `count` is less
+// than 1. If they can't all be equal, the earlier ones get one item more than the rest, so with
+// fewer items than shares the last are empty.
+pub fn shares<T>(lists: [[T]], count: Int, before: fn(T, T) -> Bool) -> List<Share>? {
+  if count < 1 { return none }
+  total = total_size(lists)
+  var all = List<Share>(), start = 0, cuts = List<Size>.filled(lists.size, 0)
+  for number in 0..count {
+    size = total / count + Int(number < total % count)
+
+    // Going on from the last share's cuts is quicker than a new search, and it means that shares
+    // can't overlap or leave a gap even if the lists aren't sorted.
+    end_cuts = advance(lists, cuts, size, before)
+    all.push(Share { start, end: start + size, start_cuts: cuts, end_cuts })
+    start += size
+    cuts = end_cuts
+  }
+
+  all
+}
+
+// Borrows this share's part of each list. The parts are sorted lists themselves, so they can be
+// passed to any function here. Pass the lists that were divided, since others may be too short.
+pub fn Share.parts<T>(self, lists: [[T]]) -> List<[T]> {
+  from lists
+  require @start_cuts.size == lists.size and @end_cuts.size == lists.size
+  require every i, list in lists { @start_cuts[i] <= @end_cuts[i] <= list.size }
+
+  List.filled_by(lists.size, i => lists[i][@start_cuts[i]..@end_cuts[i]])
+}

@@ -220,3 +220,58 @@ test "ranks are those of a stable merge" (seed: u32) {
     expect rank_of_value(lists, value, by_key) == all.count(item => item.key < key)
   }
 }
+
+test "seven items make shares of three, two and two, which split a tie" {
+  lists = borrow_all(tied)
+  divided = try shares(lists, 3, ascending)
+  expect divided == [
+    Share { start: 0, end: 3, start_cuts: [0, 0, 0, 0], end_cuts: [2, 0, 1, 0] },
+    Share { start: 3, end: 5, start_cuts: [2, 0, 1, 0], end_cuts: [3, 0, 2, 0] },
+    Share { start: 5, end: 7, start_cuts: [3, 0, 2, 0], end_cuts: [3, 0, 3, 1] },
+  ]
+
+  expect divided[1].parts(lists).map(part => copy part) == [[4], [], [4], []]
+}
+
+test "there has to be at least one share, but it may be empty" {
+  expect shares(borrow_all(tied), each(0, -1), ascending) is none
+  empty = Share { start: 0, end: 0, start_cuts: [], end_cuts: [] }
+  expect shares(List<[Int]>(), 2, ascending) == [empty, empty]
+}
+
+type Workers = Int where 1 <= it <= 12
+
+test "shares are even, and merged in turn they give the whole stable merge" (
+  seed: u32,
+  workers: Workers,
+) {
+  owned = long_lists(seed)
+  lists = borrow_all(owned)
+  all = merged(owned)
+  divided = try shares(lists, workers, by_key)
+  expect divided.size == workers
+  var joined = List<Item>()
+  for share in divided {
+    size = share.end - share.start
+    expect share.start == joined.size
+    expect all.size / workers <= size <= all.size.ceil_div(workers)
+    expect total_size(share.parts(lists)) == size
+    joined.append(try slice(share.parts(lists), 0, size, by_key))
+  }
+
+  expect joined == all
+}
+
+test "each item of unsorted lists is in one share, whatever the comparison answers" (
+  owned: List<List<Int>>,
+  workers: Workers,
+  seed: u32,
+) {
+  lists = borrow_all(owned)
+  var rng = random.new(seed), rebuilt = List.filled(lists.size, List<Int>())
+  for share in try shares(lists, workers, (_, _) => rng.below(2) == 0) {
+    for i, part in share.parts(lists) { rebuilt[i].extend(part) }
+  }
+
+  expect rebuilt == owned
+}
