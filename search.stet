@@ -5,18 +5,24 @@ import ./tournament { Tournament }
 // Returns the cuts that lie `count` items further along the merged order. The lists have to have
 // that many items left.
 //
-// Each round takes long strides for as long as it's sure not to overshoot, which at least halves
-// what's left. With k lists, that's about k steps a round, for log2(count / k) rounds. Cuts only
-// ever move forward, so they stay in order and add up even if the lists aren't sorted.
+// Each round takes strides for as long as it's sure not to overshoot, and then halves the stride.
+// With k lists, that's about k steps a round, for log2(count / k) rounds. Cuts only ever move
+// forward, so they stay in order and add up even if the lists aren't sorted.
 pub fn advance<T>(
   lists: [[T]],
   take cuts: List<Size>,
   count: Int,
   before: fn(T, T) -> Bool,
 ) -> List<Size> {
+  if count == 0 { return cuts }
+
+  // With powers of two, a round rereads half of the last round's items, and every search from the
+  // start begins with the same ones, so many of them are still in the cache.
+  var stride = 1
+  while stride <= count / lists.size / 2 { stride *= 2 }
+
   var moved = cuts, left = count
   while left > 0 {
-    stride = left.ceil_div(2 * lists.size)
     var tournament = Tournament(lists, moved, stride, before)
 
     // If more than this many items are left to pass, some list has a whole stride of them. Its
@@ -28,6 +34,7 @@ pub fn advance<T>(
     }
 
     moved = tournament.into_cuts()
+    stride /= 2
   }
 
   moved

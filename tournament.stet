@@ -5,16 +5,13 @@
 
 import ./position { Position, goes_first }
 
-// With k lists, `nodes[k + i]` is list i's entry, or none if it has less than a stride left. For
-// 0 < n < k, `nodes[n]` is the winner of nodes 2n and 2n + 1, so node 1 is the winner of them all.
-// Finding the next winner takes about log2(k) comparisons, which is fewer than a Heap makes.
+// Each node holds a list's number. With k lists, node k + i holds i, or none if that list has less
+// than a stride left. For 0 < n < k, node n holds the winner of nodes 2n and 2n + 1, so node 1 has
+// the winner of them all. Finding the next winner takes about log2(k) comparisons, which is fewer
+// than a Heap makes.
 //
 // Every call on one tournament has to pass the same lists and the same comparison.
-pub type Tournament {
-  pub readonly cuts: List<Size>,
-  pub readonly stride: Int,
-  nodes: List<Position?>,
-}
+pub type Tournament { pub readonly cuts: List<Size>, pub readonly stride: Int, nodes: List<Size?> }
 
 pub fn Tournament.new<T>(
   lists: [[T]],
@@ -22,13 +19,17 @@ pub fn Tournament.new<T>(
   stride: Int,
   before: fn(T, T) -> Bool,
 ) -> Tournament {
-  var nodes = List<Position?>.filled(2 * lists.size, none)
-  for list in 0..lists.size {
-    nodes[lists.size + list] = entry(lists, list, cuts[list], stride)
+  var nodes = List<Size?>.filled(2 * lists.size, none)
+  for list, items in lists {
+    nodes[lists.size + list] = entrant(lists, cuts, stride, list)
+
+    // These are the list's first and third entries. A search's last round has read the second.
+    items.prefetch(cuts[list] + stride - 1)
+    items.prefetch(cuts[list] + 3 * stride - 1)
   }
 
   for node in reverse 1..lists.size {
-    nodes[node] = winner_of(lists, nodes[2 * node], nodes[2 * node + 1], before)
+    nodes[node] = winner_of(lists, cuts, stride, nodes[2 * node], nodes[2 * node + 1], before)
   }
 
   Tournament { cuts, stride, nodes }
@@ -37,32 +38,36 @@ pub fn Tournament.new<T>(
 // Moves one list's cut just past the winning entry, and returns where that entry is. Some list has
 // to have a whole stride left.
 pub fn Tournament.step<T>(edit self, lists: [[T]], before: fn(T, T) -> Bool) -> Position {
-  winner = copy (@nodes[1] else panic("no list has a whole stride left"))
-  @cuts[winner.list] += @stride
+  list = copy (@nodes[1] else panic("no list has a whole stride left"))
+  @cuts[list] += @stride
 
-  var node = lists.size + winner.list
-  @nodes[node] = entry(lists, winner.list, @cuts[winner.list], @stride)
+  var node = lists.size + list
+  @nodes[node] = entrant(lists, @cuts, @stride, list)
   while node > 1 {
     node /= 2
-    @nodes[node] = winner_of(lists, @nodes[2 * node], @nodes[2 * node + 1], before)
+    @nodes[node] = winner_of(lists, @cuts, @stride, @nodes[2 * node], @nodes[2 * node + 1], before)
   }
 
-  winner
+  Position { list, index: @cuts[list] - 1 }
 }
 
 pub fn Tournament.into_cuts(take self) -> List<Size> { @cuts }
 
-fn entry<T>(lists: [[T]], list: Size, cut: Size, stride: Int) -> Position? {
-  if stride <= lists[list].size - cut { Position { list, index: cut + stride - 1 } } else { none }
+fn entrant<T>(lists: [[T]], cuts: [Size], stride: Int, list: Size) -> Size? {
+  if stride <= lists[list].size - cuts[list] { list } else { none }
 }
 
 inline fn winner_of<T>(
   lists: [[T]],
-  left: Position?,
-  right: Position?,
+  cuts: [Size],
+  stride: Int,
+  left: Size?,
+  right: Size?,
   before: fn(T, T) -> Bool,
-) -> Position? {
+) -> Size? {
   a = left else return right
   b = right else return left
-  if goes_first(lists, a, b, before) { a } else { b }
+  entry_a = Position { list: a, index: cuts[a] + stride - 1 }
+  entry_b = Position { list: b, index: cuts[b] + stride - 1 }
+  if goes_first(lists, entry_a, entry_b, before) { a } else { b }
 }
