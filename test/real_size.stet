@@ -1,0 +1,54 @@
+// Runs the spec's own case: forty lists, and the page that starts at item nine million.
+import unmerged { Position }
+
+const list_count = 40
+const list_size = 500_000
+
+// Every list holds 0, 0, 1, 1, 2, 2 and so on, so each key is a tie among all of the lists. The
+// merged order is then known without a merge: 80 items a key, two from each list in turn.
+fn position_of(rank: Int) -> Position {
+  Position { list: rank % 80 / 2, index: rank / 80 * 2 + rank % 2 }
+}
+
+data Item { key: u32, list: u8 }
+
+fn item_of(at: Position) -> Item { Item { key: u32(at.index / 2), list: u8(at.list) } }
+fn by_key(a: Item, b: Item) -> Bool { a.key < b.key }
+
+fn cuts_of(rank: Int) -> List<Size> {
+  List.filled_by(list_count, list => rank / 80 * 2 + (rank % 80 - 2 * list).clamp(0, 2))
+}
+
+data Mismatch { what: Text }
+
+fn check(holds: Bool, what: Str) {
+  if not holds { fail Mismatch { what } }
+}
+
+fn main() {
+  owned = List.filled_by(list_count, list => {
+    List.filled_by(list_size, index => item_of(Position { list, index }))
+  })
+
+  lists = unmerged.borrow_all(owned)
+  for rank in [0, 9_000_000, 9_000_037, 19_999_900] {
+    var comparisons = 0
+    cuts = unmerged.cuts_at(lists, rank, (a, b) => {
+      comparisons += 1
+      by_key(a, b)
+    })
+
+    check(cuts == cuts_of(rank), "the cuts at {rank}")
+    check(comparisons <= 5000, "{comparisons} comparisons for the cuts at {rank}")
+    check(unmerged.position_at(lists, rank, by_key) == position_of(rank), "the position at {rank}")
+    check(unmerged.rank_of(lists, position_of(rank), by_key) == rank, "the rank {rank}")
+    expected = List.filled_by(100, i => item_of(position_of(rank + i)))
+    check(unmerged.page(lists, rank, 100, by_key) == expected, "the page at {rank}")
+  }
+
+  shares = unmerged.shares(lists, 7, by_key) else fail Mismatch { what: "no shares" }
+  check(shares.size == 7 and shares[6].end == list_count * list_size, "the last share's end")
+  for share in shares {
+    check(share.end_cuts == cuts_of(share.end), "the share at {share.start}")
+  }
+}
