@@ -1,5 +1,6 @@
 // The binary search that narrows a cut in every list at once.
 
+import ./cuts { fits, is_no_further, item_count }
 import ./tournament { Tournament }
 
 // Returns the cuts that lie `count` items further along the merged order. The lists have to have
@@ -14,6 +15,9 @@ pub fn advance<T>(
   count: Int,
   before: fn(T, T) -> Bool,
 ) -> List<Size> {
+  proved require fits(lists, cuts) and 0 <= count <= item_count(lists) - cuts.sum()
+  claim fits(lists, result) and result.sum() == cuts.sum() + count and is_no_further(cuts, result)
+
   if count == 0 { return cuts }
 
   // With powers of two, a round rereads half of the last round's items, and every search from the
@@ -21,14 +25,24 @@ pub fn advance<T>(
   var stride = 1
   while stride <= count / lists.size / 2 { stride *= 2 }
 
+  spec start = cuts
   var moved = cuts, left = count
   while left > 0 {
+    invariant left >= 0 and (left == 0 or stride >= 1)
+    invariant fits(lists, moved) and is_no_further(start, moved)
+    invariant moved.sum() + left == start.sum() + count
+    decreases stride
+
     var tournament = Tournament(lists, moved, stride, before)
 
     // If more than this many items are left to pass, some list has a whole stride of them. Its
     // entry lies before the final cut, and so does the winner, which comes no later.
     slack = lists.size * (stride - 1)
     while left > slack {
+      invariant left >= 0 and tournament.is_sound(lists) and tournament.stride == stride
+      invariant is_no_further(start, tournament.cuts)
+      invariant tournament.cuts.sum() + left == start.sum() + count
+
       _ = tournament.step(lists, before)
       left -= stride
     }

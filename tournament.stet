@@ -3,6 +3,9 @@
 // Each list enters the last item of the stride that starts at its cut, and the list whose entry
 // comes first is the next to move. With a stride of 1, that's an ordinary stable merge.
 
+part proofs/tournament
+
+import ./cuts { ends, fits, gaps_add_up, item_count }
 import ./position { Position, goes_first }
 
 // Each node holds a list's number. With k lists, node k + i holds i, or none if that list has less
@@ -19,8 +22,14 @@ pub fn Tournament.new<T>(
   stride: Int,
   before: fn(T, T) -> Bool,
 ) -> Tournament {
+  proved require fits(lists, cuts) and stride >= 1
+  claim result.is_sound(lists) and result.cuts == cuts and result.stride == stride
+
   var nodes = List<Size?>.filled(2 * lists.size, none)
   for list, items in lists {
+    invariant nodes.size == 2 * lists.size
+    invariant every i in 0..list { is_entered(lists, cuts, stride, nodes, i) }
+
     nodes[lists.size + list] = entrant(lists, cuts, stride, list)
 
     // These are the list's first and third entries. A search's last round has read the second.
@@ -29,6 +38,10 @@ pub fn Tournament.new<T>(
   }
 
   for node in reverse 1..lists.size {
+    invariant nodes.size == 2 * lists.size
+    invariant every i in 0..lists.size { is_entered(lists, cuts, stride, nodes, i) }
+    invariant every n in node..lists.size { holds_a_child(nodes, n) }
+
     nodes[node] = winner_of(lists, cuts, stride, nodes[2 * node], nodes[2 * node + 1], before)
   }
 
@@ -38,12 +51,23 @@ pub fn Tournament.new<T>(
 // Moves one list's cut just past the winning entry, and returns where that entry is. Some list has
 // to have a whole stride left.
 pub fn Tournament.step<T>(edit self, lists: [[T]], before: fn(T, T) -> Bool) -> Position {
+  proved require @is_sound(lists) and item_count(lists) - @cuts.sum() > lists.size * (@stride - 1)
+  claim @is_sound(lists) and @stride == old @stride
+  claim result.list < lists.size and result.index == (old @cuts)[result.list] + @stride - 1
+  claim @cuts == (old @cuts).with_item_at(result.list, result.index + 1)
+  claim @cuts.sum() == (old @cuts).sum() + @stride
+
+  proof root_has_an_entry(lists, self)
   list = copy (@nodes[1] else panic("no list has a whole stride left"))
   @cuts[list] += @stride
 
   var node = lists.size + list
   @nodes[node] = entrant(lists, @cuts, @stride, list)
   while node > 1 {
+    invariant 1 <= node < @nodes.size and @nodes.size == 2 * lists.size
+    invariant every i in 0..lists.size { is_entered(lists, @cuts, @stride, @nodes, i) }
+    invariant every n in 1..lists.size { n == node / 2 or holds_a_child(@nodes, n) }
+
     node /= 2
     @nodes[node] = winner_of(lists, @cuts, @stride, @nodes[2 * node], @nodes[2 * node + 1], before)
   }

@@ -10,6 +10,7 @@
 
 pub module
 
+import ./cuts { ends, fits, has_item, is_no_further, item_count, same_sum_same_cuts }
 import ./position
 import ./search { advance }
 import ./tournament { Tournament }
@@ -21,17 +22,27 @@ pub type Position = position.Position
 pub fn borrow_all<T>(lists: [List<T>]) -> List<[T]> { lists.map(list => list[..]) }
 
 // The number of items in all the lists together.
-pub fn total_size<T>(lists: [[T]]) -> Int { lists.sum(list => list.size) }
+pub fn total_size<T>(lists: [[T]]) -> Int {
+  claim result == item_count(lists)
+
+  lists.sum(list => list.size)
+}
 
 // Returns a cut for each list, such that the first `rank` items of the combined order are those in
 // `lists[i][..cuts[i]]`. Returns none unless `0 <= rank <= total_size(lists)`.
 pub fn cuts_at<T>(lists: [[T]], rank: Int, before: fn(T, T) -> Bool) -> List<Size>? {
+  claim (result is not none) == (0 <= rank <= item_count(lists))
+  claim if result is some(cuts) { fits(lists, cuts) and cuts.sum() == rank }
+
   if rank < 0 or rank > total_size(lists) { return none }
   advance(lists, List.filled(lists.size, 0), rank, before)
 }
 
 // Returns where the item of this rank is, or none unless `0 <= rank < total_size(lists)`.
 pub fn position_at<T>(lists: [[T]], rank: Int, before: fn(T, T) -> Bool) -> Position? {
+  claim (result is not none) == (0 <= rank < item_count(lists))
+  claim if result is some(found) { has_item(lists, found.list, found.index) }
+
   if rank >= total_size(lists) { return none }
   var merge = Tournament(lists, try cuts_at(lists, rank, before), 1, before)
   merge.step(lists, before)
@@ -39,6 +50,8 @@ pub fn position_at<T>(lists: [[T]], rank: Int, before: fn(T, T) -> Bool) -> Posi
 
 // Returns the item of this rank without copying it, or none unless `0 <= rank < total_size(lists)`.
 pub fn item_at<T>(lists: [[T]], rank: Int, before: fn(T, T) -> Bool) -> read T? {
+  claim (result is not none) == (0 <= rank < item_count(lists))
+
   found = try position_at(lists, rank, before)
   lists[found.list][found.index]
 }
@@ -46,10 +59,16 @@ pub fn item_at<T>(lists: [[T]], rank: Int, before: fn(T, T) -> Bool) -> read T? 
 // Returns copies of the items whose ranks are `start..end`, in order. Only those items are merged.
 // Returns none unless `0 <= start <= end <= total_size(lists)`.
 pub fn slice<T: Copy>(lists: [[T]], start: Int, end: Int, before: fn(T, T) -> Bool) -> List<T>? {
+  claim (result is not none) == (0 <= start <= end <= item_count(lists))
+  claim if result is some(found) { found.size == end - start }
+
   if end < start or end > total_size(lists) { return none }
   var merge = Tournament(lists, try cuts_at(lists, start, before), 1, before), items = List<T>()
   items.reserve(end - start)
-  for _ in start..end {
+  for rank in start..end {
+    invariant merge.is_sound(lists) and merge.stride == 1 and merge.cuts.sum() == rank
+    invariant items.size == rank - start
+
     next = merge.step(lists, before)
     items.push(lists[next.list][next.index])
   }
@@ -60,6 +79,9 @@ pub fn slice<T: Copy>(lists: [[T]], start: Int, end: Int, before: fn(T, T) -> Bo
 // Like `slice`, but returns at most `limit` items, so the last page may be short or empty. Returns
 // none if `limit` is negative, or unless `0 <= start <= total_size(lists)`.
 pub fn page<T: Copy>(lists: [[T]], start: Int, limit: Int, before: fn(T, T) -> Bool) -> List<T>? {
+  claim (result is not none) == (0 <= start <= item_count(lists) and limit >= 0)
+  claim if result is some(found) { found.size == min(limit, item_count(lists) - start) }
+
   total = total_size(lists)
   if start < 0 or start > total or limit < 0 { return none }
   slice(lists, start, start + min(limit, total - start), before)
@@ -67,6 +89,8 @@ pub fn page<T: Copy>(lists: [[T]], start: Int, limit: Int, before: fn(T, T) -> B
 
 // Returns the rank of the item at this position, or none if there's no item there.
 pub fn rank_of<T>(lists: [[T]], at: Position, before: fn(T, T) -> Bool) -> Int? {
+  claim (result is not none) == has_item(lists, at.list, at.index)
+
   item = try (try lists.get(at.list)).get(at.index)
   var rank = 0
   for list, items in lists {
@@ -98,10 +122,32 @@ pub data Share { start: Int, end: Int, start_cuts: List<Size>, end_cuts: List<Si
 // than 1. If they can't all be equal, the earlier ones get one item more than the rest, so with
 // fewer items than shares the last are empty.
 pub fn shares<T>(lists: [[T]], count: Int, before: fn(T, T) -> Bool) -> List<Share>? {
+  claim (result is not none) == (count >= 1)
+  claim if result is some(divided) { divided.size == count and covers_once(divided, lists) }
+  claim if result is some(divided) {
+    every i, share in divided {
+      share.end - share.start == share_size(item_count(lists), count, i)
+    }
+  }
+
   if count < 1 { return none }
   total = total_size(lists)
   var all = List<Share>(), start = 0, cuts = List<Size>.filled(lists.size, 0)
   for number in 0..count {
+    invariant all.size == number and start == number * (total / count) + min(number, total % count)
+    invariant fits(lists, cuts) and cuts.sum() == start
+    invariant every i in 0..number { all[i].is_part_of(lists) }
+    invariant every i in 0..number { all[i].end - all[i].start == share_size(total, count, i) }
+    invariant every i in 1..number { all[i].follows(all[i - 1]) }
+    invariant if number == 0 {
+      cuts.all(cut => cut == 0)
+    } else {
+      all[0].start == 0
+        and all[0].start_cuts.all(cut => cut == 0)
+        and all[number - 1].end == start
+        and all[number - 1].end_cuts == cuts
+    }
+
     size = total / count + Int(number < total % count)
 
     // Going on from the last share's cuts is quicker than a new search, and it means that shares
@@ -112,6 +158,7 @@ pub fn shares<T>(lists: [[T]], count: Int, before: fn(T, T) -> Bool) -> List<Sha
     cuts = end_cuts
   }
 
+  proof same_sum_same_cuts(cuts, ends(lists))
   all
 }
 
@@ -121,6 +168,40 @@ pub fn Share.parts<T>(self, lists: [[T]]) -> List<[T]> {
   from lists
   require @start_cuts.size == lists.size and @end_cuts.size == lists.size
   require every i, list in lists { @start_cuts[i] <= @end_cuts[i] <= list.size }
+  claim result.size == lists.size
+  claim every i, part in result { identical(part, lists[i][@start_cuts[i]..@end_cuts[i]]) }
 
   List.filled_by(lists.size, i => lists[i][@start_cuts[i]..@end_cuts[i]])
+}
+
+// The claims above use these definitions, which are never compiled.
+
+// In each list, the shares run from its start to its end, with no gap and no overlap.
+pub spec fn covers_once<T: Exact>(divided: [Share], lists: [[T]]) -> Bool {
+  divided.size > 0
+    and (every i in 0..divided.size { divided[i].is_part_of(lists) })
+    and (every i in 1..divided.size { divided[i].follows(divided[i - 1]) })
+    and divided[0].start == 0
+    and divided[0].start_cuts.all(cut => cut == 0)
+    and divided[divided.size - 1].end == item_count(lists)
+    and divided[divided.size - 1].end_cuts == ends(lists)
+}
+
+// The share's cuts lie inside the lists, are in order, and add up to its ranks.
+pub spec fn Share.is_part_of<T: Exact>(self, lists: [[T]]) -> Bool {
+  fits(lists, @start_cuts)
+    and fits(lists, @end_cuts)
+    and is_no_further(@start_cuts, @end_cuts)
+    and @start_cuts.sum() == @start
+    and @end_cuts.sum() == @end
+}
+
+pub spec fn Share.follows(self, previous: Share) -> Bool {
+  @start == previous.end and @start_cuts == previous.end_cuts
+}
+
+spec fn share_size(total: Int, count: Int, number: Int) -> Int {
+  require count >= 1
+
+  if number < total % count { total / count + 1 } else { total / count }
 }

@@ -1,0 +1,47 @@
+// What the claims say about cuts, in terms that don't depend on the items' order. Nothing here is
+// compiled.
+
+// There's one cut for each list, and it lies inside that list.
+pub spec fn fits<T: Exact>(lists: [[T]], cuts: [Int]) -> Bool {
+  cuts.size == lists.size and every i in 0..lists.size { 0 <= cuts[i] <= lists[i].size }
+}
+
+pub spec fn item_count<T: Exact>(lists: [[T]]) -> Int { lists.sum(list => list.size) }
+
+pub spec fn has_item<T: Exact>(lists: [[T]], list: Int, index: Int) -> Bool {
+  0 <= list < lists.size and 0 <= index < lists[list].size
+}
+
+// No cut of `later` lies behind the same cut of `earlier`.
+pub spec fn is_no_further(earlier: [Int], later: [Int]) -> Bool {
+  earlier.size == later.size and every i in 0..earlier.size { earlier[i] <= later[i] }
+}
+
+// The cuts at the end of every list.
+pub spec fn ends<T: Exact>(lists: [[T]]) -> [Int] {
+  claim fits(lists, result) and result.sum() == item_count(lists)
+  claim every i in 0..lists.size { result[i] == lists[i].size }
+
+  lists.map(list => list.size)
+}
+
+// If no cut has more than `gap` items to go, then all of them have at most that many each.
+pub proof fn gaps_add_up(cuts: [Int], goal: [Int], gap: Int) {
+  require cuts.size == goal.size, every i in 0..cuts.size { goal[i] - cuts[i] <= gap }
+  claim goal.sum() - cuts.sum() <= cuts.size * gap
+
+  if cuts.size > 0 {
+    gaps_add_up(cuts[..cuts.size - 1], goal[..cuts.size - 1], gap)
+  }
+}
+
+// Cuts that have passed as many items as the goal, without passing it in any list, are at the goal.
+pub proof fn same_sum_same_cuts(cuts: [Int], goal: [Int]) {
+  require is_no_further(cuts, goal)
+  claim cuts.sum() <= goal.sum()
+  claim if cuts.sum() == goal.sum() { cuts == goal }
+
+  if cuts.size > 0 {
+    same_sum_same_cuts(cuts[..cuts.size - 1], goal[..cuts.size - 1])
+  }
+}
