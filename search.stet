@@ -1,7 +1,13 @@
 // The binary search that narrows a cut in every list at once.
 
-import ./cuts { fits, is_no_further, item_count }
-import ./tournament { Tournament }
+part proofs/search
+
+import ./cuts { fits, gaps_add_up, is_no_further, item_count, same_sum_same_cuts }
+import ./model {
+  are_sorted, is_split, merge_counts, merge_moves_forward, merge_splits, merged_cuts,
+  split_orders_all,
+}
+import ./tournament { Tournament, has_first_entry }
 
 // Returns the cuts that lie `count` items further along the merged order. The lists have to have
 // that many items left.
@@ -16,6 +22,10 @@ pub fn advance<T>(
   before: fn(T, T) -> Bool,
 ) -> List<Size> {
   proved require fits(lists, cuts) and 0 <= count <= item_count(lists) - cuts.sum()
+  spec start = old cuts
+  spec is_on_track = are_sorted(lists, before) and start == merged_cuts(lists, start.sum(), before)
+  spec goal = merged_cuts(lists, start.sum() + count, before)
+  claim if is_on_track { result == goal }
   claim fits(lists, result) and result.sum() == cuts.sum() + count and is_no_further(cuts, result)
 
   if count == 0 { return cuts }
@@ -25,12 +35,15 @@ pub fn advance<T>(
   var stride = 1
   while stride <= count / lists.size / 2 { stride *= 2 }
 
-  spec start = cuts
+  proof merge_counts(lists, start.sum() + count, before)
+  proof merge_moves_forward(lists, start.sum(), start.sum() + count, before)
+  proof if is_on_track { merge_splits(lists, start.sum() + count, before) }
   var moved = cuts, left = count
   while left > 0 {
     invariant left >= 0 and (left == 0 or stride >= 1)
     invariant fits(lists, moved) and is_no_further(start, moved)
     invariant moved.sum() + left == start.sum() + count
+    invariant if is_on_track { is_no_further(moved, goal) }
     decreases stride
 
     var tournament = Tournament(lists, moved, stride, before)
@@ -42,8 +55,15 @@ pub fn advance<T>(
       invariant left >= 0 and tournament.is_sound(lists) and tournament.stride == stride
       invariant is_no_further(start, tournament.cuts)
       invariant tournament.cuts.sum() + left == start.sum() + count
+      invariant tournament.is_fair(lists, before)
+      invariant if is_on_track { is_no_further(tournament.cuts, goal) }
 
-      _ = tournament.step(lists, before)
+      spec behind = tournament.cuts
+      _winner = tournament.step(lists, before)
+      proof if is_on_track {
+        winner_is_short_of_goal(lists, behind, goal, stride, _winner.list, before)
+      }
+
       left -= stride
     }
 
@@ -51,5 +71,6 @@ pub fn advance<T>(
     stride /= 2
   }
 
+  proof if is_on_track { same_sum_same_cuts(moved, goal) }
   moved
 }

@@ -5,7 +5,8 @@
 
 part proofs/tournament
 
-import ./cuts { ends, fits, gaps_add_up, item_count }
+import ./cuts { ends, fits, gaps_add_up, has_item, item_count }
+import ./model { are_sorted, precedes, precedes_chains }
 import ./position { Position, goes_first }
 
 // Each node holds a list's number. With k lists, node k + i holds i, or none if that list has less
@@ -24,6 +25,7 @@ pub fn Tournament.new<T>(
 ) -> Tournament {
   proved require fits(lists, cuts) and stride >= 1
   claim result.is_sound(lists) and result.cuts == cuts and result.stride == stride
+  claim result.is_fair(lists, before)
 
   var nodes = List<Size?>.filled(2 * lists.size, none)
   for list, items in lists {
@@ -41,6 +43,8 @@ pub fn Tournament.new<T>(
     invariant nodes.size == 2 * lists.size
     invariant every i in 0..lists.size { is_entered(lists, cuts, stride, nodes, i) }
     invariant every n in node..lists.size { holds_a_child(nodes, n) }
+    invariant every n in node..lists.size { is_won_fairly(lists, cuts, stride, nodes, n, before) }
+    invariant every n in node..nodes.size { has_entry(lists, cuts, stride, nodes[n]) }
 
     nodes[node] = winner_of(lists, cuts, stride, nodes[2 * node], nodes[2 * node + 1], before)
   }
@@ -56,10 +60,22 @@ pub fn Tournament.step<T>(edit self, lists: [[T]], before: fn(T, T) -> Bool) -> 
   claim result.list < lists.size and result.index == (old @cuts)[result.list] + @stride - 1
   claim @cuts == (old @cuts).with_item_at(result.list, result.index + 1)
   claim @cuts.sum() == (old @cuts).sum() + @stride
+  claim if (old self).is_fair(lists, before) { @is_fair(lists, before) }
+  claim if (old self).is_fair(lists, before) and are_sorted(lists, before) {
+    has_first_entry(lists, old @cuts, @stride, result.list, before)
+  }
 
   proof root_has_an_entry(lists, self)
   list = copy (@nodes[1] else panic("no list has a whole stride left"))
+  proof root_has_first_entry(lists, self, list, before)
+  prove every n in 1..@nodes.size { has_entry(lists, @cuts, @stride, @nodes[n]) } by {
+    comes_from_a_leaf(lists, self, n)
+  }
+
   @cuts[list] += @stride
+  proof if (old self).is_fair(lists, before) {
+    other_matches_stand(lists, old self, list, @cuts, before)
+  }
 
   var node = lists.size + list
   @nodes[node] = entrant(lists, @cuts, @stride, list)
@@ -67,6 +83,11 @@ pub fn Tournament.step<T>(edit self, lists: [[T]], before: fn(T, T) -> Bool) -> 
     invariant 1 <= node < @nodes.size and @nodes.size == 2 * lists.size
     invariant every i in 0..lists.size { is_entered(lists, @cuts, @stride, @nodes, i) }
     invariant every n in 1..lists.size { n == node / 2 or holds_a_child(@nodes, n) }
+    invariant if (old self).is_fair(lists, before) {
+      every n in 1..lists.size {
+        is_above(n, node / 2) or is_won_fairly(lists, @cuts, @stride, @nodes, n, before)
+      }
+    }
 
     node /= 2
     @nodes[node] = winner_of(lists, @cuts, @stride, @nodes[2 * node], @nodes[2 * node + 1], before)

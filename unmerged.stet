@@ -11,6 +11,7 @@
 pub module
 
 import ./cuts { ends, fits, has_item, is_no_further, item_count, same_sum_same_cuts }
+import ./model { are_sorted, merged_cuts }
 import ./position
 import ./search { advance }
 import ./tournament { Tournament }
@@ -33,6 +34,9 @@ pub fn total_size<T>(lists: [[T]]) -> Int {
 pub fn cuts_at<T>(lists: [[T]], rank: Int, before: fn(T, T) -> Bool) -> List<Size>? {
   claim (result is not none) == (0 <= rank <= item_count(lists))
   claim if result is some(cuts) { fits(lists, cuts) and cuts.sum() == rank }
+  claim if result is some(cuts) and are_sorted(lists, before) {
+    cuts == merged_cuts(lists, rank, before)
+  }
 
   if rank < 0 or rank > total_size(lists) { return none }
   advance(lists, List.filled(lists.size, 0), rank, before)

@@ -1,0 +1,54 @@
+// The plain stable merge that the claims compare the package with. It takes one item at a time, and
+// calls none of the package's code. Nothing here is compiled.
+
+part proofs/model
+
+import ./cuts { ends, fits, gaps_add_up, has_item, is_no_further, item_count, same_sum_same_cuts }
+
+// `before` is a valid order on the lists' items, and each list is sorted by it.
+pub spec fn are_sorted<T>(lists: [[T]], before: fn(T, T) -> Bool) -> Bool {
+  opaque
+
+  (every list in lists { list.sorted(before) }) and every xs in lists {
+    every ys in lists {
+      every zs in lists { is_order_among(xs, ys, zs, before) }
+    }
+  }
+}
+
+// The rules of a strict weak order, which are also what `sort_with` needs.
+spec fn is_order_among<T>(xs: [T], ys: [T], zs: [T], before: fn(T, T) -> Bool) -> Bool {
+  every x in xs {
+    every y in ys {
+      not (before(x, y) and before(y, x))
+        and every z in zs { not before(x, z) or before(x, y) or before(y, z) }
+    }
+  }
+}
+
+// Which of the first `count` lists has the least item after its cut. A later list is only chosen if
+// its item comes strictly before, so ties go to the earlier list.
+pub spec fn next_list<T>(lists: [[T]], cuts: [Int], count: Int, before: fn(T, T) -> Bool) -> Int? {
+  require cuts.size == lists.size, 0 <= count <= lists.size
+  claim if result is some(list) { list < count and has_item(lists, list, cuts[list]) }
+  claim if result is none {
+    every i in 0..count { not has_item(lists, i, cuts[i]) }
+  }
+
+  if count == 0 { return none }
+  last = count - 1
+  earlier = next_list(lists, cuts, last, before)
+  if not has_item(lists, last, cuts[last]) { return earlier }
+  best = earlier else return last
+  if before(lists[last][cuts[last]], lists[best][cuts[best]]) { last } else { best }
+}
+
+// How many items the merge has taken from each list, once it has taken `rank` in all.
+pub spec fn merged_cuts<T>(lists: [[T]], rank: Int, before: fn(T, T) -> Bool) -> [Int] {
+  claim fits(lists, result)
+
+  if rank <= 0 { return lists.map(_ => 0) }
+  cuts = merged_cuts(lists, rank - 1, before)
+  list = next_list(lists, cuts, lists.size, before) else return cuts
+  cuts.with_item_at(list, cuts[list] + 1)
+}

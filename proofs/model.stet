@@ -1,0 +1,190 @@
+// Why the merge's cuts are the only ones that split the items into earlier and later.
+
+part of model
+
+// The merge takes item p of list i before item q of list j.
+pub spec fn precedes<T>(
+  lists: [[T]],
+  i: Int,
+  p: Int,
+  j: Int,
+  q: Int,
+  before: fn(T, T) -> Bool,
+) -> Bool {
+  has_item(lists, i, p)
+    and has_item(lists, j, q)
+    and if i == j {
+      p < q
+    } else if i < j {
+      not before(lists[j][q], lists[i][p])
+    } else {
+      before(lists[i][p], lists[j][q])
+    }
+}
+
+// The last item before each cut precedes the first item after every cut.
+pub spec fn is_split<T>(lists: [[T]], cuts: [Int], before: fn(T, T) -> Bool) -> Bool {
+  fits(lists, cuts) and every i in 0..lists.size {
+    every j in 0..lists.size {
+      cuts[i] == 0
+        or cuts[j] == lists[j].size
+        or precedes(lists, i, cuts[i] - 1, j, cuts[j], before)
+    }
+  }
+}
+
+pub proof fn stays_in_order<T>(lists: [[T]], i: Int, p: Int, q: Int, before: fn(T, T) -> Bool) {
+  require are_sorted(lists, before), has_item(lists, i, p), has_item(lists, i, q), p <= q
+  claim not before(lists[i][q], lists[i][p])
+
+  unfold are_sorted(lists, before)
+  prove is_order_among(lists[i], lists[i], lists[i], before)
+}
+
+pub proof fn order_is_valid<T>(
+  lists: [[T]],
+  i: Int,
+  p: Int,
+  j: Int,
+  q: Int,
+  k: Int,
+  r: Int,
+  before: fn(T, T) -> Bool,
+) {
+  require are_sorted(lists, before)
+  require has_item(lists, i, p), has_item(lists, j, q), has_item(lists, k, r)
+  claim not (before(lists[i][p], lists[j][q]) and before(lists[j][q], lists[i][p]))
+  claim if before(lists[i][p], lists[k][r]) {
+    before(lists[i][p], lists[j][q]) or before(lists[j][q], lists[k][r])
+  }
+
+  unfold are_sorted(lists, before)
+  prove is_order_among(lists[i], lists[j], lists[k], before)
+}
+
+pub proof fn precedes_chains<T>(
+  lists: [[T]],
+  i: Int,
+  p: Int,
+  j: Int,
+  q: Int,
+  k: Int,
+  r: Int,
+  before: fn(T, T) -> Bool,
+) {
+  require are_sorted(lists, before)
+  claim if precedes(lists, i, p, j, q, before) and precedes(lists, j, q, k, r, before) {
+    precedes(lists, i, p, k, r, before)
+  }
+
+  if precedes(lists, i, p, j, q, before) and precedes(lists, j, q, k, r, before) {
+    order_is_valid(lists, i, p, j, q, k, r, before)
+    order_is_valid(lists, k, r, j, q, i, p, before)
+    order_is_valid(lists, j, q, k, r, i, p, before)
+    order_is_valid(lists, i, p, k, r, j, q, before)
+    order_is_valid(lists, j, q, i, p, k, r, before)
+    order_is_valid(lists, k, r, i, p, j, q, before)
+    if i == j { stays_in_order(lists, i, p, q, before) }
+    if j == k { stays_in_order(lists, j, q, r, before) }
+    if i == k and r <= p { stays_in_order(lists, i, r, p, before) }
+  }
+}
+
+// Every item before a split precedes every item after it.
+pub proof fn split_orders_all<T>(
+  lists: [[T]],
+  cuts: [Int],
+  i: Int,
+  p: Int,
+  j: Int,
+  q: Int,
+  before: fn(T, T) -> Bool,
+) {
+  require are_sorted(lists, before), is_split(lists, cuts, before)
+  require has_item(lists, i, p), has_item(lists, j, q), p < cuts[i], q >= cuts[j]
+  claim precedes(lists, i, p, j, q, before)
+
+  precedes_chains(lists, i, p, i, cuts[i] - 1, j, cuts[j], before)
+  precedes_chains(lists, i, p, j, cuts[j], j, q, before)
+}
+
+pub proof fn next_list_is_least<T>(
+  lists: [[T]],
+  cuts: [Int],
+  count: Int,
+  j: Int,
+  before: fn(T, T) -> Bool,
+) {
+  require are_sorted(lists, before), cuts.size == lists.size, 0 <= j < count <= lists.size
+  claim if has_item(lists, j, cuts[j]) {
+    next_list(lists, cuts, count, before) is some(i)
+      and (i == j or precedes(lists, i, cuts[i], j, cuts[j], before))
+  }
+
+  last = count - 1
+  if j < last {
+    next_list_is_least(lists, cuts, last, j, before)
+    if next_list(lists, cuts, last, before) is some(best) {
+      precedes_chains(lists, last, cuts[last], best, cuts[best], j, cuts[j], before)
+    }
+  }
+}
+
+pub proof fn merge_counts<T>(lists: [[T]], rank: Int, before: fn(T, T) -> Bool) {
+  require 0 <= rank <= item_count(lists)
+  claim merged_cuts(lists, rank, before).sum() == rank
+  claim if rank < item_count(lists) {
+    next_list(lists, merged_cuts(lists, rank, before), lists.size, before) is not none
+  }
+
+  if rank > 0 { merge_counts(lists, rank - 1, before) }
+  cuts = merged_cuts(lists, rank, before)
+  prove cuts.sum() == rank
+  if next_list(lists, cuts, lists.size, before) is none { gaps_add_up(cuts, ends(lists), 0) }
+}
+
+pub proof fn merge_splits<T>(lists: [[T]], rank: Int, before: fn(T, T) -> Bool) {
+  require are_sorted(lists, before)
+  claim is_split(lists, merged_cuts(lists, rank, before), before)
+
+  if rank > 0 {
+    merge_splits(lists, rank - 1, before)
+    cuts = merged_cuts(lists, rank - 1, before)
+    if next_list(lists, cuts, lists.size, before) is some(list) {
+      next_item_keeps_split(lists, cuts, list, before)
+    }
+  }
+}
+
+proof fn next_item_keeps_split<T>(lists: [[T]], cuts: [Int], list: Int, before: fn(T, T) -> Bool) {
+  require are_sorted(lists, before), is_split(lists, cuts, before)
+  require next_list(lists, cuts, lists.size, before) == list
+  claim is_split(lists, cuts.with_item_at(list, cuts[list] + 1), before)
+
+  prove every j in 0..lists.size {
+    j == list or cuts[j] == lists[j].size or precedes(lists, list, cuts[list], j, cuts[j], before)
+  } by {
+    next_list_is_least(lists, cuts, lists.size, j, before)
+  }
+
+  prove every i in 0..lists.size {
+    if cuts[i] > 0 and cuts[list] + 1 < lists[list].size {
+      precedes(lists, i, cuts[i] - 1, list, cuts[list] + 1, before)
+    }
+  } by {
+    split_orders_all(lists, cuts, i, cuts[i] - 1, list, cuts[list] + 1, before)
+  }
+}
+
+pub proof fn merge_moves_forward<T>(
+  lists: [[T]],
+  earlier: Int,
+  later: Int,
+  before: fn(T, T) -> Bool,
+) {
+  require earlier <= later
+  decreases later - earlier
+  claim is_no_further(merged_cuts(lists, earlier, before), merged_cuts(lists, later, before))
+
+  if earlier < later { merge_moves_forward(lists, earlier, later - 1, before) }
+}
