@@ -52,3 +52,34 @@ pub spec fn merged_cuts<T>(lists: [[T]], rank: Int, before: fn(T, T) -> Bool) ->
   list = next_list(lists, cuts, lists.size, before) else return cuts
   cuts.with_item_at(list, cuts[list] + 1)
 }
+
+// The item that the merge takes after `rank` others is `lists[list][index]`.
+pub spec fn has_rank<T>(
+  lists: [[T]],
+  list: Int,
+  index: Int,
+  rank: Int,
+  before: fn(T, T) -> Bool,
+) -> Bool {
+  cuts = merged_cuts(lists, rank, before)
+  rank >= 0 and next_list(lists, cuts, lists.size, before) == list and cuts[list] == index
+}
+
+// The item that the merge takes after `rank` others, or none if it has run out.
+pub spec fn merged_item<T>(lists: [[T]], rank: Int, before: fn(T, T) -> Bool) -> T? {
+  cuts = merged_cuts(lists, rank, before)
+  list = try next_list(lists, cuts, lists.size, before)
+  lists[list][cuts[list]]
+}
+
+// These are the items that the merge takes, in order, once it has taken `start` others.
+pub spec fn are_merged_from<T>(
+  lists: [[T]],
+  start: Int,
+  items: [T],
+  before: fn(T, T) -> Bool,
+) -> Bool {
+  every i in 0..items.size {
+    identical(some(items[i]), merged_item(lists, start + i, before))
+  }
+}

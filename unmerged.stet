@@ -11,7 +11,9 @@
 pub module
 
 import ./cuts { ends, fits, has_item, is_no_further, item_count, same_sum_same_cuts }
-import ./model { are_sorted, merged_cuts }
+import ./model {
+  are_merged_from, are_sorted, has_rank, least_is_next, merge_counts, merged_cuts, merged_item,
+}
 import ./position
 import ./search { advance }
 import ./tournament { Tournament }
@@ -46,15 +48,26 @@ pub fn cuts_at<T>(lists: [[T]], rank: Int, before: fn(T, T) -> Bool) -> List<Siz
 pub fn position_at<T>(lists: [[T]], rank: Int, before: fn(T, T) -> Bool) -> Position? {
   claim (result is not none) == (0 <= rank < item_count(lists))
   claim if result is some(found) { has_item(lists, found.list, found.index) }
+  claim if result is some(found) and are_sorted(lists, before) {
+    has_rank(lists, found.list, found.index, rank, before)
+  }
 
   if rank >= total_size(lists) { return none }
   var merge = Tournament(lists, try cuts_at(lists, rank, before), 1, before)
-  merge.step(lists, before)
+  found = merge.step(lists, before)
+  proof if are_sorted(lists, before) {
+    least_is_next(lists, merged_cuts(lists, rank, before), found.list, before)
+  }
+
+  found
 }
 
 // Returns the item of this rank without copying it, or none unless `0 <= rank < total_size(lists)`.
 pub fn item_at<T>(lists: [[T]], rank: Int, before: fn(T, T) -> Bool) -> read T? {
   claim (result is not none) == (0 <= rank < item_count(lists))
+  claim if result is some(item) and are_sorted(lists, before) {
+    identical(some(item), merged_item(lists, rank, before))
+  }
 
   found = try position_at(lists, rank, before)
   lists[found.list][found.index]
@@ -65,15 +78,26 @@ pub fn item_at<T>(lists: [[T]], rank: Int, before: fn(T, T) -> Bool) -> read T? 
 pub fn slice<T: Copy>(lists: [[T]], start: Int, end: Int, before: fn(T, T) -> Bool) -> List<T>? {
   claim (result is not none) == (0 <= start <= end <= item_count(lists))
   claim if result is some(found) { found.size == end - start }
+  claim if result is some(found) and are_sorted(lists, before) {
+    are_merged_from(lists, start, found, before)
+  }
 
   if end < start or end > total_size(lists) { return none }
   var merge = Tournament(lists, try cuts_at(lists, start, before), 1, before), items = List<T>()
   items.reserve(end - start)
   for rank in start..end {
     invariant merge.is_sound(lists) and merge.stride == 1 and merge.cuts.sum() == rank
-    invariant items.size == rank - start
+    invariant items.size == rank - start and merge.is_fair(lists, before)
+    invariant if are_sorted(lists, before) {
+      merge.cuts == merged_cuts(lists, rank, before)
+        and are_merged_from(lists, start, items, before)
+    }
 
     next = merge.step(lists, before)
+    proof if are_sorted(lists, before) {
+      least_is_next(lists, merged_cuts(lists, rank, before), next.list, before)
+    }
+
     items.push(lists[next.list][next.index])
   }
 
@@ -85,6 +109,9 @@ pub fn slice<T: Copy>(lists: [[T]], start: Int, end: Int, before: fn(T, T) -> Bo
 pub fn page<T: Copy>(lists: [[T]], start: Int, limit: Int, before: fn(T, T) -> Bool) -> List<T>? {
   claim (result is not none) == (0 <= start <= item_count(lists) and limit >= 0)
   claim if result is some(found) { found.size == min(limit, item_count(lists) - start) }
+  claim if result is some(found) and are_sorted(lists, before) {
+    are_merged_from(lists, start, found, before)
+  }
 
   total = total_size(lists)
   if start < 0 or start > total or limit < 0 { return none }
@@ -134,6 +161,10 @@ pub fn shares<T>(lists: [[T]], count: Int, before: fn(T, T) -> Bool) -> List<Sha
     }
   }
 
+  claim if result is some(divided) and are_sorted(lists, before) {
+    every share in divided { share.is_cut_as_merged(lists, before) }
+  }
+
   if count < 1 { return none }
   total = total_size(lists)
   var all = List<Share>(), start = 0, cuts = List<Size>.filled(lists.size, 0)
@@ -142,6 +173,11 @@ pub fn shares<T>(lists: [[T]], count: Int, before: fn(T, T) -> Bool) -> List<Sha
     invariant fits(lists, cuts) and cuts.sum() == start
     invariant every i in 0..number { all[i].is_part_of(lists) }
     invariant every i in 0..number { all[i].end - all[i].start == share_size(total, count, i) }
+    invariant if are_sorted(lists, before) {
+      cuts == merged_cuts(lists, start, before)
+        and every share in all { share.is_cut_as_merged(lists, before) }
+    }
+
     invariant every i in 1..number { all[i].follows(all[i - 1]) }
     invariant if number == 0 {
       cuts.all(cut => cut == 0)
@@ -202,6 +238,11 @@ pub spec fn Share.is_part_of<T: Exact>(self, lists: [[T]]) -> Bool {
 
 pub spec fn Share.follows(self, previous: Share) -> Bool {
   @start == previous.end and @start_cuts == previous.end_cuts
+}
+
+pub spec fn Share.is_cut_as_merged<T>(self, lists: [[T]], before: fn(T, T) -> Bool) -> Bool {
+  @start_cuts == merged_cuts(lists, @start, before)
+    and @end_cuts == merged_cuts(lists, @end, before)
 }
 
 spec fn share_size(total: Int, count: Int, number: Int) -> Int {

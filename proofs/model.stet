@@ -188,3 +188,18 @@ pub proof fn merge_moves_forward<T>(
 
   if earlier < later { merge_moves_forward(lists, earlier, later - 1, before) }
 }
+
+// A list whose next item precedes every other list's is the one that the merge takes from.
+pub proof fn least_is_next<T>(lists: [[T]], cuts: [Int], list: Int, before: fn(T, T) -> Bool) {
+  require are_sorted(lists, before),
+    fits(lists, cuts),
+    0 <= list < lists.size,
+    cuts[list] < lists[list].size
+  require every j in 0..lists.size {
+    j == list or cuts[j] == lists[j].size or precedes(lists, list, cuts[list], j, cuts[j], before)
+  }
+
+  claim next_list(lists, cuts, lists.size, before) == list
+
+  next_list_is_least(lists, cuts, lists.size, list, before)
+}
