@@ -10,9 +10,12 @@
 
 pub module
 
+part proofs/unmerged
+
 import ./cuts { ends, fits, has_item, is_no_further, item_count, same_sum_same_cuts }
 import ./model {
-  are_merged_from, are_sorted, has_rank, least_is_next, merge_counts, merged_cuts, merged_item,
+  are_merged_from, are_sorted, has_rank, is_split, least_is_next, order_is_valid, precedes,
+  precedes_chains, split_is_merged, stays_in_order, merge_counts, merged_cuts, merged_item,
 }
 import ./position
 import ./search { advance }
@@ -121,27 +124,55 @@ pub fn page<T: Copy>(lists: [[T]], start: Int, limit: Int, before: fn(T, T) -> B
 // Returns the rank of the item at this position, or none if there's no item there.
 pub fn rank_of<T>(lists: [[T]], at: Position, before: fn(T, T) -> Bool) -> Int? {
   claim (result is not none) == has_item(lists, at.list, at.index)
+  claim if result is some(rank) and are_sorted(lists, before) {
+    has_rank(lists, at.list, at.index, rank, before)
+  }
 
   item = try (try lists.get(at.list)).get(at.index)
   var rank = 0
+  spec var cuts: [Int] = []
   for list, items in lists {
-    rank += if list < at.list {
+    invariant cuts.size == list and cuts.sum() == rank
+    invariant every j in 0..list { is_cut_at(lists, j, cuts[j], at, before) }
+
+    ahead = if list < at.list {
       items.partition_point(other => not before(item, other))
     } else if list > at.list {
       items.partition_point(other => before(other, item))
     } else {
       at.index
     }
+
+    rank += ahead
+    spec cuts += [ahead]
   }
 
+  proof if are_sorted(lists, before) { cuts_give_rank(lists, cuts, at, before) }
   rank
 }
 
 // Returns how many items come strictly before `value`, which needn't be in any list. That's the
 // rank of the first item that ties with it, or else of the first item after it.
 pub fn rank_of_value<T>(lists: [[T]], value: T, before: fn(T, T) -> Bool) -> Int {
+  claim if are_sorted(lists + [[value]], before) {
+    result == lists.sum(list => list.count(item => before(item, value)))
+  }
+
+  proof if are_sorted(lists + [[value]], before) { value_partitions(lists, value, before) }
   var rank = 0
-  for items in lists { rank += items.partition_point(item => before(item, value)) }
+  for done, items in lists {
+    invariant if are_sorted(lists + [[value]], before) {
+      rank == lists[..done].sum(list => list.count(item => before(item, value)))
+    }
+
+    ahead = items.partition_point(item => before(item, value))
+    proof if are_sorted(lists + [[value]], before) {
+      count_of_front(items, ahead, item => before(item, value))
+    }
+
+    rank += ahead
+  }
+
   rank
 }
 

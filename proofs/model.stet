@@ -203,3 +203,27 @@ pub proof fn least_is_next<T>(lists: [[T]], cuts: [Int], list: Int, before: fn(T
 
   next_list_is_least(lists, cuts, lists.size, list, before)
 }
+
+// There's only one split for each rank. Two different ones would each be ahead of the other in some
+// list, and then two items would each precede the other.
+pub proof fn split_is_merged<T>(lists: [[T]], cuts: [Int], before: fn(T, T) -> Bool) {
+  require are_sorted(lists, before), is_split(lists, cuts, before)
+  claim cuts.sum() >= 0 and cuts == merged_cuts(lists, cuts.sum(), before)
+
+  same_sum_same_cuts(cuts, ends(lists))
+  merge_counts(lists, cuts.sum(), before)
+  merge_splits(lists, cuts.sum(), before)
+  goal = merged_cuts(lists, cuts.sum(), before)
+  prove every i in 0..lists.size {
+    every j in 0..lists.size { cuts[i] <= goal[i] or goal[j] <= cuts[j] }
+  } by {
+    split_orders_all(lists, cuts, i, goal[i], j, cuts[j], before)
+    split_orders_all(lists, goal, j, cuts[j], i, goal[i], before)
+  }
+
+  if is_no_further(cuts, goal) {
+    same_sum_same_cuts(cuts, goal)
+  } else {
+    same_sum_same_cuts(goal, cuts)
+  }
+}
