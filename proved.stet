@@ -1,14 +1,93 @@
 // This file is only here for its proofs. A generic function is proved for the types and comparisons
-// that the package calls it with, so these are those calls.
+// that the package calls it with, so these are those calls. `pairs` stands for any comparison at
+// all: `x` comes before `y` if it has `(x, y)`.
 
+import ./cuts { item_count }
+import ./model { are_sorted, merge_moves_forward }
 import ./unmerged { Position, Share }
 
-// Any comparison at all: `a` comes before `b` if `pairs` says so.
-pub fn with_any_comparison(lists: [[Int]], pairs: Set<(Int, Int)>, a: Int, b: Int, at: Position) {
-  _ = unmerged.cuts_at(lists, a, (x, y) => pairs.has((x, y)))
-  _ = unmerged.item_at(lists, a, (x, y) => pairs.has((x, y)))
-  _ = unmerged.page(lists, a, b, (x, y) => pairs.has((x, y)))
-  _ = unmerged.shares(lists, a, (x, y) => pairs.has((x, y)))
-  _ = unmerged.rank_of(lists, at, (x, y) => pairs.has((x, y)))
-  _ = unmerged.rank_of_value(lists, a, (x, y) => pairs.has((x, y)))
+pub type Pairs = Set<(Int, Int)>
+
+// The lists' sizes are ones that a machine could hold.
+spec fn fit_in_memory(lists: [[Int]]) -> Bool {
+  lists.size <= 1 << 40 and item_count(lists) <= 1 << 48
+}
+
+pub fn cuts_at(lists: [[Int]], rank: Int, pairs: Pairs) -> List<Size>? {
+  proved require fit_in_memory(lists)
+  claim never panics
+  claim terminates
+
+  unmerged.cuts_at(lists, rank, (x, y) => pairs.has((x, y)))
+}
+
+pub fn item_at(lists: [[Int]], rank: Int, pairs: Pairs) -> Int? {
+  proved require fit_in_memory(lists)
+  claim never panics
+  claim terminates
+
+  try unmerged.item_at(lists, rank, (x, y) => pairs.has((x, y)))
+}
+
+pub fn slice(lists: [[Int]], start: Int, end: Int, pairs: Pairs) -> List<Int>? {
+  proved require fit_in_memory(lists)
+  claim never panics
+  claim terminates
+
+  unmerged.slice(lists, start, end, (x, y) => pairs.has((x, y)))
+}
+
+pub fn page(lists: [[Int]], start: Int, limit: Int, pairs: Pairs) -> List<Int>? {
+  proved require fit_in_memory(lists)
+  claim never panics
+  claim terminates
+
+  unmerged.page(lists, start, limit, (x, y) => pairs.has((x, y)))
+}
+
+pub fn shares(lists: [[Int]], count: Int, pairs: Pairs) -> List<Share>? {
+  proved require fit_in_memory(lists) and count <= 1 << 48
+  claim never panics
+  claim terminates
+
+  unmerged.shares(lists, count, (x, y) => pairs.has((x, y)))
+}
+
+pub fn rank_of(lists: [[Int]], at: Position, pairs: Pairs) -> Int? {
+  proved require fit_in_memory(lists)
+  claim never panics
+  claim terminates
+
+  unmerged.rank_of(lists, at, (x, y) => pairs.has((x, y)))
+}
+
+pub fn rank_of_value(lists: [[Int]], value: Int, pairs: Pairs) -> Int {
+  proved require fit_in_memory(lists)
+  claim never panics
+  claim terminates
+
+  unmerged.rank_of_value(lists, value, (x, y) => pairs.has((x, y)))
+}
+
+pub fn two_cuts(lists: [[Int]], earlier: Int, later: Int, pairs: Pairs) -> Bool {
+  cuts_move_forward(lists, earlier, later, (x, y) => pairs.has((x, y)))
+}
+
+// As the rank grows, no cut moves backward.
+fn cuts_move_forward(
+  lists: [[Int]],
+  earlier: Int,
+  later: Int,
+  before: fn(Int, Int) -> Bool,
+) -> Bool {
+  claim if are_sorted(lists, before) and 0 <= earlier <= later <= item_count(lists) { result }
+
+  first = unmerged.cuts_at(lists, earlier, before) else return false
+  second = unmerged.cuts_at(lists, later, before) else return false
+  proof if earlier <= later { merge_moves_forward(lists, earlier, later, before) }
+  for i, cut in first {
+    if second[i] < cut { return false }
+  }
+
+  true
 }

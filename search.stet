@@ -32,7 +32,7 @@ pub fn advance<T>(
 
   // With powers of two, a round rereads half of the last round's items, and every search from the
   // start begins with the same ones, so many of them are still in the cache.
-  var stride = 1
+  var stride: Size = 1
   while stride <= count / lists.size / 2 { stride *= 2 }
 
   proof merge_counts(lists, start.sum() + count, before)

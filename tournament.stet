@@ -15,12 +15,12 @@ import ./position { Position, goes_first }
 // than a Heap makes.
 //
 // Every call on one tournament has to pass the same lists and the same comparison.
-pub type Tournament { pub readonly cuts: List<Size>, pub readonly stride: Int, nodes: List<Size?> }
+pub type Tournament { pub readonly cuts: List<Size>, pub readonly stride: Size, nodes: List<Size?> }
 
 pub fn Tournament.new<T>(
   lists: [[T]],
   take cuts: List<Size>,
-  stride: Int,
+  stride: Size,
   before: fn(T, T) -> Bool,
 ) -> Tournament {
   proved require fits(lists, cuts) and stride >= 1
@@ -68,11 +68,8 @@ pub fn Tournament.step<T>(edit self, lists: [[T]], before: fn(T, T) -> Bool) -> 
   proof root_has_an_entry(lists, self)
   list = copy (@nodes[1] else panic("no list has a whole stride left"))
   proof root_has_first_entry(lists, self, list, before)
-  prove every n in 1..@nodes.size { has_entry(lists, @cuts, @stride, @nodes[n]) } by {
-    comes_from_a_leaf(lists, self, n)
-  }
-
   @cuts[list] += @stride
+  proof other_entries_stand(lists, old self, list, @cuts)
   proof if (old self).is_fair(lists, before) {
     other_matches_stand(lists, old self, list, @cuts, before)
   }
@@ -83,6 +80,10 @@ pub fn Tournament.step<T>(edit self, lists: [[T]], before: fn(T, T) -> Bool) -> 
     invariant 1 <= node < @nodes.size and @nodes.size == 2 * lists.size
     invariant every i in 0..lists.size { is_entered(lists, @cuts, @stride, @nodes, i) }
     invariant every n in 1..lists.size { n == node / 2 or holds_a_child(@nodes, n) }
+    invariant every n in 1..@nodes.size {
+      is_above(n, node / 2) or has_entry(lists, @cuts, @stride, @nodes[n])
+    }
+
     invariant if (old self).is_fair(lists, before) {
       every n in 1..lists.size {
         is_above(n, node / 2) or is_won_fairly(lists, @cuts, @stride, @nodes, n, before)
@@ -98,14 +99,14 @@ pub fn Tournament.step<T>(edit self, lists: [[T]], before: fn(T, T) -> Bool) -> 
 
 pub fn Tournament.into_cuts(take self) -> List<Size> { @cuts }
 
-fn entrant<T>(lists: [[T]], cuts: [Size], stride: Int, list: Size) -> Size? {
+fn entrant<T>(lists: [[T]], cuts: [Size], stride: Size, list: Size) -> Size? {
   if stride <= lists[list].size - cuts[list] { list } else { none }
 }
 
 inline fn winner_of<T>(
   lists: [[T]],
   cuts: [Size],
-  stride: Int,
+  stride: Size,
   left: Size?,
   right: Size?,
   before: fn(T, T) -> Bool,

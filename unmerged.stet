@@ -132,6 +132,7 @@ pub fn rank_of<T>(lists: [[T]], at: Position, before: fn(T, T) -> Bool) -> Int? 
   var rank = 0
   spec var cuts: [Int] = []
   for list, items in lists {
+    invariant 0 <= rank <= item_count(lists[..list])
     invariant cuts.size == list and cuts.sum() == rank
     invariant every j in 0..list { is_cut_at(lists, j, cuts[j], at, before) }
 
@@ -161,6 +162,7 @@ pub fn rank_of_value<T>(lists: [[T]], value: T, before: fn(T, T) -> Bool) -> Int
   proof if are_sorted(lists + [[value]], before) { value_partitions(lists, value, before) }
   var rank = 0
   for done, items in lists {
+    invariant 0 <= rank <= item_count(lists[..done])
     invariant if are_sorted(lists + [[value]], before) {
       rank == lists[..done].sum(list => list.count(item => before(item, value)))
     }

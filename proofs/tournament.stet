@@ -136,6 +136,8 @@ spec fn is_won_fairly<T>(
 
 // `node` is on the way from `below` up to the root.
 spec fn is_above(node: Int, below: Int) -> Bool {
+  claim if result { node <= below }
+
   below >= 1 and (below == node or is_above(node, below / 2))
 }
 
@@ -218,7 +220,21 @@ proof fn parent_is_above(node: Int, below: Int) {
   if below > 1 { parent_is_above(node, below / 2) }
 }
 
-// So when its cut moves, only those matches have to be played again.
+// So when its cut moves, the lists in all the other nodes still have their entries.
+proof fn other_entries_stand<T>(lists: [[T]], tournament: Tournament, list: Int, moved: [Int]) {
+  require tournament.is_sound(lists), 0 <= list < lists.size
+  require moved.size == lists.size,
+    every i in 0..lists.size { i == list or moved[i] == tournament.cuts[i] }
+  claim every n in 1..tournament.nodes.size {
+    is_above(n, lists.size + list)
+      or has_entry(lists, moved, tournament.stride, tournament.nodes[n])
+  } by {
+    comes_from_a_leaf(lists, tournament, n)
+    plays_above_its_leaf(lists, tournament, n)
+  }
+}
+
+// And when its cut moves, only those matches have to be played again.
 proof fn other_matches_stand<T>(
   lists: [[T]],
   tournament: Tournament,
