@@ -2,11 +2,13 @@
 
 part proofs/search
 
+import ./bits { bits, fewer_bits }
 import ./cuts { fits, gaps_add_up, is_no_further, item_count, same_sum_same_cuts }
 import ./model {
   are_sorted, is_split, merge_counts, merge_moves_forward, merge_splits, merged_cuts,
   split_orders_all,
 }
+import ./position { goes_first }
 import ./tournament { Tournament, has_first_entry }
 
 // Returns the cuts that lie `count` items further along the merged order. The lists have to have
@@ -25,6 +27,8 @@ pub fn advance<T>(
   spec start = old cuts
   spec is_on_track = are_sorted(lists, before) and start == merged_cuts(lists, start.sum(), before)
   spec goal = merged_cuts(lists, start.sum() + count, before)
+  spec per_round = lists.size + 2 * lists.size * bits(lists.size)
+  claim goes_first.calls.size <= bits(count) * per_round
   claim if is_on_track { result == goal }
   claim fits(lists, result) and result.sum() == cuts.sum() + count and is_no_further(cuts, result)
 
@@ -33,7 +37,13 @@ pub fn advance<T>(
   // With powers of two, a round rereads half of the last round's items, and every search from the
   // start begins with the same ones, so many of them are still in the cache.
   var stride: Size = 1
-  while stride <= count / lists.size / 2 { stride *= 2 }
+  while stride <= count / lists.size / 2 {
+    invariant 1 <= stride <= count
+
+    stride *= 2
+  }
+
+  proof fewer_bits(stride, count)
 
   proof merge_counts(lists, start.sum() + count, before)
   proof merge_moves_forward(lists, start.sum(), start.sum() + count, before)
@@ -44,6 +54,8 @@ pub fn advance<T>(
     invariant fits(lists, moved) and is_no_further(start, moved)
     invariant moved.sum() + left == start.sum() + count
     invariant if is_on_track { is_no_further(moved, goal) }
+    invariant left <= 2 * lists.size * stride
+    invariant goes_first.calls.size + bits(stride) * per_round <= bits(count) * per_round
     decreases stride
 
     var tournament = Tournament(lists, moved, stride, before)
@@ -51,7 +63,12 @@ pub fn advance<T>(
     // If more than this many items are left to pass, some list has a whole stride of them. Its
     // entry lies before the final cut, and so does the winner, which comes no later.
     slack = lists.size * (stride - 1)
+    spec so_far = goes_first.calls.size
+    spec left_at_first = left
+    spec var steps = 0
     while left > slack {
+      invariant left + steps * stride == left_at_first and 0 <= steps <= 2 * lists.size
+      invariant goes_first.calls.size <= so_far + steps * bits(lists.size)
       invariant left >= 0 and tournament.is_sound(lists) and tournament.stride == stride
       invariant is_no_further(start, tournament.cuts)
       invariant tournament.cuts.sum() + left == start.sum() + count
@@ -65,6 +82,7 @@ pub fn advance<T>(
       }
 
       left -= stride
+      spec steps += 1
     }
 
     moved = tournament.into_cuts()

@@ -5,6 +5,7 @@
 
 part proofs/tournament
 
+import ./bits { bits, fewer_bits }
 import ./cuts { ends, fits, gaps_add_up, has_item, item_count }
 import ./model { are_sorted, precedes, precedes_chains }
 import ./position { Position, goes_first }
@@ -26,6 +27,7 @@ pub fn Tournament.new<T>(
   proved require fits(lists, cuts) and stride >= 1
   claim result.is_sound(lists) and result.cuts == cuts and result.stride == stride
   claim result.is_fair(lists, before)
+  claim goes_first.calls.size <= lists.size
 
   var nodes = List<Size?>.filled(2 * lists.size, none)
   for list, items in lists {
@@ -40,6 +42,8 @@ pub fn Tournament.new<T>(
   }
 
   for node in reverse 1..lists.size {
+    invariant goes_first.calls.size <= lists.size - node
+      or lists.size == 0 and goes_first.calls.size == 0
     invariant nodes.size == 2 * lists.size
     invariant every i in 0..lists.size { is_entered(lists, cuts, stride, nodes, i) }
     invariant every n in node..lists.size { holds_a_child(nodes, n) }
@@ -60,6 +64,7 @@ pub fn Tournament.step<T>(edit self, lists: [[T]], before: fn(T, T) -> Bool) -> 
   claim result.list < lists.size and result.index == (old @cuts)[result.list] + @stride - 1
   claim @cuts == (old @cuts).with_item_at(result.list, result.index + 1)
   claim @cuts.sum() == (old @cuts).sum() + @stride
+  claim goes_first.calls.size <= bits(lists.size)
   claim if (old self).is_fair(lists, before) { @is_fair(lists, before) }
   claim if (old self).is_fair(lists, before) and are_sorted(lists, before) {
     has_first_entry(lists, old @cuts, @stride, result.list, before)
@@ -75,8 +80,10 @@ pub fn Tournament.step<T>(edit self, lists: [[T]], before: fn(T, T) -> Bool) -> 
   }
 
   var node = lists.size + list
+  proof fewer_bits(node / 2, lists.size)
   @nodes[node] = entrant(lists, @cuts, @stride, list)
   while node > 1 {
+    invariant goes_first.calls.size + bits(node / 2) <= bits(lists.size)
     invariant 1 <= node < @nodes.size and @nodes.size == 2 * lists.size
     invariant every i in 0..lists.size { is_entered(lists, @cuts, @stride, @nodes, i) }
     invariant every n in 1..lists.size { n == node / 2 or holds_a_child(@nodes, n) }

@@ -12,6 +12,7 @@ pub module
 
 part proofs/unmerged
 
+import ./bits { bits }
 import ./cuts { ends, fits, has_item, is_no_further, item_count, same_sum_same_cuts }
 import ./model {
   are_merged_from, are_sorted, has_rank, is_split, least_is_next, order_is_valid, precedes,
@@ -42,6 +43,10 @@ pub fn cuts_at<T>(lists: [[T]], rank: Int, before: fn(T, T) -> Bool) -> List<Siz
   claim if result is some(cuts) and are_sorted(lists, before) {
     cuts == merged_cuts(lists, rank, before)
   }
+
+  // It never scans. Each call of `goes_first` compares two items, and nothing else reads any.
+  claim position.goes_first.calls.size
+    <= bits(rank) * (lists.size + 2 * lists.size * bits(lists.size))
 
   if rank < 0 or rank > total_size(lists) { return none }
   advance(lists, List.filled(lists.size, 0), rank, before)
