@@ -2,7 +2,7 @@
 // that the package calls it with, so these are those calls. `pairs` stands for any comparison at
 // all: `x` comes before `y` if it has `(x, y)`.
 
-import ./cuts { item_count }
+import ./cuts { is_no_further, item_count }
 import ./model { are_sorted, merge_moves_forward }
 import ./unmerged { Position, Share }
 
@@ -69,25 +69,23 @@ pub fn rank_of_value(lists: [[Int]], value: Int, pairs: Pairs) -> Int {
   unmerged.rank_of_value(lists, value, (x, y) => pairs.has((x, y)))
 }
 
-pub fn two_cuts(lists: [[Int]], earlier: Int, later: Int, pairs: Pairs) -> Bool {
-  cuts_move_forward(lists, earlier, later, (x, y) => pairs.has((x, y)))
+pub type TwoCuts = (List<Size>, List<Size>)
+
+pub fn two_cuts(lists: [[Int]], earlier: Int, later: Int, pairs: Pairs) -> TwoCuts? {
+  cuts_at_both(lists, earlier, later, (x, y) => pairs.has((x, y)))
 }
 
-// As the rank grows, no cut moves backward.
-fn cuts_move_forward(
+fn cuts_at_both(
   lists: [[Int]],
   earlier: Int,
   later: Int,
   before: fn(Int, Int) -> Bool,
-) -> Bool {
-  claim if are_sorted(lists, before) and 0 <= earlier <= later <= item_count(lists) { result }
-
-  first = unmerged.cuts_at(lists, earlier, before) else return false
-  second = unmerged.cuts_at(lists, later, before) else return false
-  proof if earlier <= later { merge_moves_forward(lists, earlier, later, before) }
-  for i, cut in first {
-    if second[i] < cut { return false }
+) -> TwoCuts? {
+  // As the rank grows, no cut moves backward.
+  claim if are_sorted(lists, before) and 0 <= earlier <= later <= item_count(lists) {
+    result is some(both) and is_no_further(both.0, both.1)
   }
 
-  true
+  proof if earlier <= later { merge_moves_forward(lists, earlier, later, before) }
+  (try unmerged.cuts_at(lists, earlier, before), try unmerged.cuts_at(lists, later, before))
 }
