@@ -3,7 +3,7 @@
 
 part proofs/model
 
-import ./cuts { ends, fits, gaps_add_up, has_item, is_no_further, item_count, same_sum_same_cuts }
+import ./cuts { fits, has_item, is_no_further, item_count, same_sum_same_cuts }
 
 // `before` is a valid order on the lists' items, and each list is sorted by it.
 pub spec fn are_sorted<T>(lists: [[T]], before: fn(T, T) -> Bool) -> Bool {

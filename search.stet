@@ -34,14 +34,10 @@ pub fn advance<T>(
 
   if count == 0 { return cuts }
 
-  // With powers of two, a round rereads half of the last round's items, and every search from the
-  // start begins with the same ones, so many of them are still in the cache.
+  // With powers of two, a round rereads half of the items of the one before, and every search from
+  // the start begins with the same ones, so many of them are still in the cache.
   var stride: Size = 1
-  while stride <= count / lists.size / 2 {
-    invariant 1 <= stride <= count
-
-    stride *= 2
-  }
+  while stride <= count / lists.size / 2 { stride *= 2 }
 
   proof fewer_bits(stride, count)
 
@@ -50,6 +46,7 @@ pub fn advance<T>(
   proof if is_on_track { merge_splits(lists, start.sum() + count, before) }
   var moved = cuts, left = count
   while left > 0 {
+    // The cuts have moved by all but `left` items, and have never gone past the goal.
     invariant left >= 0 and (left == 0 or stride >= 1)
     invariant fits(lists, moved) and is_no_further(start, moved)
     invariant moved.sum() + left == start.sum() + count
@@ -70,7 +67,6 @@ pub fn advance<T>(
       invariant left + steps * stride == left_at_first and 0 <= steps <= 2 * lists.size
       invariant goes_first.calls.size <= so_far + steps * bits(lists.size)
       invariant left >= 0 and tournament.is_sound(lists) and tournament.stride == stride
-      invariant is_no_further(start, tournament.cuts)
       invariant tournament.cuts.sum() + left == start.sum() + count
       invariant tournament.is_fair(lists, before)
       invariant if is_on_track { is_no_further(tournament.cuts, goal) }
@@ -85,6 +81,9 @@ pub fn advance<T>(
       spec steps += 1
     }
 
+    // A round takes at most 2k steps, and uses up one of the stride's bits.
+    prove steps * bits(lists.size) <= 2 * lists.size * bits(lists.size)
+    prove bits(stride) * per_round == bits(stride / 2) * per_round + per_round
     moved = tournament.into_cuts()
     stride /= 2
   }

@@ -36,7 +36,7 @@ pub fn Tournament.new<T>(
 
     nodes[lists.size + list] = entrant(lists, cuts, stride, list)
 
-    // These are the list's first and third entries. A search's last round has read the second.
+    // These are the list's first and third entries. The round before has read the second.
     items.prefetch(cuts[list] + stride - 1)
     items.prefetch(cuts[list] + 3 * stride - 1)
   }

@@ -15,8 +15,8 @@ part proofs/unmerged
 import ./bits { bits }
 import ./cuts { ends, fits, has_item, is_no_further, item_count, same_sum_same_cuts }
 import ./model {
-  are_merged_from, are_sorted, has_rank, is_split, least_is_next, order_is_valid, precedes,
-  precedes_chains, split_is_merged, stays_in_order, merge_counts, merged_cuts, merged_item,
+  are_merged_from, are_sorted, has_rank, least_is_next, merged_cuts, merged_item, precedes,
+  split_is_merged,
 }
 import ./position
 import ./search { advance }
@@ -207,6 +207,7 @@ pub fn shares<T>(lists: [[T]], count: Int, before: fn(T, T) -> Bool) -> List<Sha
   total = total_size(lists)
   var all = List<Share>(), start = 0, cuts = List<Size>.filled(lists.size, 0)
   for number in 0..count {
+    // The shares so far are even, and cover everything before `cuts`.
     invariant all.size == number and start == number * (total / count) + min(number, total % count)
     invariant fits(lists, cuts) and cuts.sum() == start
     invariant every i in 0..number { all[i].is_part_of(lists) }

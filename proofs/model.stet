@@ -33,14 +33,6 @@ pub spec fn is_split<T>(lists: [[T]], cuts: [Int], before: fn(T, T) -> Bool) -> 
   }
 }
 
-pub proof fn stays_in_order<T>(lists: [[T]], i: Int, p: Int, q: Int, before: fn(T, T) -> Bool) {
-  require are_sorted(lists, before), has_item(lists, i, p), has_item(lists, i, q), p <= q
-  claim not before(lists[i][q], lists[i][p])
-
-  unfold are_sorted(lists, before)
-  prove is_order_among(lists[i], lists[i], lists[i], before)
-}
-
 pub proof fn order_is_valid<T>(
   lists: [[T]],
   i: Int,
@@ -57,9 +49,6 @@ pub proof fn order_is_valid<T>(
   claim if before(lists[i][p], lists[k][r]) {
     before(lists[i][p], lists[j][q]) or before(lists[j][q], lists[k][r])
   }
-
-  unfold are_sorted(lists, before)
-  prove is_order_among(lists[i], lists[j], lists[k], before)
 }
 
 pub proof fn precedes_chains<T>(
@@ -79,14 +68,6 @@ pub proof fn precedes_chains<T>(
 
   if precedes(lists, i, p, j, q, before) and precedes(lists, j, q, k, r, before) {
     order_is_valid(lists, i, p, j, q, k, r, before)
-    order_is_valid(lists, k, r, j, q, i, p, before)
-    order_is_valid(lists, j, q, k, r, i, p, before)
-    order_is_valid(lists, i, p, k, r, j, q, before)
-    order_is_valid(lists, j, q, i, p, k, r, before)
-    order_is_valid(lists, k, r, i, p, j, q, before)
-    if i == j { stays_in_order(lists, i, p, q, before) }
-    if j == k { stays_in_order(lists, j, q, r, before) }
-    if i == k and r <= p { stays_in_order(lists, i, r, p, before) }
   }
 }
 
@@ -103,9 +84,6 @@ pub proof fn split_orders_all<T>(
   require are_sorted(lists, before), is_split(lists, cuts, before)
   require has_item(lists, i, p), has_item(lists, j, q), p < cuts[i], q >= cuts[j]
   claim precedes(lists, i, p, j, q, before)
-
-  precedes_chains(lists, i, p, i, cuts[i] - 1, j, cuts[j], before)
-  precedes_chains(lists, i, p, j, cuts[j], j, q, before)
 }
 
 pub proof fn next_list_is_least<T>(
@@ -122,12 +100,7 @@ pub proof fn next_list_is_least<T>(
   }
 
   last = count - 1
-  if j < last {
-    next_list_is_least(lists, cuts, last, j, before)
-    if next_list(lists, cuts, last, before) is some(best) {
-      precedes_chains(lists, last, cuts[last], best, cuts[best], j, cuts[j], before)
-    }
-  }
+  if j < last { next_list_is_least(lists, cuts, last, j, before) }
 }
 
 pub proof fn merge_counts<T>(lists: [[T]], rank: Int, before: fn(T, T) -> Bool) {
@@ -138,9 +111,6 @@ pub proof fn merge_counts<T>(lists: [[T]], rank: Int, before: fn(T, T) -> Bool) 
   }
 
   if rank > 0 { merge_counts(lists, rank - 1, before) }
-  cuts = merged_cuts(lists, rank, before)
-  prove cuts.sum() == rank
-  if next_list(lists, cuts, lists.size, before) is none { gaps_add_up(cuts, ends(lists), 0) }
 }
 
 pub proof fn merge_splits<T>(lists: [[T]], rank: Int, before: fn(T, T) -> Bool) {
@@ -210,7 +180,6 @@ pub proof fn split_is_merged<T>(lists: [[T]], cuts: [Int], before: fn(T, T) -> B
   require are_sorted(lists, before), is_split(lists, cuts, before)
   claim cuts.sum() >= 0 and cuts == merged_cuts(lists, cuts.sum(), before)
 
-  same_sum_same_cuts(cuts, ends(lists))
   merge_counts(lists, cuts.sum(), before)
   merge_splits(lists, cuts.sum(), before)
   goal = merged_cuts(lists, cuts.sum(), before)

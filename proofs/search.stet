@@ -18,6 +18,7 @@ proof fn winner_is_short_of_goal<T>(
   claim cuts[winner] + stride <= goal[winner]
 
   if cuts[winner] + stride > goal[winner] {
+    // An entry before the goal would precede the winner's, which is after it.
     prove every i in 0..lists.size { goal[i] - cuts[i] <= stride - 1 } by {
       split_orders_all(
         lists,

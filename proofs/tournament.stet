@@ -42,11 +42,8 @@ proof fn comes_from_a_leaf<T>(lists: [[T]], tournament: Tournament, node: Int) {
   }
 
   if node < lists.size {
-    prove holds_a_child(tournament.nodes, node)
     comes_from_a_leaf(lists, tournament, 2 * node)
     comes_from_a_leaf(lists, tournament, 2 * node + 1)
-  } else {
-    prove is_entered(lists, tournament.cuts, tournament.stride, tournament.nodes, node - lists.size)
   }
 }
 
@@ -54,10 +51,7 @@ proof fn reaches_the_root<T>(lists: [[T]], tournament: Tournament, node: Int) {
   require tournament.is_sound(lists), 1 <= node < tournament.nodes.size
   claim if tournament.nodes[node] is not none { tournament.nodes[1] is not none }
 
-  if node > 1 {
-    prove holds_a_child(tournament.nodes, node / 2)
-    reaches_the_root(lists, tournament, node / 2)
-  }
+  if node > 1 { reaches_the_root(lists, tournament, node / 2) }
 }
 
 proof fn root_has_an_entry<T>(lists: [[T]], tournament: Tournament) {
@@ -75,7 +69,6 @@ proof fn root_has_an_entry<T>(lists: [[T]], tournament: Tournament) {
   prove every i in 0..lists.size {
     if tournament.cuts[i] + tournament.stride <= lists[i].size { tournament.nodes[1] is not none }
   } by {
-    prove is_entered(lists, tournament.cuts, tournament.stride, tournament.nodes, i)
     reaches_the_root(lists, tournament, lists.size + i)
   }
 }
@@ -188,7 +181,6 @@ proof fn root_has_first_entry<T>(
       tournament.cuts[i] + tournament.stride > lists[i].size
         or beats(lists, tournament.cuts, tournament.stride, winner, i, before)
     } by {
-      prove is_entered(lists, tournament.cuts, tournament.stride, tournament.nodes, i)
       beats_all_below(lists, tournament, lists.size + i, before)
     }
   }
@@ -201,15 +193,12 @@ proof fn plays_above_its_leaf<T>(lists: [[T]], tournament: Tournament, node: Int
   claim if tournament.nodes[node] is some(list) { is_above(node, lists.size + list) }
 
   if node < lists.size {
-    prove holds_a_child(tournament.nodes, node)
     plays_above_its_leaf(lists, tournament, 2 * node)
     plays_above_its_leaf(lists, tournament, 2 * node + 1)
     if tournament.nodes[node] is some(list) {
       parent_is_above(2 * node, lists.size + list)
       parent_is_above(2 * node + 1, lists.size + list)
     }
-  } else {
-    prove is_entered(lists, tournament.cuts, tournament.stride, tournament.nodes, node - lists.size)
   }
 }
 
@@ -249,8 +238,6 @@ proof fn other_matches_stand<T>(
     is_above(n, (lists.size + list) / 2)
       or is_won_fairly(lists, moved, tournament.stride, tournament.nodes, n, before)
   } by {
-    prove holds_a_child(tournament.nodes, n)
-    prove is_won_fairly(lists, tournament.cuts, tournament.stride, tournament.nodes, n, before)
     plays_above_its_leaf(lists, tournament, 2 * n)
     plays_above_its_leaf(lists, tournament, 2 * n + 1)
     parent_is_above(2 * n, lists.size + list)

@@ -33,10 +33,7 @@ proof fn cuts_give_rank<T>(lists: [[T]], cuts: [Int], at: Position, before: fn(T
     }
   } by {
     prove is_cut_at(lists, i, cuts[i], at, before) and is_cut_at(lists, j, cuts[j], at, before)
-    precedes_chains(lists, i, cuts[i] - 1, at.list, at.index, j, cuts[j], before)
   }
-
-  prove is_split(lists, cuts, before)
 
   split_is_merged(lists, cuts, before)
   least_is_next(lists, cuts, at.list, before)
@@ -46,21 +43,9 @@ proof fn cuts_give_rank<T>(lists: [[T]], cuts: [Int], at: Position, before: fn(T
 proof fn value_partitions<T>(lists: [[T]], value: T, before: fn(T, T) -> Bool) {
   require are_sorted(lists + [[value]], before)
   claim every items in lists { items.is_partitioned(item => before(item, value)) }
-
-  all = lists + [[value]]
-  prove every i in 0..lists.size {
-    every q in 0..lists[i].size {
-      every p in 0..q { before(lists[i][p], value) or not before(lists[i][q], value) }
-    }
-  } by {
-    stays_in_order(all, i, p, q, before)
-    order_is_valid(all, i, q, i, p, lists.size, 0, before)
-  }
 }
 
 proof fn count_of_front<T>(items: [T], end: Int, passes: fn(T) -> Bool) {
   require 0 <= end <= items.size, items[..end].all(passes), not items[end..].any(passes)
   claim items.count(passes) == end
-
-  count_join(items[..end], items[end..], passes)
 }
