@@ -17,7 +17,7 @@ import ./tournament { Tournament, has_first_entry }
 // Each round takes strides for as long as it's sure not to overshoot, and then halves the stride.
 // With k lists, that's about k steps a round, for log2(count / k) rounds. Cuts only ever move
 // forward, so they stay in order and add up even if the lists aren't sorted.
-pub fn advance<T>(
+internal fn advance<T>(
   lists: [[T]],
   take cuts: List<Size>,
   count: Int,

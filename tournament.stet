@@ -18,7 +18,7 @@ import ./position { Position, goes_first }
 // Every call on one tournament has to pass the same lists and the same comparison.
 pub type Tournament { pub readonly cuts: List<Size>, pub readonly stride: Size, nodes: List<Size?> }
 
-pub fn Tournament.new<T>(
+internal fn Tournament.new<T>(
   lists: [[T]],
   take cuts: List<Size>,
   stride: Size,
@@ -58,7 +58,7 @@ pub fn Tournament.new<T>(
 
 // Moves one list's cut just past the winning entry, and returns where that entry is. Some list has
 // to have a whole stride left.
-pub fn Tournament.step<T>(edit self, lists: [[T]], before: fn(T, T) -> Bool) -> Position {
+internal fn Tournament.step<T>(edit self, lists: [[T]], before: fn(T, T) -> Bool) -> Position {
   proved require @is_sound(lists) and item_count(lists) - @cuts.sum() > lists.size * (@stride - 1)
   claim @is_sound(lists) and @stride == old @stride
   claim result.list < lists.size and result.index == (old @cuts)[result.list] + @stride - 1
@@ -104,7 +104,7 @@ pub fn Tournament.step<T>(edit self, lists: [[T]], before: fn(T, T) -> Bool) -> 
   Position { list, index: @cuts[list] - 1 }
 }
 
-pub fn Tournament.into_cuts(take self) -> List<Size> { @cuts }
+internal fn Tournament.into_cuts(take self) -> List<Size> { @cuts }
 
 fn entrant<T>(lists: [[T]], cuts: [Size], stride: Size, list: Size) -> Size? {
   if stride <= lists[list].size - cuts[list] { list } else { none }
