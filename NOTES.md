@@ -4,7 +4,7 @@
 - **Is "an item's overall rank" asked by its place or by its value?** Both are offered. Equal items
   have different ranks, so by value the answer is the rank of the first of them.
 - **What if a list isn't sorted?** Noticing would take a scan, which the spec forbids, so it isn't
-  checked. The order of the answers then means nothing, but rules 2 and 4 still hold.
+  checked. The order of the answers then means nothing, but rules 2, 4, 5 and 6 still hold.
 
 ## Rules that must always hold
 1. I get the same cuts, items, slices and ranks as if I had merged all the lists, with ties going to
@@ -14,3 +14,12 @@
 4. Every item goes to exactly one of my workers, and no worker gets two items more than another.
 5. Finding cuts never scans my lists. Doubling them adds only a little work.
 6. If I ask for something that isn't there, I'm told so, and never get a nearby answer instead.
+
+## Other rules
+- There are cuts at every rank from 0 to the total, including the total, but no item at the total.
+- A page that starts at the total is empty. One that starts past it, or has a negative start or
+  limit, is none.
+- If the shares can't all be equal, the earlier ones get the extra item. With more shares than items,
+  the last are empty. Asking for fewer than one share gives none.
+- A run of tied items may be split between two shares or two pages.
+- Empty lists are allowed, and so is having no lists.
