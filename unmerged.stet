@@ -10,9 +10,8 @@
 
 pub module
 
-part proofs/unmerged
-
 import ./bits { bits }
+import ./counting { count_ahead }
 import ./cuts { ends, fits, has_item, is_no_further, item_count, same_sum_same_cuts }
 import ./model {
   are_merged_from, are_sorted, has_rank, least_is_next, merged_cuts, merged_item, precedes,
@@ -129,58 +128,22 @@ pub fn page<T: Copy>(lists: [[T]], start: Int, limit: Int, before: fn(T, T) -> B
 // Returns the rank of the item at this position, or none if there's no item there.
 pub fn rank_of<T>(lists: [[T]], at: Position, before: fn(T, T) -> Bool) -> Int? {
   claim (result is not none) == has_item(lists, at.list, at.index)
-  claim if result is some(rank) and are_sorted(lists, before) {
+  tested claim if result is some(rank) and are_sorted(lists, before) {
     has_rank(lists, at.list, at.index, rank, before)
   }
 
   item = try (try lists.get(at.list)).get(at.index)
-  var rank = 0
-  spec var cuts: [Int] = []
-  for list, items in lists {
-    invariant 0 <= rank <= item_count(lists[..list])
-    invariant cuts.size == list and cuts.sum() == rank
-    invariant every j in 0..list { is_cut_at(lists, j, cuts[j], at, before) }
-
-    ahead = if list < at.list {
-      items.partition_point(other => not before(item, other))
-    } else if list > at.list {
-      items.partition_point(other => before(other, item))
-    } else {
-      at.index
-    }
-
-    rank += ahead
-    spec cuts += [ahead]
-  }
-
-  proof if are_sorted(lists, before) { cuts_give_rank(lists, cuts, at, before) }
-  rank
+  at.index + count_ahead(lists[..at.list], lists[at.list + 1..], item, before)
 }
 
 // Returns how many items come strictly before `value`, which needn't be in any list. That's the
 // rank of the first item that ties with it, or else of the first item after it.
 pub fn rank_of_value<T>(lists: [[T]], value: T, before: fn(T, T) -> Bool) -> Int {
-  claim if are_sorted(lists + [[value]], before) {
+  tested claim if are_sorted(lists + [[value]], before) {
     result == lists.sum(list => list.count(item => before(item, value)))
   }
 
-  proof if are_sorted(lists + [[value]], before) { value_partitions(lists, value, before) }
-  var rank = 0
-  for done, items in lists {
-    invariant 0 <= rank <= item_count(lists[..done])
-    invariant if are_sorted(lists + [[value]], before) {
-      rank == lists[..done].sum(list => list.count(item => before(item, value)))
-    }
-
-    ahead = items.partition_point(item => before(item, value))
-    proof if are_sorted(lists + [[value]], before) {
-      count_of_front(items, ahead, item => before(item, value))
-    }
-
-    rank += ahead
-  }
-
-  rank
+  count_ahead([], lists, value, before)
 }
 
 // One worker's part of the combined order: the items whose ranks are `start..end`. In list i, those
