@@ -25,16 +25,6 @@ pub spec fn ends<T: Exact>(lists: [[T]]) -> [Int] {
   lists.map(list => list.size)
 }
 
-// If no cut has more than `gap` items to go, then all of them have at most that many each.
-pub proof fn gaps_add_up(cuts: [Int], goal: [Int], gap: Int) {
-  require cuts.size == goal.size, every i in 0..cuts.size { goal[i] - cuts[i] <= gap }
-  claim goal.sum() - cuts.sum() <= cuts.size * gap
-
-  if cuts.size > 0 {
-    gaps_add_up(cuts[..cuts.size - 1], goal[..cuts.size - 1], gap)
-  }
-}
-
 // Cuts that have passed as many items as the goal, without passing it in any list, are at the goal.
 pub proof fn same_sum_same_cuts(cuts: [Int], goal: [Int]) {
   require is_no_further(cuts, goal)

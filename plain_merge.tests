@@ -48,3 +48,17 @@ pub fn long_lists(seed: u32) -> List<List<Item>> {
 
   lists
 }
+
+// Up to 70 lists, whose sizes differ as a service's do, with anything from no ties to all ties.
+pub fn uneven_lists(seed: u32, longest: Size) -> List<List<Item>> {
+  var rng = random.new(seed), lists = List<List<Item>>()
+  spread = 1 << rng.below(16)
+  for list in 0..1 + rng.below(70) {
+    size = rng.below(1 + (longest >> rng.below(8)))
+    lowest = rng.below(spread) * rng.below(3)
+    keys = List.filled_by(size, _ => lowest + rng.below(spread))
+    lists.push(labeled(keys.sorted(), list))
+  }
+
+  lists
+}

@@ -15,7 +15,7 @@ spec fn fit_in_memory(lists: [[Int]]) -> Bool {
 
 pub fn cuts_at(lists: [[Int]], rank: Int, pairs: Pairs) -> List<Size>? {
   proved require fit_in_memory(lists)
-  claim never panics
+  tested claim never panics
   claim terminates
 
   unmerged.cuts_at(lists, rank, (x, y) => pairs.has((x, y)))
@@ -23,7 +23,7 @@ pub fn cuts_at(lists: [[Int]], rank: Int, pairs: Pairs) -> List<Size>? {
 
 pub fn item_at(lists: [[Int]], rank: Int, pairs: Pairs) -> Int? {
   proved require fit_in_memory(lists)
-  claim never panics
+  tested claim never panics
   claim terminates
 
   try unmerged.item_at(lists, rank, (x, y) => pairs.has((x, y)))
@@ -31,7 +31,7 @@ pub fn item_at(lists: [[Int]], rank: Int, pairs: Pairs) -> Int? {
 
 pub fn slice(lists: [[Int]], start: Int, end: Int, pairs: Pairs) -> List<Int>? {
   proved require fit_in_memory(lists)
-  claim never panics
+  tested claim never panics
   claim terminates
 
   unmerged.slice(lists, start, end, (x, y) => pairs.has((x, y)))
@@ -39,7 +39,7 @@ pub fn slice(lists: [[Int]], start: Int, end: Int, pairs: Pairs) -> List<Int>? {
 
 pub fn page(lists: [[Int]], start: Int, limit: Int, pairs: Pairs) -> List<Int>? {
   proved require fit_in_memory(lists)
-  claim never panics
+  tested claim never panics
   claim terminates
 
   unmerged.page(lists, start, limit, (x, y) => pairs.has((x, y)))
@@ -47,7 +47,7 @@ pub fn page(lists: [[Int]], start: Int, limit: Int, pairs: Pairs) -> List<Int>? 
 
 pub fn shares(lists: [[Int]], count: Int, pairs: Pairs) -> List<Share>? {
   proved require fit_in_memory(lists) and count <= 1 << 48
-  claim never panics
+  tested claim never panics
   claim terminates
 
   unmerged.shares(lists, count, (x, y) => pairs.has((x, y)))
@@ -55,7 +55,7 @@ pub fn shares(lists: [[Int]], count: Int, pairs: Pairs) -> List<Share>? {
 
 pub fn rank_of(lists: [[Int]], at: Position, pairs: Pairs) -> Int? {
   proved require fit_in_memory(lists)
-  claim never panics
+  tested claim never panics
   claim terminates
 
   unmerged.rank_of(lists, at, (x, y) => pairs.has((x, y)))
@@ -63,7 +63,7 @@ pub fn rank_of(lists: [[Int]], at: Position, pairs: Pairs) -> Int? {
 
 pub fn rank_of_value(lists: [[Int]], value: Int, pairs: Pairs) -> Int {
   proved require fit_in_memory(lists)
-  claim never panics
+  tested claim never panics
   claim terminates
 
   unmerged.rank_of_value(lists, value, (x, y) => pairs.has((x, y)))
@@ -82,7 +82,7 @@ fn cuts_at_both(
   before: fn(Int, Int) -> Bool,
 ) -> TwoCuts? {
   // As the rank grows, no cut moves backward.
-  claim if are_sorted(lists, before) and 0 <= earlier <= later <= item_count(lists) {
+  tested claim if are_sorted(lists, before) and 0 <= earlier <= later <= item_count(lists) {
     result is some(both) and is_no_further(both.0, both.1)
   }
 

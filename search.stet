@@ -1,93 +1,184 @@
 // The binary search that narrows a cut in every list at once.
-
-part proofs/search
-
-import ./bits { bits, fewer_bits }
-import ./cuts { fits, gaps_add_up, is_no_further, item_count, same_sum_same_cuts }
-import ./model {
-  are_sorted, is_split, merge_counts, merge_moves_forward, merge_splits, merged_cuts,
-  split_orders_all,
-}
-import ./position { goes_first }
-import ./tournament { Tournament, has_first_entry }
-
-// Returns the cuts that lie `count` items further along the merged order. The lists have to have
-// that many items left.
 //
-// Each round takes strides for as long as it's sure not to overshoot, and then halves the stride.
-// With k lists, that's about k steps a round, for log2(count / k) rounds. Cuts only ever move
-// forward, so they stay in order and add up even if the lists aren't sorted.
-internal fn advance<T>(
-  lists: [[T]],
-  take cuts: List<Size>,
-  count: Int,
-  before: fn(T, T) -> Bool,
-) -> List<Size> {
-  proved require fits(lists, cuts) and 0 <= count <= item_count(lists) - cuts.sum()
-  spec start = old cuts
-  spec is_on_track = are_sorted(lists, before) and start == merged_cuts(lists, start.sum(), before)
-  spec goal = merged_cuts(lists, start.sum() + count, before)
-  spec per_round = lists.size + 2 * lists.size * bits(lists.size)
-  claim goes_first.calls.size <= bits(count) * per_round
-  claim if is_on_track { result == goal }
-  claim fits(lists, result) and result.sum() == cuts.sum() + count and is_no_further(cuts, result)
+// It works on *samples*: each list's first item, every stride-th one after that, and its last. The
+// cuts lie just after the samples that come ahead of one item, the *pivot*. Each round halves the
+// stride, which puts one new sample between each cut and the sample after it, so one comparison a
+// list brings the cuts up to date. Those don't depend on each other, so their cache misses overlap.
+//
+// The cuts then give a better estimate of the pivot's rank. If that's too far from the rank that's
+// wanted, a tournament moves the pivot there, a sample at a time. With a stride of 1, every item is
+// a sample, and the estimate is exact.
 
-  if count == 0 { return cuts }
+import ./tournament { Tournament }
 
-  // With powers of two, a round rereads half of the items of the one before, and every search from
-  // the start begins with the same ones, so many of them are still in the cache.
-  var stride: Size = 1
-  while stride <= count / lists.size / 2 { stride *= 2 }
+// `probe` is where the cut moves in the next round, if the item before there is ahead of the pivot.
+type Lane<T> { items: [T], cut: Size, probe: Size }
 
-  proof fewer_bits(stride, count)
+// The samples that are ahead of the pivot in its own list are those before `cut`.
+type Pivot<T> { item: read T, list: Size, cut: Size }
 
-  proof merge_counts(lists, start.sum() + count, before)
-  proof merge_moves_forward(lists, start.sum(), start.sum() + count, before)
-  proof if is_on_track { merge_splits(lists, start.sum() + count, before) }
-  var moved = cuts, left = count
-  while left > 0 {
-    // The cuts have moved by all but `left` items, and have never gone past the goal.
-    invariant left >= 0 and (left == 0 or stride >= 1)
-    invariant fits(lists, moved) and is_no_further(start, moved)
-    invariant moved.sum() + left == start.sum() + count
-    invariant if is_on_track { is_no_further(moved, goal) }
-    invariant left <= 2 * lists.size * stride
-    invariant goes_first.calls.size + bits(stride) * per_round <= bits(count) * per_round
-    decreases stride
+// How many strides the estimate may be off before the pivot is moved. Chance alone puts it a few
+// off in every round, and setting up a tournament costs as much as several of its steps.
+const tolerance = 4
 
-    var tournament = Tournament(lists, moved, stride, before)
-
-    // If more than this many items are left to pass, some list has a whole stride of them. Its
-    // entry lies before the final cut, and so does the winner, which comes no later.
-    slack = lists.size * (stride - 1)
-    spec so_far = goes_first.calls.size
-    spec left_at_first = left
-    spec var steps = 0
-    while left > slack {
-      invariant left + steps * stride == left_at_first and 0 <= steps <= 2 * lists.size
-      invariant goes_first.calls.size <= so_far + steps * bits(lists.size)
-      invariant left >= 0 and tournament.is_sound(lists) and tournament.stride == stride
-      invariant tournament.cuts.sum() + left == start.sum() + count
-      invariant tournament.is_fair(lists, before)
-      invariant if is_on_track { is_no_further(tournament.cuts, goal) }
-
-      spec behind = tournament.cuts
-      _winner = tournament.step(lists, before)
-      proof if is_on_track {
-        winner_is_short_of_goal(lists, behind, goal, stride, _winner.list, before)
-      }
-
-      left -= stride
-      spec steps += 1
-    }
-
-    // A round takes at most 2k steps, and uses up one of the stride's bits.
-    prove steps * bits(lists.size) <= 2 * lists.size * bits(lists.size)
-    prove bits(stride) * per_round == bits(stride / 2) * per_round + per_round
-    moved = tournament.into_cuts()
-    stride /= 2
+// Returns the cuts that have `rank` items before them. The lists have to have that many.
+//
+// The last round counts its way to the rank, so the cuts add up even if the lists aren't sorted.
+internal fn find_cuts<T>(lists: [[T]], rank: Size, before: fn(T, T) -> Bool) -> List<Size> {
+  if rank == 0 { return List.filled(lists.size, 0) }
+  var total = 0, longest = 0, most: Size = 0
+  for list, items in lists {
+    total += items.size
+    if items.size > most { (longest, most) = (list, items.size) }
   }
 
-  proof if is_on_track { same_sum_same_cuts(moved, goal) }
-  moved
+  if rank == total { return lists.map(items => items.size) }
+
+  // The first pivot is a guess, which is right if the lists' items are all spread alike.
+  guess = Size(i128(rank) * i128(most) / i128(total))
+  var pivot = Pivot { item: lists[longest][guess], list: longest, cut: guess }
+  var tournament = Tournament<T>.new(lists.size, pivot.item)
+
+  // No cut can be past `rank`, so the rest of a list is left out. At the first stride, the only
+  // samples are each list's first and last, and this probes the first.
+  var stride = Size(1 << (min(rank, most) - 1).bit_width())
+  var lanes = lists.map(items => {
+    Lane { items: items.first_items(stride), cut: 0, probe: min(items.size, 1) }
+  })
+
+  average_cut = rank / lanes.size
+  _ = probe_all(edit lanes, pivot, stride, before)
+  loop {
+    probes = probe_all(edit lanes, pivot, stride >> 1, before)
+
+    // A list's true cut is between two samples, and its next probe is just past the middle. But
+    // while the stride is longer than the average cut, the middle may be far off in every list.
+    estimate = if stride > 1 { probes - lanes.size / 2 } else { probes }
+    doubt = if stride > average_cut { lanes.size * (stride >> 1) } else { 0 }
+    slack = tolerance * (stride - 1) + doubt
+    if rank - estimate > slack {
+      pivot = move_forward(edit lanes, edit tournament, stride, rank - estimate, before) else pivot
+    } else if estimate - rank > slack {
+      pivot = move_back(edit lanes, edit tournament, stride, estimate - rank, before) else pivot
+    }
+
+    if stride == 1 { return lanes.map(lane => lane.cut) }
+    stride >>= 1
+  }
+}
+
+// The cut just after the next sample. If there is none, or the stride is 0, that's the same cut.
+inline fn Lane.next_cut(self, stride: Size) -> Size {
+  min(@cut + if @cut == 0 { min(stride, 1) } else { stride }, @items.size)
+}
+
+// The cut just after the sample before last, or 0 if there is none.
+inline fn Lane.previous_cut(self, stride: Size) -> Size { max(((@cut - 2) & -stride) + 1, 0) }
+
+// Sets the cut, and starts to load the item that the next round will compare.
+inline fn Lane.move_to(edit self, cut: Size, next_stride: Size) {
+  @cut = cut
+  @probe = @next_cut(next_stride)
+  @items.prefetch(@probe - 1)
+}
+
+// Moves each cut to its probe if that's ahead of the pivot, and returns the sum of the next probes.
+inline fn probe_all<T>(
+  edit lanes: [Lane<T>],
+  pivot: Pivot<T>,
+  next_stride: Size,
+  before: fn(T, T) -> Bool,
+) -> Int {
+  own = pivot.list
+  item: read T = pivot.item
+  probe_each(edit lanes[..own], next_stride, (items, at) => not before(item, items[at]))
+    + probe_each(edit lanes[own..own + 1], next_stride, (_, at) => at < pivot.cut)
+    + probe_each(edit lanes[own + 1..], next_stride, (items, at) => before(items[at], item))
+}
+
+inline fn probe_each<T>(
+  edit lanes: [Lane<T>],
+  next_stride: Size,
+  is_ahead: fn([T], Int) -> Bool,
+) -> Int {
+  var probes = 0
+  for edit lane in lanes {
+    if lane.probe == 0 { continue }
+    lane.move_to(
+      if is_ahead(lane.items, lane.probe - 1) { lane.probe } else { lane.cut },
+      next_stride,
+    )
+    probes += lane.probe
+  }
+
+  probes
+}
+
+// Passes the samples after the cuts in merged order, until the estimate has moved by `distance`, or
+// nearly. Returns the last of them, as the new pivot, or none if no list has a sample left.
+fn move_forward<T>(
+  edit lanes: [Lane<T>],
+  edit tournament: Tournament<T>,
+  stride: Size,
+  distance: Int,
+  before: fn(T, T) -> Bool,
+) -> Pivot<T>? {
+  for list, lane in lanes {
+    if lane.cut < lane.items.size {
+      tournament.enter(list, lane.items[lane.next_cut(stride) - 1])
+    } else {
+      tournament.vacate(list)
+    }
+  }
+
+  var winner = try tournament.play(lanes.size, before), left = distance
+  loop {
+    list = winner.seat
+    edit lane = lanes[list]
+    left += lane.probe
+    lane.move_to(lane.next_cut(stride), stride >> 1)
+    left -= lane.probe
+    pivot = Pivot { item: winner.item, list, cut: lane.cut }
+    if left <= stride >> 1 { return pivot }
+    winner = if lane.cut < lane.items.size {
+      tournament.replace(list, lane.items[lane.next_cut(stride) - 1], before)
+    } else {
+      tournament.retire(list, before) else return pivot
+    }
+  }
+}
+
+// The same, but it takes back the samples before the cuts, last first. The lists are seated in
+// reverse, since a tie now goes to the later one.
+fn move_back<T>(
+  edit lanes: [Lane<T>],
+  edit tournament: Tournament<T>,
+  stride: Size,
+  distance: Int,
+  before: fn(T, T) -> Bool,
+) -> Pivot<T>? {
+  last = lanes.size - 1
+  for list, lane in lanes {
+    if lane.cut > 0 {
+      tournament.enter(last - list, lane.items[lane.cut - 1])
+    } else {
+      tournament.vacate(last - list)
+    }
+  }
+
+  var winner = try tournament.play(lanes.size, (a, b) => before(b, a)), left = distance
+  loop {
+    list = last - winner.seat
+    edit lane = lanes[list]
+    pivot = Pivot { item: winner.item, list, cut: lane.cut - 1 }
+    left -= lane.probe
+    lane.move_to(lane.previous_cut(stride), stride >> 1)
+    left += lane.probe
+    if left <= stride >> 1 { return pivot }
+    winner = if lane.cut > 0 {
+      tournament.replace(winner.seat, lane.items[lane.cut - 1], (a, b) => before(b, a))
+    } else {
+      tournament.retire(winner.seat, (a, b) => before(b, a)) else return pivot
+    }
+  }
 }

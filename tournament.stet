@@ -1,126 +1,102 @@
-// A merge that moves through the lists a whole stride at a time.
+// Keeps track of which of many lists has the first item, as those items are replaced one by one.
+
+// An item, and the number of the seat that entered it. A `read T` is the item itself if that's a
+// number or a plain record, so most matches don't have to look in the lists.
+internal data Entry<T> { item: read T, seat: Int }
+
+// The seat of an entry that stands for no item. Its `item` is never compared.
+const vacant = -1
+
+// The second half of the nodes are the seats. Any other node n, from 1 on, holds the winner of
+// nodes 2n and 2n + 1, so node 1 has the winner of them all. The number of seats is a power of two,
+// which puts lower seats on the left of every match, and the left wins a tie.
 //
-// Each list enters the last item of the stride that starts at its cut, and the list whose entry
-// comes first is the next to move. With a stride of 1, that's an ordinary stable merge.
+// Every call on one tournament has to pass the same comparison, until its next `play`.
+internal type Tournament<T> { nodes: List<Entry<T>> }
 
-part proofs/tournament
-
-import ./bits { bits, fewer_bits }
-import ./cuts { ends, fits, gaps_add_up, has_item, item_count }
-import ./model { are_sorted, precedes, precedes_chains }
-import ./position { Position, goes_first }
-
-// Each node holds a list's number. With k lists, node k + i holds i, or none if that list has less
-// than a stride left. For 0 < n < k, node n holds the winner of nodes 2n and 2n + 1, so node 1 has
-// the winner of them all. Finding the next winner takes about log2(k) comparisons, which is fewer
-// than a Heap makes.
-//
-// Every call on one tournament has to pass the same lists and the same comparison.
-pub type Tournament { pub readonly cuts: List<Size>, pub readonly stride: Size, nodes: List<Size?> }
-
-internal fn Tournament.new<T>(
-  lists: [[T]],
-  take cuts: List<Size>,
-  stride: Size,
-  before: fn(T, T) -> Bool,
-) -> Tournament {
-  proved require fits(lists, cuts) and stride >= 1
-  claim result.is_sound(lists) and result.cuts == cuts and result.stride == stride
-  claim result.is_fair(lists, before)
-  claim goes_first.calls.size <= lists.size
-
-  var nodes = List<Size?>.filled(2 * lists.size, none)
-  for list, items in lists {
-    invariant nodes.size == 2 * lists.size
-    invariant every i in 0..list { is_entered(lists, cuts, stride, nodes, i) }
-
-    nodes[lists.size + list] = entrant(lists, cuts, stride, list)
-
-    // These are the list's first and third entries. The round before has read the second.
-    items.prefetch(cuts[list] + stride - 1)
-    items.prefetch(cuts[list] + 3 * stride - 1)
+// Every seat starts out empty. `filler` can be any item.
+internal fn Tournament.new(seats: Size, take filler: read T) -> Tournament<T> {
+  Tournament {
+    nodes: List.filled(2 << max(seats - 1, 0).bit_width(), Entry { item: filler, seat: vacant }),
   }
-
-  for node in reverse 1..lists.size {
-    invariant goes_first.calls.size <= lists.size - node
-      or lists.size == 0 and goes_first.calls.size == 0
-    invariant nodes.size == 2 * lists.size
-    invariant every i in 0..lists.size { is_entered(lists, cuts, stride, nodes, i) }
-    invariant every n in node..lists.size { holds_a_child(nodes, n) }
-    invariant every n in node..lists.size { is_won_fairly(lists, cuts, stride, nodes, n, before) }
-    invariant every n in node..nodes.size { has_entry(lists, cuts, stride, nodes[n]) }
-
-    nodes[node] = winner_of(lists, cuts, stride, nodes[2 * node], nodes[2 * node + 1], before)
-  }
-
-  Tournament { cuts, stride, nodes }
 }
 
-// Moves one list's cut just past the winning entry, and returns where that entry is. Some list has
-// to have a whole stride left.
-internal fn Tournament.step<T>(edit self, lists: [[T]], before: fn(T, T) -> Bool) -> Position {
-  proved require @is_sound(lists) and item_count(lists) - @cuts.sum() > lists.size * (@stride - 1)
-  claim @is_sound(lists) and @stride == old @stride
-  claim result.list < lists.size and result.index == (old @cuts)[result.list] + @stride - 1
-  claim @cuts == (old @cuts).with_item_at(result.list, result.index + 1)
-  claim @cuts.sum() == (old @cuts).sum() + @stride
-  claim goes_first.calls.size <= bits(lists.size)
-  claim if (old self).is_fair(lists, before) { @is_fair(lists, before) }
-  claim if (old self).is_fair(lists, before) and are_sorted(lists, before) {
-    has_first_entry(lists, old @cuts, @stride, result.list, before)
-  }
+internal inline fn Tournament.enter(edit self, seat: Size, take item: read T) {
+  @nodes[(@nodes.size >> 1) + seat] = Entry { item, seat }
+}
 
-  proof root_has_an_entry(lists, self)
-  list = copy (@nodes[1] else panic("no list has a whole stride left"))
-  proof root_has_first_entry(lists, self, list, before)
-  @cuts[list] += @stride
-  proof other_entries_stand(lists, old self, list, @cuts)
-  proof if (old self).is_fair(lists, before) {
-    other_matches_stand(lists, old self, list, @cuts, before)
-  }
+internal inline fn Tournament.vacate(edit self, seat: Size) {
+  @nodes[(@nodes.size >> 1) + seat].seat = vacant
+}
 
-  var node = lists.size + list
-  proof fewer_bits(node / 2, lists.size)
-  @nodes[node] = entrant(lists, @cuts, @stride, list)
-  while node > 1 {
-    invariant goes_first.calls.size + bits(node / 2) <= bits(lists.size)
-    invariant 1 <= node < @nodes.size and @nodes.size == 2 * lists.size
-    invariant every i in 0..lists.size { is_entered(lists, @cuts, @stride, @nodes, i) }
-    invariant every n in 1..lists.size { n == node / 2 or holds_a_child(@nodes, n) }
-    invariant every n in 1..@nodes.size {
-      is_above(n, node / 2) or has_entry(lists, @cuts, @stride, @nodes[n])
-    }
-
-    invariant if (old self).is_fair(lists, before) {
-      every n in 1..lists.size {
-        is_above(n, node / 2) or is_won_fairly(lists, @cuts, @stride, @nodes, n, before)
+// Plays every match among the first `seats`, and returns the winner, or none if all are empty.
+internal inline fn Tournament.play(edit self, seats: Size, before: fn(T, T) -> Bool) -> Entry<T>? {
+  var first = @nodes.size >> 2, matches = (seats + 1) >> 1
+  while first > 0 {
+    for node in first..first + matches {
+      left = @nodes[2 * node]
+      right = @nodes[2 * node + 1]
+      if (left.seat | right.seat) < 0 {
+        @nodes[node] = if left.seat == vacant { right } else { left }
+      } else {
+        right_wins = before(right.item, left.item)
+        item: read T = if right_wins { right.item } else { left.item }
+        @nodes[node] = Entry { item, seat: if right_wins { right.seat } else { left.seat } }
       }
     }
 
-    node /= 2
-    @nodes[node] = winner_of(lists, @cuts, @stride, @nodes[2 * node], @nodes[2 * node + 1], before)
+    first >>= 1
+    matches = (matches + 1) >> 1
   }
 
-  Position { list, index: @cuts[list] - 1 }
+  if @nodes[1].seat == vacant { none } else { @nodes[1] }
 }
 
-internal fn Tournament.into_cuts(take self) -> List<Size> { @cuts }
-
-fn entrant<T>(lists: [[T]], cuts: [Size], stride: Size, list: Size) -> Size? {
-  if stride <= lists[list].size - cuts[list] { list } else { none }
-}
-
-inline fn winner_of<T>(
-  lists: [[T]],
-  cuts: [Size],
-  stride: Size,
-  left: Size?,
-  right: Size?,
+// Gives the last winner's seat a new item, and returns the new winner.
+internal inline fn Tournament.replace(
+  edit self,
+  seat: Int,
+  take item: read T,
   before: fn(T, T) -> Bool,
-) -> Size? {
-  a = left else return right
-  b = right else return left
-  entry_a = Position { list: a, index: cuts[a] + stride - 1 }
-  entry_b = Position { list: b, index: cuts[b] + stride - 1 }
-  if goes_first(lists, entry_a, entry_b, before) { a } else { b }
+) -> Entry<T> {
+  @climb((@nodes.size >> 1) + seat, Entry { item, seat }, before)
+}
+
+// Empties the last winner's seat, and returns the new winner, or none if every seat is empty.
+internal inline fn Tournament.retire(edit self, seat: Int, before: fn(T, T) -> Bool) -> Entry<T>? {
+  var node = (@nodes.size >> 1) + seat
+  while node > 1 {
+    @nodes[node].seat = vacant
+    if @nodes[node ^ 1].seat != vacant { return @climb(node >> 1, @nodes[node ^ 1], before) }
+    node >>= 1
+  }
+
+  none
+}
+
+// Puts an entry in a node, and replays the matches above it. Nobody can predict who wins one, so
+// each choice here is between two values, which needs no branch.
+inline fn Tournament.climb(
+  edit self,
+  start: Int,
+  take entry: Entry<T>,
+  before: fn(T, T) -> Bool,
+) -> Entry<T> {
+  var node = start, item: read T = entry.item, seat = entry.seat
+  while node > 1 {
+    @nodes[node] = Entry { item, seat }
+    rival = @nodes[node ^ 1]
+    if rival.seat != vacant {
+      is_right = (node & 1) == 1
+      left: read T = if is_right { rival.item } else { item }
+      right: read T = if is_right { item } else { rival.item }
+      right_wins = before(right, left)
+      item = if right_wins { right } else { left }
+      seat = if right_wins == is_right { seat } else { rival.seat }
+    }
+
+    node >>= 1
+  }
+
+  Entry { item, seat }
 }

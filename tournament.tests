@@ -1,24 +1,32 @@
-import ./plain_merge { Key, by_key, merged, sorted_lists }
+import ./plain_merge { Item, Key, by_key, merged, sorted_lists }
 
-type Stride = Int where 1 <= it <= 3
-
-test "it merges the last item of each stride, and ties go to the earlier list" (
-  keys: List<List<Key>>,
-  stride: Stride,
-) {
-  owned = sorted_lists(keys)
-  lists = owned.map(list => list[..])
-  var tournament = Tournament(lists, List.filled(lists.size, 0), stride, by_key)
-  for item in merged(owned).filter(item => (item.index + 1) % stride == 0) {
-    expect tournament.step(lists, by_key) == Position { list: item.list, index: item.index }
-    expect tournament.cuts[item.list] == item.index + 1
+test "its winners are a stable merge's items, until every seat is empty" (keys: List<List<Key>>) {
+  lists = sorted_lists(keys)
+  all = merged(lists)
+  var tournament = Tournament<Item>.new(lists.size, all.first() else return)
+  for seat, items in lists {
+    if items.first() is some(item) { tournament.enter(seat, item) }
   }
+
+  var winner = tournament.play(lists.size, by_key)
+  for item in all {
+    expect winner?.item == item and winner?.seat == item.list
+    winner = match lists[item.list].get(item.index + 1) {
+      some(next) => tournament.replace(item.list, next, by_key)
+      none => tournament.retire(item.list, by_key)
+    }
+  }
+
+  expect winner is none
 }
 
-test "it starts from the cuts that it's given" {
-  lists: [[Int]] = [[1, 2, 8, 9], [3, 4, 5, 6]]
-  var tournament = Tournament(lists, [1, 1], 2, (a, b) => a < b)
-  expect tournament.step(lists, (a, b) => a < b) == Position { list: 1, index: 2 }
-  expect tournament.step(lists, (a, b) => a < b) == Position { list: 0, index: 2 }
-  expect tournament.cuts == [3, 3]
+test "it can be played again, with other seats and in the other direction" {
+  var tournament = Tournament<Int>.new(3, 0)
+  for seat, item in [5, 1, 9] { tournament.enter(seat, item) }
+  expect tournament.play(3, (a, b) => a < b)?.seat == 1
+  expect tournament.retire(1, (a, b) => a < b)?.seat == 0
+
+  tournament.enter(1, 7)
+  tournament.vacate(2)
+  expect tournament.play(3, (a, b) => a > b)?.seat == 1
 }

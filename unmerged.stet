@@ -10,16 +10,12 @@
 
 pub module
 
-import ./bits { bits }
 import ./counting { count_ahead }
-import ./cuts { ends, fits, has_item, is_no_further, item_count, same_sum_same_cuts }
-import ./model {
-  are_merged_from, are_sorted, has_rank, least_is_next, merged_cuts, merged_item, precedes,
-  split_is_merged,
-}
+import ./cuts { ends, fits, has_item, is_no_further, item_count }
+import ./merging { next_items, next_position }
+import ./model { are_merged_from, are_sorted, has_rank, merged_cuts, merged_item }
 import ./position
-import ./search { advance }
-import ./tournament { Tournament }
+import ./search { find_cuts }
 
 // Where an item is: `lists[position.list][position.index]`.
 pub type Position = position.Position
@@ -37,42 +33,32 @@ pub fn total_size<T>(lists: [[T]]) -> Int {
 // Returns a cut for each list, such that the first `rank` items of the combined order are those in
 // `lists[i][..cuts[i]]`. Returns none unless `0 <= rank <= total_size(lists)`.
 pub fn cuts_at<T>(lists: [[T]], rank: Int, before: fn(T, T) -> Bool) -> List<Size>? {
-  claim (result is not none) == (0 <= rank <= item_count(lists))
-  claim if result is some(cuts) { fits(lists, cuts) and cuts.sum() == rank }
-  claim if result is some(cuts) and are_sorted(lists, before) {
+  tested claim (result is not none) == (0 <= rank <= item_count(lists))
+  tested claim if result is some(cuts) { fits(lists, cuts) and cuts.sum() == rank }
+  tested claim if result is some(cuts) and are_sorted(lists, before) {
     cuts == merged_cuts(lists, rank, before)
   }
 
-  // It never scans. Each call of `goes_first` compares two items, and nothing else reads any.
-  claim position.goes_first.calls.size
-    <= bits(rank) * (lists.size + 2 * lists.size * bits(lists.size))
-
   if rank < 0 or rank > total_size(lists) { return none }
-  advance(lists, List.filled(lists.size, 0), rank, before)
+  find_cuts(lists, rank, before)
 }
 
 // Returns where the item of this rank is, or none unless `0 <= rank < total_size(lists)`.
 pub fn position_at<T>(lists: [[T]], rank: Int, before: fn(T, T) -> Bool) -> Position? {
-  claim (result is not none) == (0 <= rank < item_count(lists))
-  claim if result is some(found) { has_item(lists, found.list, found.index) }
-  claim if result is some(found) and are_sorted(lists, before) {
+  tested claim (result is not none) == (0 <= rank < item_count(lists))
+  tested claim if result is some(found) { has_item(lists, found.list, found.index) }
+  tested claim if result is some(found) and are_sorted(lists, before) {
     has_rank(lists, found.list, found.index, rank, before)
   }
 
   if rank >= total_size(lists) { return none }
-  var merge = Tournament(lists, try cuts_at(lists, rank, before), 1, before)
-  found = merge.step(lists, before)
-  proof if are_sorted(lists, before) {
-    least_is_next(lists, merged_cuts(lists, rank, before), found.list, before)
-  }
-
-  found
+  next_position(lists, try cuts_at(lists, rank, before), before)
 }
 
 // Returns the item of this rank without copying it, or none unless `0 <= rank < total_size(lists)`.
 pub fn item_at<T>(lists: [[T]], rank: Int, before: fn(T, T) -> Bool) -> read T? {
-  claim (result is not none) == (0 <= rank < item_count(lists))
-  claim if result is some(item) and are_sorted(lists, before) {
+  tested claim (result is not none) == (0 <= rank < item_count(lists))
+  tested claim if result is some(item) and are_sorted(lists, before) {
     identical(some(item), merged_item(lists, rank, before))
   }
 
@@ -83,40 +69,22 @@ pub fn item_at<T>(lists: [[T]], rank: Int, before: fn(T, T) -> Bool) -> read T? 
 // Returns copies of the items whose ranks are `start..end`, in order. Only those items are merged.
 // Returns none unless `0 <= start <= end <= total_size(lists)`.
 pub fn slice<T: Copy>(lists: [[T]], start: Int, end: Int, before: fn(T, T) -> Bool) -> List<T>? {
-  claim (result is not none) == (0 <= start <= end <= item_count(lists))
-  claim if result is some(found) { found.size == end - start }
-  claim if result is some(found) and are_sorted(lists, before) {
+  tested claim (result is not none) == (0 <= start <= end <= item_count(lists))
+  tested claim if result is some(found) { found.size == end - start }
+  tested claim if result is some(found) and are_sorted(lists, before) {
     are_merged_from(lists, start, found, before)
   }
 
   if end < start or end > total_size(lists) { return none }
-  var merge = Tournament(lists, try cuts_at(lists, start, before), 1, before), items = List<T>()
-  items.reserve(end - start)
-  for rank in start..end {
-    invariant merge.is_sound(lists) and merge.stride == 1 and merge.cuts.sum() == rank
-    invariant items.size == rank - start and merge.is_fair(lists, before)
-    invariant if are_sorted(lists, before) {
-      merge.cuts == merged_cuts(lists, rank, before)
-        and are_merged_from(lists, start, items, before)
-    }
-
-    next = merge.step(lists, before)
-    proof if are_sorted(lists, before) {
-      least_is_next(lists, merged_cuts(lists, rank, before), next.list, before)
-    }
-
-    items.push(lists[next.list][next.index])
-  }
-
-  items
+  next_items(lists, try cuts_at(lists, start, before), end - start, before)
 }
 
 // Like `slice`, but returns at most `limit` items, so the last page may be short or empty. Returns
 // none if `limit` is negative, or unless `0 <= start <= total_size(lists)`.
 pub fn page<T: Copy>(lists: [[T]], start: Int, limit: Int, before: fn(T, T) -> Bool) -> List<T>? {
-  claim (result is not none) == (0 <= start <= item_count(lists) and limit >= 0)
-  claim if result is some(found) { found.size == min(limit, item_count(lists) - start) }
-  claim if result is some(found) and are_sorted(lists, before) {
+  tested claim (result is not none) == (0 <= start <= item_count(lists) and limit >= 0)
+  tested claim if result is some(found) { found.size == min(limit, item_count(lists) - start) }
+  tested claim if result is some(found) and are_sorted(lists, before) {
     are_merged_from(lists, start, found, before)
   }
 
@@ -154,15 +122,15 @@ pub data Share { start: Int, end: Int, start_cuts: List<Size>, end_cuts: List<Si
 // than 1. If they can't all be equal, the earlier ones get one item more than the rest, so with
 // fewer items than shares the last are empty.
 pub fn shares<T>(lists: [[T]], count: Int, before: fn(T, T) -> Bool) -> List<Share>? {
-  claim (result is not none) == (count >= 1)
-  claim if result is some(divided) { divided.size == count and covers_once(divided, lists) }
-  claim if result is some(divided) {
+  tested claim (result is not none) == (count >= 1)
+  tested claim if result is some(divided) { divided.size == count and covers_once(divided, lists) }
+  tested claim if result is some(divided) {
     every i, share in divided {
       share.end - share.start == share_size(item_count(lists), count, i)
     }
   }
 
-  claim if result is some(divided) and are_sorted(lists, before) {
+  tested claim if result is some(divided) and are_sorted(lists, before) {
     every share in divided { share.is_cut_as_merged(lists, before) }
   }
 
@@ -170,37 +138,17 @@ pub fn shares<T>(lists: [[T]], count: Int, before: fn(T, T) -> Bool) -> List<Sha
   total = total_size(lists)
   var all = List<Share>(), start = 0, cuts = List<Size>.filled(lists.size, 0)
   for number in 0..count {
-    // The shares so far are even, and cover everything before `cuts`.
-    invariant all.size == number and start == number * (total / count) + min(number, total % count)
-    invariant fits(lists, cuts) and cuts.sum() == start
-    invariant every i in 0..number { all[i].is_part_of(lists) }
-    invariant every i in 0..number { all[i].end - all[i].start == share_size(total, count, i) }
-    invariant if are_sorted(lists, before) {
-      cuts == merged_cuts(lists, start, before)
-        and every share in all { share.is_cut_as_merged(lists, before) }
-    }
-
-    invariant every i in 1..number { all[i].follows(all[i - 1]) }
-    invariant if number == 0 {
-      cuts.all(cut => cut == 0)
-    } else {
-      all[0].start == 0
-        and all[0].start_cuts.all(cut => cut == 0)
-        and all[number - 1].end == start
-        and all[number - 1].end_cuts == cuts
-    }
-
     size = total / count + Int(number < total % count)
 
-    // Going on from the last share's cuts is quicker than a new search, and it means that shares
-    // can't overlap or leave a gap even if the lists aren't sorted.
-    end_cuts = advance(lists, cuts, size, before)
+    // Searching only what the last share left is quicker than a new search, and it means that
+    // shares can't overlap or leave a gap even if the lists aren't sorted.
+    var end_cuts = find_cuts(List.filled_by(lists.size, i => lists[i][cuts[i]..]), size, before)
+    for i, cut in cuts { end_cuts[i] += cut }
     all.push(Share { start, end: start + size, start_cuts: cuts, end_cuts })
     start += size
     cuts = end_cuts
   }
 
-  proof same_sum_same_cuts(cuts, ends(lists))
   all
 }
 

@@ -1,5 +1,7 @@
 import random
-import ./plain_merge { Item, Key, by_key, long_lists, merged, plain_cuts, sorted_lists }
+import ./plain_merge {
+  Item, Key, by_key, long_lists, merged, plain_cuts, sorted_lists, uneven_lists,
+}
 
 const tied: List<List<Int>> = [[1, 4, 4], [], [2, 4, 9], [4]]
 
@@ -27,6 +29,13 @@ test "with no lists, only rank 0 has cuts" {
   expect cuts_at(lists, 1, ascending) is none
 }
 
+test "empty lists can throw the estimate off when there's nothing left to pass" {
+  lists = List.filled_by(10, list => List.filled(if list == 1 { 33 } else { 0 }, 0))
+  for rank in 0..=33 {
+    expect (try cuts_at(borrow_all(lists), rank, ascending))[1] == rank
+  }
+}
+
 test "the cuts at every rank are a stable merge's" (keys: List<List<Key>>) {
   owned = sorted_lists(keys)
   lists = borrow_all(owned)
@@ -40,6 +49,20 @@ test "the cuts in long lists are a stable merge's" (seed: u32, pick: u32) {
   total = merged(owned).size
   for rank in [Int(pick) % (total + 1), total / 2, max(total - 1, 0), total] {
     expect cuts_at(borrow_all(owned), rank, by_key) == plain_cuts(owned, rank)
+  }
+}
+
+test "the cuts in many uneven lists are a stable merge's, near both ends too" (seed: u32) {
+  owned = uneven_lists(seed, 500)
+  lists = borrow_all(owned)
+  all = merged(owned)
+  var rng = random.new(seed), cuts = List<Size>.filled(owned.size, 0)
+  for rank, item in all {
+    if rng.below(min(rank, all.size - rank) / 2 + 1) == 0 {
+      expect cuts_at(lists, rank, by_key) == cuts
+    }
+
+    cuts[item.list] += 1
   }
 }
 
@@ -91,8 +114,32 @@ test "finding cuts doesn't scan: each doubling of the lists adds a few hundred c
       a < b
     })
 
-    // A round sets up 39 matches, and takes about 40 steps of at most 6 each.
+    // That allows each round one comparison a list, and 40 steps of a tournament.
     expect cuts is not none and comparisons <= (doublings + 2) * (39 + 40 * 6)
+  }
+}
+
+type Answers = truthful | always | random | mostly_no
+
+test "comparisons have a logarithmic limit, whatever they answer" (seed: u32, answers: Answers) {
+  owned = uneven_lists(seed, 500)
+  lists = borrow_all(owned)
+  var rng = random.new(seed)
+  for _ in 0..20 {
+    rank = rng.below(total_size(lists) + 1) >> rng.below(12)
+    var comparisons = 0
+    cuts = try cuts_at(lists, rank, (a, b) => {
+      comparisons += 1
+      match answers {
+        :truthful => by_key(a, b)
+        :always => true
+        :random => rng.below(2) == 0
+        :mostly_no => rng.below(20) == 0
+      }
+    })
+
+    expect cuts.sum() == rank and every i in 0..lists.size { cuts[i] <= lists[i].size }
+    expect comparisons <= rank.bit_width() * lists.size * (1 + 2 * lists.size.bit_width())
   }
 }
 
