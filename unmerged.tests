@@ -206,6 +206,13 @@ test "a slice or a page is that part of a stable merge" (seed: u32, a: u32, b: u
   expect page(lists, start, 25, by_key) == copy all[start..].first_items(25)
 }
 
+test "a slice of several batches is that part of a stable merge" {
+  owned = uneven_lists(u32(each(0..12)), 6000)
+  all = merged(owned)
+  start = all.size / 7
+  expect slice(borrow_all(owned), start, all.size, by_key) == copy all[start..]
+}
+
 data Shard { names: List<Text> }
 
 test "lists can be fields of other values, hold text, and run from high to low" {
