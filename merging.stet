@@ -1,18 +1,32 @@
 // Merges the items that come after some cuts.
 
+import ./cascade { Run, buffer_size, merge_runs }
 import ./position { Position }
+import ./search { find_later_cuts }
 import ./tournament { Tournament }
 
-// Items are merged as borrows, and then copied this many at a time. Copying one that owns memory
-// often misses the cache, and in a loop of its own, those misses overlap.
-const batch_size = 8192
+// Items are merged as borrows, and then copied about this many at a time. Copying one that owns
+// memory often misses the cache, and in a loop of its own, those misses overlap.
+const usual_batch = 8192
+
+// A cascade has to search for its runs and set up each merge, so it needs this many items a list.
+const cascade_items_per_list = 32
+
+// A tournament is quicker than a cascade if it takes this many tied items in an average turn. It
+// merges the first few items of a batch, which shows whether it does.
+const long_turn = 3
+const trial_size = 256
+
+// A list of borrows has to start out with something in it.
+fn any_item<T>(lists: [[T]]) -> read T {
+  (lists.first_where(items => not items.is_empty()) else panic("there is an item"))[0]
+}
 
 // Seats each list's first item after its cut. There has to be one.
 fn tournament_at<T>(lists: [[T]], cuts: [Size]) -> Tournament<T> {
   from lists
 
-  filled = lists.first_where(items => not items.is_empty()) else panic("there is an item")
-  var tournament = Tournament<T>.new(lists.size, filled[0])
+  var tournament = Tournament<T>.new(lists.size, any_item(lists))
   for list, items in lists {
     if cuts[list] < items.size { tournament.enter(list, items[cuts[list]]) }
     items.prefetch(cuts[list] + 2)
@@ -38,27 +52,65 @@ internal fn next_items<T: Copy>(
   var merged = List<T>()
   if count == 0 { return merged }
   merged.reserve_exact(count)
-  filled = lists.first_where(items => not items.is_empty()) else panic("there is an item")
-  var batch = List<read T>.filled(min(count, batch_size), filled[0])
+
+  // Each batch begins with a look at every list, so with very many lists it has to be longer.
+  batch_size = min(count, max(usual_batch, 4 * lists.size))
+  shortest_cascade = trial_size + cascade_items_per_list * lists.size
+  room = if batch_size < shortest_cascade { batch_size } else { buffer_size(batch_size) }
+  var buffer = List<read T>.filled(room, any_item(lists))
   while merged.size < count {
     size = min(count - merged.size, batch_size)
-    merge_by_tournament(lists, edit cuts, edit batch[..size], before)
-    for item in batch[..size] { merged.push(item) }
+    if size < shortest_cascade {
+      _ = merge_by_tournament(lists, edit cuts, edit buffer[..size], before)
+    } else {
+      turns = merge_by_tournament(lists, edit cuts, edit buffer[..trial_size], before)
+      if turns * long_turn <= trial_size {
+        _ = merge_by_tournament(lists, edit cuts, edit buffer[trial_size..size], before)
+      } else {
+        merge_by_cascade(lists, edit cuts, size - trial_size, edit buffer[trial_size..], before)
+      }
+    }
+
+    for item in buffer[..size] { merged.push(item) }
   }
 
   merged
 }
 
-// Fills `out` with the next items after the cuts, and moves the cuts past them.
+// Puts the next `count` items at the start of `buffer`, and moves the cuts past them.
+fn merge_by_cascade<T>(
+  lists: [[T]],
+  edit cuts: [Size],
+  count: Size,
+  edit buffer: [read T],
+  before: fn(T, T) -> Bool,
+) {
+  from lists
+
+  var runs = List<Run>()
+  runs.reserve(lists.size)
+  for list, end in find_later_cuts(lists, cuts, count, before) {
+    if end > cuts[list] {
+      runs.push(Run { list, start: cuts[list], size: end - cuts[list] })
+    }
+
+    cuts[list] = end
+  }
+
+  merge_runs(lists, runs, count, edit buffer, 0, count, before)
+}
+
+// Fills `out` with the next items after the cuts, and moves the cuts past them. Returns how many
+// turns that took, where a turn takes one list's items for as long as they tie.
 fn merge_by_tournament<T>(
   lists: [[T]],
   edit cuts: [Size],
   edit out: [read T],
   before: fn(T, T) -> Bool,
-) {
+) -> Int {
   from lists
 
-  var tournament = tournament_at(lists, cuts), done: Size = 0
+  var tournament = tournament_at(lists, cuts), done: Size = 0, turns = 0
   var winner = tournament.play(lists.size, before) else panic("there is an item")
   loop {
     list = winner.seat
@@ -75,7 +127,8 @@ fn merge_by_tournament<T>(
     }
 
     cuts[list] = cut
-    if done == out.size { return }
+    turns += 1
+    if done == out.size { return turns }
     items.prefetch(cut + 3)
     winner = if cut < items.size {
       tournament.replace(list, items[cut], before)

@@ -67,6 +67,19 @@ internal fn find_cuts<T>(lists: [[T]], rank: Size, before: fn(T, T) -> Bool) -> 
   }
 }
 
+// Returns the cuts that lie `count` items past these. The lists have to have that many left. It
+// only searches those, so no cut moves backward even if the lists aren't sorted.
+internal fn find_later_cuts<T>(
+  lists: [[T]],
+  cuts: [Size],
+  count: Size,
+  before: fn(T, T) -> Bool,
+) -> List<Size> {
+  var later = find_cuts(List.filled_by(lists.size, i => lists[i][cuts[i]..]), count, before)
+  for i, cut in cuts { later[i] += cut }
+  later
+}
+
 // The cut just after the next sample. If there is none, or the stride is 0, that's the same cut.
 inline fn Lane.next_cut(self, stride: Size) -> Size {
   min(@cut + if @cut == 0 { min(stride, 1) } else { stride }, @items.size)

@@ -15,7 +15,7 @@ import ./cuts { ends, fits, has_item, is_no_further, item_count }
 import ./merging { next_items, next_position }
 import ./model { are_merged_from, are_sorted, has_rank, merged_cuts, merged_item }
 import ./position
-import ./search { find_cuts }
+import ./search { find_cuts, find_later_cuts }
 
 // Where an item is: `lists[position.list][position.index]`.
 pub type Position = position.Position
@@ -140,10 +140,9 @@ pub fn shares<T>(lists: [[T]], count: Int, before: fn(T, T) -> Bool) -> List<Sha
   for number in 0..count {
     size = total / count + Int(number < total % count)
 
-    // Searching only what the last share left is quicker than a new search, and it means that
-    // shares can't overlap or leave a gap even if the lists aren't sorted.
-    var end_cuts = find_cuts(List.filled_by(lists.size, i => lists[i][cuts[i]..]), size, before)
-    for i, cut in cuts { end_cuts[i] += cut }
+    // Going on from the last share's cuts is quicker than a new search, and it means that shares
+    // can't overlap or leave a gap even if the lists aren't sorted.
+    end_cuts = find_later_cuts(lists, cuts, size, before)
     all.push(Share { start, end: start + size, start_cuts: cuts, end_cuts })
     start += size
     cuts = end_cuts

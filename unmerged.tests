@@ -213,6 +213,19 @@ test "a slice of several batches is that part of a stable merge" {
   expect slice(borrow_all(owned), start, all.size, by_key) == copy all[start..]
 }
 
+test "a long slice of unsorted lists has each item once, whatever the comparison answers" {
+  seed = each(0..6)
+  var rng = random.new(u32(seed)), next = 0
+  owned = List.filled_by(2 + seed, _ => List.filled_by(rng.below(6000), _ => {
+    next += 1
+    next
+  }))
+
+  // Mostly true answers make short turns, which is when a cascade is used.
+  items = try slice(borrow_all(owned), 0, next, (_, _) => rng.below(2 + seed) > 0)
+  expect items.sorted() == owned.flatten()
+}
+
 data Shard { names: List<Text> }
 
 test "lists can be fields of other values, hold text, and run from high to low" {
