@@ -1,9 +1,9 @@
 // The binary search that narrows a cut in every list at once.
 //
-// It works on *samples*: each list's first item, every stride-th one after that, and its last. The
-// cuts lie just after the samples that come ahead of one item, the *pivot*. Each round halves the
-// stride, which puts one new sample between each cut and the sample after it, so one comparison a
-// list brings the cuts up to date. Those don't depend on each other, so their cache misses overlap.
+// It works on *samples*, which are a stride apart, and include each list's first and last item. In
+// every list, the items before the cut come ahead of one item, the *pivot*, and the next sample
+// doesn't. Each round halves the stride, so one comparison a list brings the cuts up to date. Those
+// comparisons don't depend on each other, so their cache misses overlap.
 //
 // The cuts then give a better estimate of the pivot's rank. If that's too far from the rank that's
 // wanted, a tournament moves the pivot there, a sample at a time. With a stride of 1, every item is
@@ -20,6 +20,11 @@ type Pivot<T> { item: read T, list: Size, cut: Size }
 // How many strides the estimate may be off before the pivot is moved. Chance alone puts it a few
 // off in every round, and setting up a tournament costs as much as several of its steps.
 const tolerance = 4
+
+// A stride is this number's leading bits, plus one, since powers of two would crowd the samples
+// into a few of the cache's sets. Every search uses the same ones, so the first rounds hit the
+// cache.
+const stride_bits = 0xf1_d7a9_c4e6_b35a
 
 // Returns the cuts that have `rank` items before them. The lists have to have that many.
 //
@@ -41,7 +46,7 @@ internal fn find_cuts<T>(lists: [[T]], rank: Size, before: fn(T, T) -> Bool) -> 
 
   // No cut can be past `rank`, so the rest of a list is left out. At the first stride, the only
   // samples are each list's first and last, and this probes the first.
-  var stride = Size(1 << (min(rank, most) - 1).bit_width())
+  var stride = stride_covering(min(rank, most))
   var lanes = lists.map(items => {
     Lane { items: items.first_items(stride), cut: 0, probe: min(items.size, 1) }
   })
@@ -49,7 +54,7 @@ internal fn find_cuts<T>(lists: [[T]], rank: Size, before: fn(T, T) -> Bool) -> 
   average_cut = rank / lanes.size
   _ = probe_all(edit lanes, pivot, stride, before)
   loop {
-    probes = probe_all(edit lanes, pivot, stride >> 1, before)
+    probes = probe_all(edit lanes, pivot, halved(stride), before)
 
     // A list's true cut is between two samples, and its next probe is just past the middle. But
     // while the stride is longer than the average cut, the middle may be far off in every list.
@@ -63,7 +68,7 @@ internal fn find_cuts<T>(lists: [[T]], rank: Size, before: fn(T, T) -> Bool) -> 
     }
 
     if stride == 1 { return lanes.map(lane => lane.cut) }
-    stride >>= 1
+    stride = halved(stride)
   }
 }
 
@@ -80,19 +85,40 @@ internal fn find_later_cuts<T>(
   later
 }
 
+// The shortest stride that's at least `size`.
+fn stride_covering(size: Size) -> Size {
+  shift = stride_bits.bit_width() - (size - 1).bit_width()
+  stride = (stride_bits >> shift) + 1
+  if stride >= size { stride } else { (stride_bits >> (shift - 1)) + 1 }
+}
+
+// The next round's stride, which is 0 after the last round.
+fn halved(stride: Size) -> Size {
+  if stride > 1 { (stride + 1) >> 1 } else { 0 }
+}
+
 // The cut just after the next sample. If there is none, or the stride is 0, that's the same cut.
 inline fn Lane.next_cut(self, stride: Size) -> Size {
   min(@cut + if @cut == 0 { min(stride, 1) } else { stride }, @items.size)
 }
 
-// The cut just after the sample before last, or 0 if there is none.
-inline fn Lane.previous_cut(self, stride: Size) -> Size { max(((@cut - 2) & -stride) + 1, 0) }
+// The cut a stride earlier. It stops after the first item, which is always a sample.
+inline fn Lane.previous_cut(self, stride: Size) -> Size {
+  if @cut > 1 { max(@cut - stride, 1) } else { 0 }
+}
 
 // Sets the cut, and starts to load the item that the next round will compare.
 inline fn Lane.move_to(edit self, cut: Size, next_stride: Size) {
   @cut = cut
   @probe = @next_cut(next_stride)
   @items.prefetch(@probe - 1)
+}
+
+// Starts to load what would be needed if the cut moved by `step`: the next round's probe, and the
+// list's next entry in the tournament, which is just before `reach` items past the new cut.
+inline fn Lane.prefetch_step(self, step: Int, reach: Size) {
+  @items.prefetch(@cut + step + reach - 1)
+  @items.prefetch(@probe + step - 1)
 }
 
 // Moves each cut to its probe if that's ahead of the pivot, and returns the sum of the next probes.
@@ -117,10 +143,8 @@ inline fn probe_each<T>(
   var probes = 0
   for edit lane in lanes {
     if lane.probe == 0 { continue }
-    lane.move_to(
-      if is_ahead(lane.items, lane.probe - 1) { lane.probe } else { lane.cut },
-      next_stride,
-    )
+    cut = if is_ahead(lane.items, lane.probe - 1) { lane.probe } else { lane.cut }
+    lane.move_to(cut, next_stride)
     probes += lane.probe
   }
 
@@ -144,12 +168,14 @@ fn move_forward<T>(
     }
   }
 
+  next_stride = halved(stride)
   var winner = try tournament.play(lanes.size, before), left = distance
+  tournament.each_favorite(seat => lanes[seat].prefetch_step(stride, stride))
   loop {
     list = winner.seat
     edit lane = lanes[list]
     left += lane.probe
-    lane.move_to(lane.next_cut(stride), stride >> 1)
+    lane.move_to(lane.next_cut(stride), next_stride)
     left -= lane.probe
     pivot = Pivot { item: winner.item, list, cut: lane.cut }
     if left <= stride >> 1 { return pivot }
@@ -179,13 +205,15 @@ fn move_back<T>(
     }
   }
 
+  next_stride = halved(stride)
   var winner = try tournament.play(lanes.size, (a, b) => before(b, a)), left = distance
+  tournament.each_favorite(seat => lanes[last - seat].prefetch_step(-stride, 0))
   loop {
     list = last - winner.seat
     edit lane = lanes[list]
     pivot = Pivot { item: winner.item, list, cut: lane.cut - 1 }
     left -= lane.probe
-    lane.move_to(lane.previous_cut(stride), stride >> 1)
+    lane.move_to(lane.previous_cut(stride), next_stride)
     left += lane.probe
     if left <= stride >> 1 { return pivot }
     winner = if lane.cut > 0 {

@@ -100,3 +100,11 @@ inline fn Tournament.climb(
 
   Entry { item, seat }
 }
+
+// Calls `visit` with up to eight seats that won their part of the draw, so are likely to win soon.
+internal inline fn Tournament.each_favorite(self, visit: fn(Size)) {
+  if @nodes.size < 16 { return }
+  for entry in @nodes[8..16] {
+    if entry.seat != vacant { visit(entry.seat) }
+  }
+}
