@@ -47,6 +47,7 @@ internal fn merge_runs<T>(
     split += 1
   }
 
+  // allow(deep-input): every few levels halve the items, or leave one run by itself.
   merge_runs(lists, runs[..split], first, edit buffer, spare, to, before)
   merge_runs(lists, runs[split..], size - first, edit buffer, spare + first, to + first, before)
   start = Cursor { left: spare, right: spare + first }

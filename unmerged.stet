@@ -33,7 +33,7 @@ pub fn total_size<T>(lists: [[T]]) -> Int {
 // Returns a cut for each list, such that the first `rank` items of the combined order are those in
 // `lists[i][..cuts[i]]`. Returns none unless `0 <= rank <= total_size(lists)`.
 pub fn cuts_at<T>(lists: [[T]], rank: Int, before: fn(T, T) -> Bool) -> List<Size>? {
-  tested claim (result is not none) == (0 <= rank <= item_count(lists))
+  claim (result is not none) == (0 <= rank <= item_count(lists))
   tested claim if result is some(cuts) { fits(lists, cuts) and cuts.sum() == rank }
   tested claim if result is some(cuts) and are_sorted(lists, before) {
     cuts == merged_cuts(lists, rank, before)
@@ -45,7 +45,7 @@ pub fn cuts_at<T>(lists: [[T]], rank: Int, before: fn(T, T) -> Bool) -> List<Siz
 
 // Returns where the item of this rank is, or none unless `0 <= rank < total_size(lists)`.
 pub fn position_at<T>(lists: [[T]], rank: Int, before: fn(T, T) -> Bool) -> Position? {
-  tested claim (result is not none) == (0 <= rank < item_count(lists))
+  claim (result is not none) == (0 <= rank < item_count(lists))
   tested claim if result is some(found) { has_item(lists, found.list, found.index) }
   tested claim if result is some(found) and are_sorted(lists, before) {
     has_rank(lists, found.list, found.index, rank, before)
@@ -57,7 +57,7 @@ pub fn position_at<T>(lists: [[T]], rank: Int, before: fn(T, T) -> Bool) -> Posi
 
 // Returns the item of this rank without copying it, or none unless `0 <= rank < total_size(lists)`.
 pub fn item_at<T>(lists: [[T]], rank: Int, before: fn(T, T) -> Bool) -> read T? {
-  tested claim (result is not none) == (0 <= rank < item_count(lists))
+  claim (result is not none) == (0 <= rank < item_count(lists))
   tested claim if result is some(item) and are_sorted(lists, before) {
     identical(some(item), merged_item(lists, rank, before))
   }
@@ -69,8 +69,8 @@ pub fn item_at<T>(lists: [[T]], rank: Int, before: fn(T, T) -> Bool) -> read T? 
 // Returns copies of the items whose ranks are `start..end`, in order. Only those items are merged.
 // Returns none unless `0 <= start <= end <= total_size(lists)`.
 pub fn slice<T: Copy>(lists: [[T]], start: Int, end: Int, before: fn(T, T) -> Bool) -> List<T>? {
-  tested claim (result is not none) == (0 <= start <= end <= item_count(lists))
-  tested claim if result is some(found) { found.size == end - start }
+  claim (result is not none) == (0 <= start <= end <= item_count(lists))
+  claim if result is some(found) { found.size == end - start }
   tested claim if result is some(found) and are_sorted(lists, before) {
     are_merged_from(lists, start, found, before)
   }
@@ -82,8 +82,8 @@ pub fn slice<T: Copy>(lists: [[T]], start: Int, end: Int, before: fn(T, T) -> Bo
 // Like `slice`, but returns at most `limit` items, so the last page may be short or empty. Returns
 // none if `limit` is negative, or unless `0 <= start <= total_size(lists)`.
 pub fn page<T: Copy>(lists: [[T]], start: Int, limit: Int, before: fn(T, T) -> Bool) -> List<T>? {
-  tested claim (result is not none) == (0 <= start <= item_count(lists) and limit >= 0)
-  tested claim if result is some(found) { found.size == min(limit, item_count(lists) - start) }
+  claim (result is not none) == (0 <= start <= item_count(lists) and limit >= 0)
+  claim if result is some(found) { found.size == min(limit, item_count(lists) - start) }
   tested claim if result is some(found) and are_sorted(lists, before) {
     are_merged_from(lists, start, found, before)
   }
@@ -122,9 +122,10 @@ pub data Share { start: Int, end: Int, start_cuts: List<Size>, end_cuts: List<Si
 // than 1. If they can't all be equal, the earlier ones get one item more than the rest, so with
 // fewer items than shares the last are empty.
 pub fn shares<T>(lists: [[T]], count: Int, before: fn(T, T) -> Bool) -> List<Share>? {
-  tested claim (result is not none) == (count >= 1)
-  tested claim if result is some(divided) { divided.size == count and covers_once(divided, lists) }
-  tested claim if result is some(divided) {
+  claim (result is not none) == (count >= 1)
+  claim if result is some(divided) { divided.size == count }
+  tested claim if result is some(divided) { covers_once(divided, lists) }
+  claim if result is some(divided) {
     every i, share in divided {
       share.end - share.start == share_size(item_count(lists), count, i)
     }
@@ -138,6 +139,9 @@ pub fn shares<T>(lists: [[T]], count: Int, before: fn(T, T) -> Bool) -> List<Sha
   total = total_size(lists)
   var all = List<Share>(), start = 0, cuts = List<Size>.filled(lists.size, 0)
   for number in 0..count {
+    invariant all.size == number and start == number * (total / count) + min(number, total % count)
+    invariant every i in 0..number { all[i].end - all[i].start == share_size(total, count, i) }
+
     size = total / count + Int(number < total % count)
 
     // Going on from the last share's cuts is quicker than a new search, and it means that shares

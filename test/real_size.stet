@@ -50,5 +50,8 @@ fn main() {
   check(shares.size == 7 and shares[6].end == list_count * list_size, "the last share's end")
   for share in shares {
     check(share.end_cuts == cuts_of(share.end), "the share at {share.start}")
+    items = unmerged.slice(lists, share.start, share.end, by_key)
+    expected = List.filled_by(share.end - share.start, i => item_of(position_of(share.start + i)))
+    check(items == expected, "the items of the share at {share.start}")
   }
 }
