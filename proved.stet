@@ -83,6 +83,7 @@ fn cuts_at_both(
     result is some(both) and is_no_further(both.0, both.1)
   }
 
+  // The merge's own cuts only move forward, and `cuts_at` claims to return those.
   proof if earlier <= later { merge_moves_forward(lists, earlier, later, before) }
   (try unmerged.cuts_at(lists, earlier, before), try unmerged.cuts_at(lists, later, before))
 }

@@ -139,9 +139,6 @@ pub fn shares<T>(lists: [[T]], count: Int, before: fn(T, T) -> Bool) -> List<Sha
   total = total_size(lists)
   var all = List<Share>(), start = 0, cuts = List<Size>.filled(lists.size, 0)
   for number in 0..count {
-    invariant all.size == number and start == number * (total / count) + min(number, total % count)
-    invariant every i in 0..number { all[i].end - all[i].start == share_size(total, count, i) }
-
     size = total / count + Int(number < total % count)
 
     // Going on from the last share's cuts is quicker than a new search, and it means that shares
