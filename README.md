@@ -1,7 +1,7 @@
 # unmerged
 Finds any position, slice or equal division of several sorted lists' combined order by binary
 search, without building the merged list. In forty lists of a million numbers, any page takes about
-0.1 ms to find, where merging up to item nine million takes most of a second.
+10 µs to find, where merging up to item nine million takes over 100 ms.
 
 Add it to your program with `stet add PATH/TO/THIS/FOLDER my/unmerged`, and then:
 
@@ -19,8 +19,8 @@ fn main() {
 }
 ```
 
-demo/main.stet also looks up a rank and divides the items among workers, and bench/main.stet times
-the calls.
+demo/main.stet also looks up a rank and divides the items among workers. bench/main.stet times the
+calls, and bench/service.stet times a service's requests against uneven lists.
 
 ## Calls
 The combined order is a stable merge's: ties go to the earlier list, and each list keeps its own
@@ -46,13 +46,26 @@ is out of range.
 - **Each list has to be sorted by `before`.** That isn't checked, since it would take a scan. If one
   isn't, the answers are in no useful order.
 
-With k lists, finding cuts takes about k × log2(k) × log2(rank / k) comparisons, which is under
-5,000 for item nine million of forty lists. Each item of a slice adds about log2(k). `shares` does
-one search for each share, and keeps 2k cuts for it.
+With k lists, finding cuts takes a few times k × log2(rank) comparisons, which is about 2,000 for
+item nine million of forty lists. Each item of a slice adds about log2(k), or just one if it ties
+with the item before it in its list. `shares` does one search for each share, and keeps 2k cuts for
+it. A call needs a few words of memory for each list, and a long slice also has a buffer, which
+takes about 150 KB for numbers or for records that hold text. Every call runs on one thread.
 
 ## What's proved
-The proofs are for lists of Int under any comparison that has no side effects. Other types of item
-use the same code, and are only tested.
+The proofs are for lists of Int under any comparison that has no side effects, and for calls that
+return. Whether or not the lists are sorted:
+- A call returns none exactly when what you ask for is out of range.
+- A slice or a page has the right number of items.
+- There are as many shares as you asked for, and their ranges of ranks differ in size by at most one.
+- `share.parts` returns the part of each list between the share's cuts. It checks at run time that
+  the share fits the lists, and panics if it doesn't.
+
+`rank_of` and `rank_of_value` are also proved not to run forever.
+
+## What's only tested
+Most of these are written as `tested claim`s. They were proved of an earlier and slower version, but
+not of this one.
 
 If the lists are sorted, and the comparison is a valid order:
 - Cuts, positions, items, slices, pages, `rank_of` and the shares' cuts are exactly those of a plain
@@ -61,16 +74,11 @@ If the lists are sorted, and the comparison is a valid order:
 - No cut moves backward as the rank grows (proved.stet).
 
 Whether or not they're sorted:
-- A call returns none exactly when what you ask for is out of range.
 - The cuts lie inside their lists, and add up to the rank.
-- The shares cover each list with no gap or overlap, and their sizes differ by at most one.
+- The shares cover each list with no gap or overlap, and a slice repeats no item.
 - The search for cuts compares at most bits(rank) × k × (1 + 2 × bits(k)) pairs of items, however long
-  the lists are, where bits(n) is the number of n's binary digits. That counts the calls of the one
-  helper that compares. That nothing else calls your comparison is only tested.
-- Each call that takes a comparison ends without a panic, for up to 2^40 lists, 2^48 items and 2^48
-  shares, if memory doesn't run out.
+  the lists are, where bits(n) is the number of n's binary digits.
+- Each call that takes a comparison ends without a panic, if memory doesn't run out.
 
-`share.parts` checks at run time that the share fits the lists, and panics if it doesn't.
-
-The tests compare the calls with std's stable sort on generated lists that are full of ties, count
-the comparisons made, and find the page at item nine million of twenty million.
+The tests also compare the calls with std's stable sort on generated lists that are full of ties,
+give them comparisons that answer at random, and find the page at item nine million of twenty million.
