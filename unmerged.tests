@@ -90,35 +90,6 @@ test "cuts add up and stay inside unsorted lists, whatever the comparison answer
   }
 }
 
-// How forty lists' keys lie relative to each other.
-type Shape = interleaved | apart | apart_in_reverse | all_tied
-
-fn shaped_key(shape: Shape, list: Int, index: Int) -> Int {
-  match shape {
-    :interleaved => index * 40 + list
-    :apart => list * 1_000_000 + index
-    :apart_in_reverse => index - list * 1_000_000
-    :all_tied => 0
-  }
-}
-
-test "finding cuts doesn't scan: each doubling of the lists adds a few hundred comparisons" {
-  shape = each(Shape.all)
-  doublings = each(6, 10, 14)
-  size = 1 << doublings
-  owned = List.filled_by(40, list => List.filled_by(size, index => shaped_key(shape, list, index)))
-  for rank in [1, size, 9 * size + 7, 40 * size - 1, 40 * size] {
-    var comparisons = 0
-    cuts = cuts_at(borrow_all(owned), rank, (a, b) => {
-      comparisons += 1
-      a < b
-    })
-
-    // That allows each round one comparison a list, and 40 steps of a tournament.
-    expect cuts is not none and comparisons <= (doublings + 2) * (39 + 40 * 6)
-  }
-}
-
 type Answers = truthful | always | random | mostly_no
 
 test "comparisons have a logarithmic limit, whatever they answer" (seed: u32, answers: Answers) {

@@ -1,0 +1,108 @@
+// No call scans the lists. Each test counts one call's comparisons, in lists that are long enough
+// for a scan of just one of them to go over the limit.
+
+import ./unmerged { Position }
+
+const list_size = 50_000
+
+// How the lists' keys lie relative to each other.
+type Shape = interleaved | apart | apart_in_reverse | all_tied
+
+fn shaped_key(shape: Shape, list: Int, index: Int) -> Int {
+  match shape {
+    :interleaved => index * 40 + list
+    :apart => list * 1_000_000 + index
+    :apart_in_reverse => index - list * 1_000_000
+    :all_tied => 0
+  }
+}
+
+fn shaped_lists(shape: Shape, count: Size, size: Size) -> List<List<Int>> {
+  List.filled_by(count, list => List.filled_by(size, index => shaped_key(shape, list, index)))
+}
+
+type Counter { comparisons: Int = 0 }
+
+fn Counter.less(edit self, a: Int, b: Int) -> Bool {
+  @comparisons += 1
+  a < b
+}
+
+// Ranks near both ends, on the border between two lists that lie apart, and inside a list.
+fn sample_ranks(lists: [[Int]]) -> List<Int> {
+  total = unmerged.total_size(lists)
+  [0, 1, list_size, total - list_size / 3, total - 1]
+}
+
+// What one search for the cuts at this rank may take.
+fn search_limit(lists: [[Int]], rank: Int) -> Int {
+  rank.bit_width() * lists.size * (1 + 2 * lists.size.bit_width())
+}
+
+test "finding cuts doesn't scan: each doubling of the lists adds a few hundred comparisons" {
+  doublings = each(6, 10, 14)
+  size = 1 << doublings
+  owned = shaped_lists(each(Shape.all), 40, size)
+  for rank in [1, size, 9 * size + 7, 40 * size - 1, 40 * size] {
+    var counter = Counter {}
+    cuts = unmerged.cuts_at(unmerged.borrow_all(owned), rank, (a, b) => counter.less(a, b))
+
+    // That allows each round one comparison a list, and 40 steps of a tournament.
+    expect cuts is not none and counter.comparisons <= (doublings + 2) * (39 + 40 * 6)
+  }
+}
+
+test "a position or an item takes one search, and one more comparison a list" {
+  owned = shaped_lists(each(Shape.all), each(2, 7), list_size)
+  lists = unmerged.borrow_all(owned)
+  for rank in sample_ranks(lists) {
+    var for_position = Counter {}, for_item = Counter {}
+    position = try unmerged.position_at(lists, rank, (a, b) => for_position.less(a, b))
+    item = try unmerged.item_at(lists, rank, (a, b) => for_item.less(a, b))
+    expect item == lists[position.list][position.index]
+    expect for_position.comparisons <= search_limit(lists, rank) + lists.size
+    expect for_item.comparisons <= search_limit(lists, rank) + lists.size
+  }
+}
+
+test "a page or a slice takes one search, and then only merges its own items" {
+  owned = shaped_lists(each(Shape.all), each(2, 7), list_size)
+  lists = unmerged.borrow_all(owned)
+  for start in sample_ranks(lists) {
+    // The longest is merged by a cascade, unless it's full of ties.
+    for limit in [1, 100, 1000] {
+      var for_page = Counter {}, for_slice = Counter {}
+      page = try unmerged.page(lists, start, limit, (a, b) => for_page.less(a, b))
+      slice = try unmerged.slice(lists, start, start + page.size, (a, b) => for_slice.less(a, b))
+      most = search_limit(lists, start) + lists.size + page.size * (1 + lists.size.bit_width())
+      expect slice == page
+      expect for_page.comparisons <= most and for_slice.comparisons <= most
+    }
+  }
+}
+
+test "a rank takes one binary search of each list" {
+  // With few lists or short ones, the searches don't take turns.
+  size = each(63, 64, list_size)
+  owned = shaped_lists(each(Shape.all), each(2, 3, 7), size)
+  lists = unmerged.borrow_all(owned)
+  for list in 0..lists.size {
+    for index in [0, size / 3, size - 1] {
+      var by_position = Counter {}, by_value = Counter {}
+      _ = try unmerged.rank_of(lists, Position { list, index }, (a, b) => by_position.less(a, b))
+      _ = unmerged.rank_of_value(lists, lists[list][index], (a, b) => by_value.less(a, b))
+      expect by_position.comparisons <= (lists.size - 1) * (size.bit_width() + 1)
+      expect by_value.comparisons <= lists.size * (size.bit_width() + 1)
+    }
+  }
+}
+
+test "shares take one search each" {
+  owned = shaped_lists(each(Shape.all), each(2, 7), list_size)
+  lists = unmerged.borrow_all(owned)
+  for count in [1, 2, 7] {
+    var counter = Counter {}
+    divided = try unmerged.shares(lists, count, (a, b) => counter.less(a, b))
+    expect counter.comparisons <= count * search_limit(lists, divided[0].end)
+  }
+}
