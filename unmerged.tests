@@ -1,6 +1,6 @@
 import random
 import ./plain_merge {
-  Item, Key, by_key, long_lists, merged, plain_cuts, sorted_lists, uneven_lists,
+  Item, Key, by_key, labeled, long_lists, merged, plain_cuts, sorted_lists, uneven_lists,
 }
 
 const tied: List<List<Int>> = [[1, 4, 4], [], [2, 4, 9], [4]]
@@ -92,6 +92,15 @@ test "cuts add up and stay inside unsorted lists, whatever the comparison answer
 
 type Answers = truthful | always | random | mostly_no
 
+fn Answers.give(self, a: Item, b: Item, edit rng: random.Rng) -> Bool {
+  match self {
+    :truthful => by_key(a, b)
+    :always => true
+    :random => rng.below(2) == 0
+    :mostly_no => rng.below(20) == 0
+  }
+}
+
 test "comparisons have a logarithmic limit, whatever they answer" (seed: u32, answers: Answers) {
   owned = uneven_lists(seed, 500)
   lists = borrow_all(owned)
@@ -101,12 +110,7 @@ test "comparisons have a logarithmic limit, whatever they answer" (seed: u32, an
     var comparisons = 0
     cuts = try cuts_at(lists, rank, (a, b) => {
       comparisons += 1
-      match answers {
-        :truthful => by_key(a, b)
-        :always => true
-        :random => rng.below(2) == 0
-        :mostly_no => rng.below(20) == 0
-      }
+      answers.give(a, b, edit rng)
     })
 
     expect cuts.sum() == rank and every i in 0..lists.size { cuts[i] <= lists[i].size }
@@ -197,6 +201,49 @@ test "a long slice of unsorted lists has each item once, whatever the comparison
   expect items.sorted() == owned.flatten()
 }
 
+// Past 2,048 lists, a batch grows with their number. These have several batches of items in all.
+fn thousands_of_lists(count: Size, key_count: Int) -> List<List<Item>> {
+  var rng = random.new(1)
+  List.filled_by(count, list => {
+    labeled(List.filled_by(rng.below(20), _ => rng.below(key_count)).sorted(), list)
+  })
+}
+
+test "every call gives a stable merge's answer for thousands of lists" {
+  owned = thousands_of_lists(each(2048, 2049, 3000), each(3, 10_000))
+  lists = borrow_all(owned)
+  all = merged(owned)
+  start = all.size / 20
+  item = all[start]
+  position = Position { list: item.list, index: item.index }
+  expect all.size - start > 2 * 4 * lists.size
+  expect slice(lists, start, all.size, by_key) == copy all[start..]
+  expect page(lists, start, 10, by_key) == copy all[start..start + 10]
+  expect position_at(lists, start, by_key) == position and rank_of(lists, position, by_key) == start
+  expect rank_of_value(lists, item, by_key) == all.count(other => other.key < item.key)
+  middle = (try shares(lists, 3, by_key))[1]
+  expect middle.end_cuts == plain_cuts(owned, middle.end)
+}
+
+test "a slice of thousands of lists has each item once, whatever the comparison answers" {
+  owned = thousands_of_lists(2049, 1)
+  all = owned.flatten()
+  var rng = random.new(1)
+  items = try slice(borrow_all(owned), 0, all.size, (_, _) => rng.below(2) == 0)
+  expect items.sorted_by(item => (item.list, item.index)) == all
+}
+
+test "a slice is right at each size where it changes how it merges" {
+  // A batch has 8,192 items. A cascade needs 256 and 32 a list, so 248 lists are the most it takes.
+  count = each(3, 248, 249)
+  lists = List.filled_by(count, list => List.filled_by(17_000 / count, i => i * count + list))
+  for border in [256 + 32 * count, 8192, 8192 + 256 + 32 * count] {
+    for size in border - 1..=border + 1 {
+      expect slice(borrow_all(lists), 5, 5 + size, ascending) == List.filled_by(size, i => 5 + i)
+    }
+  }
+}
+
 data Shard { names: List<Text> }
 
 test "lists can be fields of other values, hold text, and run from high to low" {
@@ -257,6 +304,51 @@ test "ranks are those of a stable merge" (seed: u32) {
     value = Item { key, list: 0, index: 0 }
     expect rank_of_value(lists, value, by_key) == all.count(item => item.key < key)
   }
+}
+
+// Lists of 64 items or more are searched in turns, so these lie on both sides of that.
+fn long_unsorted_lists(edit rng: random.Rng) -> List<List<Item>> {
+  List.filled_by(4 + rng.below(6), list => {
+    size = [1, 63, 64, 65, 127, 128, 64 + rng.below(1000)][rng.below(7)]
+    labeled(List.filled_by(size, _ => rng.below(50)), list)
+  })
+}
+
+test "ranks in long unsorted lists stay in range and don't scan, whatever the comparison answers" (
+  seed: u32,
+  answers: Answers,
+) {
+  var rng = random.new(seed)
+  owned = long_unsorted_lists(edit rng)
+  lists = borrow_all(owned)
+  total = owned.flatten().size
+  most_comparisons = lists.sum(items => items.size.bit_width() + 1)
+  for list, items in lists {
+    index = rng.below(items.size)
+    var by_position = 0, by_value = 0
+    rank = try rank_of(lists, Position { list, index }, (a, b) => {
+      by_position += 1
+      answers.give(a, b, edit rng)
+    })
+
+    value_rank = rank_of_value(lists, items[index], (a, b) => {
+      by_value += 1
+      answers.give(a, b, edit rng)
+    })
+
+    // The rest of the item's own list has to fit on either side of it.
+    expect index <= rank <= total - (items.size - index)
+    expect 0 <= value_rank <= total
+    expect by_position <= most_comparisons and by_value <= most_comparisons
+  }
+}
+
+test "a value that's outside all of the items has an exact rank in unsorted lists too" (seed: u32) {
+  var rng = random.new(seed)
+  owned = long_unsorted_lists(edit rng)
+  lists = borrow_all(owned)
+  expect rank_of_value(lists, Item { key: -1, list: 0, index: 0 }, by_key) == 0
+  expect rank_of_value(lists, Item { key: 50, list: 0, index: 0 }, by_key) == owned.flatten().size
 }
 
 test "seven items make shares of three, two and two, which split a tie" {
