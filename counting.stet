@@ -1,5 +1,9 @@
 // Binary searches in many lists at once, which is how ranks are found.
 
+part proofs/counting
+
+import ./bits { is_power_of_two, shift_is_power_of_two }
+
 // A search in progress, whose answer is in `low..=low + span`.
 type Search<T> { items: [T], low: Size, span: Size }
 
@@ -18,22 +22,49 @@ internal fn count_ahead<T>(
   value: T,
   before: fn(T, T) -> Bool,
 ) -> Int {
+  spec is_divided = are_divided(earlier, later, value, before)
+  claim if is_divided {
+    result == count_up_to(earlier, value, before) + count_before(later, value, before)
+  }
+
   var searches = List<Search<T>>(), ahead = 0
+  spec var long_earlier: [[T]] = [], long_later: [[T]] = []
   is_few = earlier.size + later.size <= most_searched_alone
-  for items in earlier {
+  for _done, items in earlier {
+    invariant searches.size <= _done and are_fresh(searches, long_earlier)
+    invariant if is_divided {
+      are_divided(long_earlier, [], value, before)
+        and ahead + count_up_to(long_earlier, value, before)
+          == count_up_to(earlier[.._done], value, before)
+    }
+
     if is_few or items.size < shortest_in_turns {
+      proof count_divides(items, item => not before(value, item))
       ahead += items.partition_point(item => not before(value, item))
     } else {
       searches.push(Search { items, low: 0, span: items.size })
+      spec long_earlier += [items]
     }
   }
 
   first_later = searches.size
-  for items in later {
+  for _done, items in later {
+    invariant searches.size <= earlier.size + _done
+      and are_fresh(searches, long_earlier + long_later)
+    invariant if is_divided {
+      are_divided(long_earlier, long_later, value, before)
+        and ahead
+            + count_up_to(long_earlier, value, before)
+            + count_before(long_later, value, before)
+          == count_up_to(earlier, value, before) + count_before(later[.._done], value, before)
+    }
+
     if is_few or items.size < shortest_in_turns {
+      proof count_divides(items, item => before(item, value))
       ahead += items.partition_point(item => before(item, value))
     } else {
       searches.push(Search { items, low: 0, span: items.size })
+      spec long_later += [items]
     }
   }
 
@@ -42,10 +73,27 @@ internal fn count_ahead<T>(
 
   // Shorter lists join late, so that the last steps, which miss the cache, all come together.
   var wide = (1 << longest.bit_width()) >> 1
+  proof if longest > 0 { shift_is_power_of_two(longest.bit_width() - 1) }
   while wide > 0 {
+    invariant searches.size == first_later + long_later.size
+    invariant wide == 0 or is_power_of_two(wide)
+    invariant every search in searches { search.is_inside() and search.span < max(2 * wide, 1) }
+    invariant if is_divided {
+      all_seek(searches[..first_later], long_earlier, item => not before(value, item))
+    }
+
+    invariant if is_divided {
+      all_seek(searches[first_later..], long_later, item => before(item, value))
+    }
+
     halve(edit searches[..first_later], wide, item => not before(value, item))
     halve(edit searches[first_later..], wide, item => before(item, value))
     wide >>= 1
+  }
+
+  proof if is_divided {
+    lows_add_up(searches[..first_later], long_earlier, item => not before(value, item))
+    lows_add_up(searches[first_later..], long_later, item => before(item, value))
   }
 
   ahead + searches.sum(search => Int(search.low))
@@ -53,7 +101,14 @@ internal fn count_ahead<T>(
 
 // Takes one step of each search whose span is at least `wide`.
 inline fn halve<T>(edit searches: [Search<T>], wide: Int, is_ahead: fn(T) -> Bool) {
-  for edit search in searches {
+  proved require wide >= 1 and every search in searches { search.is_inside() }
+  claim every i, search in searches { search.is_step_from((old searches)[i], wide, is_ahead) }
+
+  for _done, edit search in searches {
+    invariant every i in 0.._done { searches[i].is_step_from((old searches)[i], wide, is_ahead) }
+    invariant every i in _done..searches.size { identical(searches[i], (old searches)[i]) }
+
+    proof count_divides(search.items, is_ahead)
     if search.span < wide { continue }
     span = search.span >> 1
     middle = search.low + span
@@ -62,4 +117,27 @@ inline fn halve<T>(edit searches: [Search<T>], wide: Int, is_ahead: fn(T) -> Boo
     search.low = low
     search.span = span
   }
+}
+
+// The claims above use these definitions, which are never compiled.
+
+// How many items come strictly before `value`.
+pub spec fn count_before<T>(lists: [[T]], value: T, before: fn(T, T) -> Bool) -> Int {
+  lists.sum(list => list.count(item => before(item, value)))
+}
+
+// How many items come before `value`, or tie with it.
+pub spec fn count_up_to<T>(lists: [[T]], value: T, before: fn(T, T) -> Bool) -> Int {
+  lists.sum(list => list.count(item => not before(value, item)))
+}
+
+// In each list, the items that are ahead of `value` come first.
+pub spec fn are_divided<T>(
+  earlier: [[T]],
+  later: [[T]],
+  value: T,
+  before: fn(T, T) -> Bool,
+) -> Bool {
+  (every items in earlier { items.is_partitioned(item => not before(value, item)) })
+    and every items in later { items.is_partitioned(item => before(item, value)) }
 }

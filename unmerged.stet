@@ -10,10 +10,15 @@
 
 pub module
 
-import ./counting { count_ahead }
+part proofs/unmerged
+
+import ./counting { are_divided, count_ahead, count_before, count_divides, count_up_to }
 import ./cuts { ends, fits, has_item, is_no_further, item_count }
 import ./merging { next_items, next_position }
-import ./model { are_merged_from, are_sorted, has_rank, merged_cuts, merged_item }
+import ./model {
+  are_merged_from, are_sorted, has_rank, least_is_next, merged_cuts, merged_item, precedes,
+  precedes_chains, split_is_merged,
+}
 import ./position
 import ./search { find_cuts, find_later_cuts }
 
@@ -96,21 +101,23 @@ pub fn page<T: Copy>(lists: [[T]], start: Int, limit: Int, before: fn(T, T) -> B
 // Returns the rank of the item at this position, or none if there's no item there.
 pub fn rank_of<T>(lists: [[T]], at: Position, before: fn(T, T) -> Bool) -> Int? {
   claim (result is not none) == has_item(lists, at.list, at.index)
-  tested claim if result is some(rank) and are_sorted(lists, before) {
+  claim if result is some(rank) and are_sorted(lists, before) {
     has_rank(lists, at.list, at.index, rank, before)
   }
 
   item = try (try lists.get(at.list)).get(at.index)
+  proof if are_sorted(lists, before) { counts_give_rank(lists, at, before) }
   at.index + count_ahead(lists[..at.list], lists[at.list + 1..], item, before)
 }
 
 // Returns how many items come strictly before `value`, which needn't be in any list. That's the
 // rank of the first item that ties with it, or else of the first item after it.
 pub fn rank_of_value<T>(lists: [[T]], value: T, before: fn(T, T) -> Bool) -> Int {
-  tested claim if are_sorted(lists + [[value]], before) {
+  claim if are_sorted(lists + [[value]], before) {
     result == lists.sum(list => list.count(item => before(item, value)))
   }
 
+  proof if are_sorted(lists + [[value]], before) { value_divides(lists, value, before) }
   count_ahead([], lists, value, before)
 }
 

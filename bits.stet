@@ -1,0 +1,14 @@
+// What the proofs need to know about halving. Nothing here is compiled.
+
+pub spec fn is_power_of_two(n: Int) -> Bool {
+  claim if result { n >= 1 }
+
+  n == 1 or (n > 1 and n % 2 == 0 and is_power_of_two(n / 2))
+}
+
+pub proof fn shift_is_power_of_two(shift: Int) {
+  require shift >= 0
+  claim is_power_of_two(1 << shift)
+
+  if shift > 0 { shift_is_power_of_two(shift - 1) }
+}
