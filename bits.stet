@@ -12,3 +12,10 @@ pub proof fn shift_is_power_of_two(shift: Int) {
 
   if shift > 0 { shift_is_power_of_two(shift - 1) }
 }
+
+pub proof fn powers_of_two_are_apart(smaller: Int, larger: Int) {
+  require is_power_of_two(smaller), is_power_of_two(larger), smaller < larger
+  claim 2 * smaller <= larger
+
+  if smaller > 1 { powers_of_two_are_apart(smaller / 2, larger / 2) }
+}

@@ -1,5 +1,9 @@
 // Keeps track of which of many lists has the first item, as those items are replaced one by one.
 
+part proofs/tournament
+
+import ./bits { is_power_of_two, powers_of_two_are_apart, shift_is_power_of_two }
+
 // An item, and the number of the seat that entered it. A `read T` is the item itself if that's a
 // number or a plain record, so most matches don't have to look in the lists.
 internal data Entry<T> { item: read T, seat: Int }
@@ -8,34 +12,69 @@ internal data Entry<T> { item: read T, seat: Int }
 const vacant = -1
 
 // The second half of the nodes are the seats. Any other node n, from 1 on, holds the winner of
-// nodes 2n and 2n + 1, so node 1 has the winner of them all. The number of seats is a power of two,
-// which puts lower seats on the left of every match, and the left wins a tie.
+// nodes 2n and 2n + 1, though only `play` stores the winner of them all in node 1. The number of
+// seats is a power of two, which puts lower seats on the left of every match, and the left wins a
+// tie. Only the first `seats` are ever used.
 //
 // Every call on one tournament has to pass the same comparison, until its next `play`.
-internal type Tournament<T> { nodes: List<Entry<T>> }
+internal type Tournament<T> { nodes: List<Entry<T>>, pub readonly seats: ProofOnly<Int> }
 
-// Every seat starts out empty. `filler` can be any item.
+// Every seat starts out empty. `filler` can be any item. There are at least two seats, so that
+// node 1 is always a match.
 internal fn Tournament.new(seats: Size, take filler: read T) -> Tournament<T> {
+  proved require seats >= 1
+  claim result.is_sound() and result.seats == seats and result.is_empty()
+
+  proof shift_is_power_of_two(max(seats - 1, 1).bit_width())
   Tournament {
-    nodes: List.filled(2 << max(seats - 1, 0).bit_width(), Entry { item: filler, seat: vacant }),
+    nodes: List.filled(2 << max(seats - 1, 1).bit_width(), Entry { item: filler, seat: vacant }),
+    seats: proof_only(seats),
   }
 }
 
 internal inline fn Tournament.enter(edit self, seat: Size, take item: read T) {
+  proved require @is_sound() and seat < @seats
+  claim @is_reseated(old self, seat) and @holds(seat, item)
+
   @nodes[(@nodes.size >> 1) + seat] = Entry { item, seat }
 }
 
 internal inline fn Tournament.vacate(edit self, seat: Size) {
+  proved require @is_sound() and seat < @seats
+  claim @is_reseated(old self, seat) and @seated(seat) is none
+
   @nodes[(@nodes.size >> 1) + seat].seat = vacant
 }
 
 // Plays every match among the first `seats`, and returns the winner, or none if all are empty.
 internal inline fn Tournament.play(edit self, seats: Size, before: fn(T, T) -> Bool) -> Entry<T>? {
+  proved require @is_sound() and seats == @seats
+  claim @is_reseated(old self, vacant) and @is_played()
+  claim if result is some(winner) { @holds(winner.seat, winner.item) } else { @is_empty() }
+  claim @is_fair(before) and if result is some(winner) { @is_first(winner, before) }
+
+  spec width = @width()
   var first = @nodes.size >> 2, matches = (seats + 1) >> 1
   while first > 0 {
+    invariant @is_sound() and @has_seats_of(old self, 0)
+    invariant first == 0
+      or (is_power_of_two(first) and 0 <= matches <= first and 2 * first <= width)
+    invariant are_decided(@nodes, max(2 * first, 1), 0)
+    invariant are_fair(@nodes, max(2 * first, 1), 0, before)
+    invariant first == 0 or every n in first + matches..2 * first { first_seat(width, n) >= seats }
+
     for node in first..first + matches {
+      invariant @is_sound() and @has_seats_of(old self, 0)
+      invariant are_decided(@nodes, 2 * first, 0)
+        and every n in first..node { is_decided(@nodes, n) }
+      invariant are_fair(@nodes, 2 * first, 0, before)
+        and every n in first..node { is_fair_match(@nodes, n, before) }
+
+      spec was = @nodes
       left = @nodes[2 * node]
       right = @nodes[2 * node + 1]
+      proof sides_are_in_order(left.seat, right.seat, node, width, seats)
+      proof either_is_negative(left.seat, right.seat)
       if (left.seat | right.seat) < 0 {
         @nodes[node] = if left.seat == vacant { right } else { left }
       } else {
@@ -43,12 +82,35 @@ internal inline fn Tournament.play(edit self, seats: Size, before: fn(T, T) -> B
         item: read T = if right_wins { right.item } else { left.item }
         @nodes[node] = Entry { item, seat: if right_wins { right.seat } else { left.seat } }
       }
+
+      proof {
+        others_stay_decided(was, @nodes, node)
+        unfold is_decided(@nodes, node)
+      }
+
+      proof {
+        others_stay_fair(was, @nodes, node, before)
+        unfold is_fair_match(@nodes, node, before)
+      }
+    }
+
+    prove every n in first + matches..2 * first { is_decided(@nodes, n) } by {
+      unused_is_decided(self, n)
+    }
+
+    prove every n in first + matches..2 * first { is_fair_match(@nodes, n, before) } by {
+      unused_is_decided(self, n)
+      unfold is_fair_match(@nodes, n, before)
     }
 
     first >>= 1
     matches = (matches + 1) >> 1
   }
 
+  proof unfold is_decided(@nodes, 1)
+  proof final_winner_is_seated(self, @nodes[1])
+  proof unfold is_fair_match(@nodes, 1, before)
+  proof final_winner_leads(self, @nodes[1], before)
   if @nodes[1].seat == vacant { none } else { @nodes[1] }
 }
 
@@ -59,18 +121,52 @@ internal inline fn Tournament.replace(
   take item: read T,
   before: fn(T, T) -> Bool,
 ) -> Entry<T> {
+  proved require @is_sound() and @is_played() and 0 <= seat < @seats
+  claim @is_reseated(old self, seat) and @holds(seat, item) and @is_played()
+  claim @holds(result.seat, result.item)
+  claim if (old self).is_fair(before) { @is_fair(before) and @is_first(result, before) }
+
   @climb((@nodes.size >> 1) + seat, Entry { item, seat }, before)
 }
 
 // Empties the last winner's seat, and returns the new winner, or none if every seat is empty.
 internal inline fn Tournament.retire(edit self, seat: Int, before: fn(T, T) -> Bool) -> Entry<T>? {
+  proved require @is_sound() and @is_played() and 0 <= seat < @seats
+  claim @is_reseated(old self, seat) and @seated(seat) is none and @is_played()
+  claim if result is some(winner) { @holds(winner.seat, winner.item) } else { @is_empty() }
+  claim if (old self).is_fair(before) {
+    @is_fair(before) and if result is some(winner) { @is_first(winner, before) }
+  }
+
   var node = (@nodes.size >> 1) + seat
+  spec start = node
   while node > 1 {
+    invariant @is_sound() and @has_seats_of(old self, start) and are_decided(@nodes, 2, node)
+    invariant if (old self).is_fair(before) { are_fair(@nodes, 2, node, before) }
+    invariant node == start
+      or (1 <= node < @width()
+        and @nodes[start].seat == vacant
+        and @nodes[2 * node].seat == vacant
+        and @nodes[2 * node + 1].seat == vacant)
+
+    spec was = @nodes
     @nodes[node].seat = vacant
+    proof {
+      others_stay_decided(was, @nodes, node)
+      unfold is_decided(@nodes, node)
+    }
+
+    proof {
+      others_stay_fair(was, @nodes, node, before)
+      unfold is_fair_match(@nodes, node, before)
+    }
+
+    proof rivals_are_in_order(self, node)
     if @nodes[node ^ 1].seat != vacant { return @climb(node >> 1, @nodes[node ^ 1], before) }
     node >>= 1
   }
 
+  proof final_winner_is_seated(self, @nodes[2])
   none
 }
 
@@ -82,9 +178,36 @@ inline fn Tournament.climb(
   take entry: Entry<T>,
   before: fn(T, T) -> Bool,
 ) -> Entry<T> {
+  proved require @is_sound() and @may_hold(start, entry)
+  claim @is_sound() and @has_seats_of(old self, start) and @is_played()
+  claim if start >= @width() { identical(@nodes[start], entry) }
+  claim @holds(result.seat, result.item)
+  spec was_fair = (old self).may_fairly_hold(start, old entry, before)
+  claim if was_fair { @is_fair(before) and @is_first(result, before) }
+
   var node = start, item: read T = entry.item, seat = entry.seat
   while node > 1 {
+    invariant @is_sound() and @has_seats_of(old self, start)
+    invariant @may_hold(node, Entry { item, seat })
+    invariant if was_fair { @may_fairly_hold(node, Entry { item, seat }, before) }
+    invariant node == start or node < @width()
+    invariant if start >= @width() {
+      identical(entry, if node == start { Entry { item, seat } } else { @nodes[start] })
+    }
+
+    spec was = @nodes
     @nodes[node] = Entry { item, seat }
+    proof {
+      others_stay_decided(was, @nodes, node)
+      unfold is_decided(@nodes, node)
+    }
+
+    proof {
+      others_stay_fair(was, @nodes, node, before)
+      unfold is_fair_match(@nodes, node, before)
+    }
+
+    proof rivals_are_in_order(self, node)
     rival = @nodes[node ^ 1]
     if rival.seat != vacant {
       is_right = (node & 1) == 1
@@ -98,6 +221,8 @@ inline fn Tournament.climb(
     node >>= 1
   }
 
+  proof final_winner_is_seated(self, Entry { item, seat })
+  proof if was_fair { final_winner_leads(self, Entry { item, seat }, before) }
   Entry { item, seat }
 }
 
@@ -107,4 +232,73 @@ internal inline fn Tournament.each_favorite(self, visit: fn(Size)) {
   for entry in @nodes[8..16] {
     if entry.seat != vacant { visit(entry.seat) }
   }
+}
+
+// The claims above use these definitions, which are never compiled.
+
+pub spec fn Tournament.seated(self, seat: Int) -> T? {
+  if seat < 0 or seat >= min(@seats, @width()) { return none }
+  entry = @nodes[@width() + seat]
+  if entry.seat == vacant { none } else { entry.item }
+}
+
+pub spec fn Tournament.holds(self, seat: Int, item: T) -> Bool {
+  identical(@seated(seat), some(item))
+}
+
+// The tree has the right shape, and no entry has strayed from above its own seat.
+pub spec fn Tournament.is_sound(self) -> Bool {
+  @nodes.size == 2 * @width()
+    and is_power_of_two(@width())
+    and max(@seats, 2) <= @width() <= 2 * @seats
+    and every node in 1..@nodes.size { is_under(@nodes[node].seat, node, @width(), @seats) }
+}
+
+// It's still sound, and no seat has changed but this one.
+pub spec fn Tournament.is_reseated(self, was: Tournament<T>, seat: Int) -> Bool {
+  @is_sound() and @seats == was.seats and every other in 0..@seats {
+    other == seat or identical(@seated(other), was.seated(other))
+  }
+}
+
+pub spec fn Tournament.is_played(self) -> Bool { are_decided(@nodes, 2, 0) }
+
+pub spec fn Tournament.is_fair(self, before: fn(T, T) -> Bool) -> Bool {
+  are_fair(@nodes, 2, 0, before)
+}
+
+pub spec fn Tournament.is_empty(self) -> Bool {
+  every seat in 0..@seats { @seated(seat) is none }
+}
+
+// If the comparison is a valid order, the winner comes first among the seats' items.
+pub spec fn Tournament.is_first(self, winner: Entry<T>, before: fn(T, T) -> Bool) -> Bool {
+  opaque
+
+  not @is_ordered(before) or every seat in 0..@seats {
+    if @seated(seat) is some(item) { winner.leads(seat, item, before) }
+  }
+}
+
+// This entry comes before that seat's item, or ties with it and doesn't have a higher seat.
+pub spec fn Entry.leads(self, seat: Int, item: T, before: fn(T, T) -> Bool) -> Bool {
+  if seat < @seat { before(@item, item) } else { seat == @seat or not before(item, @item) }
+}
+
+// `before` is a strict weak order on the seats' items.
+pub spec fn Tournament.is_ordered(self, before: fn(T, T) -> Bool) -> Bool {
+  opaque
+
+  every a in 0..@seats {
+    every b in 0..@seats {
+      every c in 0..@seats { @orders(a, b, c, before) }
+    }
+  }
+}
+
+pub spec fn Tournament.orders(self, a: Int, b: Int, c: Int, before: fn(T, T) -> Bool) -> Bool {
+  x = @seated(a) else return true
+  y = @seated(b) else return true
+  z = @seated(c) else return true
+  not (before(x, y) and before(y, x)) and (not before(x, z) or before(x, y) or before(y, z))
 }
