@@ -12,6 +12,10 @@ pub spec fn has_item<T: Exact>(lists: [[T]], list: Int, index: Int) -> Bool {
   0 <= list < lists.size and 0 <= index < lists[list].size
 }
 
+pub spec fn item_of<T: Exact>(lists: [[T]], list: Int, index: Int) -> T? {
+  if has_item(lists, list, index) { lists[list][index] } else { none }
+}
+
 // No cut of `later` lies behind the same cut of `earlier`.
 pub spec fn is_no_further(earlier: [Int], later: [Int]) -> Bool {
   earlier.size == later.size and every i in 0..earlier.size { earlier[i] <= later[i] }
@@ -34,4 +38,11 @@ pub proof fn same_sum_same_cuts(cuts: [Int], goal: [Int]) {
   if cuts.size > 0 {
     same_sum_same_cuts(cuts[..cuts.size - 1], goal[..cuts.size - 1])
   }
+}
+
+pub proof fn some_item_is_left<T: Exact>(lists: [[T]], cuts: [Int]) {
+  require fits(lists, cuts), cuts.sum() < item_count(lists)
+  claim any i in 0..lists.size { cuts[i] < lists[i].size }
+
+  if is_no_further(ends(lists), cuts) { same_sum_same_cuts(ends(lists), cuts) }
 }

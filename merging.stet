@@ -1,6 +1,7 @@
 // Merges the items that come after some cuts.
 
 import ./cascade { Run, buffer_size, merge_runs }
+import ./cuts { fits, has_item, item_count, item_of, some_item_is_left }
 import ./position { Position }
 import ./search { find_later_cuts }
 import ./tournament { Tournament }
@@ -25,9 +26,15 @@ fn any_item<T>(lists: [[T]]) -> read T {
 // Seats each list's first item after its cut. There has to be one.
 fn tournament_at<T>(lists: [[T]], cuts: [Size]) -> Tournament<T> {
   from lists
+  proved require fits(lists, cuts) and cuts.sum() < item_count(lists)
+  claim result.is_sound() and result.is_seated_at(lists, cuts)
 
   var tournament = Tournament<T>.new(lists.size, any_item(lists))
   for list, items in lists {
+    invariant tournament.is_sound() and tournament.seats == lists.size
+    invariant every i in 0..list { identical(tournament.seated(i), item_of(lists, i, cuts[i])) }
+    invariant every i in list..lists.size { tournament.seated(i) is none }
+
     if cuts[list] < items.size { tournament.enter(list, items[cuts[list]]) }
     items.prefetch(cuts[list] + 2)
   }
@@ -37,6 +44,10 @@ fn tournament_at<T>(lists: [[T]], cuts: [Size]) -> Tournament<T> {
 
 // Returns where the first item after the cuts is. There has to be one.
 internal fn next_position<T>(lists: [[T]], cuts: [Size], before: fn(T, T) -> Bool) -> Position {
+  proved require fits(lists, cuts) and cuts.sum() < item_count(lists)
+  claim has_item(lists, result.list, result.index) and result.index == cuts[result.list]
+
+  proof some_item_is_left(lists, cuts)
   var tournament = tournament_at(lists, cuts)
   list = (tournament.play(lists.size, before) else panic("there is an item")).seat
   Position { list, index: cuts[list] }
@@ -49,6 +60,10 @@ internal fn next_items<T: Copy>(
   count: Size,
   before: fn(T, T) -> Bool,
 ) -> List<T> {
+  spec start = (old cuts).sum()
+  proved require fits(lists, cuts) and start + count <= item_count(lists)
+  claim result.size == count
+
   var merged = List<T>()
   if count == 0 { return merged }
   merged.reserve_exact(count)
@@ -59,6 +74,9 @@ internal fn next_items<T: Copy>(
   room = if batch_size < shortest_cascade { batch_size } else { buffer_size(batch_size) }
   var buffer = List<read T>.filled(room, any_item(lists))
   while merged.size < count {
+    invariant merged.size <= count and buffer.size == room
+    invariant fits(lists, cuts) and cuts.sum() == start + merged.size
+
     size = min(count - merged.size, batch_size)
     if size < shortest_cascade {
       _ = merge_by_tournament(lists, edit cuts, edit buffer[..size], before)
@@ -86,10 +104,18 @@ fn merge_by_cascade<T>(
   before: fn(T, T) -> Bool,
 ) {
   from lists
+  spec start = (old cuts).sum()
+  proved require fits(lists, cuts) and count >= 1 and start + count <= item_count(lists)
+  claim fits(lists, cuts) and cuts.sum() == start + count
 
   var runs = List<Run>()
   runs.reserve(lists.size)
-  for list, end in find_later_cuts(lists, cuts, count, before) {
+  ends = find_later_cuts(lists, cuts, count, before)
+  for list, end in ends {
+    invariant every i in 0..cuts.size {
+      cuts[i] == if i < list { ends[i] } else { (old cuts)[i] }
+    }
+
     if end > cuts[list] {
       runs.push(Run { list, start: cuts[list], size: end - cuts[list] })
     }
@@ -97,6 +123,7 @@ fn merge_by_cascade<T>(
     cuts[list] = end
   }
 
+  prove cuts == ends
   merge_runs(lists, runs, count, edit buffer, 0, count, before)
 }
 
@@ -109,10 +136,18 @@ fn merge_by_tournament<T>(
   before: fn(T, T) -> Bool,
 ) -> Int {
   from lists
+  spec start = (old cuts).sum()
+  proved require fits(lists, cuts) and out.size >= 1 and start + out.size <= item_count(lists)
+  claim fits(lists, cuts) and cuts.sum() == start + out.size and 0 <= result <= out.size
 
+  proof some_item_is_left(lists, cuts)
   var tournament = tournament_at(lists, cuts), done: Size = 0, turns = 0
   var winner = tournament.play(lists.size, before) else panic("there is an item")
   loop {
+    invariant 0 <= turns <= done < out.size and fits(lists, cuts) and cuts.sum() == start + done
+    invariant tournament.is_won_by(winner) and tournament.is_seated_at(lists, cuts)
+
+    spec done_before = done
     list = winner.seat
     items = lists[list]
     var cut = cuts[list] + 1
@@ -121,6 +156,10 @@ fn merge_by_tournament<T>(
 
     // An item that ties with the winner would win too, so it needs no matches.
     while done < out.size and cut < items.size and not before(winner.item, items[cut]) {
+      invariant done <= out.size
+        and cuts[list] < cut <= items.size
+        and done - done_before == cut - cuts[list]
+
       out[done] = items[cut]
       done += 1
       cut += 1
@@ -130,6 +169,7 @@ fn merge_by_tournament<T>(
     turns += 1
     if done == out.size { return turns }
     items.prefetch(cut + 3)
+    proof some_item_is_left(lists, cuts)
     winner = if cut < items.size {
       tournament.replace(list, items[cut], before)
     } else {

@@ -9,6 +9,9 @@
 // wanted, a tournament moves the pivot there, a sample at a time. With a stride of 1, every item is
 // a sample, and the estimate is exact.
 
+part proofs/search
+
+import ./cuts { fits, is_no_further, item_count }
 import ./tournament { Tournament }
 
 // `probe` is where the cut moves in the next round, if the item before there is ahead of the pivot.
@@ -30,9 +33,16 @@ const stride_bits = 0xf1_d7a9_c4e6_b35a
 //
 // The last round counts its way to the rank, so the cuts add up even if the lists aren't sorted.
 internal fn find_cuts<T>(lists: [[T]], rank: Size, before: fn(T, T) -> Bool) -> List<Size> {
+  proved require rank <= item_count(lists)
+  claim fits(lists, result) and result.sum() == rank
+
   if rank == 0 { return List.filled(lists.size, 0) }
   var total = 0, longest = 0, most: Size = 0
   for list, items in lists {
+    invariant total == item_count(lists[..list]) and every i in 0..list { lists[i].size <= most }
+    invariant most <= total
+      and (total == 0 or (longest < list and most > 0 and lists[longest].size == most))
+
     total += items.size
     if items.size > most { (longest, most) = (list, items.size) }
   }
@@ -51,10 +61,18 @@ internal fn find_cuts<T>(lists: [[T]], rank: Size, before: fn(T, T) -> Bool) -> 
     Lane { items: items.first_items(stride), cut: 0, probe: min(items.size, 1) }
   })
 
+  spec fronts = items_of(lanes)
+  spec widest = stride
+  proof fronts_have_enough(fronts, lists, widest)
   average_cut = rank / lanes.size
   _ = probe_all(edit lanes, pivot, stride, before)
   loop {
+    invariant 1 <= stride <= widest and are_set(lanes, fronts, stride) and pivot.list < lanes.size
+    invariant tournament.is_sound() and tournament.seats == lanes.size
+    decreases stride
+
     probes = probe_all(edit lanes, pivot, halved(stride), before)
+    proof totals_are_close(lanes, fronts, halved(stride))
 
     // A list's true cut is between two samples, and its next probe is just past the middle. But
     // while the stride is longer than the average cut, the middle may be far off in every list.
@@ -67,6 +85,7 @@ internal fn find_cuts<T>(lists: [[T]], rank: Size, before: fn(T, T) -> Bool) -> 
       pivot = move_back(edit lanes, edit tournament, stride, estimate - rank, before) else pivot
     }
 
+    proof totals_are_close(lanes, fronts, halved(stride))
     if stride == 1 { return lanes.map(lane => lane.cut) }
     stride = halved(stride)
   }
@@ -80,13 +99,30 @@ internal fn find_later_cuts<T>(
   count: Size,
   before: fn(T, T) -> Bool,
 ) -> List<Size> {
-  var later = find_cuts(List.filled_by(lists.size, i => lists[i][cuts[i]..]), count, before)
-  for i, cut in cuts { later[i] += cut }
+  proved require fits(lists, cuts) and cuts.sum() + count <= item_count(lists)
+  claim fits(lists, result) and result.sum() == cuts.sum() + count and is_no_further(cuts, result)
+
+  rests = List.filled_by(lists.size, i => lists[i][cuts[i]..])
+  proof rests_add_up(rests, lists, cuts)
+  var later = find_cuts(rests, count, before)
+  spec steps = later
+  for i, cut in cuts {
+    invariant later.size == cuts.size and later.sum() == count + cuts[..i].sum()
+    invariant every j in 0..cuts.size {
+      later[j] == steps[j] + if j < i { cuts[j] } else { 0 }
+    }
+
+    later[i] += cut
+  }
+
   later
 }
 
 // The shortest stride that's at least `size`.
 fn stride_covering(size: Size) -> Size {
+  proved require 1 <= size <= 1 << 48
+  claim size <= result <= 2 * size
+
   shift = stride_bits.bit_width() - (size - 1).bit_width()
   stride = (stride_bits >> shift) + 1
   if stride >= size { stride } else { (stride_bits >> (shift - 1)) + 1 }
@@ -128,6 +164,10 @@ inline fn probe_all<T>(
   next_stride: Size,
   before: fn(T, T) -> Bool,
 ) -> Int {
+  proved require pivot.list < lanes.size and every lane in lanes { lane.can_probe() }
+  claim every i, lane in lanes { lane.is_probed_from((old lanes)[i], next_stride) }
+  claim result == probe_total(lanes)
+
   own = pivot.list
   item: read T = pivot.item
   probe_each(edit lanes[..own], next_stride, (items, at) => not before(item, items[at]))
@@ -140,8 +180,16 @@ inline fn probe_each<T>(
   next_stride: Size,
   is_ahead: fn([T], Int) -> Bool,
 ) -> Int {
+  proved require every lane in lanes { lane.can_probe() }
+  claim every i, lane in lanes { lane.is_probed_from((old lanes)[i], next_stride) }
+  claim result == probe_total(lanes)
+
   var probes = 0
-  for edit lane in lanes {
+  for _done, edit lane in lanes {
+    invariant every i in 0.._done { lanes[i].is_probed_from((old lanes)[i], next_stride) }
+    invariant every i in _done..lanes.size { identical(lanes[i], (old lanes)[i]) }
+    invariant probes == probe_total(lanes[.._done])
+
     if lane.probe == 0 { continue }
     cut = if is_ahead(lane.items, lane.probe - 1) { lane.probe } else { lane.cut }
     lane.move_to(cut, next_stride)
@@ -160,7 +208,21 @@ fn move_forward<T>(
   distance: Int,
   before: fn(T, T) -> Bool,
 ) -> Pivot<T>? {
+  spec lists = items_of(old lanes)
+  spec goal = probe_total(old lanes) + distance
+  proved require are_set(lanes, lists, halved(stride)) and stride >= 1 and distance > stride / 2
+  proved require tournament.is_sound() and tournament.seats == lanes.size
+  claim are_set(lanes, lists, halved(stride))
+    and tournament.is_sound()
+    and tournament.seats == lanes.size
+  claim if result is some(pivot) { pivot.list < lanes.size } else { identical(lanes, old lanes) }
+  claim goal - probe_total(lanes) > stride / 2 - stride
+  claim goal - probe_total(lanes) <= stride / 2 or cut_total(lanes) == item_count(lists)
+
   for list, lane in lanes {
+    invariant tournament.is_sound() and tournament.seats == lanes.size
+    invariant seats_next_samples(tournament, lanes, list, stride)
+
     if lane.cut < lane.items.size {
       tournament.enter(list, lane.items[lane.next_cut(stride) - 1])
     } else {
@@ -169,15 +231,23 @@ fn move_forward<T>(
   }
 
   next_stride = halved(stride)
+  proof totals_at_the_ends(lanes, lists, next_stride)
   var winner = try tournament.play(lanes.size, before), left = distance
   tournament.each_favorite(seat => lanes[seat].prefetch_step(stride, stride))
   loop {
+    invariant are_set(lanes, lists, next_stride)
+      and left == goal - probe_total(lanes)
+      and left > stride / 2
+    invariant tournament.is_won_by(winner)
+      and seats_next_samples(tournament, lanes, lanes.size, stride)
+
     list = winner.seat
     edit lane = lanes[list]
     left += lane.probe
     lane.move_to(lane.next_cut(stride), next_stride)
     left -= lane.probe
     pivot = Pivot { item: winner.item, list, cut: lane.cut }
+    proof totals_at_the_ends(lanes, lists, next_stride)
     if left <= stride >> 1 { return pivot }
     winner = if lane.cut < lane.items.size {
       tournament.replace(list, lane.items[lane.next_cut(stride) - 1], before)
@@ -196,8 +266,22 @@ fn move_back<T>(
   distance: Int,
   before: fn(T, T) -> Bool,
 ) -> Pivot<T>? {
+  spec lists = items_of(old lanes)
+  spec goal = probe_total(old lanes) - distance
+  proved require are_set(lanes, lists, halved(stride)) and stride >= 1 and distance > stride / 2
+  proved require tournament.is_sound() and tournament.seats == lanes.size
+  claim are_set(lanes, lists, halved(stride))
+    and tournament.is_sound()
+    and tournament.seats == lanes.size
+  claim if result is some(pivot) { pivot.list < lanes.size } else { identical(lanes, old lanes) }
+  claim probe_total(lanes) - goal > stride / 2 - stride
+  claim probe_total(lanes) - goal <= stride / 2 or cut_total(lanes) == 0
+
   last = lanes.size - 1
   for list, lane in lanes {
+    invariant tournament.is_sound() and tournament.seats == lanes.size
+    invariant seats_last_samples(tournament, lanes, list)
+
     if lane.cut > 0 {
       tournament.enter(last - list, lane.items[lane.cut - 1])
     } else {
@@ -206,15 +290,22 @@ fn move_back<T>(
   }
 
   next_stride = halved(stride)
+  proof totals_at_the_ends(lanes, lists, next_stride)
   var winner = try tournament.play(lanes.size, (a, b) => before(b, a)), left = distance
   tournament.each_favorite(seat => lanes[last - seat].prefetch_step(-stride, 0))
   loop {
+    invariant are_set(lanes, lists, next_stride)
+      and left == probe_total(lanes) - goal
+      and left > stride / 2
+    invariant tournament.is_won_by(winner) and seats_last_samples(tournament, lanes, lanes.size)
+
     list = last - winner.seat
     edit lane = lanes[list]
     pivot = Pivot { item: winner.item, list, cut: lane.cut - 1 }
     left -= lane.probe
     lane.move_to(lane.previous_cut(stride), next_stride)
     left += lane.probe
+    proof totals_at_the_ends(lanes, lists, next_stride)
     if left <= stride >> 1 { return pivot }
     winner = if lane.cut > 0 {
       tournament.replace(winner.seat, lane.items[lane.cut - 1], (a, b) => before(b, a))

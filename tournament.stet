@@ -3,6 +3,7 @@
 part proofs/tournament
 
 import ./bits { is_power_of_two, powers_of_two_are_apart, shift_is_power_of_two }
+import ./cuts { item_of }
 
 // An item, and the number of the seat that entered it. A `read T` is the item itself if that's a
 // number or a plain record, so most matches don't have to look in the lists.
@@ -237,6 +238,10 @@ internal inline fn Tournament.each_favorite(self, visit: fn(Size)) {
 // The claims above use these definitions, which are never compiled.
 
 pub spec fn Tournament.seated(self, seat: Int) -> T? {
+  opaque
+
+  claim result is none or 0 <= seat < @seats
+
   if seat < 0 or seat >= min(@seats, @width()) { return none }
   entry = @nodes[@width() + seat]
   if entry.seat == vacant { none } else { entry.item }
@@ -265,6 +270,17 @@ pub spec fn Tournament.is_played(self) -> Bool { are_decided(@nodes, 2, 0) }
 
 pub spec fn Tournament.is_fair(self, before: fn(T, T) -> Bool) -> Bool {
   are_fair(@nodes, 2, 0, before)
+}
+
+pub spec fn Tournament.is_won_by(self, winner: Entry<T>) -> Bool {
+  @is_sound() and @is_played() and @holds(winner.seat, winner.item)
+}
+
+// Each list has a seat, with its item at this index, or none if it has no such item.
+pub spec fn Tournament.is_seated_at(self, lists: [[T]], indexes: [Int]) -> Bool {
+  @seats == lists.size
+    and indexes.size == lists.size
+    and every i in 0..lists.size { identical(@seated(i), item_of(lists, i, indexes[i])) }
 }
 
 pub spec fn Tournament.is_empty(self) -> Bool {

@@ -13,7 +13,7 @@ pub module
 part proofs/unmerged
 
 import ./counting { are_divided, count_ahead, count_before, count_divides, count_up_to }
-import ./cuts { ends, fits, has_item, is_no_further, item_count }
+import ./cuts { ends, fits, has_item, is_no_further, item_count, same_sum_same_cuts }
 import ./merging { next_items, next_position }
 import ./model {
   are_merged_from, are_sorted, has_rank, least_is_next, merged_cuts, merged_item, precedes,
@@ -39,7 +39,7 @@ pub fn total_size<T>(lists: [[T]]) -> Int {
 // `lists[i][..cuts[i]]`. Returns none unless `0 <= rank <= total_size(lists)`.
 pub fn cuts_at<T>(lists: [[T]], rank: Int, before: fn(T, T) -> Bool) -> List<Size>? {
   claim (result is not none) == (0 <= rank <= item_count(lists))
-  tested claim if result is some(cuts) { fits(lists, cuts) and cuts.sum() == rank }
+  claim if result is some(cuts) { fits(lists, cuts) and cuts.sum() == rank }
   tested claim if result is some(cuts) and are_sorted(lists, before) {
     cuts == merged_cuts(lists, rank, before)
   }
@@ -51,7 +51,7 @@ pub fn cuts_at<T>(lists: [[T]], rank: Int, before: fn(T, T) -> Bool) -> List<Siz
 // Returns where the item of this rank is, or none unless `0 <= rank < total_size(lists)`.
 pub fn position_at<T>(lists: [[T]], rank: Int, before: fn(T, T) -> Bool) -> Position? {
   claim (result is not none) == (0 <= rank < item_count(lists))
-  tested claim if result is some(found) { has_item(lists, found.list, found.index) }
+  claim if result is some(found) { has_item(lists, found.list, found.index) }
   tested claim if result is some(found) and are_sorted(lists, before) {
     has_rank(lists, found.list, found.index, rank, before)
   }
@@ -131,7 +131,7 @@ pub data Share { start: Int, end: Int, start_cuts: List<Size>, end_cuts: List<Si
 pub fn shares<T>(lists: [[T]], count: Int, before: fn(T, T) -> Bool) -> List<Share>? {
   claim (result is not none) == (count >= 1)
   claim if result is some(divided) { divided.size == count }
-  tested claim if result is some(divided) { covers_once(divided, lists) }
+  claim if result is some(divided) { covers_once(divided, lists) }
   claim if result is some(divided) {
     every i, share in divided {
       share.end - share.start == share_size(item_count(lists), count, i)
@@ -146,6 +146,21 @@ pub fn shares<T>(lists: [[T]], count: Int, before: fn(T, T) -> Bool) -> List<Sha
   total = total_size(lists)
   var all = List<Share>(), start = 0, cuts = List<Size>.filled(lists.size, 0)
   for number in 0..count {
+    // The shares so far are even, and cover everything before `cuts`.
+    invariant all.size == number and start == number * (total / count) + min(number, total % count)
+    invariant fits(lists, cuts) and cuts.sum() == start
+    invariant every i in 0..number { all[i].is_part_of(lists) }
+    invariant every i in 0..number { all[i].end - all[i].start == share_size(total, count, i) }
+    invariant every i in 1..number { all[i].follows(all[i - 1]) }
+    invariant if number == 0 {
+      cuts.all(cut => cut == 0)
+    } else {
+      all[0].start == 0
+        and all[0].start_cuts.all(cut => cut == 0)
+        and all[number - 1].end == start
+        and all[number - 1].end_cuts == cuts
+    }
+
     size = total / count + Int(number < total % count)
 
     // Going on from the last share's cuts is quicker than a new search, and it means that shares
@@ -156,6 +171,7 @@ pub fn shares<T>(lists: [[T]], count: Int, before: fn(T, T) -> Bool) -> List<Sha
     cuts = end_cuts
   }
 
+  proof same_sum_same_cuts(cuts, ends(lists))
   all
 }
 
