@@ -79,7 +79,7 @@ fn cuts_at_both(
   before: fn(Int, Int) -> Bool,
 ) -> TwoCuts? {
   // As the rank grows, no cut moves backward.
-  tested claim if are_sorted(lists, before) and 0 <= earlier <= later <= item_count(lists) {
+  claim if are_sorted(lists, before) and 0 <= earlier <= later <= item_count(lists) {
     result is some(both) and is_no_further(both.0, both.1)
   }
 

@@ -9,10 +9,14 @@
 // wanted, a tournament moves the pivot there, a sample at a time. With a stride of 1, every item is
 // a sample, and the estimate is exact.
 
-part proofs/search
+part proofs/search, proofs/search_order
 
-import ./cuts { fits, is_no_further, item_count }
-import ./tournament { Tournament }
+import ./cuts { fits, has_item, is_no_further, item_count, item_of, two_cuts_are_within_sum }
+import ./model {
+  are_sorted, is_split, order_is_valid, parts_are_sorted, precedes, precedes_chains,
+  split_orders_all,
+}
+import ./tournament { Entry, Tournament, winner_precedes }
 
 // `probe` is where the cut moves in the next round, if the item before there is ahead of the pivot.
 type Lane<T> { items: [T], cut: Size, probe: Size }
@@ -35,6 +39,7 @@ const stride_bits = 0xf1_d7a9_c4e6_b35a
 internal fn find_cuts<T>(lists: [[T]], rank: Size, before: fn(T, T) -> Bool) -> List<Size> {
   proved require rank <= item_count(lists)
   claim fits(lists, result) and result.sum() == rank
+  claim if are_sorted(lists, before) { is_split(lists, result, before) }
 
   if rank == 0 { return List.filled(lists.size, 0) }
   var total = 0, longest = 0, most: Size = 0
@@ -49,9 +54,10 @@ internal fn find_cuts<T>(lists: [[T]], rank: Size, before: fn(T, T) -> Bool) -> 
 
   if rank == total { return lists.map(items => items.size) }
 
-  // The first pivot is a guess, which is right if the lists' items are all spread alike.
-  guess = Size(i128(rank) * i128(most) / i128(total))
-  var pivot = Pivot { item: lists[longest][guess], list: longest, cut: guess }
+  // The first pivot is a guess at the last item before the cuts, which is close if the lists' items
+  // are all spread alike.
+  guess = Size(i128(rank - 1) * i128(most) / i128(total))
+  var pivot = Pivot { item: lists[longest][guess], list: longest, cut: guess + 1 }
   var tournament = Tournament<T>.new(lists.size, pivot.item)
 
   // No cut can be past `rank`, so the rest of a list is left out. At the first stride, the only
@@ -64,15 +70,20 @@ internal fn find_cuts<T>(lists: [[T]], rank: Size, before: fn(T, T) -> Bool) -> 
   spec fronts = items_of(lanes)
   spec widest = stride
   proof fronts_have_enough(fronts, lists, widest)
+  proof if are_sorted(lists, before) { parts_are_sorted(fronts, lists, lists.map(_ => 0), before) }
   average_cut = rank / lanes.size
   _ = probe_all(edit lanes, pivot, stride, before)
   loop {
     invariant 1 <= stride <= widest and are_set(lanes, fronts, stride) and pivot.list < lanes.size
     invariant tournament.is_sound() and tournament.seats == lanes.size
+    invariant if are_sorted(lists, before) { will_bracket(lanes, fronts, stride, pivot, before) }
     decreases stride
 
+    proof lanes_have_lists(lanes, fronts)
     probes = probe_all(edit lanes, pivot, halved(stride), before)
     proof totals_are_close(lanes, fronts, halved(stride))
+    proof lanes_have_lists(lanes, fronts)
+    prove if are_sorted(lists, before) { all_bracket(lanes, fronts, stride, pivot, before) }
 
     // A list's true cut is between two samples, and its next probe is just past the middle. But
     // while the stride is longer than the average cut, the middle may be far off in every list.
@@ -80,13 +91,41 @@ internal fn find_cuts<T>(lists: [[T]], rank: Size, before: fn(T, T) -> Bool) -> 
     doubt = if stride > average_cut { lanes.size * (stride >> 1) } else { 0 }
     slack = tolerance * (stride - 1) + doubt
     if rank - estimate > slack {
-      pivot = move_forward(edit lanes, edit tournament, stride, rank - estimate, before) else pivot
+      pivot = move_forward(
+        edit lanes,
+        edit tournament,
+        stride,
+        rank - estimate,
+        proof_only(pivot),
+        before,
+      ) else pivot
     } else if estimate - rank > slack {
-      pivot = move_back(edit lanes, edit tournament, stride, estimate - rank, before) else pivot
+      pivot = move_back(
+        edit lanes,
+        edit tournament,
+        stride,
+        estimate - rank,
+        proof_only(pivot),
+        before,
+      ) else pivot
     }
 
     proof totals_are_close(lanes, fronts, halved(stride))
-    if stride == 1 { return lanes.map(lane => lane.cut) }
+    if stride == 1 {
+      cuts = lanes.map(lane => lane.cut)
+      prove cuts.sum() == rank
+      proof if are_sorted(lists, before) {
+        last_round_splits(lanes, fronts, cuts, pivot, before)
+        split_of_fronts(fronts, lists, widest, cuts, before)
+      }
+
+      return cuts
+    }
+
+    proof if are_sorted(lists, before) {
+      halving_keeps_brackets(lanes, fronts, stride, halved(stride), pivot, before)
+    }
+
     stride = halved(stride)
   }
 }
@@ -101,9 +140,12 @@ internal fn find_later_cuts<T>(
 ) -> List<Size> {
   proved require fits(lists, cuts) and cuts.sum() + count <= item_count(lists)
   claim fits(lists, result) and result.sum() == cuts.sum() + count and is_no_further(cuts, result)
+  spec is_on_track = are_sorted(lists, before) and is_split(lists, cuts, before)
+  claim if is_on_track { is_split(lists, result, before) }
 
   rests = List.filled_by(lists.size, i => lists[i][cuts[i]..])
   proof rests_add_up(rests, lists, cuts)
+  proof if is_on_track { parts_are_sorted(rests, lists, cuts, before) }
   var later = find_cuts(rests, count, before)
   spec steps = later
   for i, cut in cuts {
@@ -115,6 +157,7 @@ internal fn find_later_cuts<T>(
     later[i] += cut
   }
 
+  proof if is_on_track { split_of_rests(rests, lists, cuts, steps, later, before) }
   later
 }
 
@@ -167,6 +210,9 @@ inline fn probe_all<T>(
   proved require pivot.list < lanes.size and every lane in lanes { lane.can_probe() }
   claim every i, lane in lanes { lane.is_probed_from((old lanes)[i], next_stride) }
   claim result == probe_total(lanes)
+  claim every i, lane in old lanes {
+    lanes[i].cut == lane.probed_cut(items_of(old lanes), i, pivot, before)
+  }
 
   own = pivot.list
   item: read T = pivot.item
@@ -183,11 +229,13 @@ inline fn probe_each<T>(
   proved require every lane in lanes { lane.can_probe() }
   claim every i, lane in lanes { lane.is_probed_from((old lanes)[i], next_stride) }
   claim result == probe_total(lanes)
+  claim every i, lane in old lanes { lanes[i].cut == lane.tested_cut(is_ahead) }
 
   var probes = 0
   for _done, edit lane in lanes {
     invariant every i in 0.._done { lanes[i].is_probed_from((old lanes)[i], next_stride) }
     invariant every i in _done..lanes.size { identical(lanes[i], (old lanes)[i]) }
+    invariant every i in 0.._done { lanes[i].cut == (old lanes)[i].tested_cut(is_ahead) }
     invariant probes == probe_total(lanes[.._done])
 
     if lane.probe == 0 { continue }
@@ -206,6 +254,7 @@ fn move_forward<T>(
   edit tournament: Tournament<T>,
   stride: Size,
   distance: Int,
+  old_pivot: ProofOnly<Pivot<T>>,
   before: fn(T, T) -> Bool,
 ) -> Pivot<T>? {
   spec lists = items_of(old lanes)
@@ -218,6 +267,11 @@ fn move_forward<T>(
   claim if result is some(pivot) { pivot.list < lanes.size } else { identical(lanes, old lanes) }
   claim goal - probe_total(lanes) > stride / 2 - stride
   claim goal - probe_total(lanes) <= stride / 2 or cut_total(lanes) == item_count(lists)
+  spec is_on_track =
+    are_sorted(lists, before) and all_bracket(old lanes, lists, stride, old_pivot, before)
+  claim if is_on_track and result is some(pivot) {
+    all_bracket(lanes, lists, stride, pivot, before)
+  }
 
   for list, lane in lanes {
     invariant tournament.is_sound() and tournament.seats == lanes.size
@@ -234,13 +288,17 @@ fn move_forward<T>(
   proof totals_at_the_ends(lanes, lists, next_stride)
   var winner = try tournament.play(lanes.size, before), left = distance
   tournament.each_favorite(seat => lanes[seat].prefetch_step(stride, stride))
+  spec var last_pivot: Pivot<T> = old_pivot
   loop {
     invariant are_set(lanes, lists, next_stride)
       and left == goal - probe_total(lanes)
       and left > stride / 2
     invariant tournament.is_won_by(winner)
       and seats_next_samples(tournament, lanes, lanes.size, stride)
+    invariant tournament.is_fair(before) and tournament.is_first(winner, before)
+    invariant if is_on_track { all_bracket(lanes, lists, stride, last_pivot, before) }
 
+    spec was = lanes
     list = winner.seat
     edit lane = lanes[list]
     left += lane.probe
@@ -248,6 +306,13 @@ fn move_forward<T>(
     left -= lane.probe
     pivot = Pivot { item: winner.item, list, cut: lane.cut }
     proof totals_at_the_ends(lanes, lists, next_stride)
+    proof if is_on_track {
+      forward_step_keeps_brackets(
+        was, lanes, lists, tournament, winner, stride, last_pivot, pivot, before,
+      )
+    }
+
+    spec last_pivot = pivot
     if left <= stride >> 1 { return pivot }
     winner = if lane.cut < lane.items.size {
       tournament.replace(list, lane.items[lane.next_cut(stride) - 1], before)
@@ -264,6 +329,7 @@ fn move_back<T>(
   edit tournament: Tournament<T>,
   stride: Size,
   distance: Int,
+  old_pivot: ProofOnly<Pivot<T>>,
   before: fn(T, T) -> Bool,
 ) -> Pivot<T>? {
   spec lists = items_of(old lanes)
@@ -276,6 +342,11 @@ fn move_back<T>(
   claim if result is some(pivot) { pivot.list < lanes.size } else { identical(lanes, old lanes) }
   claim probe_total(lanes) - goal > stride / 2 - stride
   claim probe_total(lanes) - goal <= stride / 2 or cut_total(lanes) == 0
+  spec is_on_track =
+    are_sorted(lists, before) and all_bracket(old lanes, lists, stride, old_pivot, before)
+  claim if is_on_track and result is some(pivot) {
+    all_bracket(lanes, lists, stride, pivot, before)
+  }
 
   last = lanes.size - 1
   for list, lane in lanes {
@@ -293,12 +364,17 @@ fn move_back<T>(
   proof totals_at_the_ends(lanes, lists, next_stride)
   var winner = try tournament.play(lanes.size, (a, b) => before(b, a)), left = distance
   tournament.each_favorite(seat => lanes[last - seat].prefetch_step(-stride, 0))
+  spec var last_pivot: Pivot<T> = old_pivot
   loop {
     invariant are_set(lanes, lists, next_stride)
       and left == probe_total(lanes) - goal
       and left > stride / 2
     invariant tournament.is_won_by(winner) and seats_last_samples(tournament, lanes, lanes.size)
+    invariant tournament.is_fair((a, b) => before(b, a))
+      and tournament.is_first(winner, (a, b) => before(b, a))
+    invariant if is_on_track { all_bracket(lanes, lists, stride, last_pivot, before) }
 
+    spec was = lanes
     list = last - winner.seat
     edit lane = lanes[list]
     pivot = Pivot { item: winner.item, list, cut: lane.cut - 1 }
@@ -306,6 +382,13 @@ fn move_back<T>(
     lane.move_to(lane.previous_cut(stride), next_stride)
     left += lane.probe
     proof totals_at_the_ends(lanes, lists, next_stride)
+    proof if is_on_track {
+      back_step_keeps_brackets(
+        was, lanes, lists, tournament, winner, stride, last_pivot, pivot, before,
+      )
+    }
+
+    spec last_pivot = pivot
     if left <= stride >> 1 { return pivot }
     winner = if lane.cut > 0 {
       tournament.replace(winner.seat, lane.items[lane.cut - 1], (a, b) => before(b, a))

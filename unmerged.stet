@@ -16,8 +16,8 @@ import ./counting { are_divided, count_ahead, count_before, count_divides, count
 import ./cuts { ends, fits, has_item, is_no_further, item_count, same_sum_same_cuts }
 import ./merging { next_items, next_position }
 import ./model {
-  are_merged_from, are_sorted, has_rank, least_is_next, merged_cuts, merged_item, precedes,
-  precedes_chains, split_is_merged,
+  are_merged_from, are_sorted, has_rank, is_split, least_is_next, merged_cuts, merged_item,
+  precedes, precedes_chains, split_is_merged,
 }
 import ./position
 import ./search { find_cuts, find_later_cuts }
@@ -40,12 +40,14 @@ pub fn total_size<T>(lists: [[T]]) -> Int {
 pub fn cuts_at<T>(lists: [[T]], rank: Int, before: fn(T, T) -> Bool) -> List<Size>? {
   claim (result is not none) == (0 <= rank <= item_count(lists))
   claim if result is some(cuts) { fits(lists, cuts) and cuts.sum() == rank }
-  tested claim if result is some(cuts) and are_sorted(lists, before) {
+  claim if result is some(cuts) and are_sorted(lists, before) {
     cuts == merged_cuts(lists, rank, before)
   }
 
   if rank < 0 or rank > total_size(lists) { return none }
-  find_cuts(lists, rank, before)
+  found = find_cuts(lists, rank, before)
+  proof if are_sorted(lists, before) { split_is_merged(lists, found, before) }
+  found
 }
 
 // Returns where the item of this rank is, or none unless `0 <= rank < total_size(lists)`.
@@ -138,7 +140,7 @@ pub fn shares<T>(lists: [[T]], count: Int, before: fn(T, T) -> Bool) -> List<Sha
     }
   }
 
-  tested claim if result is some(divided) and are_sorted(lists, before) {
+  claim if result is some(divided) and are_sorted(lists, before) {
     every share in divided { share.is_cut_as_merged(lists, before) }
   }
 
@@ -151,6 +153,10 @@ pub fn shares<T>(lists: [[T]], count: Int, before: fn(T, T) -> Bool) -> List<Sha
     invariant fits(lists, cuts) and cuts.sum() == start
     invariant every i in 0..number { all[i].is_part_of(lists) }
     invariant every i in 0..number { all[i].end - all[i].start == share_size(total, count, i) }
+    invariant if are_sorted(lists, before) {
+      is_split(lists, cuts, before) and every share in all { share.is_cut_as_merged(lists, before) }
+    }
+
     invariant every i in 1..number { all[i].follows(all[i - 1]) }
     invariant if number == 0 {
       cuts.all(cut => cut == 0)
@@ -166,6 +172,11 @@ pub fn shares<T>(lists: [[T]], count: Int, before: fn(T, T) -> Bool) -> List<Sha
     // Going on from the last share's cuts is quicker than a new search, and it means that shares
     // can't overlap or leave a gap even if the lists aren't sorted.
     end_cuts = find_later_cuts(lists, cuts, size, before)
+    proof if are_sorted(lists, before) {
+      split_is_merged(lists, cuts, before)
+      split_is_merged(lists, end_cuts, before)
+    }
+
     all.push(Share { start, end: start + size, start_cuts: cuts, end_cuts })
     start += size
     cuts = end_cuts

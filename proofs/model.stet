@@ -196,3 +196,29 @@ pub proof fn split_is_merged<T>(lists: [[T]], cuts: [Int], before: fn(T, T) -> B
     same_sum_same_cuts(goal, cuts)
   }
 }
+
+// Slices of sorted lists are sorted too.
+pub proof fn parts_are_sorted<T>(
+  parts: [[T]],
+  lists: [[T]],
+  starts: [Int],
+  before: fn(T, T) -> Bool,
+) {
+  require are_sorted(lists, before), parts.size == lists.size, fits(lists, starts)
+  require every i, part in parts {
+    starts[i] + part.size <= lists[i].size
+      and identical(part, lists[i][starts[i]..starts[i] + part.size])
+  }
+
+  claim are_sorted(parts, before)
+
+  unfold are_sorted(lists, before)
+  prove every i, part in parts { part.sorted(before) } by { prove lists[i].sorted(before) }
+  prove every i, xs in parts {
+    every j, ys in parts {
+      every k, zs in parts { is_order_among(xs, ys, zs, before) }
+    }
+  } by {
+    prove is_order_among(lists[i], lists[j], lists[k], before)
+  }
+}

@@ -36,10 +36,15 @@ spec fn Lane.is_probed_from(self, was: Lane<T>, next_stride: Int) -> Bool {
   identical(@items, was.items) and @is_set(next_stride) and (@cut == was.cut or @cut == was.probe)
 }
 
-// There's a lane for each of these lists, and it's set for this stride.
+// There's a lane for each of these lists, and its cut is inside it.
+spec fn are_inside<T>(lanes: [Lane<T>], lists: [[T]]) -> Bool {
+  lanes.size == lists.size and every i, lane in lanes {
+    identical(lane.items, lists[i]) and lane.cut <= lane.items.size
+  }
+}
+
 spec fn are_set<T>(lanes: [Lane<T>], lists: [[T]], stride: Int) -> Bool {
-  lanes.size == lists.size
-    and every i, lane in lanes { identical(lane.items, lists[i]) and lane.is_set(stride) }
+  are_inside(lanes, lists) and every lane in lanes { lane.is_set(stride) }
 }
 
 // The sample after the cut.

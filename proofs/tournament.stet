@@ -358,3 +358,34 @@ proof fn either_is_negative(a: Int, b: Int) {
   require -1 <= a <= 1 << 56, -1 <= b <= 1 << 56
   claim ((a | b) < 0) == (a < 0 or b < 0) by bits
 }
+
+// If each seat has an item of a sorted list, the merge takes the winner before the others.
+pub proof fn winner_precedes<T>(
+  tournament: Tournament<T>,
+  winner: Entry<T>,
+  lists: [[T]],
+  indexes: [Int],
+  before: fn(T, T) -> Bool,
+) {
+  require are_sorted(lists, before), tournament.is_seated_at(lists, indexes)
+  require tournament.holds(winner.seat, winner.item), tournament.is_first(winner, before)
+  claim every j in 0..lists.size {
+    j == winner.seat
+      or not has_item(lists, j, indexes[j])
+      or precedes(lists, winner.seat, indexes[winner.seat], j, indexes[j], before)
+  }
+
+  prove every i, p in indexes {
+    every j, q in indexes {
+      every k, r in indexes { tournament.orders(i, j, k, before) }
+    }
+  } by {
+    if has_item(lists, i, p) and has_item(lists, j, q) and has_item(lists, k, r) {
+      order_is_valid(lists, i, p, j, q, k, r, before)
+    }
+  }
+
+  prove tournament.is_ordered(before)
+
+  unfold tournament.is_first(winner, before)
+}
