@@ -2,9 +2,10 @@
 
 import ./cascade { Run, buffer_size, merge_runs }
 import ./cuts { fits, has_item, item_count, item_of, some_item_is_left }
+import ./model { are_merged_from, are_sorted, has_rank, merged_cuts, next_list, tie_is_next }
 import ./position { Position }
 import ./search { find_later_cuts }
-import ./tournament { Tournament }
+import ./tournament { Tournament, winner_is_next }
 
 // Items are merged as borrows, and then copied about this many at a time. Copying one that owns
 // memory often misses the cache, and in a loop of its own, those misses overlap.
@@ -46,11 +47,13 @@ fn tournament_at<T>(lists: [[T]], cuts: [Size]) -> Tournament<T> {
 internal fn next_position<T>(lists: [[T]], cuts: [Size], before: fn(T, T) -> Bool) -> Position {
   proved require fits(lists, cuts) and cuts.sum() < item_count(lists)
   claim has_item(lists, result.list, result.index) and result.index == cuts[result.list]
+  claim if are_sorted(lists, before) { next_list(lists, cuts, lists.size, before) == result.list }
 
   proof some_item_is_left(lists, cuts)
   var tournament = tournament_at(lists, cuts)
-  list = (tournament.play(lists.size, before) else panic("there is an item")).seat
-  Position { list, index: cuts[list] }
+  winner = tournament.play(lists.size, before) else panic("there is an item")
+  proof if are_sorted(lists, before) { winner_is_next(tournament, winner, lists, cuts, before) }
+  Position { list: winner.seat, index: cuts[winner.seat] }
 }
 
 // Returns copies of the first `count` items after the cuts. There have to be that many.
@@ -139,6 +142,11 @@ fn merge_by_tournament<T>(
   spec start = (old cuts).sum()
   proved require fits(lists, cuts) and out.size >= 1 and start + out.size <= item_count(lists)
   claim fits(lists, cuts) and cuts.sum() == start + out.size and 0 <= result <= out.size
+  spec is_on_track = are_sorted(lists, before) and old cuts == merged_cuts(lists, start, before)
+  claim if is_on_track {
+    cuts == merged_cuts(lists, start + out.size, before)
+      and are_merged_from(lists, start, out, before)
+  }
 
   proof some_item_is_left(lists, cuts)
   var tournament = tournament_at(lists, cuts), done: Size = 0, turns = 0
@@ -146,7 +154,13 @@ fn merge_by_tournament<T>(
   loop {
     invariant 0 <= turns <= done < out.size and fits(lists, cuts) and cuts.sum() == start + done
     invariant tournament.is_won_by(winner) and tournament.is_seated_at(lists, cuts)
+    invariant tournament.is_fair(before) and tournament.is_first(winner, before)
+    invariant if is_on_track {
+      cuts == merged_cuts(lists, start + done, before)
+        and are_merged_from(lists, start, out[..done], before)
+    }
 
+    proof if is_on_track { winner_is_next(tournament, winner, lists, cuts, before) }
     spec done_before = done
     list = winner.seat
     items = lists[list]
@@ -159,6 +173,15 @@ fn merge_by_tournament<T>(
       invariant done <= out.size
         and cuts[list] < cut <= items.size
         and done - done_before == cut - cuts[list]
+      invariant if is_on_track {
+        has_rank(lists, list, cut - 1, start + done - 1, before)
+          and merged_cuts(lists, start + done, before) == cuts.with_item_at(list, cut)
+          and are_merged_from(lists, start, out[..done], before)
+      }
+
+      proof if is_on_track {
+        tie_is_next(lists, list, cuts[list], cut, start + done, before)
+      }
 
       out[done] = items[cut]
       done += 1

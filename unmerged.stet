@@ -54,7 +54,7 @@ pub fn cuts_at<T>(lists: [[T]], rank: Int, before: fn(T, T) -> Bool) -> List<Siz
 pub fn position_at<T>(lists: [[T]], rank: Int, before: fn(T, T) -> Bool) -> Position? {
   claim (result is not none) == (0 <= rank < item_count(lists))
   claim if result is some(found) { has_item(lists, found.list, found.index) }
-  tested claim if result is some(found) and are_sorted(lists, before) {
+  claim if result is some(found) and are_sorted(lists, before) {
     has_rank(lists, found.list, found.index, rank, before)
   }
 
@@ -65,7 +65,7 @@ pub fn position_at<T>(lists: [[T]], rank: Int, before: fn(T, T) -> Bool) -> Posi
 // Returns the item of this rank without copying it, or none unless `0 <= rank < total_size(lists)`.
 pub fn item_at<T>(lists: [[T]], rank: Int, before: fn(T, T) -> Bool) -> read T? {
   claim (result is not none) == (0 <= rank < item_count(lists))
-  tested claim if result is some(item) and are_sorted(lists, before) {
+  claim if result is some(item) and are_sorted(lists, before) {
     identical(some(item), merged_item(lists, rank, before))
   }
 

@@ -222,3 +222,39 @@ pub proof fn parts_are_sorted<T>(
     prove is_order_among(lists[i], lists[j], lists[k], before)
   }
 }
+
+// Once the merge is taking from a list, it goes on for as long as that list's items tie.
+pub proof fn tie_is_next<T>(
+  lists: [[T]],
+  list: Int,
+  first: Int,
+  index: Int,
+  rank: Int,
+  before: fn(T, T) -> Bool,
+) {
+  require are_sorted(lists, before), has_rank(lists, list, index - 1, rank - 1, before)
+  require has_item(lists, list, index),
+    0 <= first < index,
+    not before(lists[list][first], lists[list][index])
+  claim has_rank(lists, list, index, rank, before)
+
+  earlier = merged_cuts(lists, rank - 1, before)
+  cuts = merged_cuts(lists, rank, before)
+  prove cuts == earlier.with_item_at(list, index)
+  prove not before(lists[list][index - 1], lists[list][index]) by {
+    unfold are_sorted(lists, before)
+    order_is_valid(lists, list, index - 1, list, first, list, index, before)
+  }
+
+  prove every j in 0..lists.size {
+    j == list or cuts[j] == lists[j].size or precedes(lists, list, index, j, cuts[j], before)
+  } by {
+    next_list_is_least(lists, earlier, lists.size, j, before)
+    if cuts[j] < lists[j].size {
+      order_is_valid(lists, list, index - 1, list, index, j, cuts[j], before)
+      order_is_valid(lists, j, cuts[j], list, index - 1, list, index, before)
+    }
+  }
+
+  least_is_next(lists, cuts, list, before)
+}

@@ -389,3 +389,19 @@ pub proof fn winner_precedes<T>(
 
   unfold tournament.is_first(winner, before)
 }
+
+// If those are the items after the cuts, the winner is the merge's next.
+pub proof fn winner_is_next<T>(
+  tournament: Tournament<T>,
+  winner: Entry<T>,
+  lists: [[T]],
+  cuts: [Int],
+  before: fn(T, T) -> Bool,
+) {
+  require are_sorted(lists, before), fits(lists, cuts), tournament.is_seated_at(lists, cuts)
+  require tournament.holds(winner.seat, winner.item), tournament.is_first(winner, before)
+  claim next_list(lists, cuts, lists.size, before) == winner.seat
+
+  winner_precedes(tournament, winner, lists, cuts, before)
+  least_is_next(lists, cuts, winner.seat, before)
+}
