@@ -2,6 +2,8 @@
 //
 // The items are only borrowed. Each merge reads one half of a buffer, and writes to the other.
 
+part proofs/cascade
+
 // The items `lists[list][start..start + size]`.
 internal data Run { list: Size, start: Size, size: Size }
 
@@ -28,6 +30,11 @@ internal fn merge_runs<T>(
 ) {
   from lists
   decreases runs.size
+  proved require runs.size >= 1 and are_runs_in(runs, lists) and size == run_total(runs)
+  proved require min(to, spare) + size <= max(to, spare) <= buffer.size - size - size / 4
+  claim every i in 0..buffer.size {
+    to <= i < to + size or spare <= i < spare + size or identical(buffer[i], (old buffer)[i])
+  }
 
   if runs is [run] {
     items = lists[run.list][run.start..run.start + size]
@@ -43,9 +50,13 @@ internal fn merge_runs<T>(
   // Splitting the items evenly, and not the runs, puts a long run through fewer merges.
   var split = 1, first = runs[0].size
   while split + 1 < runs.size and 2 * first + runs[split].size < size {
+    invariant 1 <= split < runs.size and first == run_total(runs[..split])
+
     first += runs[split].size
     split += 1
   }
+
+  proof run_total_splits(runs, split)
 
   // allow(deep-input): every few levels halve the items, or leave one run by itself.
   merge_runs(lists, runs[..split], first, edit buffer, spare, to, before)
@@ -63,6 +74,11 @@ fn merge_two<R: Copy>(
   to: Size,
   before: fn(R, R) -> Bool,
 ) {
+  proved require has_room(buffer.size, start, end, to)
+  spec merge = merge_in(old buffer, start, end, to)
+  claim only_changes(old buffer, buffer, to, to + merge.size())
+  claim merge.is_written(buffer, 0, merge.size(), before)
+
   var at = start
   if end.right - start.left >= shortest_divided {
     at = merge_in_quarters(edit buffer, start, end, to, before) else start
@@ -70,12 +86,27 @@ fn merge_two<R: Copy>(
 
   var out = to + (at.left - start.left) + (at.right - start.right)
   while at.left < end.left and at.right < end.right {
+    invariant merge.has(at) and out == to + merge.taken(at)
+    invariant only_changes(old buffer, buffer, to, to + merge.size())
+    invariant merge.is_part(buffer, start, at, before)
+
+    spec was = buffer
+    spec last = at
     at = step(edit buffer, at, out, before)
+    proof step_extends_part(merge, was, was, buffer, start, last, at, before)
     out += 1
   }
 
   (rest, rest_end) = if at.left < end.left { (at.left, end.left) } else { (at.right, end.right) }
-  for i in 0..rest_end - rest { buffer[out + i] = buffer[rest + i] }
+  spec before_rest = buffer
+  for i in 0..rest_end - rest {
+    invariant only_changes(before_rest, buffer, out, out + i)
+    invariant every j in out..out + i { identical(buffer[j], before_rest[rest + j - out]) }
+
+    buffer[out + i] = buffer[rest + i]
+  }
+
+  proof rest_ends_merge(merge, before_rest, buffer, at, rest, before)
 }
 
 // Takes one item, without a branch. The left run wins a tie.
@@ -85,6 +116,11 @@ inline fn step<R: Copy>(
   out: Int,
   before: fn(R, R) -> Bool,
 ) -> Cursor {
+  claim result.is_past(at, 1)
+    and 0 <= out < buffer.size
+    and only_changes(old buffer, buffer, out, out + 1)
+  claim is_step_in(old buffer, at, result, buffer[out], before)
+
   left = copy buffer[at.left]
   right = copy buffer[at.right]
   takes_right = before(right, left)
@@ -102,6 +138,12 @@ fn merge_in_quarters<R: Copy>(
   to: Size,
   before: fn(R, R) -> Bool,
 ) -> Cursor? {
+  proved require has_room(buffer.size, start, end, to)
+  spec merge = merge_in(old buffer, start, end, to)
+  claim only_changes(old buffer, buffer, to, to + merge.size())
+  claim if result is some(reached) { merge.has(reached) }
+  claim if result is some(reached) { merge.is_part(buffer, start, reached, before) }
+
   left = buffer[start.left..end.left]
   right = buffer[start.right..end.right]
   quarter = contested(left, right, before) / 4
@@ -110,18 +152,44 @@ fn merge_in_quarters<R: Copy>(
   start_d = start.after(3 * quarter, left, right, before)
   var a = start, b = start_b, c = start_c, d = start_d
   for out in to..to + quarter {
+    invariant a.is_past(start, out - to) and b.is_past(start_b, out - to)
+    invariant c.is_past(start_c, out - to) and d.is_past(start_d, out - to)
+    invariant only_changes(old buffer, buffer, to, to + merge.size())
+    invariant merge.is_part(buffer, start, a, before) and merge.is_part(buffer, start_b, b, before)
+    invariant merge.is_part(buffer, start_c, c, before)
+      and merge.is_part(buffer, start_d, d, before)
+
+    spec (last_a, last_b, last_c, last_d) = (a, b, c, d)
+    spec was = buffer
     a = step(edit buffer, a, out, before)
+    spec seen_b = buffer
     b = step(edit buffer, b, out + quarter, before)
+    spec seen_c = buffer
     c = step(edit buffer, c, out + 2 * quarter, before)
+    spec seen_d = buffer
     d = step(edit buffer, d, out + 3 * quarter, before)
+    proof {
+      step_extends_part(merge, was, was, buffer, start, last_a, a, before)
+      step_extends_part(merge, was, seen_b, buffer, start_b, last_b, b, before)
+      step_extends_part(merge, was, seen_c, buffer, start_c, last_c, c, before)
+      step_extends_part(merge, was, seen_d, buffer, start_d, last_d, d, before)
+    }
   }
 
   parts_meet = a == start_b and b == start_c and c == start_d
+  proof if parts_meet {
+    parts_join(merge, buffer, start, a, b, before)
+    parts_join(merge, buffer, start, b, c, before)
+    parts_join(merge, buffer, start, c, d, before)
+  }
+
   if parts_meet and d.left <= end.left and d.right <= end.right { d } else { none }
 }
 
 // How many items a merge takes before one of the runs is used up.
 fn contested<R>(left: [R], right: [R], before: fn(R, R) -> Bool) -> Size {
+  claim result <= left.size + right.size
+
   last_left = left[left.size - 1]
   last_right = right[right.size - 1]
   if before(last_right, last_left) {
@@ -133,8 +201,17 @@ fn contested<R>(left: [R], right: [R], before: fn(R, R) -> Bool) -> Size {
 
 // Where a merge that starts here will be after `count` items, found by binary search.
 fn Cursor.after<R>(self, count: Size, left: [R], right: [R], before: fn(R, R) -> Bool) -> Cursor {
+  proved require count <= left.size + right.size
+  claim result.is_past(self, count)
+    and result.left <= @left + left.size
+    and result.right <= @right + right.size
+
   var low = max(count - right.size, 0), span = min(count, left.size) - low
   while span > 0 {
+    invariant max(count - right.size, 0) <= low
+      and span >= 0
+      and low + span <= min(count, left.size)
+
     half = span >> 1
     is_ahead = not before(right[count - 1 - low - half], left[low + half])
     low += if is_ahead { span - half } else { 0 }
@@ -143,3 +220,14 @@ fn Cursor.after<R>(self, count: Size, left: [R], right: [R], before: fn(R, R) ->
 
   Cursor { left: @left + low, right: @right + count - low }
 }
+
+// The claims above use these definitions, which are never compiled.
+
+// Each run lies inside its list, and none is empty.
+pub spec fn are_runs_in<T>(runs: [Run], lists: [[T]]) -> Bool {
+  every run in runs {
+    run.list < lists.size and run.size >= 1 and run.start + run.size <= lists[run.list].size
+  }
+}
+
+pub spec fn run_total(runs: [Run]) -> Int { runs.sum(run => Int(run.size)) }

@@ -1,6 +1,6 @@
 // Merges the items that come after some cuts.
 
-import ./cascade { Run, buffer_size, merge_runs }
+import ./cascade { Run, are_runs_in, buffer_size, merge_runs, run_total }
 import ./cuts { fits, has_item, item_count, item_of, some_item_is_left }
 import ./model { are_merged_from, are_sorted, has_rank, merged_cuts, next_list, tie_is_next }
 import ./position { Position }
@@ -109,6 +109,7 @@ fn merge_by_cascade<T>(
   from lists
   spec start = (old cuts).sum()
   proved require fits(lists, cuts) and count >= 1 and start + count <= item_count(lists)
+  proved require buffer.size >= 2 * count + count / 4
   claim fits(lists, cuts) and cuts.sum() == start + count
 
   var runs = List<Run>()
@@ -118,6 +119,9 @@ fn merge_by_cascade<T>(
     invariant every i in 0..cuts.size {
       cuts[i] == if i < list { ends[i] } else { (old cuts)[i] }
     }
+
+    invariant are_runs_in(runs, lists) and runs.size <= list
+    invariant run_total(runs) == ends[..list].sum() - (old cuts)[..list].sum()
 
     if end > cuts[list] {
       runs.push(Run { list, start: cuts[list], size: end - cuts[list] })
