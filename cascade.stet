@@ -2,7 +2,13 @@
 //
 // The items are only borrowed. Each merge reads one half of a buffer, and writes to the other.
 
-part proofs/cascade
+part proofs/cascade, proofs/cascade_order
+
+import ./cuts { has_item, item_count }
+import ./model {
+  are_merged_from, are_sorted, merge_counts, merge_moves_forward, merge_splits, merged_cuts,
+  next_list, split_orders_all,
+}
 
 // The items `lists[list][start..start + size]`.
 internal data Run { list: Size, start: Size, size: Size }
@@ -26,6 +32,7 @@ internal fn merge_runs<T>(
   edit buffer: [read T],
   to: Size,
   spare: Size,
+  ranks: ProofOnly<Ranks>,
   before: fn(T, T) -> Bool,
 ) {
   from lists
@@ -36,12 +43,21 @@ internal fn merge_runs<T>(
     to <= i < to + size or spare <= i < spare + size or identical(buffer[i], (old buffer)[i])
   }
 
+  spec is_on_track = are_sorted(lists, before) and are_runs_of(runs, lists, ranks, before)
+  claim if is_on_track {
+    identical(buffer[to..to + size], items_from(lists, runs, ranks.start, ranks.end, before))
+  }
+
   if runs is [run] {
     items = lists[run.list][run.start..run.start + size]
     edit out = buffer[to..to + size]
     for i in 0..size {
       out[i] = items[i]
       items.prefetch(i)  // Borrowing a record doesn't load it.
+    }
+
+    proof if is_on_track {
+      items_from_one_list(lists, runs, ranks.start, ranks.end, before)
     }
 
     return
@@ -59,25 +75,41 @@ internal fn merge_runs<T>(
   proof run_total_splits(runs, split)
 
   // allow(deep-input): every few levels halve the items, or leave one run by itself.
-  merge_runs(lists, runs[..split], first, edit buffer, spare, to, before)
-  merge_runs(lists, runs[split..], size - first, edit buffer, spare + first, to + first, before)
+  merge_runs(lists, runs[..split], first, edit buffer, spare, to, ranks, before)
+  spec left = buffer[spare..spare + first]
+  merge_runs(
+    lists,
+    runs[split..],
+    size - first,
+    edit buffer,
+    spare + first,
+    to + first,
+    ranks,
+    before,
+  )
+  spec right = buffer[spare + first..spare + size]
+  prove identical(buffer[spare..spare + first], left)
   start = Cursor { left: spare, right: spare + first }
   end = Cursor { left: spare + first, right: spare + size }
-  merge_two(edit buffer, start, end, to, (a, b) => before(a, b))
+  merge_two(edit buffer, start, end, to, before)
+  prove identical(buffer[to..to + size], merged_two(left, right, before))
+  proof if is_on_track {
+    sides_merge(lists, runs, split, ranks.start, ranks.end, before)
+  }
 }
 
-// Merges the two runs that lie between `start` and `end`. R is a borrow, so copying it is free.
-fn merge_two<R: Copy>(
-  edit buffer: [R],
+// Merges the two runs that lie between `start` and `end`.
+fn merge_two<T>(
+  edit buffer: [read T],
   start: Cursor,
   end: Cursor,
   to: Size,
-  before: fn(R, R) -> Bool,
+  before: fn(T, T) -> Bool,
 ) {
   proved require has_room(buffer.size, start, end, to)
   spec merge = merge_in(old buffer, start, end, to)
   claim only_changes(old buffer, buffer, to, to + merge.size())
-  claim merge.is_written(buffer, 0, merge.size(), before)
+  claim identical(buffer[to..to + merge.size()], merged_two(merge.left, merge.right, before))
 
   var at = start
   if end.right - start.left >= shortest_divided {
@@ -110,19 +142,14 @@ fn merge_two<R: Copy>(
 }
 
 // Takes one item, without a branch. The left run wins a tie.
-inline fn step<R: Copy>(
-  edit buffer: [R],
-  at: Cursor,
-  out: Int,
-  before: fn(R, R) -> Bool,
-) -> Cursor {
+inline fn step<T>(edit buffer: [read T], at: Cursor, out: Int, before: fn(T, T) -> Bool) -> Cursor {
   claim result.is_past(at, 1)
     and 0 <= out < buffer.size
     and only_changes(old buffer, buffer, out, out + 1)
   claim is_step_in(old buffer, at, result, buffer[out], before)
 
-  left = copy buffer[at.left]
-  right = copy buffer[at.right]
+  left: read T = buffer[at.left]
+  right: read T = buffer[at.right]
   takes_right = before(right, left)
   buffer[out] = if takes_right { right } else { left }
   Cursor { left: at.left + 1 - Int(takes_right), right: at.right + Int(takes_right) }
@@ -131,12 +158,12 @@ inline fn step<R: Copy>(
 // Merges nearly until one run is used up, and returns how far it got. Each step has to wait for the
 // one before, so this works on four parts side by side. Returns none if the parts don't meet, which
 // only happens if the runs aren't sorted.
-fn merge_in_quarters<R: Copy>(
-  edit buffer: [R],
+fn merge_in_quarters<T>(
+  edit buffer: [read T],
   start: Cursor,
   end: Cursor,
   to: Size,
-  before: fn(R, R) -> Bool,
+  before: fn(T, T) -> Bool,
 ) -> Cursor? {
   proved require has_room(buffer.size, start, end, to)
   spec merge = merge_in(old buffer, start, end, to)
@@ -187,7 +214,7 @@ fn merge_in_quarters<R: Copy>(
 }
 
 // How many items a merge takes before one of the runs is used up.
-fn contested<R>(left: [R], right: [R], before: fn(R, R) -> Bool) -> Size {
+fn contested<T>(left: [read T], right: [read T], before: fn(T, T) -> Bool) -> Size {
   claim result <= left.size + right.size
 
   last_left = left[left.size - 1]
@@ -200,7 +227,13 @@ fn contested<R>(left: [R], right: [R], before: fn(R, R) -> Bool) -> Size {
 }
 
 // Where a merge that starts here will be after `count` items, found by binary search.
-fn Cursor.after<R>(self, count: Size, left: [R], right: [R], before: fn(R, R) -> Bool) -> Cursor {
+fn Cursor.after<T>(
+  self,
+  count: Size,
+  left: [read T],
+  right: [read T],
+  before: fn(T, T) -> Bool,
+) -> Cursor {
   proved require count <= left.size + right.size
   claim result.is_past(self, count)
     and result.left <= @left + left.size
@@ -231,3 +264,68 @@ pub spec fn are_runs_in<T>(runs: [Run], lists: [[T]]) -> Bool {
 }
 
 pub spec fn run_total(runs: [Run]) -> Int { runs.sum(run => Int(run.size)) }
+
+// A range of ranks in the lists' stable merge.
+pub spec data Ranks { start: Int, end: Int }
+
+// Each run has just the items that its list has among these ranks.
+pub spec fn are_runs_of<T>(
+  runs: [Run],
+  lists: [[T]],
+  ranks: Ranks,
+  before: fn(T, T) -> Bool,
+) -> Bool {
+  0 <= ranks.start <= ranks.end
+    and are_in_list_order(runs)
+    and are_gaps(
+      runs,
+      merged_cuts(lists, ranks.start, before),
+      merged_cuts(lists, ranks.end, before),
+    )
+}
+
+pub spec fn are_in_list_order(runs: [Run]) -> Bool {
+  every j in 0..runs.size {
+    every i in 0..j { runs[i].list < runs[j].list }
+  }
+}
+
+// Each run goes from its list's cut to its list's end.
+pub spec fn are_gaps(runs: [Run], cuts: [Int], ends: [Int]) -> Bool {
+  every run in runs {
+    run.list < min(cuts.size, ends.size)
+      and run.start == cuts[run.list]
+      and run.start + run.size == ends[run.list]
+  }
+}
+
+// Each of the first `count` lists has a run, unless it has nothing between its cut and its end.
+pub spec fn cover_gaps(runs: [Run], cuts: [Int], ends: [Int], count: Int) -> Bool {
+  count <= min(cuts.size, ends.size)
+    and every list in 0..count { cuts[list] >= ends[list] or has_list(runs, list) }
+}
+
+pub spec fn has_list(runs: [Run], list: Int) -> Bool {
+  opaque
+
+  any run in runs { run.list == list }
+}
+
+// Of the items whose ranks are `start..end`, those that come from these runs' lists.
+pub spec fn items_from<T>(
+  lists: [[T]],
+  runs: [Run],
+  start: Int,
+  end: Int,
+  before: fn(T, T) -> Bool,
+) -> [T] {
+  opaque
+
+  decreases end - start
+
+  if start >= end { return [] }
+  rest = items_from(lists, runs, start + 1, end, before)
+  cuts = merged_cuts(lists, start, before)
+  list = next_list(lists, cuts, lists.size, before) else return rest
+  if has_list(runs, list) { [lists[list][cuts[list]]] + rest } else { rest }
+}

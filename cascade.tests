@@ -11,7 +11,16 @@ fn cascaded(lists: [[Item]], before: fn(Item, Item) -> Bool) -> List<Item> {
   size = runs.sum(run => Int(run.size))
   first = runs.first() else return []
   var buffer = List<read Item>.filled(buffer_size(size), lists[first.list][0])
-  merge_runs(lists, runs, size, edit buffer, 0, size, before)
+  merge_runs(
+    lists,
+    runs,
+    size,
+    edit buffer,
+    0,
+    size,
+    proof_only(Ranks { start: 0, end: size }),
+    before,
+  )
   List.filled_by(size, i => Item { ..buffer[i] })
 }
 

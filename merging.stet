@@ -1,8 +1,14 @@
 // Merges the items that come after some cuts.
 
-import ./cascade { Run, are_runs_in, buffer_size, merge_runs, run_total }
+import ./cascade {
+  Ranks, Run, are_gaps, are_in_list_order, are_runs_in, buffer_size, cover_gaps,
+  items_from_all_lists, merge_runs, run_total,
+}
 import ./cuts { fits, has_item, item_count, item_of, some_item_is_left }
-import ./model { are_merged_from, are_sorted, has_rank, merged_cuts, next_list, tie_is_next }
+import ./model {
+  are_merged_from, are_sorted, has_rank, merge_splits, merged_cuts, merged_parts_join, next_list,
+  split_is_merged, tie_is_next,
+}
 import ./position { Position }
 import ./search { find_later_cuts }
 import ./tournament { Tournament, winner_is_next }
@@ -66,6 +72,8 @@ internal fn next_items<T: Copy>(
   spec start = (old cuts).sum()
   proved require fits(lists, cuts) and start + count <= item_count(lists)
   claim result.size == count
+  spec is_on_track = are_sorted(lists, before) and old cuts == merged_cuts(lists, start, before)
+  claim if is_on_track { are_merged_from(lists, start, result, before) }
 
   var merged = List<T>()
   if count == 0 { return merged }
@@ -79,20 +87,39 @@ internal fn next_items<T: Copy>(
   while merged.size < count {
     invariant merged.size <= count and buffer.size == room
     invariant fits(lists, cuts) and cuts.sum() == start + merged.size
+    invariant if is_on_track {
+      cuts == merged_cuts(lists, start + merged.size, before)
+        and are_merged_from(lists, start, merged, before)
+    }
 
     size = min(count - merged.size, batch_size)
     if size < shortest_cascade {
       _ = merge_by_tournament(lists, edit cuts, edit buffer[..size], before)
     } else {
       turns = merge_by_tournament(lists, edit cuts, edit buffer[..trial_size], before)
+      spec trial = buffer[..trial_size]
       if turns * long_turn <= trial_size {
         _ = merge_by_tournament(lists, edit cuts, edit buffer[trial_size..size], before)
       } else {
         merge_by_cascade(lists, edit cuts, size - trial_size, edit buffer[trial_size..], before)
       }
+
+      prove identical(buffer[..size], trial + buffer[trial_size..size])
+      proof if is_on_track {
+        merged_parts_join(lists, start + merged.size, trial, buffer[trial_size..size], before)
+      }
     }
 
-    for item in buffer[..size] { merged.push(item) }
+    spec earlier = merged
+    for _copied, item in buffer[..size] {
+      invariant identical(merged[..], earlier + buffer[.._copied])
+
+      merged.push(item)
+    }
+
+    proof if is_on_track {
+      merged_parts_join(lists, start, earlier, buffer[..size], before)
+    }
   }
 
   merged
@@ -111,6 +138,11 @@ fn merge_by_cascade<T>(
   proved require fits(lists, cuts) and count >= 1 and start + count <= item_count(lists)
   proved require buffer.size >= 2 * count + count / 4
   claim fits(lists, cuts) and cuts.sum() == start + count
+  spec is_on_track = are_sorted(lists, before) and old cuts == merged_cuts(lists, start, before)
+  claim if is_on_track {
+    cuts == merged_cuts(lists, start + count, before)
+      and are_merged_from(lists, start, buffer[..count], before)
+  }
 
   var runs = List<Run>()
   runs.reserve(lists.size)
@@ -121,6 +153,8 @@ fn merge_by_cascade<T>(
     }
 
     invariant are_runs_in(runs, lists) and runs.size <= list
+    invariant are_in_list_order(runs) and every run in runs { run.list < list }
+    invariant are_gaps(runs, old cuts, ends) and cover_gaps(runs, old cuts, ends, list)
     invariant run_total(runs) == ends[..list].sum() - (old cuts)[..list].sum()
 
     if end > cuts[list] {
@@ -131,7 +165,14 @@ fn merge_by_cascade<T>(
   }
 
   prove cuts == ends
-  merge_runs(lists, runs, count, edit buffer, 0, count, before)
+  proof if is_on_track {
+    merge_splits(lists, start, before)
+    split_is_merged(lists, ends, before)
+    items_from_all_lists(lists, runs, start, start + count, before)
+  }
+
+  spec ranks = Ranks { start, end: start + count }
+  merge_runs(lists, runs, count, edit buffer, 0, count, proof_only(ranks), before)
 }
 
 // Fills `out` with the next items after the cuts, and moves the cuts past them. Returns how many

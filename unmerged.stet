@@ -78,7 +78,7 @@ pub fn item_at<T>(lists: [[T]], rank: Int, before: fn(T, T) -> Bool) -> read T? 
 pub fn slice<T: Copy>(lists: [[T]], start: Int, end: Int, before: fn(T, T) -> Bool) -> List<T>? {
   claim (result is not none) == (0 <= start <= end <= item_count(lists))
   claim if result is some(found) { found.size == end - start }
-  tested claim if result is some(found) and are_sorted(lists, before) {
+  claim if result is some(found) and are_sorted(lists, before) {
     are_merged_from(lists, start, found, before)
   }
 
@@ -91,7 +91,7 @@ pub fn slice<T: Copy>(lists: [[T]], start: Int, end: Int, before: fn(T, T) -> Bo
 pub fn page<T: Copy>(lists: [[T]], start: Int, limit: Int, before: fn(T, T) -> Bool) -> List<T>? {
   claim (result is not none) == (0 <= start <= item_count(lists) and limit >= 0)
   claim if result is some(found) { found.size == min(limit, item_count(lists) - start) }
-  tested claim if result is some(found) and are_sorted(lists, before) {
+  claim if result is some(found) and are_sorted(lists, before) {
     are_merged_from(lists, start, found, before)
   }
 

@@ -3,7 +3,7 @@
 part of cascade
 
 // The plain merge of two runs. The left one wins a tie.
-spec fn merged_two<R>(left: [R], right: [R], before: fn(R, R) -> Bool) -> [R] {
+spec fn merged_two<T>(left: [read T], right: [read T], before: fn(T, T) -> Bool) -> [read T] {
   opaque
 
   decreases left.size + right.size
@@ -19,7 +19,7 @@ spec fn merged_two<R>(left: [R], right: [R], before: fn(R, R) -> Bool) -> [R] {
 }
 
 // Two runs that lie side by side in the buffer from `start` on, and are being merged to `to`.
-spec data Merge<R> { left: [R], right: [R], start: Cursor, to: Int }
+spec data Merge<T> { left: [read T], right: [read T], start: Cursor, to: Int }
 
 // The runs aren't empty, they don't overlap the output, and there's room for a cursor to stray.
 spec fn has_room(size: Int, start: Cursor, end: Cursor, to: Int) -> Bool {
@@ -32,21 +32,21 @@ spec fn has_room(size: Int, start: Cursor, end: Cursor, to: Int) -> Bool {
     and (to + count <= start.left or end.right <= to)
 }
 
-spec fn merge_in<R>(buffer: [R], start: Cursor, end: Cursor, to: Int) -> Merge<R> {
+spec fn merge_in<T>(buffer: [read T], start: Cursor, end: Cursor, to: Int) -> Merge<T> {
   require has_room(buffer.size, start, end, to)
 
   Merge { left: buffer[start.left..end.left], right: buffer[start.right..end.right], start, to }
 }
 
 // Nothing has changed outside of `start..end`.
-spec fn only_changes<R>(was: [R], buffer: [R], start: Int, end: Int) -> Bool {
+spec fn only_changes<T>(was: [read T], buffer: [read T], start: Int, end: Int) -> Bool {
   buffer.size == was.size
     and every i in 0..buffer.size { start <= i < end or identical(buffer[i], was[i]) }
 }
 
 spec fn Merge.size(self) -> Int { @left.size + @right.size }
 
-spec fn Merge.is_in(self, buffer: [R]) -> Bool {
+spec fn Merge.is_in(self, buffer: [read T]) -> Bool {
   0 <= @start.left
     and @start.right == @start.left + @left.size
     and @start.left + @size() <= buffer.size
@@ -70,7 +70,7 @@ spec fn Cursor.is_past(self, other: Cursor, count: Int) -> Bool {
 }
 
 // Merging on from this cursor gives the rest of the plain merge.
-spec fn Merge.passes(self, at: Cursor, before: fn(R, R) -> Bool) -> Bool {
+spec fn Merge.passes(self, at: Cursor, before: fn(T, T) -> Bool) -> Bool {
   opaque
 
   claim if result { @has(at) }
@@ -86,10 +86,10 @@ spec fn Merge.passes(self, at: Cursor, before: fn(R, R) -> Bool) -> Bool {
 // The output has the plain merge's items `first..end`.
 spec fn Merge.is_written(
   self,
-  buffer: [R],
+  buffer: [read T],
   first: Int,
   end: Int,
-  before: fn(R, R) -> Bool,
+  before: fn(T, T) -> Bool,
 ) -> Bool {
   0 <= first
     and end <= @size()
@@ -102,10 +102,10 @@ spec fn Merge.is_written(
 // A part that began at `first` is right so far, unless it began in a wrong place or has strayed.
 spec fn Merge.is_part(
   self,
-  buffer: [R],
+  buffer: [read T],
   first: Cursor,
   at: Cursor,
-  before: fn(R, R) -> Bool,
+  before: fn(T, T) -> Bool,
 ) -> Bool {
   opaque
 
@@ -116,7 +116,13 @@ spec fn Merge.is_part(
 }
 
 // What `step` does. If it takes something from outside the runs, nothing is known of that item.
-spec fn Merge.is_step(self, at: Cursor, next: Cursor, item: R, before: fn(R, R) -> Bool) -> Bool {
+spec fn Merge.is_step(
+  self,
+  at: Cursor,
+  next: Cursor,
+  item: read T,
+  before: fn(T, T) -> Bool,
+) -> Bool {
   if not (@has(at) and @has(next)) { return true }
   (left, right) = (at.left - @start.left, at.right - @start.right)
   if next.left > at.left {
@@ -128,12 +134,12 @@ spec fn Merge.is_step(self, at: Cursor, next: Cursor, item: R, before: fn(R, R) 
   }
 }
 
-proof fn step_follows_merge<R>(
-  merge: Merge<R>,
+proof fn step_follows_merge<T>(
+  merge: Merge<T>,
   at: Cursor,
   next: Cursor,
-  item: R,
-  before: fn(R, R) -> Bool,
+  item: read T,
+  before: fn(T, T) -> Bool,
 ) {
   require merge.passes(at, before),
     merge.has(next),
@@ -160,15 +166,15 @@ proof fn step_follows_merge<R>(
 }
 
 // The step read `seen`. Other parts may have written to the buffer both before and after it.
-proof fn step_extends_part<R>(
-  merge: Merge<R>,
-  was: [R],
-  seen: [R],
-  buffer: [R],
+proof fn step_extends_part<T>(
+  merge: Merge<T>,
+  was: [read T],
+  seen: [read T],
+  buffer: [read T],
   first: Cursor,
   at: Cursor,
   next: Cursor,
-  before: fn(R, R) -> Bool,
+  before: fn(T, T) -> Bool,
 ) {
   out = merge.to + merge.taken(at)
 
@@ -188,12 +194,12 @@ proof fn step_extends_part<R>(
 }
 
 // What `step` does, in terms of the buffer that it read.
-spec fn is_step_in<R>(
-  buffer: [R],
+spec fn is_step_in<T>(
+  buffer: [read T],
   at: Cursor,
   next: Cursor,
-  item: R,
-  before: fn(R, R) -> Bool,
+  item: read T,
+  before: fn(T, T) -> Bool,
 ) -> Bool {
   opaque
 
@@ -206,13 +212,13 @@ spec fn is_step_in<R>(
     }
 }
 
-proof fn parts_join<R>(
-  merge: Merge<R>,
-  buffer: [R],
+proof fn parts_join<T>(
+  merge: Merge<T>,
+  buffer: [read T],
   first: Cursor,
   middle: Cursor,
   last: Cursor,
-  before: fn(R, R) -> Bool,
+  before: fn(T, T) -> Bool,
 ) {
   require first.left <= middle.left <= last.left, first.right <= middle.right <= last.right
   require merge.is_part(buffer, first, middle, before), merge.is_part(buffer, middle, last, before)
@@ -224,13 +230,13 @@ proof fn parts_join<R>(
 }
 
 // Once one run is used up, the merge ends with the rest of the other, which begins at `rest`.
-proof fn rest_ends_merge<R>(
-  merge: Merge<R>,
-  was: [R],
-  buffer: [R],
+proof fn rest_ends_merge<T>(
+  merge: Merge<T>,
+  was: [read T],
+  buffer: [read T],
   at: Cursor,
   rest: Int,
-  before: fn(R, R) -> Bool,
+  before: fn(T, T) -> Bool,
 ) {
   out = merge.to + merge.taken(at)
   end = merge.to + merge.size()
@@ -245,7 +251,7 @@ proof fn rest_ends_merge<R>(
   require merge.to >= 0, end <= buffer.size, only_changes(was, buffer, out, end)
   require every i in out..end { identical(buffer[i], was[rest + i - out]) }
 
-  claim merge.is_written(buffer, 0, merge.size(), before)
+  claim identical(buffer[merge.to..end], merged_two(merge.left, merge.right, before))
 
   unfold merge.is_part(was, merge.start, at, before)
   unfold merge.passes(at, before)
@@ -257,6 +263,7 @@ proof fn rest_ends_merge<R>(
   whole = merged_two(merge.left, merge.right, before)
   prove identical(whole[merge.taken(at)..], was[rest..rest + end - out])
   prove every i in out..end { identical(buffer[i], whole[merge.taken(at)..][i - out]) }
+  prove merge.is_written(buffer, 0, merge.size(), before)
 }
 
 proof fn run_total_splits(runs: [Run], split: Int) {
