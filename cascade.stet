@@ -39,6 +39,8 @@ internal fn merge_runs<T>(
   decreases runs.size
   proved require runs.size >= 1 and are_runs_in(runs, lists) and size == run_total(runs)
   proved require min(to, spare) + size <= max(to, spare) <= buffer.size - size - size / 4
+  claim never panics except ["deep recursion"]
+  claim terminates
   claim every i in 0..buffer.size {
     to <= i < to + size or spare <= i < spare + size or identical(buffer[i], (old buffer)[i])
   }
@@ -108,6 +110,8 @@ fn merge_two<T>(
 ) {
   proved require has_room(buffer.size, start, end, to)
   spec merge = merge_in(old buffer, start, end, to)
+  claim never panics
+  claim terminates
   claim only_changes(old buffer, buffer, to, to + merge.size())
   claim identical(buffer[to..to + merge.size()], merged_two(merge.left, merge.right, before))
 
@@ -121,6 +125,7 @@ fn merge_two<T>(
     invariant merge.has(at) and out == to + merge.taken(at)
     invariant only_changes(old buffer, buffer, to, to + merge.size())
     invariant merge.is_part(buffer, start, at, before)
+    decreases merge.size() - merge.taken(at)
 
     spec was = buffer
     spec last = at
@@ -167,6 +172,8 @@ fn merge_in_quarters<T>(
 ) -> Cursor? {
   proved require has_room(buffer.size, start, end, to)
   spec merge = merge_in(old buffer, start, end, to)
+  claim never panics
+  claim terminates
   claim only_changes(old buffer, buffer, to, to + merge.size())
   claim if result is some(reached) { merge.has(reached) }
   claim if result is some(reached) { merge.is_part(buffer, start, reached, before) }

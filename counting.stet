@@ -3,6 +3,7 @@
 part proofs/counting
 
 import ./bits { is_power_of_two, shift_is_power_of_two }
+import ./cuts { item_count }
 
 // A search in progress, whose answer is in `low..=low + span`.
 type Search<T> { items: [T], low: Size, span: Size }
@@ -22,6 +23,7 @@ internal fn count_ahead<T>(
   value: T,
   before: fn(T, T) -> Bool,
 ) -> Int {
+  claim 0 <= result <= item_count(earlier) + item_count(later)
   spec is_divided = are_divided(earlier, later, value, before)
   claim if is_divided {
     result == count_up_to(earlier, value, before) + count_before(later, value, before)
@@ -32,6 +34,7 @@ internal fn count_ahead<T>(
   is_few = earlier.size + later.size <= most_searched_alone
   for _done, items in earlier {
     invariant searches.size <= _done and are_fresh(searches, long_earlier)
+    invariant ahead >= 0 and ahead + item_count(long_earlier) <= item_count(earlier[.._done])
     invariant if is_divided {
       are_divided(long_earlier, [], value, before)
         and ahead + count_up_to(long_earlier, value, before)
@@ -51,6 +54,9 @@ internal fn count_ahead<T>(
   for _done, items in later {
     invariant searches.size <= earlier.size + _done
       and are_fresh(searches, long_earlier + long_later)
+    invariant ahead >= 0
+      and ahead + item_count(long_earlier + long_later)
+        <= item_count(earlier) + item_count(later[.._done])
     invariant if is_divided {
       are_divided(long_earlier, long_later, value, before)
         and ahead
@@ -76,6 +82,7 @@ internal fn count_ahead<T>(
   proof if longest > 0 { shift_is_power_of_two(longest.bit_width() - 1) }
   while wide > 0 {
     invariant searches.size == first_later + long_later.size
+    invariant are_inside(searches, long_earlier + long_later)
     invariant wide == 0 or is_power_of_two(wide)
     invariant every search in searches { search.is_inside() and search.span < max(2 * wide, 1) }
     invariant if is_divided {
@@ -96,6 +103,7 @@ internal fn count_ahead<T>(
     lows_add_up(searches[first_later..], long_later, item => before(item, value))
   }
 
+  proof lows_are_inside(searches, long_earlier + long_later)
   ahead + searches.sum(search => Int(search.low))
 }
 

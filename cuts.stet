@@ -8,6 +8,9 @@ pub spec fn fits<T: Exact>(lists: [[T]], cuts: [Int]) -> Bool {
 
 pub spec fn item_count<T: Exact>(lists: [[T]]) -> Int { lists.sum(list => list.size) }
 
+// The number of items fits in an Int, as it does if `total_size` has returned.
+pub spec fn are_countable<T: Exact>(lists: [[T]]) -> Bool { item_count(lists) <= Int.max_value() }
+
 pub spec fn has_item<T: Exact>(lists: [[T]], list: Int, index: Int) -> Bool {
   0 <= list < lists.size and 0 <= index < lists[list].size
 }

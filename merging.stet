@@ -4,7 +4,7 @@ import ./cascade {
   Ranks, Run, are_gaps, are_in_list_order, are_runs_in, buffer_size, cover_gaps,
   items_from_all_lists, merge_runs, run_total,
 }
-import ./cuts { fits, has_item, item_count, item_of, some_item_is_left }
+import ./cuts { are_countable, fits, has_item, item_count, item_of, some_item_is_left }
 import ./model {
   are_merged_from, are_sorted, has_rank, merge_splits, merged_cuts, merged_parts_join, next_list,
   split_is_merged, tie_is_next,
@@ -34,6 +34,7 @@ fn any_item<T>(lists: [[T]]) -> read T {
 fn tournament_at<T>(lists: [[T]], cuts: [Size]) -> Tournament<T> {
   from lists
   proved require fits(lists, cuts) and cuts.sum() < item_count(lists)
+  claim never panics
   claim result.is_sound() and result.is_seated_at(lists, cuts)
 
   var tournament = Tournament<T>.new(lists.size, any_item(lists))
@@ -52,6 +53,8 @@ fn tournament_at<T>(lists: [[T]], cuts: [Size]) -> Tournament<T> {
 // Returns where the first item after the cuts is. There has to be one.
 internal fn next_position<T>(lists: [[T]], cuts: [Size], before: fn(T, T) -> Bool) -> Position {
   proved require fits(lists, cuts) and cuts.sum() < item_count(lists)
+  claim never panics
+  claim terminates
   claim has_item(lists, result.list, result.index) and result.index == cuts[result.list]
   claim if are_sorted(lists, before) { next_list(lists, cuts, lists.size, before) == result.list }
 
@@ -71,6 +74,9 @@ internal fn next_items<T: Copy>(
 ) -> List<T> {
   spec start = (old cuts).sum()
   proved require fits(lists, cuts) and start + count <= item_count(lists)
+  proved require are_countable(lists)
+  claim never panics except ["deep recursion"]
+  claim terminates
   claim result.size == count
   spec is_on_track = are_sorted(lists, before) and old cuts == merged_cuts(lists, start, before)
   claim if is_on_track { are_merged_from(lists, start, result, before) }
@@ -91,6 +97,8 @@ internal fn next_items<T: Copy>(
       cuts == merged_cuts(lists, start + merged.size, before)
         and are_merged_from(lists, start, merged, before)
     }
+
+    decreases count - merged.size
 
     size = min(count - merged.size, batch_size)
     if size < shortest_cascade {
@@ -136,7 +144,9 @@ fn merge_by_cascade<T>(
   from lists
   spec start = (old cuts).sum()
   proved require fits(lists, cuts) and count >= 1 and start + count <= item_count(lists)
-  proved require buffer.size >= 2 * count + count / 4
+  proved require buffer.size >= 2 * count + count / 4 and are_countable(lists)
+  claim never panics except ["deep recursion"]
+  claim terminates
   claim fits(lists, cuts) and cuts.sum() == start + count
   spec is_on_track = are_sorted(lists, before) and old cuts == merged_cuts(lists, start, before)
   claim if is_on_track {
@@ -186,6 +196,8 @@ fn merge_by_tournament<T>(
   from lists
   spec start = (old cuts).sum()
   proved require fits(lists, cuts) and out.size >= 1 and start + out.size <= item_count(lists)
+  claim never panics
+  claim terminates
   claim fits(lists, cuts) and cuts.sum() == start + out.size and 0 <= result <= out.size
   spec is_on_track = are_sorted(lists, before) and old cuts == merged_cuts(lists, start, before)
   claim if is_on_track {
@@ -204,6 +216,8 @@ fn merge_by_tournament<T>(
       cuts == merged_cuts(lists, start + done, before)
         and are_merged_from(lists, start, out[..done], before)
     }
+
+    decreases out.size - done
 
     proof if is_on_track { winner_is_next(tournament, winner, lists, cuts, before) }
     spec done_before = done

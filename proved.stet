@@ -1,8 +1,6 @@
 // This file is only here for its proofs. A generic function is proved for the types and comparisons
 // that the package calls it with, so these are those calls. `pairs` stands for any comparison at
 // all: `x` comes before `y` if it has `(x, y)`.
-//
-// It isn't proved that the calls which search for cuts end. A test limits their comparisons.
 
 import ./cuts { is_no_further, item_count }
 import ./model { are_sorted, merge_moves_forward }
@@ -17,42 +15,51 @@ spec fn fit_in_memory(lists: [[Int]]) -> Bool {
 
 pub fn cuts_at(lists: [[Int]], rank: Int, pairs: Pairs) -> List<Size>? {
   proved require fit_in_memory(lists)
-  tested claim never panics
+  claim never panics
+  claim terminates
 
   unmerged.cuts_at(lists, rank, (x, y) => pairs.has((x, y)))
 }
 
 pub fn item_at(lists: [[Int]], rank: Int, pairs: Pairs) -> Int? {
   proved require fit_in_memory(lists)
-  tested claim never panics
+  claim never panics
+  claim terminates
 
   try unmerged.item_at(lists, rank, (x, y) => pairs.has((x, y)))
 }
 
+// A cascade recurses, and no proof can rule out running out of stack. So that part is only tested,
+// here and in `page`.
 pub fn slice(lists: [[Int]], start: Int, end: Int, pairs: Pairs) -> List<Int>? {
   proved require fit_in_memory(lists)
+  claim never panics except ["deep recursion"]
   tested claim never panics
+  claim terminates
 
   unmerged.slice(lists, start, end, (x, y) => pairs.has((x, y)))
 }
 
 pub fn page(lists: [[Int]], start: Int, limit: Int, pairs: Pairs) -> List<Int>? {
   proved require fit_in_memory(lists)
+  claim never panics except ["deep recursion"]
   tested claim never panics
+  claim terminates
 
   unmerged.page(lists, start, limit, (x, y) => pairs.has((x, y)))
 }
 
 pub fn shares(lists: [[Int]], count: Int, pairs: Pairs) -> List<Share>? {
   proved require fit_in_memory(lists) and count <= 1 << 48
-  tested claim never panics
+  claim never panics
+  claim terminates
 
   unmerged.shares(lists, count, (x, y) => pairs.has((x, y)))
 }
 
 pub fn rank_of(lists: [[Int]], at: Position, pairs: Pairs) -> Int? {
   proved require fit_in_memory(lists)
-  tested claim never panics
+  claim never panics
   claim terminates
 
   unmerged.rank_of(lists, at, (x, y) => pairs.has((x, y)))
@@ -60,7 +67,7 @@ pub fn rank_of(lists: [[Int]], at: Position, pairs: Pairs) -> Int? {
 
 pub fn rank_of_value(lists: [[Int]], value: Int, pairs: Pairs) -> Int {
   proved require fit_in_memory(lists)
-  tested claim never panics
+  claim never panics
   claim terminates
 
   unmerged.rank_of_value(lists, value, (x, y) => pairs.has((x, y)))

@@ -11,7 +11,9 @@
 
 part proofs/search, proofs/search_order
 
-import ./cuts { fits, has_item, is_no_further, item_count, item_of, two_cuts_are_within_sum }
+import ./cuts {
+  are_countable, fits, has_item, is_no_further, item_count, item_of, two_cuts_are_within_sum,
+}
 import ./model {
   are_sorted, is_split, order_is_valid, parts_are_sorted, precedes, precedes_chains,
   split_orders_all,
@@ -37,7 +39,9 @@ const stride_bits = 0xf1_d7a9_c4e6_b35a
 //
 // The last round counts its way to the rank, so the cuts add up even if the lists aren't sorted.
 internal fn find_cuts<T>(lists: [[T]], rank: Size, before: fn(T, T) -> Bool) -> List<Size> {
-  proved require rank <= item_count(lists)
+  proved require are_countable(lists) and rank <= item_count(lists)
+  claim never panics
+  claim terminates
   claim fits(lists, result) and result.sum() == rank
   claim if are_sorted(lists, before) { is_split(lists, result, before) }
 
@@ -72,6 +76,7 @@ internal fn find_cuts<T>(lists: [[T]], rank: Size, before: fn(T, T) -> Bool) -> 
   proof fronts_have_enough(fronts, lists, widest)
   proof if are_sorted(lists, before) { parts_are_sorted(fronts, lists, lists.map(_ => 0), before) }
   average_cut = rank / lanes.size
+  proof totals_are_close(lanes, fronts, stride)
   _ = probe_all(edit lanes, pivot, stride, before)
   loop {
     invariant 1 <= stride <= widest and are_set(lanes, fronts, stride) and pivot.list < lanes.size
@@ -80,6 +85,7 @@ internal fn find_cuts<T>(lists: [[T]], rank: Size, before: fn(T, T) -> Bool) -> 
     decreases stride
 
     proof lanes_have_lists(lanes, fronts)
+    proof totals_are_close(lanes, fronts, stride)
     probes = probe_all(edit lanes, pivot, halved(stride), before)
     proof totals_are_close(lanes, fronts, halved(stride))
     proof lanes_have_lists(lanes, fronts)
@@ -88,7 +94,7 @@ internal fn find_cuts<T>(lists: [[T]], rank: Size, before: fn(T, T) -> Bool) -> 
     // A list's true cut is between two samples, and its next probe is just past the middle. But
     // while the stride is longer than the average cut, the middle may be far off in every list.
     estimate = if stride > 1 { probes - lanes.size / 2 } else { probes }
-    doubt = if stride > average_cut { lanes.size * (stride >> 1) } else { 0 }
+    doubt = if stride > average_cut { i128(lanes.size) * (stride >> 1) } else { 0 }
     slack = tolerance * (stride - 1) + doubt
     if rank - estimate > slack {
       pivot = move_forward(
@@ -138,7 +144,10 @@ internal fn find_later_cuts<T>(
   count: Size,
   before: fn(T, T) -> Bool,
 ) -> List<Size> {
+  proved require are_countable(lists)
   proved require fits(lists, cuts) and cuts.sum() + count <= item_count(lists)
+  claim never panics
+  claim terminates
   claim fits(lists, result) and result.sum() == cuts.sum() + count and is_no_further(cuts, result)
   spec is_on_track = are_sorted(lists, before) and is_split(lists, cuts, before)
   claim if is_on_track { is_split(lists, result, before) }
@@ -208,6 +217,8 @@ inline fn probe_all<T>(
   before: fn(T, T) -> Bool,
 ) -> Int {
   proved require pivot.list < lanes.size and every lane in lanes { lane.can_probe() }
+  proved require item_total(lanes) <= Int.max_value()
+  claim never panics
   claim every i, lane in lanes { lane.is_probed_from((old lanes)[i], next_stride) }
   claim result == probe_total(lanes)
   claim every i, lane in old lanes {
@@ -215,6 +226,7 @@ inline fn probe_all<T>(
   }
 
   own = pivot.list
+  proof item_total_splits(lanes, own)
   item: read T = pivot.item
   probe_each(edit lanes[..own], next_stride, (items, at) => not before(item, items[at]))
     + probe_each(edit lanes[own..own + 1], next_stride, (_, at) => at < pivot.cut)
@@ -229,6 +241,7 @@ inline fn probe_each<T>(
   proved require every lane in lanes { lane.can_probe() }
   claim every i, lane in lanes { lane.is_probed_from((old lanes)[i], next_stride) }
   claim result == probe_total(lanes)
+  claim 0 <= result <= item_total(old lanes)
   claim every i, lane in old lanes { lanes[i].cut == lane.tested_cut(is_ahead) }
 
   var probes = 0
@@ -237,7 +250,10 @@ inline fn probe_each<T>(
     invariant every i in _done..lanes.size { identical(lanes[i], (old lanes)[i]) }
     invariant every i in 0.._done { lanes[i].cut == (old lanes)[i].tested_cut(is_ahead) }
     invariant probes == probe_total(lanes[.._done])
+    invariant 0 <= probes <= item_total((old lanes)[.._done])
 
+    proof item_total_splits(old lanes, _done)
+    prove lane.can_probe() and probes + lane.items.size <= item_total(old lanes)
     if lane.probe == 0 { continue }
     cut = if is_ahead(lane.items, lane.probe - 1) { lane.probe } else { lane.cut }
     lane.move_to(cut, next_stride)
@@ -259,8 +275,11 @@ fn move_forward<T>(
 ) -> Pivot<T>? {
   spec lists = items_of(old lanes)
   spec goal = probe_total(old lanes) + distance
+  proved require distance <= 1 << 62
   proved require are_set(lanes, lists, halved(stride)) and stride >= 1 and distance > stride / 2
   proved require tournament.is_sound() and tournament.seats == lanes.size
+  claim never panics
+  claim terminates
   claim are_set(lanes, lists, halved(stride))
     and tournament.is_sound()
     and tournament.seats == lanes.size
@@ -297,7 +316,10 @@ fn move_forward<T>(
       and seats_next_samples(tournament, lanes, lanes.size, stride)
     invariant tournament.is_fair(before) and tournament.is_first(winner, before)
     invariant if is_on_track { all_bracket(lanes, lists, stride, last_pivot, before) }
+    invariant left <= distance
+    decreases item_count(lists) - cut_total(lanes)
 
+    proof totals_are_close(lanes, lists, next_stride)
     spec was = lanes
     list = winner.seat
     edit lane = lanes[list]
@@ -336,6 +358,8 @@ fn move_back<T>(
   spec goal = probe_total(old lanes) - distance
   proved require are_set(lanes, lists, halved(stride)) and stride >= 1 and distance > stride / 2
   proved require tournament.is_sound() and tournament.seats == lanes.size
+  claim never panics
+  claim terminates
   claim are_set(lanes, lists, halved(stride))
     and tournament.is_sound()
     and tournament.seats == lanes.size
@@ -373,7 +397,10 @@ fn move_back<T>(
     invariant tournament.is_fair((a, b) => before(b, a))
       and tournament.is_first(winner, (a, b) => before(b, a))
     invariant if is_on_track { all_bracket(lanes, lists, stride, last_pivot, before) }
+    invariant left <= distance
+    decreases cut_total(lanes)
 
+    proof totals_are_close(lanes, lists, next_stride)
     spec was = lanes
     list = last - winner.seat
     edit lane = lanes[list]

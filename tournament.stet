@@ -51,6 +51,7 @@ internal inline fn Tournament.vacate(edit self, seat: Size) {
 // Plays every match among the first `seats`, and returns the winner, or none if all are empty.
 internal inline fn Tournament.play(edit self, seats: Size, before: fn(T, T) -> Bool) -> Entry<T>? {
   proved require @is_sound() and seats == @seats
+  claim never panics
   claim @is_reseated(old self, vacant) and @is_played()
   claim if result is some(winner) { @holds(winner.seat, winner.item) } else { @is_empty() }
   claim @is_fair(before) and if result is some(winner) { @is_first(winner, before) }
@@ -124,6 +125,7 @@ internal inline fn Tournament.replace(
   before: fn(T, T) -> Bool,
 ) -> Entry<T> {
   proved require @is_sound() and @is_played() and 0 <= seat < @seats
+  claim never panics
   claim @is_reseated(old self, seat) and @holds(seat, item) and @is_played()
   claim @holds(result.seat, result.item)
   claim if (old self).is_fair(before) { @is_fair(before) and @is_first(result, before) }
@@ -134,6 +136,7 @@ internal inline fn Tournament.replace(
 // Empties the last winner's seat, and returns the new winner, or none if every seat is empty.
 internal inline fn Tournament.retire(edit self, seat: Int, before: fn(T, T) -> Bool) -> Entry<T>? {
   proved require @is_sound() and @is_played() and 0 <= seat < @seats
+  claim never panics
   claim @is_reseated(old self, seat) and @seated(seat) is none and @is_played()
   claim if result is some(winner) { @holds(winner.seat, winner.item) } else { @is_empty() }
   claim if (old self).is_fair(before) {
@@ -181,6 +184,7 @@ inline fn Tournament.climb(
   before: fn(T, T) -> Bool,
 ) -> Entry<T> {
   proved require @is_sound() and @may_hold(start, entry)
+  claim never panics
   claim @is_sound() and @has_seats_of(old self, start) and @is_played()
   claim if start >= @width() { identical(@nodes[start], entry) }
   claim @holds(result.seat, result.item)
@@ -230,6 +234,8 @@ inline fn Tournament.climb(
 
 // Calls `visit` with up to eight seats that won their part of the draw, so are likely to win soon.
 internal inline fn Tournament.each_favorite(self, visit: fn(Size)) {
+  proved require @is_sound()
+
   if @nodes.size < 16 { return }
   for entry in @nodes[8..16] {
     if entry.seat != vacant { visit(entry.seat) }

@@ -109,6 +109,8 @@ pub fn rank_of<T>(lists: [[T]], at: Position, before: fn(T, T) -> Bool) -> Int? 
 
   item = try (try lists.get(at.list)).get(at.index)
   proof if are_sorted(lists, before) { counts_give_rank(lists, at, before) }
+  prove item_count(lists)
+    == item_count(lists[..at.list]) + lists[at.list].size + item_count(lists[at.list + 1..])
   at.index + count_ahead(lists[..at.list], lists[at.list + 1..], item, before)
 }
 

@@ -4,6 +4,11 @@ part of counting
 
 spec fn Search.is_inside(self) -> Bool { @low + @span <= @items.size }
 
+spec fn are_inside<T>(searches: [Search<T>], lists: [[T]]) -> Bool {
+  searches.size == lists.size
+    and every i, search in searches { identical(search.items, lists[i]) and search.is_inside() }
+}
+
 // There's a search of each list, which hasn't begun.
 spec fn are_fresh<T>(searches: [Search<T>], lists: [[T]]) -> Bool {
   searches.size == lists.size and every i, search in searches {
@@ -44,5 +49,14 @@ proof fn lows_add_up<T>(searches: [Search<T>], lists: [[T]], is_ahead: fn(T) -> 
 
   if lists.size > 0 {
     lows_add_up(searches[..lists.size - 1], lists[..lists.size - 1], is_ahead)
+  }
+}
+
+proof fn lows_are_inside<T>(searches: [Search<T>], lists: [[T]]) {
+  require are_inside(searches, lists)
+  claim 0 <= searches.sum(search => Int(search.low)) <= item_count(lists)
+
+  if lists.size > 0 {
+    lows_are_inside(searches[..lists.size - 1], lists[..lists.size - 1])
   }
 }

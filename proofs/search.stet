@@ -20,6 +20,7 @@ spec fn items_of<T>(lanes: [Lane<T>]) -> [[T]] {
   lanes.map(lane => lane.items)
 }
 
+spec fn item_total<T>(lanes: [Lane<T>]) -> Int { lanes.sum(lane => lane.items.size) }
 spec fn cut_total<T>(lanes: [Lane<T>]) -> Int { lanes.sum(lane => Int(lane.cut)) }
 spec fn probe_total<T>(lanes: [Lane<T>]) -> Int { lanes.sum(lane => Int(lane.probe)) }
 
@@ -82,12 +83,21 @@ spec fn seats_last_samples<T>(tournament: Tournament<T>, lanes: [Lane<T>], count
 
 proof fn totals_are_close<T>(lanes: [Lane<T>], lists: [[T]], stride: Int) {
   require are_set(lanes, lists, stride), stride >= 0
+  claim item_total(lanes) == item_count(lists)
   claim 0 <= cut_total(lanes) <= probe_total(lanes) <= item_count(lists)
   claim probe_total(lanes) <= cut_total(lanes) + lanes.size * stride
 
   if lanes.size > 0 {
     totals_are_close(lanes[..lanes.size - 1], lists[..lanes.size - 1], stride)
   }
+}
+
+proof fn item_total_splits<T>(lanes: [Lane<T>], own: Int) {
+  require 0 <= own < lanes.size
+
+  (earlier, later) = (item_total(lanes[..own]), item_total(lanes[own + 1..]))
+  claim earlier >= 0 and later >= 0
+  claim item_total(lanes) == earlier + item_total(lanes[own..own + 1]) + later
 }
 
 // A tournament only runs out at one end of the lists or the other.

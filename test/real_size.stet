@@ -34,7 +34,7 @@ fn main() {
   for rank in [0, 9_000_000, 9_000_037, 19_999_900] {
     var comparisons = 0
     cuts = unmerged.cuts_at(lists, rank, (a, b) => {
-      comparisons += 1
+      comparisons = comparisons +% 1  // The search claims that nothing it calls can panic.
       by_key(a, b)
     })
 
