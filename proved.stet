@@ -2,7 +2,9 @@
 // that the package calls it with, so these are those calls. `pairs` stands for any comparison at
 // all: `x` comes before `y` if it has `(x, y)`.
 
+import cost
 import ./cuts { is_no_further, item_count }
+import ./limits { search_limit }
 import ./model { are_sorted, merge_moves_forward }
 import ./unmerged { Position, Share }
 
@@ -17,6 +19,7 @@ pub fn cuts_at(lists: [[Int]], rank: Int, pairs: Pairs) -> List<Size>? {
   proved require fit_in_memory(lists)
   claim never panics
   claim terminates
+  claim cost.steps() <= search_limit(lists.size, rank) + lists.size
 
   unmerged.cuts_at(lists, rank, (x, y) => pairs.has((x, y)))
 }

@@ -9,11 +9,14 @@
 // wanted, a tournament moves the pivot there, a sample at a time. With a stride of 1, every item is
 // a sample, and the estimate is exact.
 
-part proofs/search, proofs/search_order
+part proofs/search, proofs/search_order, proofs/search_work
 
+import cost
+import ./bits { bits, fewer_bits }
 import ./cuts {
   are_countable, fits, has_item, is_no_further, item_count, item_of, two_cuts_are_within_sum,
 }
+import ./limits { search_limit }
 import ./model {
   are_sorted, is_split, order_is_valid, parts_are_sorted, precedes, precedes_chains,
   split_orders_all,
@@ -41,13 +44,17 @@ const stride_bits = 0xf1_d7a9_c4e6_b35a
 internal fn find_cuts<T>(lists: [[T]], rank: Size, before: fn(T, T) -> Bool) -> List<Size> {
   proved require are_countable(lists) and rank <= item_count(lists)
   claim never panics
-  claim terminates
+  claim cost.steps() <= search_limit(lists.size, rank)
   claim fits(lists, result) and result.sum() == rank
   claim if are_sorted(lists, before) { is_split(lists, result, before) }
 
+  spec k = lists.size
+  prove search_limit(k, rank) == (bits(rank) + 3) * round_limit(k) by { unfold round_limit(k) }
+  prove search_limit(k, rank) >= round_limit(k)
   if rank == 0 { return List.filled(lists.size, 0) }
   var total = 0, longest = 0, most: Size = 0
   for list, items in lists {
+    invariant cost.steps() <= list
     invariant total == item_count(lists[..list]) and every i in 0..list { lists[i].size <= most }
     invariant most <= total
       and (total == 0 or (longest < list and most > 0 and lists[longest].size == most))
@@ -77,8 +84,16 @@ internal fn find_cuts<T>(lists: [[T]], rank: Size, before: fn(T, T) -> Bool) -> 
   proof if are_sorted(lists, before) { parts_are_sorted(fronts, lists, lists.map(_ => 0), before) }
   average_cut = rank / lanes.size
   proof totals_are_close(lanes, fronts, stride)
+  spec unprobed = lanes
   _ = probe_all(edit lanes, pivot, stride, before)
+  proof first_probe_starts_brackets(unprobed, lanes, fronts, stride, pivot, before)
+  proof totals_are_close(lanes, fronts, stride)
+  proof fewer_bits((stride - 1) / 2, rank)
+  spec var rounds = 1  // Setting up counts as one.
   loop {
+    invariant are_near(lanes, rank, 2 * k + 8, stride)
+    invariant rounds + bits(stride - 1) <= bits(rank) + 2
+    invariant cost.steps() + 2 * k <= rounds * round_limit(k)
     invariant 1 <= stride <= widest and are_set(lanes, fronts, stride) and pivot.list < lanes.size
     invariant tournament.is_sound() and tournament.seats == lanes.size
     invariant if are_sorted(lists, before) { will_bracket(lanes, fronts, stride, pivot, before) }
@@ -86,7 +101,12 @@ internal fn find_cuts<T>(lists: [[T]], rank: Size, before: fn(T, T) -> Bool) -> 
 
     proof lanes_have_lists(lanes, fronts)
     proof totals_are_close(lanes, fronts, stride)
+    spec rounds += 1
+    prove rounds * round_limit(k) <= search_limit(k, rank)
+    spec was = lanes
     probes = probe_all(edit lanes, pivot, halved(stride), before)
+    proof probing_stays_between(was, lanes)
+    prove k <= k * stride and k * (stride / 2) >= 0
     proof totals_are_close(lanes, fronts, halved(stride))
     proof lanes_have_lists(lanes, fronts)
     prove if are_sorted(lists, before) { all_bracket(lanes, fronts, stride, pivot, before) }
@@ -132,6 +152,8 @@ internal fn find_cuts<T>(lists: [[T]], rank: Size, before: fn(T, T) -> Bool) -> 
       halving_keeps_brackets(lanes, fronts, stride, halved(stride), pivot, before)
     }
 
+    proof round_ends_near(k, stride, halved(stride), cut_total(lanes) - rank)
+    prove bits(halved(stride) - 1) == bits(stride - 1) - 1
     stride = halved(stride)
   }
 }
@@ -147,7 +169,7 @@ internal fn find_later_cuts<T>(
   proved require are_countable(lists)
   proved require fits(lists, cuts) and cuts.sum() + count <= item_count(lists)
   claim never panics
-  claim terminates
+  claim cost.steps() <= search_limit(lists.size, count) + 4 * lists.size
   claim fits(lists, result) and result.sum() == cuts.sum() + count and is_no_further(cuts, result)
   spec is_on_track = are_sorted(lists, before) and is_split(lists, cuts, before)
   claim if is_on_track { is_split(lists, result, before) }
@@ -158,6 +180,7 @@ internal fn find_later_cuts<T>(
   var later = find_cuts(rests, count, before)
   spec steps = later
   for i, cut in cuts {
+    invariant cost.steps() <= search_limit(lists.size, count) + 3 * lists.size + i
     invariant later.size == cuts.size and later.sum() == count + cuts[..i].sum()
     invariant every j in 0..cuts.size {
       later[j] == steps[j] + if j < i { cuts[j] } else { 0 }
@@ -278,8 +301,9 @@ fn move_forward<T>(
   proved require distance <= 1 << 62
   proved require are_set(lanes, lists, halved(stride)) and stride >= 1 and distance > stride / 2
   proved require tournament.is_sound() and tournament.seats == lanes.size
+  proved require are_near(lanes, goal, 3 * lanes.size + 8, stride)
   claim never panics
-  claim terminates
+  claim cost.steps() <= move_limit(lanes.size)
   claim are_set(lanes, lists, halved(stride))
     and tournament.is_sound()
     and tournament.seats == lanes.size
@@ -294,6 +318,7 @@ fn move_forward<T>(
 
   for list, lane in lanes {
     invariant tournament.is_sound() and tournament.seats == lanes.size
+    invariant cost.steps() <= list
     invariant seats_next_samples(tournament, lanes, list, stride)
 
     if lane.cut < lane.items.size {
@@ -307,6 +332,7 @@ fn move_forward<T>(
   proof totals_at_the_ends(lanes, lists, next_stride)
   var winner = try tournament.play(lanes.size, before), left = distance
   tournament.each_favorite(seat => lanes[seat].prefetch_step(stride, stride))
+  spec var whole = 0, short = 0  // How many moves were a whole stride, and how many were less.
   spec var last_pivot: Pivot<T> = old_pivot
   loop {
     invariant are_set(lanes, lists, next_stride)
@@ -317,9 +343,13 @@ fn move_forward<T>(
     invariant tournament.is_fair(before) and tournament.is_first(winner, before)
     invariant if is_on_track { all_bracket(lanes, lists, stride, last_pivot, before) }
     invariant left <= distance
+    invariant whole * stride <= cut_total(lanes) - cut_total(old lanes)
+    invariant short <= marks_going_forward(lanes)
+    invariant cost.steps() <= (whole + short) * (bits(lanes.size) + 3) + 5 * lanes.size + 8
     decreases item_count(lists) - cut_total(lanes)
 
     proof totals_are_close(lanes, lists, next_stride)
+    proof moves_are_few(lanes.size, whole, short, stride)
     spec was = lanes
     list = winner.seat
     edit lane = lanes[list]
@@ -335,6 +365,9 @@ fn move_forward<T>(
     }
 
     spec last_pivot = pivot
+    spec is_whole = lanes[list].cut == was[list].cut + stride
+    spec whole += Int(is_whole)
+    spec short += Int(not is_whole)
     if left <= stride >> 1 { return pivot }
     winner = if lane.cut < lane.items.size {
       tournament.replace(list, lane.items[lane.next_cut(stride) - 1], before)
@@ -358,8 +391,9 @@ fn move_back<T>(
   spec goal = probe_total(old lanes) - distance
   proved require are_set(lanes, lists, halved(stride)) and stride >= 1 and distance > stride / 2
   proved require tournament.is_sound() and tournament.seats == lanes.size
+  proved require are_near(lanes, goal, 3 * lanes.size + 8, stride)
   claim never panics
-  claim terminates
+  claim cost.steps() <= move_limit(lanes.size)
   claim are_set(lanes, lists, halved(stride))
     and tournament.is_sound()
     and tournament.seats == lanes.size
@@ -375,6 +409,7 @@ fn move_back<T>(
   last = lanes.size - 1
   for list, lane in lanes {
     invariant tournament.is_sound() and tournament.seats == lanes.size
+    invariant cost.steps() <= list
     invariant seats_last_samples(tournament, lanes, list)
 
     if lane.cut > 0 {
@@ -388,6 +423,7 @@ fn move_back<T>(
   proof totals_at_the_ends(lanes, lists, next_stride)
   var winner = try tournament.play(lanes.size, (a, b) => before(b, a)), left = distance
   tournament.each_favorite(seat => lanes[last - seat].prefetch_step(-stride, 0))
+  spec var whole = 0, short = 0
   spec var last_pivot: Pivot<T> = old_pivot
   loop {
     invariant are_set(lanes, lists, next_stride)
@@ -398,9 +434,14 @@ fn move_back<T>(
       and tournament.is_first(winner, (a, b) => before(b, a))
     invariant if is_on_track { all_bracket(lanes, lists, stride, last_pivot, before) }
     invariant left <= distance
+    invariant whole * stride <= cut_total(old lanes) - cut_total(lanes)
+    invariant short <= marks_going_back(lanes)
+    invariant cost.steps() <= (whole + short) * (bits(lanes.size) + 3) + 5 * lanes.size + 8
     decreases cut_total(lanes)
 
     proof totals_are_close(lanes, lists, next_stride)
+    prove lanes.size * next_stride <= lanes.size * stride
+    proof moves_are_few(lanes.size, whole, short, stride)
     spec was = lanes
     list = last - winner.seat
     edit lane = lanes[list]
@@ -416,6 +457,9 @@ fn move_back<T>(
     }
 
     spec last_pivot = pivot
+    spec is_whole = lanes[list].cut == was[list].cut - stride
+    spec whole += Int(is_whole)
+    spec short += Int(not is_whole)
     if left <= stride >> 1 { return pivot }
     winner = if lane.cut > 0 {
       tournament.replace(winner.seat, lane.items[lane.cut - 1], (a, b) => before(b, a))

@@ -123,6 +123,7 @@ spec fn are_fronts<T>(fronts: [[T]], lists: [[T]], limit: Int) -> Bool {
 proof fn fronts_have_enough<T>(fronts: [[T]], lists: [[T]], limit: Int) {
   require are_fronts(fronts, lists, limit)
   claim min(limit, item_count(lists)) <= item_count(fronts) <= item_count(lists)
+  claim item_count(fronts) <= lists.size * limit
   claim if every list in lists { list.size <= limit } { item_count(fronts) == item_count(lists) }
 
   if lists.size > 0 {

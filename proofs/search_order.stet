@@ -101,6 +101,31 @@ proof fn ahead_precedes<T>(
   precedes_chains(lists, i, p, pivot.list, at, j, q, before)
 }
 
+// Once each list's first item has been probed, the only sample left is its last.
+proof fn first_probe_starts_brackets<T>(
+  was: [Lane<T>],
+  lanes: [Lane<T>],
+  lists: [[T]],
+  stride: Int,
+  pivot: Pivot<T>,
+  before: fn(T, T) -> Bool,
+) {
+  require stride >= 1,
+    are_set(was, lists, stride),
+    are_set(lanes, lists, stride),
+    pivot.is_in(lists)
+  require every lane in was { lane.cut == 0 and lane.items.size <= stride }
+  require every i, lane in was { lanes[i].cut == lane.probed_cut(lists, i, pivot, before) }
+  claim will_bracket(lanes, lists, stride, pivot, before)
+
+  prove every i, lane in lanes {
+    brackets(lists, i, lane.probed_cut(lists, i, pivot, before), stride, pivot, before)
+  } by {
+    prove lane.cut == was[i].probed_cut(lists, i, pivot, before)
+    unfold brackets(lists, i, lane.probed_cut(lists, i, pivot, before), stride, pivot, before)
+  }
+}
+
 // Two of the next round's strides reach at least as far as one of this round's.
 proof fn halving_keeps_brackets<T>(
   lanes: [Lane<T>],

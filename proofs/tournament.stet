@@ -405,3 +405,13 @@ pub proof fn winner_is_next<T>(
   winner_precedes(tournament, winner, lists, cuts, before)
   least_is_next(lists, cuts, winner.seat, before)
 }
+
+proof fn depth_is_logarithmic<T>(tournament: Tournament<T>, seat: Int) {
+  require tournament.is_sound(), 0 <= seat < tournament.seats
+
+  node = tournament.width() + seat
+  claim bits(node) <= bits(tournament.seats) + 2
+
+  fewer_bits(node / 2 / 2, tournament.seats)
+  unfold bits(node) 2
+}
