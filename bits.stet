@@ -33,3 +33,10 @@ pub proof fn powers_of_two_are_apart(smaller: Int, larger: Int) {
 
   if smaller > 1 { powers_of_two_are_apart(smaller / 2, larger / 2) }
 }
+
+pub proof fn bits_below_shift(n: Int, shift: Int) {
+  require shift >= 0, n < 1 << shift
+  claim bits(n) <= shift
+
+  if n > 0 { bits_below_shift(n / 2, shift - 1) }
+}

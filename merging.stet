@@ -1,5 +1,6 @@
 // Merges the items that come after some cuts.
 
+import cost
 import ./cascade {
   Ranks, Run, are_gaps, are_in_list_order, are_runs_in, buffer_size, cover_gaps,
   items_from_all_lists, merge_runs, run_total,
@@ -54,7 +55,7 @@ fn tournament_at<T>(lists: [[T]], cuts: [Size]) -> Tournament<T> {
 internal fn next_position<T>(lists: [[T]], cuts: [Size], before: fn(T, T) -> Bool) -> Position {
   proved require fits(lists, cuts) and cuts.sum() < item_count(lists)
   claim never panics
-  claim terminates
+  claim cost.steps() <= 22 * lists.size + 20
   claim has_item(lists, result.list, result.index) and result.index == cuts[result.list]
   claim if are_sorted(lists, before) { next_list(lists, cuts, lists.size, before) == result.list }
 

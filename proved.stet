@@ -4,7 +4,7 @@
 
 import cost
 import ./cuts { is_no_further, item_count }
-import ./limits { search_limit }
+import ./limits { rank_limit, search_limit }
 import ./model { are_sorted, merge_moves_forward }
 import ./unmerged { Position, Share }
 
@@ -24,10 +24,20 @@ pub fn cuts_at(lists: [[Int]], rank: Int, pairs: Pairs) -> List<Size>? {
   unmerged.cuts_at(lists, rank, (x, y) => pairs.has((x, y)))
 }
 
+pub fn position_at(lists: [[Int]], rank: Int, pairs: Pairs) -> Position? {
+  proved require fit_in_memory(lists)
+  claim never panics
+  claim terminates
+  claim cost.steps() <= search_limit(lists.size, rank) + 24 * lists.size + 20
+
+  unmerged.position_at(lists, rank, (x, y) => pairs.has((x, y)))
+}
+
 pub fn item_at(lists: [[Int]], rank: Int, pairs: Pairs) -> Int? {
   proved require fit_in_memory(lists)
   claim never panics
   claim terminates
+  claim cost.steps() <= search_limit(lists.size, rank) + 24 * lists.size + 20
 
   try unmerged.item_at(lists, rank, (x, y) => pairs.has((x, y)))
 }
@@ -64,6 +74,7 @@ pub fn rank_of(lists: [[Int]], at: Position, pairs: Pairs) -> Int? {
   proved require fit_in_memory(lists)
   claim never panics
   claim terminates
+  claim cost.steps() <= rank_limit(lists.size)
 
   unmerged.rank_of(lists, at, (x, y) => pairs.has((x, y)))
 }
@@ -72,6 +83,7 @@ pub fn rank_of_value(lists: [[Int]], value: Int, pairs: Pairs) -> Int {
   proved require fit_in_memory(lists)
   claim never panics
   claim terminates
+  claim cost.steps() <= rank_limit(lists.size)
 
   unmerged.rank_of_value(lists, value, (x, y) => pairs.has((x, y)))
 }

@@ -12,8 +12,10 @@ pub module
 
 part proofs/unmerged
 
+import cost
 import ./counting { are_divided, count_ahead, count_before, count_divides, count_up_to }
 import ./cuts { ends, fits, has_item, is_no_further, item_count, same_sum_same_cuts }
+import ./limits { earlier_rank_has_lower_limit, share_limit }
 import ./merging { next_items, next_position }
 import ./model {
   are_merged_from, are_sorted, has_rank, is_split, least_is_next, merged_cuts, merged_item,
@@ -146,12 +148,15 @@ pub fn shares<T>(lists: [[T]], count: Int, before: fn(T, T) -> Bool) -> List<Sha
     every share in divided { share.is_cut_as_merged(lists, before) }
   }
 
+  claim cost.steps() <= 2 * lists.size + max(count, 0) * share_limit(lists.size, item_count(lists))
+
   if count < 1 { return none }
   total = total_size(lists)
   var all = List<Share>(), start = 0, cuts = List<Size>.filled(lists.size, 0)
   for number in 0..count {
     // The shares so far are even, and cover everything before `cuts`.
     invariant all.size == number and start == number * (total / count) + min(number, total % count)
+    invariant cost.steps() <= 2 * lists.size + number * share_limit(lists.size, total)
     invariant fits(lists, cuts) and cuts.sum() == start
     invariant every i in 0..number { all[i].is_part_of(lists) }
     invariant every i in 0..number { all[i].end - all[i].start == share_size(total, count, i) }
@@ -170,6 +175,7 @@ pub fn shares<T>(lists: [[T]], count: Int, before: fn(T, T) -> Bool) -> List<Sha
     }
 
     size = total / count + Int(number < total % count)
+    proof earlier_rank_has_lower_limit(lists.size, size, total)
 
     // Going on from the last share's cuts is quicker than a new search, and it means that shares
     // can't overlap or leave a gap even if the lists aren't sorted.
