@@ -40,3 +40,10 @@ pub proof fn bits_below_shift(n: Int, shift: Int) {
 
   if n > 0 { bits_below_shift(n / 2, shift - 1) }
 }
+
+pub proof fn top_bit_is_over_half(n: Size, top: Int) {
+  require top == (1 << n.bit_width()) >> 1
+  claim if n == 0 { top == 0 } else { is_power_of_two(top) and n < 2 * top }
+
+  if n > 0 { shift_is_power_of_two(n.bit_width() - 1) }
+}

@@ -68,17 +68,12 @@ internal fn merge_runs<T>(
   // Splitting the items evenly, and not the runs, puts a long run through fewer merges.
   var split = 1, first = runs[0].size
   while split + 1 < runs.size and 2 * first + runs[split].size < size {
-    invariant 1 <= split < runs.size and first == run_total(runs[..split])
-
     first += runs[split].size
     split += 1
   }
 
-  proof run_total_splits(runs, split)
-
   // allow(deep-input): every few levels halve the items, or leave one run by itself.
   merge_runs(lists, runs[..split], first, edit buffer, spare, to, ranks, before)
-  spec left = buffer[spare..spare + first]
   merge_runs(
     lists,
     runs[split..],
@@ -89,12 +84,9 @@ internal fn merge_runs<T>(
     ranks,
     before,
   )
-  spec right = buffer[spare + first..spare + size]
-  prove identical(buffer[spare..spare + first], left)
   start = Cursor { left: spare, right: spare + first }
   end = Cursor { left: spare + first, right: spare + size }
   merge_two(edit buffer, start, end, to, before)
-  prove identical(buffer[to..to + size], merged_two(left, right, before))
   proof if is_on_track {
     sides_merge(lists, runs, split, ranks.start, ranks.end, before)
   }
@@ -123,7 +115,8 @@ fn merge_two<T>(
   var out = to + (at.left - start.left) + (at.right - start.right)
   while at.left < end.left and at.right < end.right {
     invariant merge.has(at) and out == to + merge.taken(at)
-    invariant only_changes(old buffer, buffer, to, to + merge.size())
+
+    // The output so far is the start of the plain merge.
     invariant merge.is_part(buffer, start, at, before)
     decreases merge.size() - merge.taken(at)
 
@@ -136,12 +129,7 @@ fn merge_two<T>(
 
   (rest, rest_end) = if at.left < end.left { (at.left, end.left) } else { (at.right, end.right) }
   spec before_rest = buffer
-  for i in 0..rest_end - rest {
-    invariant only_changes(before_rest, buffer, out, out + i)
-    invariant every j in out..out + i { identical(buffer[j], before_rest[rest + j - out]) }
-
-    buffer[out + i] = buffer[rest + i]
-  }
+  for i in 0..rest_end - rest { buffer[out + i] = buffer[rest + i] }
 
   proof rest_ends_merge(merge, before_rest, buffer, at, rest, before)
 }

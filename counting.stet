@@ -3,7 +3,7 @@
 part proofs/counting
 
 import cost
-import ./bits { bits, bits_below_shift, is_power_of_two, shift_is_power_of_two }
+import ./bits { bits, bits_below_shift, is_power_of_two, top_bit_is_over_half }
 import ./cuts { item_count }
 import ./limits { rank_limit }
 
@@ -80,11 +80,18 @@ internal fn count_ahead<T>(
   }
 
   var longest: Size = 0
-  for search in searches { longest = max(longest, search.span) }
+  for _seen, search in searches {
+    // It's the longest so far.
+    invariant every i in 0.._seen { searches[i].span <= longest }
+
+    longest = max(longest, search.span)
+  }
 
   // Shorter lists join late, so that the last steps, which miss the cache, all come together.
   var wide = (1 << longest.bit_width()) >> 1
-  proof if longest > 0 { shift_is_power_of_two(longest.bit_width() - 1) }
+
+  // No span is twice as wide as that.
+  proof top_bit_is_over_half(longest, wide)
   proof bits_below_shift(wide, 64)
   spec k = earlier.size + later.size
   while wide > 0 {
@@ -125,7 +132,6 @@ inline fn halve<T>(edit searches: [Search<T>], wide: Int, is_ahead: fn(T) -> Boo
     invariant every i in 0.._done { searches[i].is_step_from((old searches)[i], wide, is_ahead) }
     invariant every i in _done..searches.size { identical(searches[i], (old searches)[i]) }
 
-    proof count_divides(search.items, is_ahead)
     if search.span < wide { continue }
     span = search.span >> 1
     middle = search.low + span

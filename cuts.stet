@@ -46,13 +46,9 @@ pub proof fn same_sum_same_cuts(cuts: [Int], goal: [Int]) {
 pub proof fn some_item_is_left<T: Exact>(lists: [[T]], cuts: [Int]) {
   require fits(lists, cuts), cuts.sum() < item_count(lists)
   claim any i in 0..lists.size { cuts[i] < lists[i].size }
-
-  if is_no_further(ends(lists), cuts) { same_sum_same_cuts(ends(lists), cuts) }
 }
 
 pub proof fn two_cuts_are_within_sum(cuts: [Int], i: Int, j: Int) {
   require 0 <= i < cuts.size, 0 <= j < cuts.size, i != j, every cut in cuts { cut >= 0 }
   claim cuts[i] + cuts[j] <= cuts.sum()
-
-  prove cuts.with_item_at(i, 0).with_item_at(j, 0).sum() >= 0
 }

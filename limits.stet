@@ -19,5 +19,4 @@ pub proof fn earlier_rank_has_lower_limit(k: Int, earlier: Int, later: Int) {
   claim search_limit(k, earlier) <= search_limit(k, later)
 
   fewer_bits(earlier, later)
-  prove 6 * (k + 2) * (bits(k) + 4) >= 0
 }

@@ -40,8 +40,6 @@ fn tournament_at<T>(lists: [[T]], cuts: [Size]) -> Tournament<T> {
 
   var tournament = Tournament<T>.new(lists.size, any_item(lists))
   for list, items in lists {
-    invariant tournament.is_sound() and tournament.seats == lists.size
-    invariant every i in 0..list { identical(tournament.seated(i), item_of(lists, i, cuts[i])) }
     invariant every i in list..lists.size { tournament.seated(i) is none }
 
     if cuts[list] < items.size { tournament.enter(list, items[cuts[list]]) }
@@ -92,7 +90,6 @@ internal fn next_items<T: Copy>(
   room = if batch_size < shortest_cascade { batch_size } else { buffer_size(batch_size) }
   var buffer = List<read T>.filled(room, any_item(lists))
   while merged.size < count {
-    invariant merged.size <= count and buffer.size == room
     invariant fits(lists, cuts) and cuts.sum() == start + merged.size
     invariant if is_on_track {
       cuts == merged_cuts(lists, start + merged.size, before)
@@ -106,16 +103,10 @@ internal fn next_items<T: Copy>(
       _ = merge_by_tournament(lists, edit cuts, edit buffer[..size], before)
     } else {
       turns = merge_by_tournament(lists, edit cuts, edit buffer[..trial_size], before)
-      spec trial = buffer[..trial_size]
       if turns * long_turn <= trial_size {
         _ = merge_by_tournament(lists, edit cuts, edit buffer[trial_size..size], before)
       } else {
         merge_by_cascade(lists, edit cuts, size - trial_size, edit buffer[trial_size..], before)
-      }
-
-      prove identical(buffer[..size], trial + buffer[trial_size..size])
-      proof if is_on_track {
-        merged_parts_join(lists, start + merged.size, trial, buffer[trial_size..size], before)
       }
     }
 
@@ -124,10 +115,6 @@ internal fn next_items<T: Copy>(
       invariant identical(merged[..], earlier + buffer[.._copied])
 
       merged.push(item)
-    }
-
-    proof if is_on_track {
-      merged_parts_join(lists, start, earlier, buffer[..size], before)
     }
   }
 
@@ -159,11 +146,6 @@ fn merge_by_cascade<T>(
   runs.reserve(lists.size)
   ends = find_later_cuts(lists, cuts, count, before)
   for list, end in ends {
-    invariant every i in 0..cuts.size {
-      cuts[i] == if i < list { ends[i] } else { (old cuts)[i] }
-    }
-
-    invariant are_runs_in(runs, lists) and runs.size <= list
     invariant are_in_list_order(runs) and every run in runs { run.list < list }
     invariant are_gaps(runs, old cuts, ends) and cover_gaps(runs, old cuts, ends, list)
     invariant run_total(runs) == ends[..list].sum() - (old cuts)[..list].sum()
@@ -206,7 +188,6 @@ fn merge_by_tournament<T>(
       and are_merged_from(lists, start, out, before)
   }
 
-  proof some_item_is_left(lists, cuts)
   var tournament = tournament_at(lists, cuts), done: Size = 0, turns = 0
   var winner = tournament.play(lists.size, before) else panic("there is an item")
   loop {

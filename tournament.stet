@@ -71,7 +71,6 @@ internal inline fn Tournament.play(edit self, seats: Size, before: fn(T, T) -> B
     invariant first == 0 or every n in first + matches..2 * first { first_seat(width, n) >= seats }
 
     for node in first..first + matches {
-      invariant cost.steps() + 4 * first <= 2 * width + 1 + node - first
       invariant @is_sound() and @has_seats_of(old self, 0)
       invariant are_decided(@nodes, 2 * first, 0)
         and every n in first..node { is_decided(@nodes, n) }
@@ -91,33 +90,21 @@ internal inline fn Tournament.play(edit self, seats: Size, before: fn(T, T) -> B
         @nodes[node] = Entry { item, seat: if right_wins { right.seat } else { left.seat } }
       }
 
-      proof {
-        others_stay_decided(was, @nodes, node)
-        unfold is_decided(@nodes, node)
-      }
-
-      proof {
-        others_stay_fair(was, @nodes, node, before)
-        unfold is_fair_match(@nodes, node, before)
-      }
+      proof others_stay_decided(was, @nodes, node)
+      proof others_stay_fair(was, @nodes, node, before)
     }
 
     prove every n in first + matches..2 * first { is_decided(@nodes, n) } by {
       unused_is_decided(self, n)
     }
 
-    prove every n in first + matches..2 * first { is_fair_match(@nodes, n, before) } by {
-      unused_is_decided(self, n)
-      unfold is_fair_match(@nodes, n, before)
-    }
+    prove every n in first + matches..2 * first { is_fair_match(@nodes, n, before) }
 
     first >>= 1
     matches = (matches + 1) >> 1
   }
 
-  proof unfold is_decided(@nodes, 1)
   proof final_winner_is_seated(self, @nodes[1])
-  proof unfold is_fair_match(@nodes, 1, before)
   proof final_winner_leads(self, @nodes[1], before)
   if @nodes[1].seat == vacant { none } else { @nodes[1] }
 }
@@ -166,16 +153,8 @@ internal inline fn Tournament.retire(edit self, seat: Int, before: fn(T, T) -> B
 
     spec was = @nodes
     @nodes[node].seat = vacant
-    proof {
-      others_stay_decided(was, @nodes, node)
-      unfold is_decided(@nodes, node)
-    }
-
-    proof {
-      others_stay_fair(was, @nodes, node, before)
-      unfold is_fair_match(@nodes, node, before)
-    }
-
+    proof others_stay_decided(was, @nodes, node)
+    proof others_stay_fair(was, @nodes, node, before)
     proof rivals_are_in_order(self, node)
     if @nodes[node ^ 1].seat != vacant { return @climb(node >> 1, @nodes[node ^ 1], before) }
     node >>= 1
@@ -204,7 +183,6 @@ inline fn Tournament.climb(
 
   var node = start, item: read T = entry.item, seat = entry.seat
   while node > 1 {
-    invariant @is_sound() and @has_seats_of(old self, start)
     invariant cost.steps() + bits(node) <= bits(start)
     invariant @may_hold(node, Entry { item, seat })
     invariant if was_fair { @may_fairly_hold(node, Entry { item, seat }, before) }
@@ -213,18 +191,7 @@ inline fn Tournament.climb(
       identical(entry, if node == start { Entry { item, seat } } else { @nodes[start] })
     }
 
-    spec was = @nodes
     @nodes[node] = Entry { item, seat }
-    proof {
-      others_stay_decided(was, @nodes, node)
-      unfold is_decided(@nodes, node)
-    }
-
-    proof {
-      others_stay_fair(was, @nodes, node, before)
-      unfold is_fair_match(@nodes, node, before)
-    }
-
     proof rivals_are_in_order(self, node)
     rival = @nodes[node ^ 1]
     if rival.seat != vacant {

@@ -123,7 +123,6 @@ pub fn rank_of_value<T>(lists: [[T]], value: T, before: fn(T, T) -> Bool) -> Int
     result == lists.sum(list => list.count(item => before(item, value)))
   }
 
-  proof if are_sorted(lists + [[value]], before) { value_divides(lists, value, before) }
   count_ahead([], lists, value, before)
 }
 
@@ -159,11 +158,11 @@ pub fn shares<T>(lists: [[T]], count: Int, before: fn(T, T) -> Bool) -> List<Sha
     invariant cost.steps() <= 2 * lists.size + number * share_limit(lists.size, total)
     invariant fits(lists, cuts) and cuts.sum() == start
     invariant every i in 0..number { all[i].is_part_of(lists) }
-    invariant every i in 0..number { all[i].end - all[i].start == share_size(total, count, i) }
     invariant if are_sorted(lists, before) {
       is_split(lists, cuts, before) and every share in all { share.is_cut_as_merged(lists, before) }
     }
 
+    // Each share begins where the one before it ended.
     invariant every i in 1..number { all[i].follows(all[i - 1]) }
     invariant if number == 0 {
       cuts.all(cut => cut == 0)

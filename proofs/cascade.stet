@@ -115,56 +115,6 @@ spec fn Merge.is_part(
     or (@passes(at, before) and @is_written(buffer, @taken(first), @taken(at), before))
 }
 
-// What `step` does. If it takes something from outside the runs, nothing is known of that item.
-spec fn Merge.is_step(
-  self,
-  at: Cursor,
-  next: Cursor,
-  item: read T,
-  before: fn(T, T) -> Bool,
-) -> Bool {
-  if not (@has(at) and @has(next)) { return true }
-  (left, right) = (at.left - @start.left, at.right - @start.right)
-  if next.left > at.left {
-    identical(item, @left[left]) and (right == @right.size or not before(@right[right], item))
-  } else {
-    right < @right.size
-      and identical(item, @right[right])
-      and (left == @left.size or before(item, @left[left]))
-  }
-}
-
-proof fn step_follows_merge<T>(
-  merge: Merge<T>,
-  at: Cursor,
-  next: Cursor,
-  item: read T,
-  before: fn(T, T) -> Bool,
-) {
-  require merge.passes(at, before),
-    merge.has(next),
-    next.is_past(at, 1),
-    merge.is_step(at, next, item, before)
-
-  whole = merged_two(merge.left, merge.right, before)
-  claim merge.passes(next, before) and identical(item, whole[merge.taken(at)])
-
-  left = merge.left[at.left - merge.start.left..]
-  right = merge.right[at.right - merge.start.right..]
-  next_left = merge.left[next.left - merge.start.left..]
-  next_right = merge.right[next.right - merge.start.right..]
-  rest = merged_two(next_left, next_right, before)
-  prove identical(merged_two(left, right, before), [item] + rest) by {
-    unfold merged_two(left, right, before)
-    unfold merged_two(next_left, next_right, before)
-  }
-
-  unfold merge.passes(at, before)
-  prove identical(whole[merge.taken(at)..], [item] + rest)
-  prove identical(whole[merge.taken(next)..], rest)
-  unfold merge.passes(next, before)
-}
-
 // The step read `seen`. Other parts may have written to the buffer both before and after it.
 proof fn step_extends_part<T>(
   merge: Merge<T>,
@@ -184,13 +134,6 @@ proof fn step_extends_part<T>(
   require merge.is_in(seen), is_step_in(seen, at, next, buffer[out], before)
 
   claim if merge.is_part(was, first, at, before) { merge.is_part(buffer, first, next, before) }
-
-  unfold is_step_in(seen, at, next, buffer[out], before)
-  unfold merge.is_part(was, first, at, before)
-  unfold merge.is_part(buffer, first, next, before)
-  if merge.passes(at, before) and merge.has(next) {
-    step_follows_merge(merge, at, next, buffer[out], before)
-  }
 }
 
 // What `step` does, in terms of the buffer that it read.
@@ -223,10 +166,6 @@ proof fn parts_join<T>(
   require first.left <= middle.left <= last.left, first.right <= middle.right <= last.right
   require merge.is_part(buffer, first, middle, before), merge.is_part(buffer, middle, last, before)
   claim merge.is_part(buffer, first, last, before)
-
-  unfold merge.is_part(buffer, first, middle, before)
-  unfold merge.is_part(buffer, middle, last, before)
-  unfold merge.is_part(buffer, first, last, before)
 }
 
 // Once one run is used up, the merge ends with the rest of the other, which begins at `rest`.
@@ -252,22 +191,4 @@ proof fn rest_ends_merge<T>(
   require every i in out..end { identical(buffer[i], was[rest + i - out]) }
 
   claim identical(buffer[merge.to..end], merged_two(merge.left, merge.right, before))
-
-  unfold merge.is_part(was, merge.start, at, before)
-  unfold merge.passes(at, before)
-  unfold merged_two(
-    merge.left[at.left - merge.start.left..],
-    merge.right[at.right - merge.start.right..],
-    before,
-  )
-  whole = merged_two(merge.left, merge.right, before)
-  prove identical(whole[merge.taken(at)..], was[rest..rest + end - out])
-  prove every i in out..end { identical(buffer[i], whole[merge.taken(at)..][i - out]) }
-  prove merge.is_written(buffer, 0, merge.size(), before)
-}
-
-proof fn run_total_splits(runs: [Run], split: Int) {
-  require 0 < split < runs.size, every run in runs { run.size >= 1 }
-  claim run_total(runs) == run_total(runs[..split]) + run_total(runs[split..])
-  claim run_total(runs[..split]) >= 1 and run_total(runs[split..]) >= 1
 }

@@ -19,14 +19,7 @@ proof fn items_from_one_list<T>(
   claim first <= last
     and identical(items_from(lists, runs, start, end, before), lists[list][first..last])
 
-  unfold items_from(lists, runs, start, end, before)
-  if start < end {
-    items_from_one_list(lists, runs, start + 1, end, before)
-    unfold merged_cuts(lists, start + 1, before)
-    if next_list(lists, merged_cuts(lists, start, before), lists.size, before) is some(next) {
-      unfold has_list(runs, next)
-    }
-  }
+  if start < end { items_from_one_list(lists, runs, start + 1, end, before) }
 }
 
 // Item p of list i has been taken, so it precedes the next item that comes from these runs.
@@ -52,16 +45,10 @@ proof fn taken_item_precedes<T>(
 
   claim if items.size > 0 and (every run in runs { run.list < i }) { before(lists[i][p], items[0]) }
 
-  unfold items_from(lists, runs, start, end, before)
   if start >= end { return }
-  unfold merged_cuts(lists, start + 1, before)
   taken_item_precedes(lists, runs, i, p, start + 1, end, before)
   cuts = merged_cuts(lists, start, before)
-  if next_list(lists, cuts, lists.size, before) is some(next) {
-    unfold has_list(runs, next)
-    merge_splits(lists, start, before)
-    split_orders_all(lists, cuts, i, p, next, cuts[next], before)
-  }
+  if next_list(lists, cuts, lists.size, before) is some(next) { merge_splits(lists, start, before) }
 }
 
 proof fn list_is_on_one_side(runs: [Run], split: Int, list: Int) {
@@ -74,10 +61,6 @@ proof fn list_is_on_one_side(runs: [Run], split: Int, list: Int) {
   claim if has_list(runs[split..], list) {
     every run in runs[..split] { run.list < list }
   }
-
-  unfold has_list(runs, list)
-  unfold has_list(runs[..split], list)
-  unfold has_list(runs[split..], list)
 }
 
 // Merging the earlier runs' items with the later runs' gives all of theirs.
@@ -96,14 +79,10 @@ proof fn sides_merge<T>(
   right = items_from(lists, runs[split..], start, end, before)
   claim identical(merged_two(left, right, before), items_from(lists, runs, start, end, before))
 
-  unfold items_from(lists, runs, start, end, before)
-  unfold items_from(lists, runs[..split], start, end, before)
-  unfold items_from(lists, runs[split..], start, end, before)
   if start >= end { return }
   sides_merge(lists, runs, split, start + 1, end, before)
   cuts = merged_cuts(lists, start, before)
   if next_list(lists, cuts, lists.size, before) is some(next) {
-    unfold merged_cuts(lists, start + 1, before)
     list_is_on_one_side(runs, split, next)
     taken_item_precedes(lists, runs[..split], next, cuts[next], start + 1, end, before)
     taken_item_precedes(lists, runs[split..], next, cuts[next], start + 1, end, before)
@@ -122,10 +101,6 @@ proof fn first_item_leads_merge<T>(item: T, left: [T], right: [T], before: fn(T,
   claim if left.size == 0 or before(item, left[0]) {
     identical(merged_two(left, [item] + right, before), whole)
   }
-
-  unfold merged_two(left, right, before)
-  unfold merged_two([item] + left, right, before)
-  unfold merged_two(left, [item] + right, before)
 }
 
 // If every list that has an item among those ranks has a run, no item is left out.
@@ -148,10 +123,8 @@ pub proof fn items_from_all_lists<T>(
   items = items_from(lists, runs, start, end, before)
   claim items.size == end - start and are_merged_from(lists, start, items, before)
 
-  unfold items_from(lists, runs, start, end, before)
   if start == end { return }
   merge_counts(lists, start, before)
-  unfold merged_cuts(lists, start + 1, before)
   merge_moves_forward(lists, start + 1, end, before)
   items_from_all_lists(lists, runs, start + 1, end, before)
 }

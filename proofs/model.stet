@@ -51,6 +51,11 @@ pub proof fn order_is_valid<T>(
   }
 }
 
+proof fn list_is_sorted<T>(lists: [[T]], list: Int, p: Int, q: Int, before: fn(T, T) -> Bool) {
+  require are_sorted(lists, before), has_item(lists, list, q), 0 <= p <= q
+  claim not before(lists[list][q], lists[list][p])
+}
+
 pub proof fn precedes_chains<T>(
   lists: [[T]],
   i: Int,
@@ -66,6 +71,7 @@ pub proof fn precedes_chains<T>(
     precedes(lists, i, p, k, r, before)
   }
 
+  // The comparison chains, and so do the lists' numbers, which break its ties.
   if precedes(lists, i, p, j, q, before) and precedes(lists, j, q, k, r, before) {
     order_is_valid(lists, i, p, j, q, k, r, before)
   }
@@ -84,6 +90,10 @@ pub proof fn split_orders_all<T>(
   require are_sorted(lists, before), is_split(lists, cuts, before)
   require has_item(lists, i, p), has_item(lists, j, q), p < cuts[i], q >= cuts[j]
   claim precedes(lists, i, p, j, q, before)
+
+  // The chain goes through the items on either side of the cuts.
+  precedes_chains(lists, i, p, i, cuts[i] - 1, j, cuts[j], before)
+  precedes_chains(lists, i, p, j, cuts[j], j, q, before)
 }
 
 pub proof fn next_list_is_least<T>(
@@ -190,6 +200,7 @@ pub proof fn split_is_merged<T>(lists: [[T]], cuts: [Int], before: fn(T, T) -> B
     split_orders_all(lists, goal, j, cuts[j], i, goal[i], before)
   }
 
+  // So one is nowhere ahead of the other, and they add up to the same.
   if is_no_further(cuts, goal) {
     same_sum_same_cuts(cuts, goal)
   } else {
@@ -211,16 +222,6 @@ pub proof fn parts_are_sorted<T>(
   }
 
   claim are_sorted(parts, before)
-
-  unfold are_sorted(lists, before)
-  prove every i, part in parts { part.sorted(before) } by { prove lists[i].sorted(before) }
-  prove every i, xs in parts {
-    every j, ys in parts {
-      every k, zs in parts { is_order_among(xs, ys, zs, before) }
-    }
-  } by {
-    prove is_order_among(lists[i], lists[j], lists[k], before)
-  }
 }
 
 // Once the merge is taking from a list, it goes on for as long as that list's items tie.
@@ -241,8 +242,10 @@ pub proof fn tie_is_next<T>(
   earlier = merged_cuts(lists, rank - 1, before)
   cuts = merged_cuts(lists, rank, before)
   prove cuts == earlier.with_item_at(list, index)
+
+  // The item before this one lies between two that tie, so it ties too.
   prove not before(lists[list][index - 1], lists[list][index]) by {
-    unfold are_sorted(lists, before)
+    list_is_sorted(lists, list, first, index - 1, before)
     order_is_valid(lists, list, index - 1, list, first, list, index, before)
   }
 

@@ -98,6 +98,8 @@ proof fn ahead_precedes<T>(
   }
 
   at = if pivot.is_at(lists, pivot.cut) { Int(pivot.cut) } else { pivot.cut - 1 }
+
+  // The pivot lies between the two items.
   precedes_chains(lists, i, p, pivot.list, at, j, q, before)
 }
 
@@ -117,13 +119,6 @@ proof fn first_probe_starts_brackets<T>(
   require every lane in was { lane.cut == 0 and lane.items.size <= stride }
   require every i, lane in was { lanes[i].cut == lane.probed_cut(lists, i, pivot, before) }
   claim will_bracket(lanes, lists, stride, pivot, before)
-
-  prove every i, lane in lanes {
-    brackets(lists, i, lane.probed_cut(lists, i, pivot, before), stride, pivot, before)
-  } by {
-    prove lane.cut == was[i].probed_cut(lists, i, pivot, before)
-    unfold brackets(lists, i, lane.probed_cut(lists, i, pivot, before), stride, pivot, before)
-  }
 }
 
 // Two of the next round's strides reach at least as far as one of this round's.
@@ -140,16 +135,6 @@ proof fn halving_keeps_brackets<T>(
     1 <= stride <= 2 * next_stride
   require all_bracket(lanes, lists, stride, pivot, before)
   claim will_bracket(lanes, lists, next_stride, pivot, before)
-
-  prove every i, lane in lanes {
-    brackets(lists, i, lane.probed_cut(lists, i, pivot, before), next_stride, pivot, before)
-  } by {
-    size = lists[i].size
-    unfold brackets(lists, i, lane.cut, stride, pivot, before)
-    unfold brackets(lists, i, lane.probed_cut(lists, i, pivot, before), next_stride, pivot, before)
-    far = cut_after(lane.probe, size, next_stride) - 1
-    ahead_precedes(lists, i, far, i, cut_after(lane.cut, size, stride) - 1, pivot, before)
-  }
 }
 
 // Once the first of the next samples is passed, it can be the pivot.
@@ -259,23 +244,6 @@ proof fn last_samples_are_ordered<T>(
     are_inside(lanes, lists),
     seats_last_samples(tournament, lanes, lanes.size)
   claim tournament.is_ordered((a, b) => before(b, a))
-
-  last = lanes.size - 1
-  prove every x in 0..lanes.size {
-    every y in 0..lanes.size {
-      every z in 0..lanes.size { tournament.orders(x, y, z, (a, b) => before(b, a)) }
-    }
-  } by {
-    (i, j, k) = (last - x, last - y, last - z)
-    prove identical(tournament.seated(x), lanes[i].last_sample())
-    prove identical(tournament.seated(y), lanes[j].last_sample())
-    prove identical(tournament.seated(z), lanes[k].last_sample())
-    (p, q, r) = (lanes[i].cut - 1, lanes[j].cut - 1, lanes[k].cut - 1)
-    if p >= 0 and q >= 0 and r >= 0 {
-      order_is_valid(lists, i, p, j, q, k, r, before)
-      order_is_valid(lists, k, r, j, q, i, p, before)
-    }
-  }
 }
 
 proof fn lanes_have_lists<T>(lanes: [Lane<T>], lists: [[T]]) {
@@ -297,6 +265,7 @@ proof fn last_round_splits<T>(
   require cuts.size == lanes.size, every i, lane in lanes { cuts[i] == lane.cut }
   claim is_split(lists, cuts, before)
 
+  // The first of these items is ahead of the pivot, and the second is a sample that isn't.
   prove every i in 0..lists.size {
     every j in 0..lists.size {
       cuts[i] == 0
@@ -322,6 +291,7 @@ proof fn split_of_fronts<T>(
   require cuts.sum() <= limit or every list in lists { list.size <= limit }
   claim is_split(lists, cuts, before)
 
+  // If cut i is past 0, then cut j is short of the limit, so its next item is in its front.
   prove every i in 0..lists.size {
     every j in 0..lists.size {
       cuts[i] == 0
@@ -352,6 +322,7 @@ proof fn split_of_rests<T>(
   require later.size == lists.size, every i in 0..lists.size { later[i] == cuts[i] + steps[i] }
   claim is_split(lists, later, before)
 
+  // A cut that hasn't moved is covered by the first split, and any other by the second.
   prove every i in 0..lists.size {
     every j in 0..lists.size {
       later[i] == 0

@@ -44,8 +44,6 @@ proof fn probing_stays_between<T>(was: [Lane<T>], lanes: [Lane<T>]) {
 proof fn moves_are_few(k: Int, whole: Int, short: Int, stride: Int) {
   require k >= 0, stride >= 1, whole * stride <= (4 * k + 8) * stride, short <= 2 * k
   claim (whole + short + 1) * (bits(k) + 3) + 5 * k + 8 <= move_limit(k)
-
-  prove whole <= 4 * k + 8
 }
 
 // The estimate is within the slack, and it's within a probe a list of the cuts' total.
@@ -57,6 +55,4 @@ proof fn round_ends_near(k: Int, stride: Int, next_stride: Int, error: Int) {
   require -slack - k * next_stride <= error <= slack + k / 2
 
   claim -((2 * k + 8) * next_stride) <= error <= (2 * k + 8) * next_stride
-
-  prove k * (stride / 2) <= k * next_stride and k <= k * next_stride
 }

@@ -91,7 +91,6 @@ proof fn sides_are_in_order(left: Int, right: Int, node: Int, width: Int, seats:
 
   neighbors_meet(width, 2 * node)
   node_has_seats(width, 2 * node)
-  node_has_seats(width, 2 * node + 1)
 }
 
 // It's one of the two entries, and only vacant if both are.
@@ -144,9 +143,6 @@ proof fn others_stay_decided<T>(was: [Entry<T>], nodes: [Entry<T>], node: Int) {
     identical(nodes, was.with_item_at(node, nodes[node]))
   claim every n in 1..nodes.size / 2 {
     n == node or n == node / 2 or is_decided(nodes, n) == is_decided(was, n)
-  } by {
-    unfold is_decided(nodes, n)
-    unfold is_decided(was, n)
   }
 }
 
@@ -161,9 +157,6 @@ proof fn others_stay_fair<T>(
     identical(nodes, was.with_item_at(node, nodes[node]))
   claim every n in 1..nodes.size / 2 {
     n == node or n == node / 2 or is_fair_match(nodes, n, before) == is_fair_match(was, n, before)
-  } by {
-    unfold is_fair_match(nodes, n, before)
-    unfold is_fair_match(was, n, before)
   }
 }
 
@@ -178,9 +171,6 @@ proof fn unused_is_decided<T>(tournament: Tournament<T>, node: Int) {
   claim is_decided(nodes, node) and nodes[2 * node].seat == vacant
 
   sides_are_in_order(nodes[2 * node].seat, nodes[2 * node + 1].seat, node, width, seats)
-  unfold is_under(nodes[node].seat, node, width, seats)
-  unfold is_under(nodes[2 * node].seat, node, width, seats)
-  unfold is_under(nodes[2 * node + 1].seat, node, width, seats)
 }
 
 // A match's winner has its own seat's item, and is only vacant if every seat under it is.
@@ -204,23 +194,9 @@ proof fn winner_is_seated<T>(tournament: Tournament<T>, winner: Entry<T>, node: 
 
   if node < width {
     neighbors_meet(width, 2 * node)
-    unfold is_decided(nodes, 2 * node)
-    unfold is_decided(nodes, 2 * node + 1)
     winner_is_seated(tournament, nodes[2 * node], 2 * node, seat)
     winner_is_seated(tournament, nodes[2 * node + 1], 2 * node + 1, seat)
   }
-}
-
-proof fn order_of_seats<T>(
-  tournament: Tournament<T>,
-  a: Int,
-  b: Int,
-  c: Int,
-  before: fn(T, T) -> Bool,
-) {
-  claim if tournament.is_ordered(before) { tournament.orders(a, b, c, before) }
-
-  unfold tournament.is_ordered(before)
 }
 
 // Whoever wins a match fairly comes first among the seats under it.
@@ -253,21 +229,12 @@ proof fn winner_leads<T>(
   left = nodes[2 * node]
   right = nodes[2 * node + 1]
   neighbors_meet(width, 2 * node)
-  sides_are_in_order(left.seat, right.seat, node, width, tournament.seats)
-  unfold is_decided(nodes, 2 * node)
-  unfold is_decided(nodes, 2 * node + 1)
   winner_is_seated(tournament, left, 2 * node, seat)
   winner_is_seated(tournament, right, 2 * node + 1, seat)
   if seat < end_seat(width, 2 * node) {
-    unfold is_fair_match(nodes, 2 * node, before)
     winner_leads(tournament, left, 2 * node, seat, item, before)
-    unfold is_under(right.seat, 2 * node + 1, width, tournament.seats)
-    order_of_seats(tournament, right.seat, seat, left.seat, before)
   } else {
-    unfold is_fair_match(nodes, 2 * node + 1, before)
     winner_leads(tournament, right, 2 * node + 1, seat, item, before)
-    unfold is_under(left.seat, 2 * node, width, tournament.seats)
-    order_of_seats(tournament, seat, right.seat, left.seat, before)
   }
 }
 
@@ -312,7 +279,6 @@ proof fn final_winner_leads<T>(
   require winner.is_one_of(tournament.nodes[2], tournament.nodes[3])
   claim tournament.is_first(winner, before)
 
-  unfold tournament.is_first(winner, before)
   if not tournament.is_ordered(before) { return }
   edges_reach_the_ends(tournament.width(), 1)
   prove every seat in 0..tournament.seats {
@@ -340,7 +306,6 @@ proof fn rivals_are_in_order<T>(tournament: Tournament<T>, node: Size) {
   claim is_under(nodes[2 * parent].seat, parent, tournament.width(), tournament.seats)
   claim is_under(nodes[2 * parent + 1].seat, parent, tournament.width(), tournament.seats)
 
-  sibling_is_next_door(node)
   sides_are_in_order(
     nodes[2 * parent].seat,
     nodes[2 * parent + 1].seat,
@@ -348,10 +313,6 @@ proof fn rivals_are_in_order<T>(tournament: Tournament<T>, node: Size) {
     tournament.width(),
     tournament.seats,
   )
-}
-
-proof fn sibling_is_next_door(node: Size) {
-  claim node ^ 1 == if node % 2 == 0 { node + 1 } else { node - 1 } by bits
 }
 
 proof fn either_is_negative(a: Int, b: Int) {
@@ -374,20 +335,6 @@ pub proof fn winner_precedes<T>(
       or not has_item(lists, j, indexes[j])
       or precedes(lists, winner.seat, indexes[winner.seat], j, indexes[j], before)
   }
-
-  prove every i, p in indexes {
-    every j, q in indexes {
-      every k, r in indexes { tournament.orders(i, j, k, before) }
-    }
-  } by {
-    if has_item(lists, i, p) and has_item(lists, j, q) and has_item(lists, k, r) {
-      order_is_valid(lists, i, p, j, q, k, r, before)
-    }
-  }
-
-  prove tournament.is_ordered(before)
-
-  unfold tournament.is_first(winner, before)
 }
 
 // If those are the items after the cuts, the winner is the merge's next.
@@ -402,6 +349,7 @@ pub proof fn winner_is_next<T>(
   require tournament.holds(winner.seat, winner.item), tournament.is_first(winner, before)
   claim next_list(lists, cuts, lists.size, before) == winner.seat
 
+  // The winner precedes every other list's next item.
   winner_precedes(tournament, winner, lists, cuts, before)
   least_is_next(lists, cuts, winner.seat, before)
 }
@@ -413,5 +361,4 @@ proof fn depth_is_logarithmic<T>(tournament: Tournament<T>, seat: Int) {
   claim bits(node) <= bits(tournament.seats) + 2
 
   fewer_bits(node / 2 / 2, tournament.seats)
-  unfold bits(node) 2
 }

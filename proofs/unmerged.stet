@@ -75,8 +75,6 @@ proof fn counts_give_rank<T>(lists: [[T]], at: Position, before: fn(T, T) -> Boo
   prove every j in 0..lists.size {
     lists[j].is_partitioned(item => not before(value, item))
       and lists[j].is_partitioned(item => before(item, value))
-  } by {
-    item_divides_list(lists, j, at, before)
   }
 
   cuts = cuts_before(lists, lists.size, at, before)
@@ -102,9 +100,4 @@ proof fn counts_give_rank<T>(lists: [[T]], at: Position, before: fn(T, T) -> Boo
   split_is_merged(lists, cuts, before)
   least_is_next(lists, cuts, at.list, before)
   cuts_before_add_up(lists, lists.size, at, before)
-}
-
-proof fn value_divides<T>(lists: [[T]], value: T, before: fn(T, T) -> Bool) {
-  require are_sorted(lists + [[value]], before)
-  claim every items in lists { items.is_partitioned(item => before(item, value)) }
 }
