@@ -7,7 +7,7 @@ part proofs/cascade, proofs/cascade_order
 import ./cuts { has_item, item_count }
 import ./model {
   are_merged_from, are_sorted, merge_counts, merge_moves_forward, merge_splits, merged_cuts,
-  next_list, split_orders_all,
+  next_list,
 }
 
 // The items `lists[list][start..start + size]`.

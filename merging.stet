@@ -2,13 +2,13 @@
 
 import cost
 import ./cascade {
-  Ranks, Run, are_gaps, are_in_list_order, are_runs_in, buffer_size, cover_gaps,
-  items_from_all_lists, merge_runs, run_total,
+  Ranks, Run, are_gaps, are_in_list_order, buffer_size, cover_gaps, items_from_all_lists,
+  merge_runs, run_total,
 }
-import ./cuts { are_countable, fits, has_item, item_count, item_of, some_item_is_left }
+import ./cuts { are_countable, fits, has_item, item_count, some_item_is_left }
 import ./model {
-  are_merged_from, are_sorted, has_rank, merge_splits, merged_cuts, merged_parts_join, next_list,
-  split_is_merged, tie_is_next,
+  are_merged_from, are_sorted, has_rank, merge_splits, merged_cuts, next_list, split_is_merged,
+  tie_is_next,
 }
 import ./position { Position }
 import ./search { find_later_cuts }

@@ -18,8 +18,7 @@ import ./cuts {
 }
 import ./limits { search_limit }
 import ./model {
-  are_sorted, is_split, order_is_valid, parts_are_sorted, precedes, precedes_chains,
-  split_orders_all,
+  are_sorted, is_split, parts_are_sorted, precedes, precedes_chains, split_orders_all,
 }
 import ./tournament { Entry, Tournament, winner_precedes }
 

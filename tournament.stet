@@ -5,7 +5,7 @@ part proofs/tournament
 import cost
 import ./bits { bits, fewer_bits, is_power_of_two, powers_of_two_are_apart, shift_is_power_of_two }
 import ./cuts { fits, has_item, item_of }
-import ./model { are_sorted, least_is_next, next_list, order_is_valid, precedes }
+import ./model { are_sorted, least_is_next, next_list, precedes }
 
 // An item, and the number of the seat that entered it. A `read T` is the item itself if that's a
 // number or a plain record, so most matches don't have to look in the lists.

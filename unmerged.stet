@@ -28,7 +28,11 @@ import ./search { find_cuts, find_later_cuts }
 pub type Position = position.Position
 
 // Borrows each list as a slice, which is how the other functions take them. No item is copied.
-pub fn borrow_all<T>(lists: [List<T>]) -> List<[T]> { lists.map(list => list[..]) }
+pub fn borrow_all<T>(lists: [List<T>]) -> List<[T]> {
+  claim result.size == lists.size and every i, list in lists { identical(result[i], list[..]) }
+
+  lists.map(list => list[..])
+}
 
 // The number of items in all the lists together.
 pub fn total_size<T>(lists: [[T]]) -> Int {
@@ -140,6 +144,13 @@ pub fn shares<T>(lists: [[T]], count: Int, before: fn(T, T) -> Bool) -> List<Sha
   claim if result is some(divided) {
     every i, share in divided {
       share.end - share.start == share_size(item_count(lists), count, i)
+    }
+  }
+
+  // No worker gets two items more than another.
+  claim if result is some(divided) {
+    every one in divided {
+      every other in divided { one.end - one.start <= other.end - other.start + 1 }
     }
   }
 

@@ -261,15 +261,3 @@ pub proof fn tie_is_next<T>(
 
   least_is_next(lists, cuts, list, before)
 }
-
-pub proof fn merged_parts_join<T>(
-  lists: [[T]],
-  start: Int,
-  first: [T],
-  second: [T],
-  before: fn(T, T) -> Bool,
-) {
-  require are_merged_from(lists, start, first, before),
-    are_merged_from(lists, start + first.size, second, before)
-  claim are_merged_from(lists, start, first + second, before)
-}
