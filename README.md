@@ -53,32 +53,55 @@ it. A call needs a few words of memory for each list, and a long slice also has 
 takes about 150 KB for numbers or for records that hold text. Every call runs on one thread.
 
 ## What's proved
-The proofs are for lists of Int under any comparison that has no side effects, and for calls that
-return. Whether or not the lists are sorted:
-- A call returns none exactly when what you ask for is out of range.
-- A slice or a page has the right number of items.
-- There are as many shares as you asked for, and their ranges of ranks differ in size by at most one.
-- `share.parts` returns the part of each list between the share's cuts. It checks at run time that
-  the share fits the lists, and panics if it doesn't.
-
-`rank_of` and `rank_of_value` are also proved not to run forever.
-
-## What's only tested
-Most of these are written as `tested claim`s. They were proved of an earlier and slower version, but
-not of this one.
+The proofs are for lists of Int, under any comparison that has no side effects and always returns.
+That includes one that calls different numbers a tie, so they cover the order of ties. The claims
+are in unmerged.stet and proved.stet.
 
 If the lists are sorted, and the comparison is a valid order:
 - Cuts, positions, items, slices, pages, `rank_of` and the shares' cuts are exactly those of a plain
   stable merge that takes one item at a time (model.stet).
-- `rank_of_value` is the number of items that come before the value.
-- No cut moves backward as the rank grows (proved.stet).
+- `rank_of_value` is the number of items that come before the value, if the order is valid for that
+  value too.
+- No cut moves backward as the rank grows.
 
 Whether or not they're sorted:
-- The cuts lie inside their lists, and add up to the rank.
-- The shares cover each list with no gap or overlap, and a slice repeats no item.
-- The search for cuts compares at most bits(rank) × k × (1 + 2 × bits(k)) pairs of items, however long
-  the lists are, where bits(n) is the number of n's binary digits.
-- Each call that takes a comparison ends without a panic, if memory doesn't run out.
+- A call returns none exactly when what you ask for is out of range.
+- The cuts lie inside their lists, and add up to the rank. A position is that of an item.
+- A slice or a page has the right number of items.
+- There are as many shares as you asked for, and none has two items more than another. They cover
+  each list with no gap or overlap.
+- `borrow_all` returns each list whole, and `share.parts` returns the part of each list between the
+  share's cuts. It checks at run time that the share fits the lists, and panics if it doesn't.
+
+And for up to 2^40 lists, 2^48 items and 2^48 shares, sorted or not:
+- Each call that takes a comparison ends without a panic, unless memory runs out, or `slice` or
+  `page` runs out of stack.
+- Cuts, positions, items, ranks and shares are found without scanning long lists. With k lists, they
+  take at most the steps below, where bits(n) is the number of n's binary digits.
+
+| Call | Steps |
+|-|-|
+| `cuts_at` | search(rank) + k, where search(n) is 6 × (bits(n) + 3) × (k + 2) × (bits(k) + 4) |
+| `position_at`, `item_at` | search(rank) + 24k + 20 |
+| `rank_of`, `rank_of_value` | 150 × (k + 1) |
+| `shares` | count × (search(total) + 8k + 20) + 2k |
+
+A step is one iteration of a loop or 16 bytes copied, by Stet's model, and the comparison's own work
+is extra. The limits are loose: the first allows 68,080 steps for item nine million of forty lists.
+So they rule out a scan, and leave it to the tests to notice a search that's a few times slower.
+
+If a claim of your own relies on one of these, Stet proves it again for your items and comparison,
+which then mustn't be able to panic.
+
+## What's only tested
+- `slice` and `page` don't scan. Their search for cuts is the proved one, but for the merge after
+  it, tests only count comparisons, and wouldn't notice a scan that compares nothing.
+- `slice` and `page` don't run out of stack. They recurse when they merge up to 248 lists.
+- A slice of unsorted lists repeats no item, and a rank in unsorted lists is in range.
+- The search for cuts compares at most bits(rank) × k × (1 + 2 × bits(k)) pairs of items, and a rank
+  takes one binary search of each list.
+- The calls work on other types of item, such as records, text and borrows.
 
 The tests also compare the calls with std's stable sort on generated lists that are full of ties,
-give them comparisons that answer at random, and find the page at item nine million of twenty million.
+and on up to 3,000 lists. They give them comparisons that answer at random, and find the page at
+item nine million of twenty million.
