@@ -72,34 +72,25 @@ Whether or not they're sorted:
   each list with no gap or overlap.
 - `borrow_all` returns each list whole, and `share.parts` returns the part of each list between the
   share's cuts. It checks at run time that the share fits the lists, and panics if it doesn't.
+- For up to 2^40 lists, 2^48 items and 2^48 shares, each call that takes a comparison ends without a
+  panic, unless memory runs out, or `slice` or `page` runs out of stack.
+- With k lists of any length, `cuts_at` makes at most (bits(rank) + 3) × (6k + 9) × (bits(k) + 2)
+  comparisons, where bits(n) is the number of n's binary digits. `position_at` and `item_at` make at
+  most 2k more. `shares` has the same limit for each share, with the total as the rank.
 
-And for up to 2^40 lists, 2^48 items and 2^48 shares, sorted or not:
-- Each call that takes a comparison ends without a panic, unless memory runs out, or `slice` or
-  `page` runs out of stack.
-- Cuts, positions, items, ranks and shares are found without scanning long lists. With k lists, they
-  take at most the steps below, where bits(n) is the number of n's binary digits.
-
-| Call | Steps |
-|-|-|
-| `cuts_at` | search(rank) + k, where search(n) is 6 × (bits(n) + 3) × (k + 2) × (bits(k) + 4) |
-| `position_at`, `item_at` | search(rank) + 24k + 20 |
-| `rank_of`, `rank_of_value` | 150 × (k + 1) |
-| `shares` | count × (search(total) + 8k + 20) + 2k |
-
-A step is one iteration of a loop or 16 bytes copied, by Stet's model, and the comparison's own work
-is extra. The limits are loose: the first allows 68,080 steps for item nine million of forty lists.
-So they rule out a scan, and leave it to the tests to notice a search that's a few times slower.
+That limit is loose. It allows 53,784 comparisons for item nine million of forty lists, so it rules
+out a scan, and leaves it to the tests to notice a search that's a few times slower. It counts the
+calls of one helper, `compare`, which the search uses for all of its comparisons.
 
 If a claim of your own relies on one of these, Stet proves it again for your items and comparison,
 which then mustn't be able to panic.
 
 ## What's only tested
-- `slice` and `page` don't scan. Their search for cuts is the proved one, but for the merge after
-  it, tests only count comparisons, and wouldn't notice a scan that compares nothing.
+- `slice`, `page`, `rank_of` and `rank_of_value` don't scan. Tests count the comparisons of every
+  call, but neither they nor the proofs would notice a scan that compares nothing.
 - `slice` and `page` don't run out of stack. They recurse when they merge up to 248 lists.
 - A slice of unsorted lists repeats no item, and a rank in unsorted lists is in range.
-- The search for cuts compares at most bits(rank) × k × (1 + 2 × bits(k)) pairs of items, and a rank
-  takes one binary search of each list.
+- The search for cuts keeps to a tighter limit, of bits(rank) × k × (1 + 2 × bits(k)) comparisons.
 - The calls work on other types of item, such as records, text and borrows.
 
 The tests also compare the calls with std's stable sort on generated lists that are full of ties,

@@ -34,13 +34,6 @@ pub proof fn powers_of_two_are_apart(smaller: Int, larger: Int) {
   if smaller > 1 { powers_of_two_are_apart(smaller / 2, larger / 2) }
 }
 
-pub proof fn bits_below_shift(n: Int, shift: Int) {
-  require shift >= 0, n < 1 << shift
-  claim bits(n) <= shift
-
-  if n > 0 { bits_below_shift(n / 2, shift - 1) }
-}
-
 pub proof fn top_bit_is_over_half(n: Size, top: Int) {
   require top == (1 << n.bit_width()) >> 1
   claim if n == 0 { top == 0 } else { is_power_of_two(top) and n < 2 * top }

@@ -2,10 +2,8 @@
 
 part proofs/counting
 
-import cost
-import ./bits { bits, bits_below_shift, is_power_of_two, top_bit_is_over_half }
+import ./bits { is_power_of_two, top_bit_is_over_half }
 import ./cuts { item_count }
-import ./limits { rank_limit }
 
 // A search in progress, whose answer is in `low..=low + span`.
 type Search<T> { items: [T], low: Size, span: Size }
@@ -25,7 +23,6 @@ internal fn count_ahead<T>(
   value: T,
   before: fn(T, T) -> Bool,
 ) -> Int {
-  claim cost.steps() <= rank_limit(earlier.size + later.size)
   claim 0 <= result <= item_count(earlier) + item_count(later)
   spec is_divided = are_divided(earlier, later, value, before)
   claim if is_divided {
@@ -36,7 +33,6 @@ internal fn count_ahead<T>(
   spec var long_earlier: [[T]] = [], long_later: [[T]] = []
   is_few = earlier.size + later.size <= most_searched_alone
   for _done, items in earlier {
-    invariant cost.steps() <= 70 * _done
     invariant searches.size <= _done and are_fresh(searches, long_earlier)
     invariant ahead >= 0 and ahead + item_count(long_earlier) <= item_count(earlier[.._done])
     invariant if is_divided {
@@ -56,7 +52,6 @@ internal fn count_ahead<T>(
 
   first_later = searches.size
   for _done, items in later {
-    invariant cost.steps() <= 70 * (earlier.size + _done)
     invariant searches.size <= earlier.size + _done
       and are_fresh(searches, long_earlier + long_later)
     invariant ahead >= 0
@@ -92,10 +87,7 @@ internal fn count_ahead<T>(
 
   // No span is twice as wide as that.
   proof top_bit_is_over_half(longest, wide)
-  proof bits_below_shift(wide, 64)
-  spec k = earlier.size + later.size
   while wide > 0 {
-    invariant cost.steps() + bits(wide) * (k + 1) <= 71 * k + 64 * (k + 1)
     invariant searches.size == first_later + long_later.size
     invariant are_inside(searches, long_earlier + long_later)
     invariant wide == 0 or is_power_of_two(wide)
@@ -110,7 +102,6 @@ internal fn count_ahead<T>(
 
     halve(edit searches[..first_later], wide, item => not before(value, item))
     halve(edit searches[first_later..], wide, item => before(item, value))
-    prove bits(wide) * (k + 1) == bits(wide / 2) * (k + 1) + k + 1
     wide >>= 1
   }
 

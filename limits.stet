@@ -1,18 +1,15 @@
-// The limits on work that the claims use, none of which leaves room to scan a long list. A *step*
-// is one iteration of a loop, or 16 bytes that are copied. Nothing here is compiled.
+// How the claims count comparisons, and the limit that they put on them.
 
 import ./bits { bits, fewer_bits }
 
-// The most steps that finding the cuts at this rank takes, in k lists.
+// A claim can't count the calls of a closure, so the search and the tournament make every
+// comparison through this. Only the tests would count one that went around it.
+internal inline fn compare<T>(a: T, b: T, before: fn(T, T) -> Bool) -> Bool { before(a, b) }
+
+// The most comparisons that finding the cuts at this rank takes, in k lists of any length.
 pub spec fn search_limit(k: Int, rank: Int) -> Int {
-  (bits(rank) + 3) * (6 * (k + 2) * (bits(k) + 4))
+  (bits(rank) + 3) * ((6 * k + 9) * (bits(k) + 2))
 }
-
-// The most steps that finding a rank takes, in k lists. No binary search has more than 64 rounds.
-pub spec fn rank_limit(k: Int) -> Int { 150 * (k + 1) }
-
-// The most steps that each share takes, in k lists that have `total` items.
-pub spec fn share_limit(k: Int, total: Int) -> Int { search_limit(k, total) + 8 * k + 20 }
 
 pub proof fn earlier_rank_has_lower_limit(k: Int, earlier: Int, later: Int) {
   require k >= 0, earlier <= later

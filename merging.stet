@@ -1,11 +1,11 @@
 // Merges the items that come after some cuts.
 
-import cost
 import ./cascade {
   Ranks, Run, are_gaps, are_in_list_order, buffer_size, cover_gaps, items_from_all_lists,
   merge_runs, run_total,
 }
 import ./cuts { are_countable, fits, has_item, item_count, some_item_is_left }
+import ./limits { compare }
 import ./model {
   are_merged_from, are_sorted, has_rank, merge_splits, merged_cuts, next_list, split_is_merged,
   tie_is_next,
@@ -53,7 +53,8 @@ fn tournament_at<T>(lists: [[T]], cuts: [Size]) -> Tournament<T> {
 internal fn next_position<T>(lists: [[T]], cuts: [Size], before: fn(T, T) -> Bool) -> Position {
   proved require fits(lists, cuts) and cuts.sum() < item_count(lists)
   claim never panics
-  claim cost.steps() <= 22 * lists.size + 20
+  claim if succeeds { compare.calls.size <= 2 * lists.size }
+  claim terminates
   claim has_item(lists, result.list, result.index) and result.index == cuts[result.list]
   claim if are_sorted(lists, before) { next_list(lists, cuts, lists.size, before) == result.list }
 

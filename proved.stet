@@ -2,9 +2,7 @@
 // that the package calls it with, so these are those calls. `pairs` stands for any comparison at
 // all: `x` comes before `y` if it has `(x, y)`.
 
-import cost
 import ./cuts { is_no_further, item_count }
-import ./limits { rank_limit, search_limit }
 import ./model { are_sorted, merge_moves_forward }
 import ./unmerged { Position, Share }
 
@@ -19,7 +17,6 @@ pub fn cuts_at(lists: [[Int]], rank: Int, pairs: Pairs) -> List<Size>? {
   proved require fit_in_memory(lists)
   claim never panics
   claim terminates
-  claim cost.steps() <= search_limit(lists.size, rank) + lists.size
 
   unmerged.cuts_at(lists, rank, (x, y) => pairs.has((x, y)))
 }
@@ -28,7 +25,6 @@ pub fn position_at(lists: [[Int]], rank: Int, pairs: Pairs) -> Position? {
   proved require fit_in_memory(lists)
   claim never panics
   claim terminates
-  claim cost.steps() <= search_limit(lists.size, rank) + 24 * lists.size + 20
 
   unmerged.position_at(lists, rank, (x, y) => pairs.has((x, y)))
 }
@@ -37,7 +33,6 @@ pub fn item_at(lists: [[Int]], rank: Int, pairs: Pairs) -> Int? {
   proved require fit_in_memory(lists)
   claim never panics
   claim terminates
-  claim cost.steps() <= search_limit(lists.size, rank) + 24 * lists.size + 20
 
   try unmerged.item_at(lists, rank, (x, y) => pairs.has((x, y)))
 }
@@ -74,7 +69,6 @@ pub fn rank_of(lists: [[Int]], at: Position, pairs: Pairs) -> Int? {
   proved require fit_in_memory(lists)
   claim never panics
   claim terminates
-  claim cost.steps() <= rank_limit(lists.size)
 
   unmerged.rank_of(lists, at, (x, y) => pairs.has((x, y)))
 }
@@ -83,7 +77,6 @@ pub fn rank_of_value(lists: [[Int]], value: Int, pairs: Pairs) -> Int {
   proved require fit_in_memory(lists)
   claim never panics
   claim terminates
-  claim cost.steps() <= rank_limit(lists.size)
 
   unmerged.rank_of_value(lists, value, (x, y) => pairs.has((x, y)))
 }

@@ -11,12 +11,11 @@
 
 part proofs/search, proofs/search_order, proofs/search_work
 
-import cost
 import ./bits { bits, fewer_bits }
 import ./cuts {
   are_countable, fits, has_item, is_no_further, item_count, item_of, two_cuts_are_within_sum,
 }
-import ./limits { search_limit }
+import ./limits { compare, search_limit }
 import ./model {
   are_sorted, is_split, parts_are_sorted, precedes, precedes_chains, split_orders_all,
 }
@@ -43,7 +42,8 @@ const stride_bits = 0xf1_d7a9_c4e6_b35a
 internal fn find_cuts<T>(lists: [[T]], rank: Size, before: fn(T, T) -> Bool) -> List<Size> {
   proved require are_countable(lists) and rank <= item_count(lists)
   claim never panics
-  claim cost.steps() <= search_limit(lists.size, rank)
+  claim terminates
+  claim if succeeds { compare.calls.size <= search_limit(lists.size, rank) }
   claim fits(lists, result) and result.sum() == rank
   claim if are_sorted(lists, before) { is_split(lists, result, before) }
 
@@ -53,7 +53,6 @@ internal fn find_cuts<T>(lists: [[T]], rank: Size, before: fn(T, T) -> Bool) -> 
   if rank == 0 { return List.filled(lists.size, 0) }
   var total = 0, longest = 0, most: Size = 0
   for list, items in lists {
-    invariant cost.steps() <= list
     invariant total == item_count(lists[..list]) and every i in 0..list { lists[i].size <= most }
     invariant most <= total
       and (total == 0 or (longest < list and most > 0 and lists[longest].size == most))
@@ -92,7 +91,7 @@ internal fn find_cuts<T>(lists: [[T]], rank: Size, before: fn(T, T) -> Bool) -> 
   loop {
     invariant are_near(lanes, rank, 2 * k + 8, stride)
     invariant rounds + bits(stride - 1) <= bits(rank) + 2
-    invariant cost.steps() + 2 * k <= rounds * round_limit(k)
+    invariant compare.calls.size <= rounds * round_limit(k)
     invariant 1 <= stride <= widest and are_set(lanes, fronts, stride) and pivot.list < lanes.size
     invariant tournament.is_sound() and tournament.seats == lanes.size
     invariant if are_sorted(lists, before) { will_bracket(lanes, fronts, stride, pivot, before) }
@@ -104,7 +103,7 @@ internal fn find_cuts<T>(lists: [[T]], rank: Size, before: fn(T, T) -> Bool) -> 
     prove rounds * round_limit(k) <= search_limit(k, rank)
     spec was = lanes
     probes = probe_all(edit lanes, pivot, halved(stride), before)
-    proof probing_stays_between(was, lanes)
+    proof probing_stays_near(was, lanes, fronts, rank, stride)
     prove k <= k * stride and k * (stride / 2) >= 0
     proof totals_are_close(lanes, fronts, halved(stride))
     proof lanes_have_lists(lanes, fronts)
@@ -168,7 +167,8 @@ internal fn find_later_cuts<T>(
   proved require are_countable(lists)
   proved require fits(lists, cuts) and cuts.sum() + count <= item_count(lists)
   claim never panics
-  claim cost.steps() <= search_limit(lists.size, count) + 4 * lists.size
+  claim terminates
+  claim if succeeds { compare.calls.size <= search_limit(lists.size, count) }
   claim fits(lists, result) and result.sum() == cuts.sum() + count and is_no_further(cuts, result)
   spec is_on_track = are_sorted(lists, before) and is_split(lists, cuts, before)
   claim if is_on_track { is_split(lists, result, before) }
@@ -179,7 +179,6 @@ internal fn find_later_cuts<T>(
   var later = find_cuts(rests, count, before)
   spec steps = later
   for i, cut in cuts {
-    invariant cost.steps() <= search_limit(lists.size, count) + 3 * lists.size + i
     invariant later.size == cuts.size and later.sum() == count + cuts[..i].sum()
     invariant every j in 0..cuts.size {
       later[j] == steps[j] + if j < i { cuts[j] } else { 0 }
@@ -241,6 +240,7 @@ inline fn probe_all<T>(
   proved require pivot.list < lanes.size and every lane in lanes { lane.can_probe() }
   proved require item_total(lanes) <= Int.max_value()
   claim never panics
+  claim if succeeds { compare.calls.size <= lanes.size }
   claim every i, lane in lanes { lane.is_probed_from((old lanes)[i], next_stride) }
   claim result == probe_total(lanes)
   claim every i, lane in old lanes {
@@ -250,9 +250,13 @@ inline fn probe_all<T>(
   own = pivot.list
   proof item_total_splits(lanes, own)
   item: read T = pivot.item
-  probe_each(edit lanes[..own], next_stride, (items, at) => not before(item, items[at]))
+  probe_each(edit lanes[..own], next_stride, (items, at) => not compare(item, items[at], before))
     + probe_each(edit lanes[own..own + 1], next_stride, (_, at) => at < pivot.cut)
-    + probe_each(edit lanes[own + 1..], next_stride, (items, at) => before(items[at], item))
+    + probe_each(
+      edit lanes[own + 1..],
+      next_stride,
+      (items, at) => compare(items[at], item, before),
+    )
 }
 
 inline fn probe_each<T>(
@@ -267,10 +271,12 @@ inline fn probe_each<T>(
   claim every i, lane in old lanes { lanes[i].cut == lane.tested_cut(is_ahead) }
 
   var probes = 0
+  spec compared_before = compare.calls.size
   for _done, edit lane in lanes {
     invariant every i in 0.._done { lanes[i].is_probed_from((old lanes)[i], next_stride) }
     invariant every i in _done..lanes.size { identical(lanes[i], (old lanes)[i]) }
     invariant every i in 0.._done { lanes[i].cut == (old lanes)[i].tested_cut(is_ahead) }
+    invariant compare.calls.size <= compared_before + _done
     invariant probes == probe_total(lanes[.._done])
     invariant 0 <= probes <= item_total((old lanes)[.._done])
 
@@ -302,7 +308,8 @@ fn move_forward<T>(
   proved require tournament.is_sound() and tournament.seats == lanes.size
   proved require are_near(lanes, goal, 3 * lanes.size + 8, stride)
   claim never panics
-  claim cost.steps() <= move_limit(lanes.size)
+  claim terminates
+  claim if succeeds { compare.calls.size <= move_limit(lanes.size) }
   claim are_set(lanes, lists, halved(stride))
     and tournament.is_sound()
     and tournament.seats == lanes.size
@@ -317,7 +324,6 @@ fn move_forward<T>(
 
   for list, lane in lanes {
     invariant tournament.is_sound() and tournament.seats == lanes.size
-    invariant cost.steps() <= list
     invariant seats_next_samples(tournament, lanes, list, stride)
 
     if lane.cut < lane.items.size {
@@ -344,7 +350,7 @@ fn move_forward<T>(
     invariant left <= distance
     invariant whole * stride <= cut_total(lanes) - cut_total(old lanes)
     invariant short <= marks_going_forward(lanes)
-    invariant cost.steps() <= (whole + short) * (bits(lanes.size) + 3) + 5 * lanes.size + 8
+    invariant compare.calls.size <= (whole + short) * (bits(lanes.size) + 1) + 2 * lanes.size
     decreases item_count(lists) - cut_total(lanes)
 
     proof totals_are_close(lanes, lists, next_stride)
@@ -392,7 +398,8 @@ fn move_back<T>(
   proved require tournament.is_sound() and tournament.seats == lanes.size
   proved require are_near(lanes, goal, 3 * lanes.size + 8, stride)
   claim never panics
-  claim cost.steps() <= move_limit(lanes.size)
+  claim terminates
+  claim if succeeds { compare.calls.size <= move_limit(lanes.size) }
   claim are_set(lanes, lists, halved(stride))
     and tournament.is_sound()
     and tournament.seats == lanes.size
@@ -408,7 +415,6 @@ fn move_back<T>(
   last = lanes.size - 1
   for list, lane in lanes {
     invariant tournament.is_sound() and tournament.seats == lanes.size
-    invariant cost.steps() <= list
     invariant seats_last_samples(tournament, lanes, list)
 
     if lane.cut > 0 {
@@ -435,7 +441,7 @@ fn move_back<T>(
     invariant left <= distance
     invariant whole * stride <= cut_total(old lanes) - cut_total(lanes)
     invariant short <= marks_going_back(lanes)
-    invariant cost.steps() <= (whole + short) * (bits(lanes.size) + 3) + 5 * lanes.size + 8
+    invariant compare.calls.size <= (whole + short) * (bits(lanes.size) + 1) + 2 * lanes.size
     decreases cut_total(lanes)
 
     proof totals_are_close(lanes, lists, next_stride)

@@ -2,9 +2,9 @@
 
 part proofs/tournament
 
-import cost
 import ./bits { bits, fewer_bits, is_power_of_two, powers_of_two_are_apart, shift_is_power_of_two }
 import ./cuts { fits, has_item, item_of }
+import ./limits { compare }
 import ./model { are_sorted, least_is_next, next_list, precedes }
 
 // An item, and the number of the seat that entered it. A `read T` is the item itself if that's a
@@ -26,7 +26,6 @@ internal type Tournament<T> { nodes: List<Entry<T>>, pub readonly seats: ProofOn
 // node 1 is always a match.
 internal fn Tournament.new(seats: Size, take filler: read T) -> Tournament<T> {
   proved require seats >= 1
-  claim cost.steps() <= 16 * seats + 16
   claim result.is_sound() and result.seats == seats and result.is_empty()
 
   proof shift_is_power_of_two(max(seats - 1, 1).bit_width())
@@ -54,7 +53,7 @@ internal inline fn Tournament.vacate(edit self, seat: Size) {
 internal inline fn Tournament.play(edit self, seats: Size, before: fn(T, T) -> Bool) -> Entry<T>? {
   proved require @is_sound() and seats == @seats
   claim never panics
-  claim cost.steps() <= 4 * seats
+  claim if succeeds { compare.calls.size <= 2 * seats }
   claim @is_reseated(old self, vacant) and @is_played()
   claim if result is some(winner) { @holds(winner.seat, winner.item) } else { @is_empty() }
   claim @is_fair(before) and if result is some(winner) { @is_first(winner, before) }
@@ -62,7 +61,7 @@ internal inline fn Tournament.play(edit self, seats: Size, before: fn(T, T) -> B
   spec width = @width()
   var first = @nodes.size >> 2, matches = (seats + 1) >> 1
   while first > 0 {
-    invariant cost.steps() + 4 * first <= 2 * width
+    invariant compare.calls.size + 2 * first <= width
     invariant @is_sound() and @has_seats_of(old self, 0)
     invariant first == 0
       or (is_power_of_two(first) and 0 <= matches <= first and 2 * first <= width)
@@ -71,6 +70,7 @@ internal inline fn Tournament.play(edit self, seats: Size, before: fn(T, T) -> B
     invariant first == 0 or every n in first + matches..2 * first { first_seat(width, n) >= seats }
 
     for node in first..first + matches {
+      invariant compare.calls.size + 2 * first <= width + node - first
       invariant @is_sound() and @has_seats_of(old self, 0)
       invariant are_decided(@nodes, 2 * first, 0)
         and every n in first..node { is_decided(@nodes, n) }
@@ -85,7 +85,7 @@ internal inline fn Tournament.play(edit self, seats: Size, before: fn(T, T) -> B
       if (left.seat | right.seat) < 0 {
         @nodes[node] = if left.seat == vacant { right } else { left }
       } else {
-        right_wins = before(right.item, left.item)
+        right_wins = compare(right.item, left.item, before)
         item: read T = if right_wins { right.item } else { left.item }
         @nodes[node] = Entry { item, seat: if right_wins { right.seat } else { left.seat } }
       }
@@ -118,7 +118,7 @@ internal inline fn Tournament.replace(
 ) -> Entry<T> {
   proved require @is_sound() and @is_played() and 0 <= seat < @seats
   claim never panics
-  claim cost.steps() <= bits(@seats) + 1
+  claim if succeeds { compare.calls.size <= bits(@seats) + 1 }
   claim @is_reseated(old self, seat) and @holds(seat, item) and @is_played()
   claim @holds(result.seat, result.item)
   claim if (old self).is_fair(before) { @is_fair(before) and @is_first(result, before) }
@@ -131,7 +131,7 @@ internal inline fn Tournament.replace(
 internal inline fn Tournament.retire(edit self, seat: Int, before: fn(T, T) -> Bool) -> Entry<T>? {
   proved require @is_sound() and @is_played() and 0 <= seat < @seats
   claim never panics
-  claim cost.steps() <= bits(@seats) + 1
+  claim if succeeds { compare.calls.size <= bits(@seats) + 1 }
   claim @is_reseated(old self, seat) and @seated(seat) is none and @is_played()
   claim if result is some(winner) { @holds(winner.seat, winner.item) } else { @is_empty() }
   claim if (old self).is_fair(before) {
@@ -142,7 +142,7 @@ internal inline fn Tournament.retire(edit self, seat: Int, before: fn(T, T) -> B
   proof depth_is_logarithmic(self, seat)
   spec start = node
   while node > 1 {
-    invariant cost.steps() + bits(node) <= bits(start)
+    invariant compare.calls.size == 0 and bits(node) <= bits(start)
     invariant @is_sound() and @has_seats_of(old self, start) and are_decided(@nodes, 2, node)
     invariant if (old self).is_fair(before) { are_fair(@nodes, 2, node, before) }
     invariant node == start
@@ -174,7 +174,7 @@ inline fn Tournament.climb(
 ) -> Entry<T> {
   proved require @is_sound() and @may_hold(start, entry)
   claim never panics
-  claim cost.steps() <= bits(start) - 1
+  claim if succeeds { compare.calls.size <= bits(start) - 1 }
   claim @is_sound() and @has_seats_of(old self, start) and @is_played()
   claim if start >= @width() { identical(@nodes[start], entry) }
   claim @holds(result.seat, result.item)
@@ -183,7 +183,7 @@ inline fn Tournament.climb(
 
   var node = start, item: read T = entry.item, seat = entry.seat
   while node > 1 {
-    invariant cost.steps() + bits(node) <= bits(start)
+    invariant compare.calls.size + bits(node) <= bits(start)
     invariant @may_hold(node, Entry { item, seat })
     invariant if was_fair { @may_fairly_hold(node, Entry { item, seat }, before) }
     invariant node == start or node < @width()
@@ -198,7 +198,7 @@ inline fn Tournament.climb(
       is_right = (node & 1) == 1
       left: read T = if is_right { rival.item } else { item }
       right: read T = if is_right { item } else { rival.item }
-      right_wins = before(right, left)
+      right_wins = compare(right, left, before)
       item = if right_wins { right } else { left }
       seat = if right_wins == is_right { seat } else { rival.seat }
     }

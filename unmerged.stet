@@ -12,10 +12,9 @@ pub module
 
 part proofs/unmerged
 
-import cost
 import ./counting { are_divided, count_ahead, count_before, count_divides, count_up_to }
 import ./cuts { ends, fits, has_item, is_no_further, item_count, same_sum_same_cuts }
-import ./limits { earlier_rank_has_lower_limit, share_limit }
+import ./limits { compare, earlier_rank_has_lower_limit, search_limit }
 import ./merging { next_items, next_position }
 import ./model {
   are_merged_from, are_sorted, has_rank, is_split, least_is_next, merged_cuts, merged_item,
@@ -50,6 +49,9 @@ pub fn cuts_at<T>(lists: [[T]], rank: Int, before: fn(T, T) -> Bool) -> List<Siz
     cuts == merged_cuts(lists, rank, before)
   }
 
+  // It never scans.
+  claim if succeeds { compare.calls.size <= search_limit(lists.size, rank) }
+
   if rank < 0 or rank > total_size(lists) { return none }
   found = find_cuts(lists, rank, before)
   proof if are_sorted(lists, before) { split_is_merged(lists, found, before) }
@@ -64,6 +66,10 @@ pub fn position_at<T>(lists: [[T]], rank: Int, before: fn(T, T) -> Bool) -> Posi
     has_rank(lists, found.list, found.index, rank, before)
   }
 
+  claim if succeeds {
+    compare.calls.size <= search_limit(lists.size, rank) + 2 * lists.size
+  }
+
   if rank >= total_size(lists) { return none }
   next_position(lists, try cuts_at(lists, rank, before), before)
 }
@@ -73,6 +79,10 @@ pub fn item_at<T>(lists: [[T]], rank: Int, before: fn(T, T) -> Bool) -> read T? 
   claim (result is not none) == (0 <= rank < item_count(lists))
   claim if result is some(item) and are_sorted(lists, before) {
     identical(some(item), merged_item(lists, rank, before))
+  }
+
+  claim if succeeds {
+    compare.calls.size <= search_limit(lists.size, rank) + 2 * lists.size
   }
 
   found = try position_at(lists, rank, before)
@@ -158,7 +168,9 @@ pub fn shares<T>(lists: [[T]], count: Int, before: fn(T, T) -> Bool) -> List<Sha
     every share in divided { share.is_cut_as_merged(lists, before) }
   }
 
-  claim cost.steps() <= 2 * lists.size + max(count, 0) * share_limit(lists.size, item_count(lists))
+  claim if succeeds {
+    compare.calls.size <= max(count, 0) * search_limit(lists.size, item_count(lists))
+  }
 
   if count < 1 { return none }
   total = total_size(lists)
@@ -166,7 +178,7 @@ pub fn shares<T>(lists: [[T]], count: Int, before: fn(T, T) -> Bool) -> List<Sha
   for number in 0..count {
     // The shares so far are even, and cover everything before `cuts`.
     invariant all.size == number and start == number * (total / count) + min(number, total % count)
-    invariant cost.steps() <= 2 * lists.size + number * share_limit(lists.size, total)
+    invariant compare.calls.size <= number * search_limit(lists.size, total)
     invariant fits(lists, cuts) and cuts.sum() == start
     invariant every i in 0..number { all[i].is_part_of(lists) }
     invariant if are_sorted(lists, before) {

@@ -2,16 +2,16 @@
 
 part of search
 
-// The most steps that moving the pivot takes in one round, with k lists.
-spec fn move_limit(k: Int) -> Int { (6 * k + 9) * (bits(k) + 3) + 5 * k + 8 }
+// The most comparisons that moving the pivot takes in one round, with k lists.
+spec fn move_limit(k: Int) -> Int { (6 * k + 9) * (bits(k) + 1) + 2 * k }
 
 // The same for a whole round.
 spec fn round_limit(k: Int) -> Int {
   opaque
 
-  claim if k >= 0 { result >= move_limit(k) + k + 1 and result >= 24 * k + 36 }
+  claim if k >= 0 { result >= move_limit(k) + k and result >= k }
 
-  6 * (k + 2) * (bits(k) + 4)
+  (6 * k + 9) * (bits(k) + 2)
 }
 
 // The cuts add up to within this many strides of `goal`.
@@ -41,9 +41,30 @@ proof fn probing_stays_between<T>(was: [Lane<T>], lanes: [Lane<T>]) {
   }
 }
 
+// Probing moves each cut by a stride at most. The estimate is taken from the probes, less half an
+// item a list, so a move aims them that far past the rank.
+proof fn probing_stays_near<T>(
+  was: [Lane<T>],
+  lanes: [Lane<T>],
+  lists: [[T]],
+  rank: Int,
+  stride: Int,
+) {
+  k = was.size
+
+  require stride >= 1, are_set(was, lists, stride), are_near(was, rank, 2 * k + 8, stride)
+  require lanes.size == k, every i, lane in lanes { was[i].cut <= lane.cut <= was[i].probe }
+
+  claim are_near(lanes, rank, 3 * k + 8, stride)
+    and are_near(lanes, rank + k / 2, 3 * k + 8, stride)
+
+  totals_are_close(was, lists, stride)
+  probing_stays_between(was, lanes)
+}
+
 proof fn moves_are_few(k: Int, whole: Int, short: Int, stride: Int) {
   require k >= 0, stride >= 1, whole * stride <= (4 * k + 8) * stride, short <= 2 * k
-  claim (whole + short + 1) * (bits(k) + 3) + 5 * k + 8 <= move_limit(k)
+  claim (whole + short + 1) * (bits(k) + 1) + 2 * k <= move_limit(k)
 }
 
 // The estimate is within the slack, and it's within a probe a list of the cuts' total.
