@@ -87,7 +87,9 @@ which then mustn't be able to panic.
 
 ## What's only tested
 - `slice`, `page`, `rank_of` and `rank_of_value` don't scan. Tests count the comparisons of every
-  call, but neither they nor the proofs would notice a scan that compares nothing.
+  call.
+- No call scans a list without comparing its items. test/no_scan.stet times each one on short lists,
+  and on lists that are a thousand times as long.
 - `slice` and `page` don't run out of stack. They recurse when they merge up to 248 lists.
 - A slice of unsorted lists repeats no item, and a rank in unsorted lists is in range.
 - The search for cuts keeps to a tighter limit, of bits(rank) × k × (1 + 2 × bits(k)) comparisons.

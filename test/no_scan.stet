@@ -1,0 +1,63 @@
+// No call scans a list, even without comparing its items, which a count of comparisons would miss.
+// This times each call on short lists, and on lists that are a thousand times as long.
+import unmerged { Position }
+import extra/timing
+
+const list_count = 40
+const short_size = 4000
+const long_size = 1000 * short_size
+
+// A search takes about twice as long in the long lists, and a scan of just one of them makes it
+// take over fifty times as long. Only the best rounds are compared, so a busy machine doesn't
+// matter.
+const most_slowdown = 10.0
+
+const calls: List<Text> = [
+  "cuts_at", "position_at", "item_at", "page", "slice", "rank_of", "rank_of_value", "shares",
+]
+
+fn ascending(a: Int, b: Int) -> Bool { a < b }
+
+// The lists overlap in memory, so that together they take no more of it than one.
+fn windows(numbers: [Int], size: Size) -> List<[Int]> {
+  List.filled_by(list_count, list => numbers[list..list + size])
+}
+
+fn time_calls(edit bench: timing.Bench, length: Str, lists: [[Int]]) {
+  ranks = timing.inputs([unmerged.total_size(lists) * 2 / 3])
+  indexes = timing.inputs([lists[0].size * 2 / 3])
+  bench.time("{length} cuts_at", ranks, rank => unmerged.cuts_at(lists, rank, ascending))
+  bench.time("{length} position_at", ranks, rank => unmerged.position_at(lists, rank, ascending))
+  bench.time("{length} item_at", ranks, rank => unmerged.item_at(lists, rank, ascending))
+  bench.time("{length} page", ranks, rank => unmerged.page(lists, rank, 100, ascending))
+
+  // This one is long enough to be merged by a cascade.
+  bench.time("{length} slice", ranks, rank => unmerged.slice(lists, rank, rank + 1600, ascending))
+  bench.time("{length} rank_of", indexes, index => {
+    unmerged.rank_of(lists, Position { list: list_count / 2, index }, ascending)
+  })
+
+  bench.time("{length} rank_of_value", indexes, n => unmerged.rank_of_value(lists, n, ascending))
+  bench.time("{length} shares", timing.inputs([3]), n => unmerged.shares(lists, n, ascending))
+}
+
+fn best_time(report: timing.Report, name: Str) -> F64 {
+  (report.get(name) else panic("every call was timed")).best()
+}
+
+fn main() -> u8 {
+  numbers = List.filled_by(long_size + list_count, i => i)
+  report = timing.run(timing.Options { time_per_case: 30ms, rounds: 30 }, (edit bench) => {
+    time_calls(edit bench, "short", windows(numbers, short_size))
+    time_calls(edit bench, "long", windows(numbers, long_size))
+  })
+
+  var exit_code: u8 = 0
+  for call in calls {
+    slowdown = best_time(report, "long {call}") / best_time(report, "short {call}")
+    Console.print("{call} takes {slowdown.to_fixed(1)} times as long in the long lists")
+    if slowdown > most_slowdown { exit_code = 1 }
+  }
+
+  exit_code
+}
