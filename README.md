@@ -74,6 +74,7 @@ Whether or not they're sorted:
   share's cuts. It checks at run time that the share fits the lists, and panics if it doesn't.
 - For up to 2^40 lists, 2^48 items and 2^48 shares, each call that takes a comparison ends without a
   panic, unless memory runs out, or `slice` or `page` runs out of stack.
+- Those two recurse at most 248 calls deep, however many lists and items there are.
 - With k lists of any length, `cuts_at` makes at most (bits(rank) + 3) × (6k + 9) × (bits(k) + 2)
   comparisons, where bits(n) is the number of n's binary digits. `position_at` and `item_at` make at
   most 2k more. `shares` has the same limit for each share, with the total as the rank.
@@ -90,7 +91,7 @@ which then mustn't be able to panic.
   call.
 - No call scans a list without comparing its items. test/no_scan.stet times each one on short lists,
   and on lists that are a thousand times as long.
-- `slice` and `page` don't run out of stack. They recurse when they merge up to 248 lists.
+- The stack has room for the recursion in `slice` and `page`.
 - A slice of unsorted lists repeats no item, and a rank in unsorted lists is in range.
 - The search for cuts keeps to a tighter limit, of bits(rank) × k × (1 + 2 × bits(k)) comparisons.
 - The calls work on other types of item, such as records, text and borrows.

@@ -16,6 +16,9 @@ internal data Run { list: Size, start: Size, size: Size }
 // The next item of each of two runs, as indexes of the buffer.
 data Cursor { left: Int, right: Int }
 
+// `merge_runs` recurses no deeper than it has runs, so this limits the stack that it needs.
+internal const most_runs = 248
+
 // Merges shorter than this aren't worth dividing into quarters.
 const shortest_divided = 64
 
@@ -37,6 +40,7 @@ internal fn merge_runs<T>(
 ) {
   from lists
   decreases runs.size
+  require runs.size <= most_runs  // A `proved require` wouldn't count as a limit on the depth.
   proved require runs.size >= 1 and are_runs_in(runs, lists) and size == run_total(runs)
   proved require min(to, spare) + size <= max(to, spare) <= buffer.size - size - size / 4
   claim never panics except ["deep recursion"]

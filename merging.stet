@@ -2,7 +2,7 @@
 
 import ./cascade {
   Ranks, Run, are_gaps, are_in_list_order, buffer_size, cover_gaps, items_from_all_lists,
-  merge_runs, run_total,
+  merge_runs, most_runs, run_total,
 }
 import ./cuts { are_countable, fits, has_item, item_count, some_item_is_left }
 import ./limits { compare }
@@ -134,6 +134,7 @@ fn merge_by_cascade<T>(
   spec start = (old cuts).sum()
   proved require fits(lists, cuts) and count >= 1 and start + count <= item_count(lists)
   proved require buffer.size >= 2 * count + count / 4 and are_countable(lists)
+  proved require lists.size <= most_runs  // With more lists, no batch is long enough for a cascade.
   claim never panics except ["deep recursion"]
   claim terminates
   claim fits(lists, cuts) and cuts.sum() == start + count

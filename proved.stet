@@ -37,8 +37,8 @@ pub fn item_at(lists: [[Int]], rank: Int, pairs: Pairs) -> Int? {
   try unmerged.item_at(lists, rank, (x, y) => pairs.has((x, y)))
 }
 
-// A cascade recurses, and no proof can rule out running out of stack. So that part is only tested,
-// here and in `page`.
+// A cascade recurses. Its depth is limited by `most_runs`, but a claim can't say that the stack has
+// room for that. So that part is only tested, here and in `page`.
 pub fn slice(lists: [[Int]], start: Int, end: Int, pairs: Pairs) -> List<Int>? {
   proved require fit_in_memory(lists)
   claim never panics except ["deep recursion"]
