@@ -68,6 +68,7 @@ Whether or not they're sorted:
 - A call returns none exactly when what you ask for is out of range.
 - The cuts lie inside their lists, and add up to the rank. A position is that of an item.
 - A slice or a page has the right number of items.
+- A rank is never negative. `rank_of` is less than the total, and `rank_of_value` is at most that.
 - There are as many shares as you asked for, and none has two items more than another. They cover
   each list with no gap or overlap.
 - `borrow_all` returns each list whole, and `share.parts` returns the part of each list between the
@@ -92,7 +93,7 @@ which then mustn't be able to panic.
 - No call scans a list without comparing its items. test/no_scan.stet times each one on short lists,
   and on lists that are a thousand times as long.
 - The stack has room for the recursion in `slice` and `page`.
-- A slice of unsorted lists repeats no item, and a rank in unsorted lists is in range.
+- A slice of unsorted lists repeats no item.
 - The search for cuts keeps to a tighter limit, of bits(rank) × k × (1 + 2 × bits(k)) comparisons.
 - The calls work on other types of item, such as records, text and borrows.
 

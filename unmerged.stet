@@ -119,6 +119,7 @@ pub fn page<T: Copy>(lists: [[T]], start: Int, limit: Int, before: fn(T, T) -> B
 // Returns the rank of the item at this position, or none if there's no item there.
 pub fn rank_of<T>(lists: [[T]], at: Position, before: fn(T, T) -> Bool) -> Int? {
   claim (result is not none) == has_item(lists, at.list, at.index)
+  claim if result is some(rank) { 0 <= rank < item_count(lists) }
   claim if result is some(rank) and are_sorted(lists, before) {
     has_rank(lists, at.list, at.index, rank, before)
   }
@@ -133,6 +134,7 @@ pub fn rank_of<T>(lists: [[T]], at: Position, before: fn(T, T) -> Bool) -> Int? 
 // Returns how many items come strictly before `value`, which needn't be in any list. That's the
 // rank of the first item that ties with it, or else of the first item after it.
 pub fn rank_of_value<T>(lists: [[T]], value: T, before: fn(T, T) -> Bool) -> Int {
+  claim 0 <= result <= item_count(lists)
   claim if are_sorted(lists + [[value]], before) {
     result == lists.sum(list => list.count(item => before(item, value)))
   }
