@@ -81,6 +81,19 @@ pub fn rank_of_value(lists: [[Int]], value: Int, pairs: Pairs) -> Int {
   unmerged.rank_of_value(lists, value, (x, y) => pairs.has((x, y)))
 }
 
+// Every claim about order only applies if `are_sorted` is true, so a slip that made it too strict
+// would leave them all proved. Here 10 and 11 are different items that tie, and a list may be
+// empty.
+pub proof fn lists_with_ties_are_sorted(lists: [[Int]]) {
+  require every list in lists {
+    every later in 0..list.size {
+      every earlier in 0..later { list[earlier] / 10 <= list[later] / 10 }
+    }
+  }
+
+  claim are_sorted(lists, (x, y) => x / 10 < y / 10)
+}
+
 pub type TwoCuts = (List<Size>, List<Size>)
 
 pub fn two_cuts(lists: [[Int]], earlier: Int, later: Int, pairs: Pairs) -> TwoCuts? {
