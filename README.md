@@ -79,17 +79,18 @@ Whether or not they're sorted:
 - With k lists of any length, `cuts_at` makes at most (bits(rank) + 3) × (6k + 9) × (bits(k) + 2)
   comparisons, where bits(n) is the number of n's binary digits. `position_at` and `item_at` make at
   most 2k more. `shares` has the same limit for each share, with the total as the rank.
+- `rank_of` and `rank_of_value` make at most k × (bits(total) + 1) comparisons.
 
-That limit is loose. It allows 53,784 comparisons for item nine million of forty lists, so it rules
-out a scan, and leaves it to the tests to notice a search that's a few times slower. It counts the
-calls of one helper, `compare`, which the search uses for all of its comparisons.
+The limit for cuts is loose. It allows 53,784 comparisons for item nine million of forty lists, so
+it rules out a scan, and leaves it to the tests to notice a search that's a few times slower. Both
+limits count the calls of one helper, `compare`, and only the tests would count a comparison that
+went around it.
 
 If a claim of your own relies on one of these, Stet proves it again for your items and comparison,
 which then mustn't be able to panic.
 
 ## What's only tested
-- `slice`, `page`, `rank_of` and `rank_of_value` don't scan. Tests count the comparisons of every
-  call.
+- `slice` and `page` don't scan. Tests count the comparisons of every call.
 - No call scans a list without comparing its items. test/no_scan.stet times each one on short lists,
   and on lists that are a thousand times as long.
 - The stack has room for the recursion in `slice` and `page`.

@@ -2,8 +2,9 @@
 
 part proofs/counting
 
-import ./bits { is_power_of_two, top_bit_is_over_half }
+import ./bits { bits, fewer_bits, is_power_of_two, top_bit_is_over_half }
 import ./cuts { item_count }
+import ./limits { compare, rank_limit }
 
 // A search in progress, whose answer is in `low..=low + span`.
 type Search<T> { items: [T], low: Size, span: Size }
@@ -29,11 +30,18 @@ internal fn count_ahead<T>(
     result == count_up_to(earlier, value, before) + count_before(later, value, before)
   }
 
+  spec total = item_count(earlier) + item_count(later)
+  spec per_list = bits(total) + 1
+  claim if succeeds {
+    compare.calls.size <= rank_limit(earlier.size + later.size, total)
+  }
+
   var searches = List<Search<T>>(), ahead = 0
   spec var long_earlier: [[T]] = [], long_later: [[T]] = []
   is_few = earlier.size + later.size <= most_searched_alone
   for _done, items in earlier {
     invariant searches.size <= _done and are_fresh(searches, long_earlier)
+    invariant compare.calls.size <= (_done - searches.size) * per_list
     invariant ahead >= 0 and ahead + item_count(long_earlier) <= item_count(earlier[.._done])
     invariant if is_divided {
       are_divided(long_earlier, [], value, before)
@@ -42,8 +50,8 @@ internal fn count_ahead<T>(
     }
 
     if is_few or items.size < shortest_in_turns {
-      proof count_divides(items, item => not before(value, item))
-      ahead += items.partition_point(item => not before(value, item))
+      proof fewer_bits(items.size, total)
+      ahead += search_up_to(items, value, before)
     } else {
       searches.push(Search { items, low: 0, span: items.size })
       spec long_earlier += [items]
@@ -54,6 +62,7 @@ internal fn count_ahead<T>(
   for _done, items in later {
     invariant searches.size <= earlier.size + _done
       and are_fresh(searches, long_earlier + long_later)
+    invariant compare.calls.size <= (earlier.size + _done - searches.size) * per_list
     invariant ahead >= 0
       and ahead + item_count(long_earlier + long_later)
         <= item_count(earlier) + item_count(later[.._done])
@@ -66,8 +75,8 @@ internal fn count_ahead<T>(
     }
 
     if is_few or items.size < shortest_in_turns {
-      proof count_divides(items, item => before(item, value))
-      ahead += items.partition_point(item => before(item, value))
+      proof fewer_bits(items.size, total)
+      ahead += search_before(items, value, before)
     } else {
       searches.push(Search { items, low: 0, span: items.size })
       spec long_later += [items]
@@ -78,6 +87,7 @@ internal fn count_ahead<T>(
   for _seen, search in searches {
     // It's the longest so far.
     invariant every i in 0.._seen { searches[i].span <= longest }
+    invariant longest <= total
 
     longest = max(longest, search.span)
   }
@@ -87,7 +97,10 @@ internal fn count_ahead<T>(
 
   // No span is twice as wide as that.
   proof top_bit_is_over_half(longest, wide)
+  proof fewer_bits(wide, total)
   while wide > 0 {
+    invariant compare.calls.size + searches.size * bits(wide)
+      <= (earlier.size + later.size) * per_list
     invariant searches.size == first_later + long_later.size
     invariant are_inside(searches, long_earlier + long_later)
     invariant wide == 0 or is_power_of_two(wide)
@@ -100,8 +113,13 @@ internal fn count_ahead<T>(
       all_seek(searches[first_later..], long_later, item => before(item, value))
     }
 
-    halve(edit searches[..first_later], wide, item => not before(value, item))
-    halve(edit searches[first_later..], wide, item => before(item, value))
+    spec compared_before = compare.calls.size
+    halve(edit searches[..first_later], wide, item => not compare(value, item, before))
+    prove compare.calls.size <= compared_before + first_later
+    halve(edit searches[first_later..], wide, item => compare(item, value, before))
+    prove compare.calls.size <= compared_before + searches.size
+    prove bits(wide >> 1) == bits(wide) - 1
+    prove searches.size * bits(wide >> 1) == searches.size * bits(wide) - searches.size
     wide >>= 1
   }
 
@@ -114,12 +132,38 @@ internal fn count_ahead<T>(
   ahead + searches.sum(search => Int(search.low))
 }
 
+// Searches one list by itself, for how many of its items come before `value` or tie with it.
+inline fn search_up_to<T>(items: [T], value: T, before: fn(T, T) -> Bool) -> Int {
+  claim 0 <= result <= items.size
+  claim if succeeds { compare.calls.size <= bits(items.size) + 1 }
+  claim if items.is_partitioned(item => not before(value, item)) {
+    result == items.count(item => not before(value, item))
+  }
+
+  proof count_divides(items, item => not before(value, item))
+  items.partition_point(item => not compare(value, item, before))
+}
+
+// The same, but ties don't count.
+inline fn search_before<T>(items: [T], value: T, before: fn(T, T) -> Bool) -> Int {
+  claim 0 <= result <= items.size
+  claim if succeeds { compare.calls.size <= bits(items.size) + 1 }
+  claim if items.is_partitioned(item => before(item, value)) {
+    result == items.count(item => before(item, value))
+  }
+
+  proof count_divides(items, item => before(item, value))
+  items.partition_point(item => compare(item, value, before))
+}
+
 // Takes one step of each search whose span is at least `wide`.
 inline fn halve<T>(edit searches: [Search<T>], wide: Int, is_ahead: fn(T) -> Bool) {
   proved require wide >= 1 and every search in searches { search.is_inside() }
   claim every i, search in searches { search.is_step_from((old searches)[i], wide, is_ahead) }
 
+  spec compared_before = compare.calls.size
   for _done, edit search in searches {
+    invariant compare.calls.size <= compared_before + _done
     invariant every i in 0.._done { searches[i].is_step_from((old searches)[i], wide, is_ahead) }
     invariant every i in _done..searches.size { identical(searches[i], (old searches)[i]) }
 

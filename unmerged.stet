@@ -14,7 +14,9 @@ part proofs/unmerged
 
 import ./counting { are_divided, count_ahead, count_before, count_divides, count_up_to }
 import ./cuts { ends, fits, has_item, is_no_further, item_count, same_sum_same_cuts }
-import ./limits { compare, earlier_rank_has_lower_limit, search_limit }
+import ./limits {
+  compare, earlier_rank_has_lower_limit, fewer_lists_have_lower_limit, rank_limit, search_limit,
+}
 import ./merging { next_items, next_position }
 import ./model {
   are_merged_from, are_sorted, has_rank, is_split, least_is_next, merged_cuts, merged_item,
@@ -124,10 +126,16 @@ pub fn rank_of<T>(lists: [[T]], at: Position, before: fn(T, T) -> Bool) -> Int? 
     has_rank(lists, at.list, at.index, rank, before)
   }
 
+  claim if succeeds {
+    compare.calls.size <= rank_limit(lists.size, item_count(lists))
+  }
+
   item = try (try lists.get(at.list)).get(at.index)
   proof if are_sorted(lists, before) { counts_give_rank(lists, at, before) }
   prove item_count(lists)
     == item_count(lists[..at.list]) + lists[at.list].size + item_count(lists[at.list + 1..])
+  spec others = item_count(lists[..at.list]) + item_count(lists[at.list + 1..])
+  proof fewer_lists_have_lower_limit(lists.size - 1, others, lists.size, item_count(lists))
   at.index + count_ahead(lists[..at.list], lists[at.list + 1..], item, before)
 }
 
@@ -137,6 +145,10 @@ pub fn rank_of_value<T>(lists: [[T]], value: T, before: fn(T, T) -> Bool) -> Int
   claim 0 <= result <= item_count(lists)
   claim if are_sorted(lists + [[value]], before) {
     result == lists.sum(list => list.count(item => before(item, value)))
+  }
+
+  claim if succeeds {
+    compare.calls.size <= rank_limit(lists.size, item_count(lists))
   }
 
   count_ahead([], lists, value, before)
