@@ -81,6 +81,17 @@ test "a page or a slice takes one search, and then only merges its own items" {
   }
 }
 
+test "a slice of several batches only merges its own items" {
+  // 248 lists are the most that a cascade takes.
+  owned = shaped_lists(each(Shape.all), each(40, 248, 249), 3000)
+  lists = unmerged.borrow_all(owned)
+  start = unmerged.total_size(lists) / 2
+  size = 20_000
+  var counter = Counter {}
+  _ = try unmerged.slice(lists, start, start + size, (a, b) => counter.less(a, b))
+  expect counter.comparisons <= search_limit(lists, start) + size * (2 + lists.size.bit_width())
+}
+
 test "a rank takes one binary search of each list" {
   // With few lists or short ones, the searches don't take turns.
   size = each(63, 64, list_size)
