@@ -4,7 +4,15 @@
 - **Is "an item's overall rank" asked by its place or by its value?** Both are offered. Equal items
   have different ranks, so by value the answer is the rank of the first of them.
 - **What if a list isn't sorted?** Noticing would take a scan, which the spec forbids, so it isn't
-  checked. The order of the answers then means nothing, but rules 2, 4, 5 and 6 still hold.
+  checked. The order of the answers then means nothing, and a cut may move backward, so that one
+  item is on two pages and another is on none. Rules 2, 4, 5 and 6 still hold. The alternative is a
+  separate call that checks the lists once, when they're loaded.
+- **May a comparison fail,** as `sort_with`'s may? Today that doesn't compile. Allowing it would add
+  a failure to every call that takes one, and to their claims.
+- **Does the package have to suit a program that says `must not panic`, or one with claims whose
+  comparison may panic?** Today neither can be released, as README.md says. The first would need the
+  guards to be proved without claims, and the second would need the claims about order to be moved
+  off the calls, where importers could no longer rely on them.
 
 ## Rules that must always hold
 1. I get the same cuts, items, slices and ranks as if I had merged all the lists, with ties going to

@@ -43,14 +43,20 @@ is out of range.
 - **`lists` is a list of slices,** so nothing is copied. `borrow_all` makes one from a list of lists.
   If the lists are fields, write `shards.map(shard => shard.hits[..])`, and don't leave out the `[..]`.
 - **`before(a, b)` is true if `a` comes strictly first,** as for `sort_with`. Use `<` or `>`, not `<=`.
+  If a float may be NaN, `<` isn't a valid order. Unlike `sort_with`'s, the comparison can't `fail`.
 - **Each list has to be sorted by `before`.** That isn't checked, since it would take a scan. If one
-  isn't, the answers are in no useful order.
+  isn't, the answers are in no useful order, and paging through them may repeat an item and miss
+  another.
 
 With k lists, finding cuts takes a few times k × log2(rank) comparisons, which is about 2,000 for
-item nine million of forty lists. Each item of a slice adds about log2(k), or just one if it ties
-with the item before it in its list. `shares` does one search for each share, and keeps 2k cuts for
-it. A call needs a few words of memory for each list, and a long slice also has a buffer, which
-takes about 150 KB for numbers or for records that hold text. Every call runs on one thread.
+item nine million of forty lists. Each item of a slice adds about log2(k), or as little as one where
+a list has long runs of ties. `shares` does one search for each share, and keeps 2k cuts for it, even
+if it's empty. Every call runs on one thread.
+
+A call needs a few words of memory for each list, and a long slice also has a buffer, which takes
+about 150 KB for numbers or for records that hold text. But Stet borrows a record that only holds
+numbers by copying it, so with those a call holds up to four items a list, and the buffer about
+18,000. That's 18 MB for records of 1 KB.
 
 ## What's proved
 The proofs are for lists of Int, under any comparison that has no side effects and always returns.
@@ -78,7 +84,7 @@ Whether or not they're sorted:
 - Those two recurse at most 248 calls deep, however many lists and items there are.
 - With k lists of any length, `cuts_at` makes at most (bits(rank) + 3) × (6k + 9) × (bits(k) + 2)
   comparisons, where bits(n) is the number of n's binary digits. `position_at` and `item_at` make at
-  most 2k more. `shares` has the same limit for each share, with the total as the rank.
+  most 2k more. `shares` makes at most `count` times the limit for cuts, with the total as the rank.
 - `rank_of` and `rank_of_value` make at most k × (bits(total) + 1) comparisons.
 
 The limit for cuts is loose. It allows 53,784 comparisons for item nine million of forty lists, so
@@ -86,8 +92,13 @@ it rules out a scan, and leaves it to the tests to notice a search that's a few 
 limits count the calls of one helper, `compare`, and only the tests would count a comparison that
 went around it.
 
-If a claim of your own relies on one of these, Stet proves it again for your items and comparison,
-which then mustn't be able to panic.
+### In your own proofs
+If a function of yours has a claim and calls this package, Stet proves the package's claims again for
+your items and comparison. A program with no claims isn't affected.
+- **The comparison then mustn't be able to panic, for any two values,** even if your claim isn't about
+  the call. `scores[a] < scores[b]` is refused, so compare a key that the item holds.
+- **The proof that calls don't panic doesn't carry over.** Stet refuses `must not panic` and
+  `claim never panics` on code that searches the lists. `must only panic explicitly` works.
 
 ## What's only tested
 - `slice` and `page` don't scan. Tests count the comparisons of every call.
