@@ -161,9 +161,7 @@ inline fn halve<T>(edit searches: [Search<T>], wide: Int, is_ahead: fn(T) -> Boo
   proved require wide >= 1 and every search in searches { search.is_inside() }
   claim every i, search in searches { search.is_step_from((old searches)[i], wide, is_ahead) }
 
-  spec compared_before = compare.calls.size
   for _done, edit search in searches {
-    invariant compare.calls.size <= compared_before + _done
     invariant every i in 0.._done { searches[i].is_step_from((old searches)[i], wide, is_ahead) }
     invariant every i in _done..searches.size { identical(searches[i], (old searches)[i]) }
 

@@ -18,12 +18,11 @@ pub proof fn earlier_rank_has_lower_limit(k: Int, earlier: Int, later: Int) {
   require k >= 0, earlier <= later
   claim search_limit(k, earlier) <= search_limit(k, later)
 
+  // The limit only depends on the rank through its number of digits.
   fewer_bits(earlier, later)
 }
 
 pub proof fn fewer_lists_have_lower_limit(k: Int, total: Int, more_lists: Int, more_items: Int) {
   require 0 <= k <= more_lists, total <= more_items
   claim rank_limit(k, total) <= rank_limit(more_lists, more_items)
-
-  fewer_bits(total, more_items)
 }

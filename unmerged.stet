@@ -194,7 +194,11 @@ pub fn shares<T>(lists: [[T]], count: Int, before: fn(T, T) -> Bool) -> List<Sha
     invariant all.size == number and start == number * (total / count) + min(number, total % count)
     invariant compare.calls.size <= number * search_limit(lists.size, total)
     invariant fits(lists, cuts) and cuts.sum() == start
+
+    // Each share lies inside the lists.
     invariant every i in 0..number { all[i].is_part_of(lists) }
+
+    // In sorted lists, all of the cuts are the merge's.
     invariant if are_sorted(lists, before) {
       is_split(lists, cuts, before) and every share in all { share.is_cut_as_merged(lists, before) }
     }

@@ -93,7 +93,7 @@ pub proof fn split_orders_all<T>(
 
   // The chain goes through the items on either side of the cuts.
   precedes_chains(lists, i, p, i, cuts[i] - 1, j, cuts[j], before)
-  precedes_chains(lists, i, p, j, cuts[j], j, q, before)
+  precedes_chains(lists, i, p, j, cuts[j], j, q, before)  // Then it goes along list j.
 }
 
 pub proof fn next_list_is_least<T>(
@@ -241,11 +241,15 @@ pub proof fn tie_is_next<T>(
 
   earlier = merged_cuts(lists, rank - 1, before)
   cuts = merged_cuts(lists, rank, before)
+
+  // The merge's last step only moved this list's cut.
   prove cuts == earlier.with_item_at(list, index)
 
   // The item before this one lies between two that tie, so it ties too.
   prove not before(lists[list][index - 1], lists[list][index]) by {
-    list_is_sorted(lists, list, first, index - 1, before)
+    list_is_sorted(lists, list, first, index - 1, before)  // It isn't before the first of them.
+
+    // So if it came before this one, the first would too.
     order_is_valid(lists, list, index - 1, list, first, list, index, before)
   }
 
@@ -253,6 +257,8 @@ pub proof fn tie_is_next<T>(
     j == list or cuts[j] == lists[j].size or precedes(lists, list, index, j, cuts[j], before)
   } by {
     next_list_is_least(lists, earlier, lists.size, j, before)
+
+    // Two items that tie compare alike with list j's next item.
     if cuts[j] < lists[j].size {
       order_is_valid(lists, list, index - 1, list, index, j, cuts[j], before)
       order_is_valid(lists, j, cuts[j], list, index - 1, list, index, before)

@@ -273,8 +273,13 @@ proof fn last_round_splits<T>(
         or precedes(lists, i, cuts[i] - 1, j, cuts[j], before)
     }
   } by {
+    // The last item before list i's cut is ahead of the pivot.
     unfold brackets(lists, i, lanes[i].cut, 1, pivot, before)
+
+    // The first item after list j's cut isn't.
     unfold brackets(lists, j, lanes[j].cut, 1, pivot, before)
+
+    // So the pivot lies between them.
     ahead_precedes(lists, i, cuts[i] - 1, j, cuts[j], pivot, before)
   }
 }
@@ -299,6 +304,7 @@ proof fn split_of_fronts<T>(
         or precedes(lists, i, cuts[i] - 1, j, cuts[j], before)
     }
   } by {
+    // Once list i has given an item, list j's cut can't be where its front was cut short.
     if i != j {
       two_cuts_are_within_sum(cuts, i, j)
       prove cuts[i] == 0
@@ -330,6 +336,7 @@ proof fn split_of_rests<T>(
         or precedes(lists, i, later[i] - 1, j, later[j], before)
     }
   } by {
+    // The item before list i's cut was passed either by the old cuts or by the new search.
     if later[i] > 0 and later[j] < lists[j].size {
       if steps[i] == 0 {
         split_orders_all(lists, cuts, i, later[i] - 1, j, later[j], before)

@@ -59,6 +59,8 @@ proof fn probing_stays_near<T>(
     and are_near(lanes, rank + k / 2, 3 * k + 8, stride)
 
   totals_are_close(was, lists, stride)
+
+  // The cuts' total ends up between what it was and the probes' total.
   probing_stays_between(was, lanes)
 }
 
