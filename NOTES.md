@@ -1,18 +1,7 @@
 # Notes
 
 ## Open questions about the spec
-- **Is "an item's overall rank" asked by its place or by its value?** Both are offered. Equal items
-  have different ranks, so by value the answer is the rank of the first of them.
-- **What if a list isn't sorted?** Noticing would take a scan, which the spec forbids, so it isn't
-  checked. The order of the answers then means nothing, and a cut may move backward, so that one
-  item is on two pages and another is on none. Rules 2, 4, 5 and 6 still hold. The alternative is a
-  separate call that checks the lists once, when they're loaded.
-- **May a comparison fail,** as `sort_with`'s may? Today that doesn't compile. Allowing it would add
-  a failure to every call that takes one, and to their claims.
-- **Does the package have to suit a program that says `must not panic`, or one with claims whose
-  comparison may panic?** Today neither can be released, as README.md says. The first would need the
-  guards to be proved without claims, and the second would need the claims about order to be moved
-  off the calls, where importers could no longer rely on them.
+None.
 
 ## Rules that must always hold
 1. I get the same cuts, items, slices and ranks as if I had merged all the lists, with ties going to
@@ -22,6 +11,13 @@
 4. Every item goes to exactly one of my workers, and no worker gets two items more than another.
 5. Finding cuts never scans my lists. Doubling them adds only a little work.
 6. If I ask for something that isn't there, I'm told so, and never get a nearby answer instead.
+7. Paging on in one direction by bookmarks, I see every item that stays in its list exactly once, in
+   combined order, whatever else comes and goes, unless the ties that a bookmark counted change.
+8. A bookmark's cuts and pages are exactly those that I'd get by rank in the same lists.
+9. Making or using a bookmark never scans my lists, even among millions of ties.
+
+It's up to me to check that my lists are sorted. If they aren't, rules 2, 4, 5, 6 and 9 still hold,
+every call ends without a crash, and a page's positions are those of its items.
 
 ## Other rules
 - There are cuts at every rank from 0 to the total, including the total, but no item at the total.
@@ -31,3 +27,9 @@
   the last are empty. Asking for fewer than one share gives none.
 - A run of tied items may be split between two shares or two pages.
 - Empty lists are allowed, and so is having no lists.
+- A bookmark is only refused if it has a negative count, or names a list that doesn't exist. An empty
+  list does exist, and the bookmark's value needn't be in any list.
+- A limit of 0 gives an empty page at the bookmark, in either direction, unless the bookmark is
+  refused.
+- The bookmark at the total is the one just after the last item, and not the end, so paging on from
+  it finds what's added after that item. With no items, it's the start.
