@@ -133,7 +133,7 @@ internal fn count_ahead<T>(
 }
 
 // Searches one list by itself, for how many of its items come before `value` or tie with it.
-inline fn search_up_to<T>(items: [T], value: T, before: fn(T, T) -> Bool) -> Int {
+internal inline fn search_up_to<T>(items: [T], value: T, before: fn(T, T) -> Bool) -> Int {
   claim 0 <= result <= items.size
   claim if succeeds { compare.calls.size <= bits(items.size) + 1 }
   claim if items.is_partitioned(item => not before(value, item)) {
@@ -145,7 +145,7 @@ inline fn search_up_to<T>(items: [T], value: T, before: fn(T, T) -> Bool) -> Int
 }
 
 // The same, but ties don't count.
-inline fn search_before<T>(items: [T], value: T, before: fn(T, T) -> Bool) -> Int {
+internal inline fn search_before<T>(items: [T], value: T, before: fn(T, T) -> Bool) -> Int {
   claim 0 <= result <= items.size
   claim if succeeds { compare.calls.size <= bits(items.size) + 1 }
   claim if items.is_partitioned(item => before(item, value)) {

@@ -12,6 +12,7 @@ pub module
 
 part proofs/unmerged
 
+import ./bookmarks
 import ./counting { are_divided, count_ahead, count_before, count_divides, count_up_to }
 import ./cuts { ends, fits, has_item, is_no_further, item_count, same_sum_same_cuts }
 import ./limits {
@@ -244,6 +245,23 @@ pub fn Share.parts<T>(self, lists: [[T]]) -> List<[T]> {
   claim every i, part in result { identical(part, lists[i][@start_cuts[i]..@end_cuts[i]]) }
 
   List.filled_by(lists.size, i => lists[i][@start_cuts[i]..@end_cuts[i]])
+}
+
+// A gap in the combined order, which keeps its place while the lists gain and lose items. It's
+// `:start`, `:end`, `:before(value)`, `:after(value)` or `:among(value, list, count)`.
+//
+// The last has the first `count` of the value's ties in that list behind it. If those ties change,
+// the count stands, so another tie may be skipped or seen again.
+pub type Bookmark<T> = bookmarks.Bookmark<T>
+
+// Where a bookmark is in some lists. The `rank` items behind it are those in `lists[i][..cuts[i]]`.
+pub data Location { cuts: List<Size>, rank: Int }
+
+// Returns where the bookmark is in these lists, or none if it has a negative count or names a list
+// that doesn't exist.
+pub fn locate<T>(lists: [[T]], bookmark: Bookmark<T>, before: fn(T, T) -> Bool) -> Location? {
+  cuts = try bookmark.cuts_in(lists, before)
+  Location { rank: cuts.sum(), cuts }
 }
 
 // The claims above use these definitions, which are never compiled.
