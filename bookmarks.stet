@@ -1,6 +1,7 @@
 // Bookmarks, which name a gap in the combined order by a value and not by a rank.
 
 import ./counting { search_before, search_up_to }
+import ./position { Position }
 
 // A gap in the combined order. It has its own copy of the value, which needn't be in any list, so
 // it still works after the lists have changed. Each case says which items are *behind* the gap.
@@ -41,4 +42,18 @@ fn Bookmark.cut_in(self, items: [T], list: Int, before: fn(T, T) -> Bool) -> Siz
       first_tie + search_up_to(items[first_tie..].first_items(count), value, before)
     }
   }
+}
+
+// The bookmark just after the item at this position.
+internal fn just_after<T: Copy>(
+  lists: [[T]],
+  at: Position,
+  before: fn(T, T) -> Bool,
+) -> Bookmark<T> {
+  items = lists[at.list]
+  :among(items[at.index], at.list, earlier_ties(items, at.index, before) + 1)
+}
+
+fn earlier_ties<T>(items: [T], index: Size, before: fn(T, T) -> Bool) -> Int {
+  index - search_before(items[..index], items[index], before)
 }

@@ -1,5 +1,5 @@
-import ./plain_merge { Item, Key, by_key, long_lists, merged, plain_cuts, sorted_lists }
-import ./unmerged { Location, borrow_all, locate }
+import ./plain_merge { Item, Key, by_key, merged, plain_cuts, sorted_lists }
+import ./unmerged { Location, bookmark_at, borrow_all, locate }
 
 // The combined order is 1, 2, 3, 4, 4, 4, 9.
 const small: List<List<Int>> = [[1, 4, 4], [2, 4, 9], [3]]
@@ -81,4 +81,43 @@ test "a bookmark's cuts divide off what's behind it, and are those at its rank" 
     expect locate(borrow_all(owned), bookmark, by_key)
       == Location { cuts: plain_cuts(owned, rank), rank }
   }
+}
+
+fn small_bookmark_at(rank: Int) -> Bookmark<Int>? {
+  bookmark_at(borrow_all(small), rank, ascending)
+}
+
+test small_bookmark_at {
+  0               => :start
+  4               => :among(4, 0, 1)
+  6               => :among(4, 1, 1)
+  7               => :among(9, 1, 1)
+  -1              => none
+  8               => none
+  Int.min_value() => none
+  Int.max_value() => none
+}
+
+test "the bookmark at a rank is just after the previous item, and is located at that rank" (
+  keys: List<List<Key>>,
+) {
+  owned = sorted_lists(keys)
+  lists = borrow_all(owned)
+  all = merged(owned)
+  for rank, item in all {
+    bookmark = try bookmark_at(lists, rank + 1, by_key)
+    expect bookmark == :among(item, item.list, plain_ties(owned, item) + 1)
+    expect locate(lists, bookmark, by_key)?.rank == rank + 1
+  }
+
+  expect bookmark_at(lists, 0, by_key) == :start
+  expect bookmark_at(lists, all.size + 1, by_key) is none
+}
+
+test "a bookmark outlives its lists" {
+  var owned: List<List<Text>> = [["crow", "gull"], ["hawk"]]
+  bookmark = try bookmark_at(borrow_all(owned), 2, (a, b) => a < b)
+  owned = [["crow", "wren"], ["dove", "hawk"]]
+  expect bookmark == :among("gull", 0, 1)
+  expect locate(borrow_all(owned), bookmark, (a, b) => a < b) == Location { cuts: [1, 1], rank: 2 }
 }

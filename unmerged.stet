@@ -12,7 +12,7 @@ pub module
 
 part proofs/unmerged
 
-import ./bookmarks
+import ./bookmarks { just_after }
 import ./counting { are_divided, count_ahead, count_before, count_divides, count_up_to }
 import ./cuts { ends, fits, has_item, is_no_further, item_count, same_sum_same_cuts }
 import ./limits {
@@ -262,6 +262,14 @@ pub data Location { cuts: List<Size>, rank: Int }
 pub fn locate<T>(lists: [[T]], bookmark: Bookmark<T>, before: fn(T, T) -> Bool) -> Location? {
   cuts = try bookmark.cuts_in(lists, before)
   Location { rank: cuts.sum(), cuts }
+}
+
+// Returns a bookmark that has `rank` items behind it: the start for 0, and otherwise the one just
+// after the last of them. Returns none unless `0 <= rank <= total_size(lists)`.
+pub fn bookmark_at<T: Copy>(lists: [[T]], rank: Int, before: fn(T, T) -> Bool) -> Bookmark<T>? {
+  if rank < 0 { return none }
+  if rank == 0 { return :start }
+  just_after(lists, try position_at(lists, rank - 1, before), before)
 }
 
 // The claims above use these definitions, which are never compiled.
