@@ -44,7 +44,17 @@ fn Bookmark.cut_in(self, items: [T], list: Int, before: fn(T, T) -> Bool) -> Siz
   }
 }
 
-// The bookmark just after the item at this position.
+// The bookmark just before the item at this position.
+internal fn just_before<T: Copy>(
+  lists: [[T]],
+  at: Position,
+  before: fn(T, T) -> Bool,
+) -> Bookmark<T> {
+  items = lists[at.list]
+  :among(items[at.index], at.list, earlier_ties(items, at.index, before))
+}
+
+// The bookmark just after it.
 internal fn just_after<T: Copy>(
   lists: [[T]],
   at: Position,

@@ -1,5 +1,6 @@
-import ./plain_merge { Item, Key, by_key, merged, plain_cuts, sorted_lists }
-import ./unmerged { Location, bookmark_at, borrow_all, locate }
+import random
+import ./plain_merge { Item, Key, by_key, merged, plain_cuts, sorted_lists, uneven_lists }
+import ./unmerged { Location, Page, bookmark_at, borrow_all, locate, next_page, previous_page }
 
 // The combined order is 1, 2, 3, 4, 4, 4, 9.
 const small: List<List<Int>> = [[1, 4, 4], [2, 4, 9], [3]]
@@ -14,8 +15,9 @@ fn is_plainly_behind(lists: [List<Item>], item: Item, bookmark: Bookmark<Item>) 
     :end => true
     :before(value) => item.key < value.key
     :after(value) => item.key <= value.key
-    :among(value, list, count) =>
-      (item.key, item.list, plain_ties(lists, item)) < (value.key, list, count)
+    :among(value, _, _) if item.key != value.key => item.key < value.key
+    :among(_, list, _) if item.list != list => item.list < list
+    :among(_, _, count) => plain_ties(lists, item) < count
   }
 }
 
@@ -120,4 +122,159 @@ test "a bookmark outlives its lists" {
   owned = [["crow", "wren"], ["dove", "hawk"]]
   expect bookmark == :among("gull", 0, 1)
   expect locate(borrow_all(owned), bookmark, (a, b) => a < b) == Location { cuts: [1, 1], rank: 2 }
+}
+
+fn page_of(
+  items: [Int],
+  places: [(Size, Size)],
+  start: Int,
+  before_first: Bookmark<Int>,
+  after_last: Bookmark<Int>,
+) -> Page<Int> {
+  positions = places.map(((list, index)) => Position { list, index })
+  Page { items, positions, start, before_first, after_last }
+}
+
+fn next_in(owned: [List<Int>], bookmark: Bookmark<Int>, limit: Int) -> Page<Int>? {
+  next_page(borrow_all(owned), bookmark, limit, ascending)
+}
+
+fn previous_in(owned: [List<Int>], bookmark: Bookmark<Int>, limit: Int) -> Page<Int>? {
+  previous_page(borrow_all(owned), bookmark, limit, ascending)
+}
+
+test "the next page has the same items when earlier ones come or go" {
+  expect next_in(small, :start, 3)
+    == page_of([1, 2, 3], [(0, 0), (1, 0), (2, 0)], 0, :among(1, 0, 0), :among(3, 2, 1))
+  expect next_in([[0, 1, 4, 4], [2, 4, 9], [3]], :among(3, 2, 1), 3)
+    == page_of([4, 4, 4], [(0, 2), (0, 3), (1, 1)], 4, :among(4, 0, 0), :among(4, 1, 1))
+  expect next_in([[4, 4], [4, 9], []], :among(3, 2, 1), 3)
+    == page_of([4, 4, 4], [(0, 0), (0, 1), (1, 0)], 0, :among(4, 0, 0), :among(4, 1, 1))
+}
+
+test "the next page can start among ties" {
+  expect next_in(small, :among(4, 0, 1), 2)
+    == page_of([4, 4], [(0, 2), (1, 1)], 4, :among(4, 0, 1), :among(4, 1, 1))
+  expect next_in(more_ties, :among(4, 1, 1), 5)
+    == page_of([4, 4, 9], [(1, 2), (3, 0), (1, 3)], 7, :among(4, 1, 1), :among(9, 1, 1))
+}
+
+test "the previous page is in combined order, and is short at the start" {
+  expect previous_in(small, :end, 3)
+    == page_of([4, 4, 9], [(0, 2), (1, 1), (1, 2)], 4, :among(4, 0, 1), :among(9, 1, 1))
+  expect previous_in(small, :among(4, 0, 1), 10)
+    == page_of([1, 2, 3, 4], [(0, 0), (1, 0), (2, 0), (0, 1)], 0, :among(1, 0, 0), :among(4, 0, 1))
+}
+
+test "an empty page keeps its bookmark, which finds the items that come later" {
+  last: Bookmark<Int> = :among(9, 1, 1)
+  expect next_in(small, last, 5) == page_of([], [], 7, last, last)
+  expect next_in([[1, 4, 4], [2, 4, 9], [3, 12]], last, 5)
+    == page_of([12], [(2, 1)], 7, :among(12, 2, 0), :among(12, 2, 1))
+  expect next_in([], :end, 5) == page_of([], [], 0, :end, :end)
+}
+
+test "there's no page for a negative limit or count, or a list that doesn't exist" {
+  bookmark: Bookmark<Int> = each(:among(4, 3, 0), :among(4, -1, 0), :among(4, 0, -1))
+  limit = each(0, 3)
+  expect next_in(small, bookmark, limit) is none and previous_in(small, bookmark, limit) is none
+  expect next_in(small, :start, -1) is none and previous_in(small, :start, -1) is none
+}
+
+// The page of these items, as asked for from this bookmark.
+fn plain_page(
+  lists: [List<Item>],
+  items: [Item],
+  start: Int,
+  bookmark: Bookmark<Item>,
+) -> Page<Item> {
+  positions = items.map(item => Position { list: item.list, index: item.index })
+  var before_first = bookmark, after_last = bookmark
+  if items.first() is some(first) and items.last() is some(last) {
+    before_first = :among(first, first.list, plain_ties(lists, first))
+    after_last = :among(last, last.list, plain_ties(lists, last) + 1)
+  }
+
+  Page { items, positions, start, before_first, after_last }
+}
+
+fn expect_plain_pages(owned: [List<Item>], bookmarks: [Bookmark<Item>], limit: Int) {
+  lists = borrow_all(owned)
+  all = merged(owned)
+  for bookmark in bookmarks {
+    rank = plain_rank(owned, bookmark)
+    next = all[rank..].first_items(limit)
+    previous = all[..rank].last_items(limit)
+    expect next_page(lists, bookmark, limit, by_key) == plain_page(owned, next, rank, bookmark)
+    expect previous_page(lists, bookmark, limit, by_key)
+      == plain_page(owned, previous, rank - previous.size, bookmark)
+  }
+}
+
+type Limit = Int where 0 <= it <= 8
+
+test "the pages on either side of a bookmark are a stable merge's" (
+  keys: List<List<Key>>,
+  key: Key,
+  limit: Limit,
+) {
+  expect_plain_pages(sorted_lists(keys), bookmarks_for(key, keys.size), limit)
+}
+
+test "long pages of many uneven lists are a stable merge's" (seed: u32) {
+  owned = uneven_lists(seed, 200)
+  var rng = random.new(seed)
+  key = rng.choice(owned.flatten())?.key else 0
+  bookmark = try rng.choice(bookmarks_for(key, owned.size))
+  for limit in [rng.below(300), Int.max_value()] { expect_plain_pages(owned, [bookmark], limit) }
+}
+
+test "in unsorted lists, cuts add up and positions are the items', whatever the comparison answers" (
+  owned: List<List<Int>>,
+  value: Int,
+  seed: u32,
+) {
+  lists = borrow_all(owned)
+  total = owned.flatten().size
+  var rng = random.new(seed)
+  var bookmarks: List<Bookmark<Int>> = [:end, :before(value), :after(value)]
+  for rank in 0..=total {
+    bookmarks.push(try bookmark_at(lists, rank, (_, _) => rng.below(2) == 0))
+  }
+
+  for bookmark in bookmarks {
+    Location { cuts, rank } = try locate(lists, bookmark, (_, _) => rng.below(2) == 0)
+    expect cuts.size == lists.size and cuts.sum() == rank
+    expect every i in 0..lists.size { cuts[i] <= lists[i].size }
+    next = try next_page(lists, bookmark, 5, (_, _) => rng.below(2) == 0)
+    previous = try previous_page(lists, bookmark, 5, (_, _) => rng.below(2) == 0)
+    for page in [next, previous] {
+      expect page.items == page.positions.map(at => lists[at.list][at.index])
+      expect Set.of(page.positions).size == page.items.size
+      expect 0 <= page.start <= total - page.items.size
+    }
+  }
+}
+
+test "a page of borrowed items outlives its lists, and the bookmark that it came from" {
+  var bookmark: Bookmark<Str> = :start, seen = List<Str>()
+  for texts in [["e,c,a", "d,b"], ["f,c,a", "b"], ["a", "z"]] {
+    owned = texts.map(text => text.split(',').list())
+    page = try next_page(borrow_all(owned), bookmark, 2, (a, b) => a > b)
+    seen.extend(page.items)
+    bookmark = page.after_last
+  }
+
+  expect seen.join("") == "edcba" and bookmark == :among("a", 0, 1)
+}
+
+// A function can't be compared with `==`.
+data Job { due: F64, order: fn(Int, Int) -> Bool }
+
+test "items that have no equality can be paged" {
+  owned: List<List<Job>> = [
+    [Job { due: 0.0, order: ascending }, Job { due: -0.0, order: ascending }],
+  ]
+  page = try previous_page(borrow_all(owned), :end, 1, (a, b) => a.due < b.due)
+  expect page.before_first is :among(_, 0, 1)
 }

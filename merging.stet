@@ -65,6 +65,32 @@ internal fn next_position<T>(lists: [[T]], cuts: [Size], before: fn(T, T) -> Boo
   Position { list: winner.seat, index: cuts[winner.seat] }
 }
 
+// Returns where the first `count` items after the cuts are. There have to be that many, and at
+// least one.
+internal fn next_positions<T>(
+  lists: [[T]],
+  take cuts: List<Size>,
+  count: Size,
+  before: fn(T, T) -> Bool,
+) -> List<Position> {
+  var positions = List<Position>(), tournament = tournament_at(lists, cuts)
+  positions.reserve_exact(count)
+  var winner = tournament.play(lists.size, before) else panic("there is an item")
+  loop {
+    list = winner.seat
+    items = lists[list]
+    positions.push(Position { list, index: cuts[list] })
+    if positions.size == count { return positions }
+    cuts[list] += 1
+    items.prefetch(cuts[list] + 3)
+    winner = if cuts[list] < items.size {
+      tournament.replace(list, items[cuts[list]], before)
+    } else {
+      tournament.retire(list, before) else panic("there are enough items")
+    }
+  }
+}
+
 // Returns copies of the first `count` items after the cuts. There have to be that many.
 internal fn next_items<T: Copy>(
   lists: [[T]],

@@ -12,13 +12,13 @@ pub module
 
 part proofs/unmerged
 
-import ./bookmarks { just_after }
+import ./bookmarks { just_after, just_before }
 import ./counting { are_divided, count_ahead, count_before, count_divides, count_up_to }
 import ./cuts { ends, fits, has_item, is_no_further, item_count, same_sum_same_cuts }
 import ./limits {
   compare, earlier_rank_has_lower_limit, fewer_lists_have_lower_limit, rank_limit, search_limit,
 }
-import ./merging { next_items, next_position }
+import ./merging { next_items, next_position, next_positions }
 import ./model {
   are_merged_from, are_sorted, has_rank, is_split, least_is_next, merged_cuts, merged_item,
   precedes, precedes_chains, split_is_merged,
@@ -270,6 +270,69 @@ pub fn bookmark_at<T: Copy>(lists: [[T]], rank: Int, before: fn(T, T) -> Bool) -
   if rank < 0 { return none }
   if rank == 0 { return :start }
   just_after(lists, try position_at(lists, rank - 1, before), before)
+}
+
+// Consecutive items of the combined order, and where each is. The first has the rank `start`. To go
+// on, pass `after_last` to `next_page`, or `before_first` to `previous_page`. An empty page has the
+// bookmark that it was asked from at both ends, and starts at that bookmark's rank.
+pub data Page<T> {
+  items: List<T>,
+  positions: List<Position>,
+  start: Int,
+  before_first: Bookmark<T>,
+  after_last: Bookmark<T>,
+}
+
+// Returns up to `limit` of the first items that aren't behind the bookmark. Returns none if `limit`
+// is negative, or if `locate` would.
+pub fn next_page<T: Copy>(
+  lists: [[T]],
+  bookmark: Bookmark<T>,
+  limit: Int,
+  before: fn(T, T) -> Bool,
+) -> Page<T>? {
+  if limit < 0 { return none }
+  Location { cuts, rank } = try locate(lists, bookmark, before)
+  size = min(limit, total_size(lists) - rank)
+  if size == 0 { return empty_page(bookmark, rank) }
+  page_after(lists, cuts, size, before)
+}
+
+// Returns up to `limit` of the last items that are behind the bookmark, in combined order. Returns
+// none if `limit` is negative, or if `locate` would.
+pub fn previous_page<T: Copy>(
+  lists: [[T]],
+  bookmark: Bookmark<T>,
+  limit: Int,
+  before: fn(T, T) -> Bool,
+) -> Page<T>? {
+  if limit < 0 { return none }
+  rank = (try locate(lists, bookmark, before)).rank
+  size = min(limit, rank)
+  if size == 0 { return empty_page(bookmark, rank) }
+  page_after(lists, try cuts_at(lists, rank - size, before), size, before)
+}
+
+fn empty_page<T: Copy>(bookmark: Bookmark<T>, start: Int) -> Page<T> {
+  Page { items: [], positions: [], start, before_first: bookmark, after_last: bookmark }
+}
+
+// The page of the first `size` items after the cuts. There have to be that many, and at least one.
+fn page_after<T: Copy>(
+  lists: [[T]],
+  take cuts: List<Size>,
+  size: Size,
+  before: fn(T, T) -> Bool,
+) -> Page<T> {
+  start = cuts.sum()
+  positions = next_positions(lists, cuts, size, before)
+  Page {
+    items: positions.map(at => lists[at.list][at.index]),
+    before_first: just_before(lists, positions[0], before),
+    after_last: just_after(lists, positions[size - 1], before),
+    positions,
+    start,
+  }
 }
 
 // The claims above use these definitions, which are never compiled.
