@@ -1,0 +1,88 @@
+// A reader pages by bookmarks, while the lists gain and lose items between requests.
+
+import random
+import ./unmerged { Bookmark }
+
+// The id tells tied items apart, and stays the same when an item moves along its list.
+data Post { key: Int, id: Int }
+
+fn by_key(a: Post, b: Post) -> Bool { a.key < b.key }
+
+type Service { lists: List<List<Post>>, key_count: Int, next_id: Int = 0 }
+
+// Adds a post anywhere among its ties, or removes one.
+fn Service.change(edit self, edit rng: random.Rng) {
+  edit posts = @lists[rng.below(@lists.size)]
+  if posts.size > 0 and rng.below(5) < 2 {
+    _ = posts.remove(rng.below(posts.size))
+    return
+  }
+
+  key = rng.below(@key_count)
+  index = posts.count(post => post.key < key) + rng.below(posts.count(post => post.key == key) + 1)
+  posts.insert(index, Post { key, id: @next_id })
+  @next_id += 1
+}
+
+fn Service.counted_ties(self, bookmark: Bookmark<Post>) -> List<Post> {
+  :among(value, list, count) = bookmark else return []
+  copy @lists[list].filter(post => post.key == value.key).first_items(count)
+}
+
+// Makes a few changes. They may even remove the ties that the bookmark counted, but none moves a
+// post that stays into those ties or out of them.
+fn Service.change_around(edit self, bookmark: Bookmark<Post>, edit rng: random.Rng) {
+  for _ in 0..rng.below(4) {
+    var changed = copy self
+    changed.change(edit rng)
+    (was, now) = (@counted_ties(bookmark), changed.counted_ties(bookmark))
+    if (was + now).all(post => was.has(post) == now.has(post) or @has(post) != changed.has(post)) {
+      self = changed
+    }
+  }
+}
+
+fn Service.has(self, post: Post) -> Bool { @lists.any(posts => posts.has(post)) }
+
+test "paging either way shows each item that stays exactly once, in order" (
+  seed: u32,
+  is_forward: Bool,
+) {
+  var rng = random.new(seed)
+  var service = Service { lists: List.filled(1 + rng.below(5), []), key_count: 1 << rng.below(6) }
+  for _ in 0..rng.below(400) { service.change(edit rng) }
+  at_first = service.lists.flatten().sorted_by(post => post.key)
+
+  var bookmark: Bookmark<Post> = if is_forward { :start } else { :end }, seen = List<Post>()
+  loop {
+    lists = unmerged.borrow_all(service.lists)
+    limit = 1 + rng.below(5)
+    page = if is_forward {
+      try unmerged.next_page(lists, bookmark, limit, by_key)
+    } else {
+      try unmerged.previous_page(lists, bookmark, limit, by_key)
+    }
+
+    if page.items.is_empty() { break }
+    seen = if is_forward { seen + page.items } else { page.items + seen }
+    bookmark = if is_forward { page.after_last } else { page.before_first }
+    service.change_around(bookmark, edit rng)
+  }
+
+  stayed = at_first.filter(post => service.has(post))
+  expect seen.filter(post => stayed.has(post)) == stayed
+  expect Set.of(seen).size == seen.size and seen.map(post => post.key).is_sorted()
+}
+
+// The next page after the first of a list's ties, once that list has the ties with these ids.
+fn ids_after_one_tie(ids: [Int]) -> List<Int>? {
+  posts = ids.map(id => Post { key: 4, id })
+  page = try unmerged.next_page([posts[..]], :among(Post { key: 4, id: 1 }, 0, 1), 9, by_key)
+  page.items.map(post => post.id)
+}
+
+test "if the ties that a bookmark counted change, its count stands" {
+  expect ids_after_one_tie([1, 2, 3]) == [2, 3]
+  expect ids_after_one_tie([2, 3]) == [3]
+  expect ids_after_one_tie([0, 1, 2, 3]) == [1, 2, 3]
+}
