@@ -1,7 +1,7 @@
 // No call scans the lists. Each test counts one call's comparisons, in lists that are long enough
 // for a scan of just one of them to go over the limit.
 
-import ./unmerged { Position }
+import ./unmerged { Bookmark, Position }
 
 const list_size = 50_000
 
@@ -116,4 +116,42 @@ test "shares take one search each" {
     divided = try unmerged.shares(lists, count, (a, b) => counter.less(a, b))
     expect counter.comparisons <= count * search_limit(lists, divided[0].end)
   }
+}
+
+test "a bookmark takes a few binary searches, and its pages then only merge their own items" {
+  owned = shaped_lists(each(Shape.all), each(1, 2, 7), list_size)
+  lists = unmerged.borrow_all(owned)
+  one_search = list_size.bit_width() + 1
+  to_locate = (lists.size + 1) * one_search
+  to_page = to_locate + 2 * one_search + lists.size + 100 * lists.size.bit_width()
+  for rank in sample_ranks(lists) {
+    var making = Counter {}
+    made = try unmerged.bookmark_at(lists, rank, (a, b) => making.less(a, b))
+    expect making.comparisons <= search_limit(lists, rank) + lists.size + one_search
+    value = unmerged.item_at(lists, rank, (a, b) => a < b) else Int.max_value()
+    bookmarks: List<Bookmark<Int>> = [made, :end, :before(value), :after(value)]
+    for bookmark in bookmarks {
+      var locating = Counter {}, next = Counter {}, previous = Counter {}
+      found = try unmerged.locate(lists, bookmark, (a, b) => locating.less(a, b))
+      _ = try unmerged.next_page(lists, bookmark, 100, (a, b) => next.less(a, b))
+      _ = try unmerged.previous_page(lists, bookmark, 100, (a, b) => previous.less(a, b))
+      expect locating.comparisons <= to_locate and next.comparisons <= to_page
+      expect previous.comparisons <= to_page + search_limit(lists, found.rank)
+    }
+  }
+}
+
+test "a bookmark among four million ties takes few comparisons" {
+  sevens = List.filled(1_000_000, 7)
+  lists = List.filled(4, sevens[..])
+  var making = Counter {}, locating = Counter {}, paging = Counter {}
+  bookmark = try unmerged.bookmark_at(lists, 2_500_000, (a, b) => making.less(a, b))
+  found = try unmerged.locate(lists, bookmark, (a, b) => locating.less(a, b))
+  page = try unmerged.previous_page(lists, bookmark, 2, (a, b) => paging.less(a, b))
+  expect bookmark == :among(7, 2, 500_000) and found.cuts == [1_000_000, 1_000_000, 500_000, 0]
+  expect page.positions
+    == [Position { list: 2, index: 499_998 }, Position { list: 2, index: 499_999 }]
+  expect page.start == 2_499_998
+  expect page.before_first == :among(7, 2, 499_998) and page.after_last == bookmark
+  for counter in [making, locating, paging] { expect counter.comparisons <= 5000 }
 }

@@ -1,6 +1,6 @@
 // No call scans a list, even without comparing its items, which a count of comparisons would miss.
 // This times each call on short lists, and on lists that are a thousand times as long.
-import unmerged { Position }
+import unmerged { Bookmark, Position }
 import extra/timing
 
 const list_count = 40
@@ -14,6 +14,8 @@ const most_slowdown = 10.0
 
 const calls: List<Text> = [
   "cuts_at", "position_at", "item_at", "page", "slice", "rank_of", "rank_of_value", "shares",
+  "bookmark_at", "locate", "next_page", "previous_page",
+  "tied bookmark_at", "tied locate", "tied next_page", "tied previous_page",
 ]
 
 fn ascending(a: Int, b: Int) -> Bool { a < b }
@@ -39,6 +41,22 @@ fn time_calls(edit bench: timing.Bench, length: Str, lists: [[Int]]) {
 
   bench.time("{length} rank_of_value", indexes, n => unmerged.rank_of_value(lists, n, ascending))
   bench.time("{length} shares", timing.inputs([3]), n => unmerged.shares(lists, n, ascending))
+  time_bookmarks(edit bench, length, lists)
+}
+
+fn time_bookmarks(edit bench: timing.Bench, kind: Str, lists: [[Int]]) {
+  rank = unmerged.total_size(lists) * 2 / 3
+  marks = timing.inputs([unmerged.bookmark_at(lists, rank, ascending) else panic("it's in range")])
+  bench.time(
+    "{kind} bookmark_at",
+    timing.inputs([rank]),
+    n => unmerged.bookmark_at(lists, n, ascending),
+  )
+  bench.time("{kind} locate", marks, mark => unmerged.locate(lists, mark, ascending))
+  bench.time("{kind} next_page", marks, mark => unmerged.next_page(lists, mark, 100, ascending))
+  bench.time("{kind} previous_page", marks, mark => {
+    unmerged.previous_page(lists, mark, 100, ascending)
+  })
 }
 
 fn best_time(report: timing.Report, name: Str) -> F64 {
@@ -47,9 +65,12 @@ fn best_time(report: timing.Report, name: Str) -> F64 {
 
 fn main() -> u8 {
   numbers = List.filled_by(long_size + list_count, i => i)
+  ties = List.filled(numbers.size, 7)
   report = timing.run(timing.Options { time_per_case: 30ms, rounds: 30 }, (edit bench) => {
     time_calls(edit bench, "short", windows(numbers, short_size))
     time_calls(edit bench, "long", windows(numbers, long_size))
+    time_bookmarks(edit bench, "short tied", windows(ties, short_size))
+    time_bookmarks(edit bench, "long tied", windows(ties, long_size))
   })
 
   var exit_code: u8 = 0

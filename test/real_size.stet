@@ -1,5 +1,5 @@
 // Runs the spec's own case: forty lists, and the page that starts at item nine million.
-import unmerged { Position }
+import unmerged { Bookmark, Page, Position }
 
 const list_count = 40
 const list_size = 500_000
@@ -23,6 +23,29 @@ data Mismatch { what: Text }
 
 fn check(holds: Bool, what: Str) {
   if not holds { fail Mismatch { what } }
+}
+
+fn check_page(page: Page<Item>, start: Int, size: Size) {
+  positions = List.filled_by(size, i => position_of(start + i))
+  check(page.start == start and page.positions == positions, "the positions from {start}")
+  check(page.items == positions.map(item_of), "the items from {start}")
+}
+
+// Pages through all of the items in both directions. The limit is odd, so it splits runs of ties.
+fn check_bookmarks(lists: [[Item]]) {
+  total = list_count * list_size
+  limit = 1_000_001
+  var forward: Bookmark<Item> = :start, backward: Bookmark<Item> = :end
+  for seen in 0..total by limit {
+    size = min(limit, total - seen)
+    next = unmerged.next_page(lists, forward, limit, by_key) else fail Mismatch { what: "no page" }
+    previous = unmerged.previous_page(lists, backward, limit, by_key)
+      else fail Mismatch { what: "no page" }
+    check_page(next, seen, size)
+    check_page(previous, total - seen - size, size)
+    check(unmerged.bookmark_at(lists, seen, by_key) == forward, "the bookmark at {seen}")
+    (forward, backward) = (next.after_last, previous.before_first)
+  }
 }
 
 fn main() {
@@ -54,4 +77,6 @@ fn main() {
     expected = List.filled_by(share.end - share.start, i => item_of(position_of(share.start + i)))
     check(items == expected, "the items of the share at {share.start}")
   }
+
+  check_bookmarks(lists)
 }
