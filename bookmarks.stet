@@ -1,6 +1,10 @@
 // Bookmarks, which name a gap in the combined order by a value and not by a rank.
 
-import ./counting { search_before, search_up_to }
+part proofs/bookmarks
+
+import ./counting { count_divides, search_before, search_up_to }
+import ./cuts { fits, has_item }
+import ./model { are_sorted, is_split, order_is_valid, precedes }
 import ./position { Position }
 
 // A gap in the combined order. It has its own copy of the value, which needn't be in any list, so
@@ -21,15 +25,35 @@ pub type Bookmark<T> =
 // Returns how many items of each list are behind the bookmark, or none if it has a negative count
 // or names a list that doesn't exist.
 internal fn Bookmark.cuts_in(self, lists: [[T]], before: fn(T, T) -> Bool) -> List<Size>? {
+  claim (result is not none) == @is_valid_for(lists)
+  claim if result is some(cuts) { fits(lists, cuts) }
+  claim if result is some(cuts) and @is_ordered_with(lists, before) { @is_at(lists, cuts, before) }
+
   if self is :among(_, list, count) and (list < 0 or list >= lists.size or count < 0) {
     return none
   }
 
-  List.filled_by(lists.size, list => @cut_in(lists[list], list, before))
+  var cuts = List<Size>.filled(lists.size, 0)
+  for list, items in lists {
+    invariant fits(lists, cuts)
+    invariant if @is_ordered_with(lists, before) {
+      every i in 0..list { @is_at_cut(lists[i], i, cuts[i], before) }
+    }
+
+    proof if @is_ordered_with(lists, before) { value_divides_list(lists, self, list, before) }
+    cuts[list] = @cut_in(items, list, before)
+  }
+
+  cuts
 }
 
 // The same for one list, which has this number.
 fn Bookmark.cut_in(self, items: [T], list: Int, before: fn(T, T) -> Bool) -> Size {
+  proved require if self is :among(_, _, count) { count >= 0 }
+  claim result <= items.size
+  claim if @divides(items, before) { @is_at_cut(items, list, result, before) }
+
+  proof if @divides(items, before) { counts_give_cut(items, self, list, before) }
   match self {
     :start => 0
     :end => items.size
@@ -38,6 +62,7 @@ fn Bookmark.cut_in(self, items: [T], list: Int, before: fn(T, T) -> Bool) -> Siz
     :among(value, own, _) if list < own => search_up_to(items, value, before)
     :among(value, own, _) if list > own => search_before(items, value, before)
     :among(value, _, count) => {
+      proof if @divides(items, before) { counted_ties_end(items, value, count, before) }
       first_tie = search_before(items, value, before)
       first_tie + search_up_to(items[first_tie..].first_items(count), value, before)
     }
@@ -66,4 +91,73 @@ internal fn just_after<T: Copy>(
 
 fn earlier_ties<T>(items: [T], index: Size, before: fn(T, T) -> Bool) -> Int {
   index - search_before(items[..index], items[index], before)
+}
+
+// The claims use these definitions, which are never compiled.
+
+pub spec fn Bookmark.is_valid_for(self, lists: [[T]]) -> Bool {
+  :among(_, list, count) = self else return true
+  0 <= list < lists.size and count >= 0
+}
+
+// The lists are sorted, and the order is valid for the bookmark's value too.
+pub spec fn Bookmark.is_ordered_with(self, lists: [[T]], before: fn(T, T) -> Bool) -> Bool {
+  are_sorted(lists, before) and if @value() is some(value) { are_sorted(lists + [[value]], before) }
+}
+
+pub spec fn Bookmark.value(self) -> T? {
+  match self {
+    :start | :end => none
+    :before(value) | :after(value) | :among(value, _, _) => value
+  }
+}
+
+// `items[index]` is behind the bookmark, where `list` is that list's number.
+pub spec fn Bookmark.is_past(
+  self,
+  items: [T],
+  list: Int,
+  index: Int,
+  before: fn(T, T) -> Bool,
+) -> Bool {
+  item = items.get(index) else return false
+  match self {
+    :start => false
+    :end => true
+    :before(value) => before(item, value)
+    :after(value) => before(item, value) or are_tied(item, value, before)
+    :among(value, own, count) => {
+      is_counted = list < own or (list == own and tie_count(items[..index], value, before) < count)
+      before(item, value) or (are_tied(item, value, before) and is_counted)
+    }
+  }
+}
+
+pub spec fn are_tied<T>(a: T, b: T, before: fn(T, T) -> Bool) -> Bool {
+  not before(a, b) and not before(b, a)
+}
+
+pub spec fn tie_count<T>(items: [T], value: T, before: fn(T, T) -> Bool) -> Int {
+  opaque
+
+  claim 0 <= result <= items.size
+
+  items.count(item => are_tied(item, value, before))
+}
+
+// The items that are behind the bookmark are exactly those before the cuts.
+pub spec fn Bookmark.is_at(self, lists: [[T]], cuts: [Int], before: fn(T, T) -> Bool) -> Bool {
+  cuts.size == lists.size and every i in 0..lists.size { @is_at_cut(lists[i], i, cuts[i], before) }
+}
+
+pub spec fn Bookmark.is_at_cut(
+  self,
+  items: [T],
+  list: Int,
+  cut: Int,
+  before: fn(T, T) -> Bool,
+) -> Bool {
+  opaque
+
+  every index in 0..items.size { @is_past(items, list, index, before) == (index < cut) }
 }

@@ -4,7 +4,7 @@
 
 import ./cuts { is_no_further, item_count }
 import ./model { are_sorted, merge_moves_forward }
-import ./unmerged { Position, Share }
+import ./unmerged { Bookmark, Location, Position, Share }
 
 pub type Pairs = Set<(Int, Int)>
 
@@ -79,6 +79,14 @@ pub fn rank_of_value(lists: [[Int]], value: Int, pairs: Pairs) -> Int {
   claim terminates
 
   unmerged.rank_of_value(lists, value, (x, y) => pairs.has((x, y)))
+}
+
+pub fn locate(lists: [[Int]], bookmark: Bookmark<Int>, pairs: Pairs) -> Location? {
+  proved require fit_in_memory(lists)
+  claim never panics
+  claim terminates
+
+  unmerged.locate(lists, bookmark, (x, y) => pairs.has((x, y)))
 }
 
 // Every claim about order only applies if `are_sorted` is true, so a slip that made it too strict

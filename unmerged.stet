@@ -12,7 +12,7 @@ pub module
 
 part proofs/unmerged
 
-import ./bookmarks { just_after, just_before }
+import ./bookmarks { bookmark_splits, just_after, just_before }
 import ./counting { are_divided, count_ahead, count_before, count_divides, count_up_to }
 import ./cuts { ends, fits, has_item, is_no_further, item_count, same_sum_same_cuts }
 import ./limits {
@@ -260,7 +260,25 @@ pub data Location { cuts: List<Size>, rank: Int }
 // Returns where the bookmark is in these lists, or none if it has a negative count or names a list
 // that doesn't exist.
 pub fn locate<T>(lists: [[T]], bookmark: Bookmark<T>, before: fn(T, T) -> Bool) -> Location? {
+  claim (result is not none) == bookmark.is_valid_for(lists)
+  claim if result is some(found) {
+    fits(lists, found.cuts)
+      and found.cuts.sum() == found.rank
+      and 0 <= found.rank <= item_count(lists)
+  }
+
+  claim if result is some(found) and bookmark.is_ordered_with(lists, before) {
+    bookmark.is_at(lists, found.cuts, before)
+      and found.cuts == merged_cuts(lists, found.rank, before)
+  }
+
   cuts = try bookmark.cuts_in(lists, before)
+  proof same_sum_same_cuts(cuts, ends(lists))
+  proof if bookmark.is_ordered_with(lists, before) {
+    bookmark_splits(lists, bookmark, cuts, before)
+    split_is_merged(lists, cuts, before)
+  }
+
   Location { rank: cuts.sum(), cuts }
 }
 

@@ -1,0 +1,156 @@
+// Why the items behind a bookmark are the first ones of the combined order.
+
+part of bookmarks
+
+// The items that come before the value are first, and its ties are next.
+spec fn is_divided_by<T>(items: [T], value: T, before: fn(T, T) -> Bool) -> Bool {
+  items.is_partitioned(item => before(item, value))
+    and items.is_partitioned(item => not before(value, item))
+    and every item in items { not (before(item, value) and before(value, item)) }
+}
+
+spec fn Bookmark.divides(self, items: [T], before: fn(T, T) -> Bool) -> Bool {
+  if @value() is some(value) { is_divided_by(items, value, before) }
+}
+
+proof fn value_divides_list<T>(
+  lists: [[T]],
+  bookmark: Bookmark<T>,
+  list: Int,
+  before: fn(T, T) -> Bool,
+) {
+  require bookmark.is_ordered_with(lists, before), 0 <= list < lists.size
+  claim bookmark.divides(lists[list], before)
+
+  if bookmark.value() is some(value) {
+    any_item_divides_list(lists + [[value]], lists.size, 0, list, before)
+  }
+}
+
+proof fn any_item_divides_list<T>(
+  lists: [[T]],
+  own: Int,
+  index: Int,
+  list: Int,
+  before: fn(T, T) -> Bool,
+) {
+  require are_sorted(lists, before), has_item(lists, own, index), 0 <= list < lists.size
+  claim is_divided_by(lists[list], lists[own][index], before)
+}
+
+// The value's ties lie between the answers of the two searches.
+proof fn ties_are_together<T>(items: [T], value: T, index: Int, before: fn(T, T) -> Bool) {
+  first = items.count(item => before(item, value))
+  end = items.count(item => not before(value, item))
+
+  require is_divided_by(items, value, before), 0 <= index <= items.size
+
+  claim tie_count(items[..index], value, before) == max(min(index, end) - first, 0)
+
+  count_divides(items, item => before(item, value))
+  count_divides(items, item => not before(value, item))
+  if index > 0 { ties_are_together(items, value, index - 1, before) }
+}
+
+// What `cut_in` returns, if its searches are exact.
+spec fn Bookmark.counted_cut(self, items: [T], list: Int, before: fn(T, T) -> Bool) -> Int {
+  value = @value() else return if self is :end { items.size } else { 0 }
+  first = items.count(item => before(item, value))
+  end = items.count(item => not before(value, item))
+  :among(_, own, count) = self else return if self is :after(_) { end } else { first }
+  if list < own { end } else if list > own { first } else { min(first + max(count, 0), end) }
+}
+
+proof fn counts_give_cut<T>(
+  items: [T],
+  bookmark: Bookmark<T>,
+  list: Int,
+  before: fn(T, T) -> Bool,
+) {
+  cut = bookmark.counted_cut(items, list, before)
+
+  require bookmark.divides(items, before)
+
+  claim bookmark.is_at_cut(items, list, cut, before)
+
+  unfold bookmark.is_at_cut(items, list, cut, before)
+  value = bookmark.value() else return
+  count_divides(items, item => before(item, value))
+  count_divides(items, item => not before(value, item))
+  prove every index in 0..items.size {
+    bookmark.is_past(items, list, index, before) == (index < cut)
+  } by {
+    ties_are_together(items, value, index, before)
+  }
+}
+
+// A search of just the first `count` items from the first tie stops at the last of them.
+proof fn counted_ties_end<T>(items: [T], value: T, count: Int, before: fn(T, T) -> Bool) {
+  first = items.count(item => before(item, value))
+  end = items.count(item => not before(value, item))
+
+  require is_divided_by(items, value, before), count >= 0
+
+  counted = items[first..][..min(count, items.size - first)]
+  claim counted.is_partitioned(item => not before(value, item))
+  claim first + counted.count(item => not before(value, item)) == min(first + count, end)
+
+  count_divides(items, item => before(item, value))
+  count_divides(items, item => not before(value, item))
+  count_divides(counted, item => not before(value, item))
+  found = counted.count(item => not before(value, item))
+  prove first <= end
+  prove found == 0 or not before(value, counted[found - 1])
+  prove found == counted.size or before(value, counted[found])
+}
+
+// The bookmark's value lies between the two items.
+proof fn behind_precedes<T>(
+  lists: [[T]],
+  bookmark: Bookmark<T>,
+  i: Int,
+  p: Int,
+  j: Int,
+  q: Int,
+  before: fn(T, T) -> Bool,
+) {
+  require bookmark.is_ordered_with(lists, before),
+    has_item(lists, i, p),
+    has_item(lists, j, q),
+    i != j
+  require bookmark.is_past(lists[i], i, p, before), not bookmark.is_past(lists[j], j, q, before)
+  claim precedes(lists, i, p, j, q, before)
+
+  value = bookmark.value() else return
+  all = lists + [[value]]
+  own = lists.size
+  order_is_valid(all, j, q, own, 0, i, p, before)
+  order_is_valid(all, i, p, j, q, own, 0, before)
+  order_is_valid(all, own, 0, i, p, j, q, before)
+}
+
+pub proof fn bookmark_splits<T>(
+  lists: [[T]],
+  bookmark: Bookmark<T>,
+  cuts: [Int],
+  before: fn(T, T) -> Bool,
+) {
+  require bookmark.is_ordered_with(lists, before),
+    fits(lists, cuts),
+    bookmark.is_at(lists, cuts, before)
+  claim is_split(lists, cuts, before)
+
+  prove every i in 0..lists.size {
+    every j in 0..lists.size {
+      cuts[i] == 0
+        or cuts[j] == lists[j].size
+        or precedes(lists, i, cuts[i] - 1, j, cuts[j], before)
+    }
+  } by {
+    if i != j and cuts[i] > 0 and cuts[j] < lists[j].size {
+      unfold bookmark.is_at_cut(lists[i], i, cuts[i], before)
+      unfold bookmark.is_at_cut(lists[j], j, cuts[j], before)
+      behind_precedes(lists, bookmark, i, cuts[i] - 1, j, cuts[j], before)
+    }
+  }
+}
