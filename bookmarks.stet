@@ -4,7 +4,10 @@ part proofs/bookmarks
 
 import ./counting { count_divides, search_before, search_up_to }
 import ./cuts { fits, has_item }
-import ./model { are_sorted, is_split, order_is_valid, precedes }
+import ./model {
+  are_sorted, has_rank, is_split, merge_splits, merged_cuts, order_is_valid, precedes,
+  split_orders_all,
+}
 import ./position { Position }
 
 // A gap in the combined order. It has its own copy of the value, which needn't be in any list, so
@@ -75,6 +78,11 @@ internal fn just_before<T: Copy>(
   at: Position,
   before: fn(T, T) -> Bool,
 ) -> Bookmark<T> {
+  proved require has_item(lists, at.list, at.index)
+  claim result.is_valid_for(lists)
+  claim if are_sorted(lists, before) { result.is_beside(lists, at, 0, before) }
+
+  proof if are_sorted(lists, before) { search_counts_ties(lists, at, before) }
   items = lists[at.list]
   :among(items[at.index], at.list, earlier_ties(items, at.index, before))
 }
@@ -85,6 +93,11 @@ internal fn just_after<T: Copy>(
   at: Position,
   before: fn(T, T) -> Bool,
 ) -> Bookmark<T> {
+  proved require has_item(lists, at.list, at.index)
+  claim result.is_valid_for(lists)
+  claim if are_sorted(lists, before) { result.is_beside(lists, at, 1, before) }
+
+  proof if are_sorted(lists, before) { search_counts_ties(lists, at, before) }
   items = lists[at.list]
   :among(items[at.index], at.list, earlier_ties(items, at.index, before) + 1)
 }
@@ -160,4 +173,24 @@ pub spec fn Bookmark.is_at_cut(
   opaque
 
   every index in 0..items.size { @is_past(items, list, index, before) == (index < cut) }
+}
+
+// The items that are behind the bookmark are exactly the first `rank` that the merge takes.
+pub spec fn Bookmark.is_at_rank(self, lists: [[T]], rank: Int, before: fn(T, T) -> Bool) -> Bool {
+  @is_at(lists, merged_cuts(lists, rank, before), before)
+}
+
+// It has this item's value and list, and counts `extra` more than the ties that are earlier there.
+pub spec fn Bookmark.is_beside(
+  self,
+  lists: [[T]],
+  at: Position,
+  extra: Int,
+  before: fn(T, T) -> Bool,
+) -> Bool {
+  :among(value, list, count) = self else return false
+  list == at.list
+    and has_item(lists, list, at.index)
+    and identical(value, lists[list][at.index])
+    and count == tie_count(lists[list][..at.index], value, before) + extra
 }

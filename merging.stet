@@ -73,16 +73,39 @@ internal fn next_positions<T>(
   count: Size,
   before: fn(T, T) -> Bool,
 ) -> List<Position> {
+  spec start = (old cuts).sum()
+  proved require fits(lists, cuts) and count >= 1 and start + count <= item_count(lists)
+  claim never panics
+  claim terminates
+  claim result.size == count and every at in result { has_item(lists, at.list, at.index) }
+  spec is_on_track = are_sorted(lists, before) and old cuts == merged_cuts(lists, start, before)
+  claim if is_on_track {
+    every i, at in result { has_rank(lists, at.list, at.index, start + i, before) }
+  }
+
   var positions = List<Position>(), tournament = tournament_at(lists, cuts)
   positions.reserve_exact(count)
   var winner = tournament.play(lists.size, before) else panic("there is an item")
   loop {
+    invariant positions.size < count and fits(lists, cuts) and cuts.sum() == start + positions.size
+    invariant every at in positions { has_item(lists, at.list, at.index) }
+    invariant tournament.is_won_by(winner) and tournament.is_seated_at(lists, cuts)
+    invariant tournament.is_fair(before) and tournament.is_first(winner, before)
+    invariant if is_on_track {
+      cuts == merged_cuts(lists, start + positions.size, before)
+        and every i, at in positions { has_rank(lists, at.list, at.index, start + i, before) }
+    }
+
+    decreases count - positions.size
+
+    proof if is_on_track { winner_is_next(tournament, winner, lists, cuts, before) }
     list = winner.seat
     items = lists[list]
     positions.push(Position { list, index: cuts[list] })
     if positions.size == count { return positions }
     cuts[list] += 1
     items.prefetch(cuts[list] + 3)
+    proof some_item_is_left(lists, cuts)
     winner = if cuts[list] < items.size {
       tournament.replace(list, items[cuts[list]], before)
     } else {

@@ -4,7 +4,7 @@
 
 import ./cuts { is_no_further, item_count }
 import ./model { are_sorted, merge_moves_forward }
-import ./unmerged { Bookmark, Location, Position, Share }
+import ./unmerged { Bookmark, Location, Page, Position, Share }
 
 pub type Pairs = Set<(Int, Int)>
 
@@ -87,6 +87,35 @@ pub fn locate(lists: [[Int]], bookmark: Bookmark<Int>, pairs: Pairs) -> Location
   claim terminates
 
   unmerged.locate(lists, bookmark, (x, y) => pairs.has((x, y)))
+}
+
+pub fn bookmark_at(lists: [[Int]], rank: Int, pairs: Pairs) -> Bookmark<Int>? {
+  proved require fit_in_memory(lists)
+  claim never panics
+  claim terminates
+
+  unmerged.bookmark_at(lists, rank, (x, y) => pairs.has((x, y)))
+}
+
+pub fn next_page(lists: [[Int]], bookmark: Bookmark<Int>, limit: Int, pairs: Pairs) -> Page<Int>? {
+  proved require fit_in_memory(lists)
+  claim never panics
+  claim terminates
+
+  unmerged.next_page(lists, bookmark, limit, (x, y) => pairs.has((x, y)))
+}
+
+pub fn previous_page(
+  lists: [[Int]],
+  bookmark: Bookmark<Int>,
+  limit: Int,
+  pairs: Pairs,
+) -> Page<Int>? {
+  proved require fit_in_memory(lists)
+  claim never panics
+  claim terminates
+
+  unmerged.previous_page(lists, bookmark, limit, (x, y) => pairs.has((x, y)))
 }
 
 // Every claim about order only applies if `are_sorted` is true, so a slip that made it too strict

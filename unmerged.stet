@@ -12,9 +12,9 @@ pub module
 
 part proofs/unmerged
 
-import ./bookmarks { bookmark_splits, just_after, just_before }
+import ./bookmarks { beside_is_at_rank, bookmark_splits, just_after, just_before }
 import ./counting { are_divided, count_ahead, count_before, count_divides, count_up_to }
-import ./cuts { ends, fits, has_item, is_no_further, item_count, same_sum_same_cuts }
+import ./cuts { ends, fits, has_item, is_no_further, item_count, item_of, same_sum_same_cuts }
 import ./limits {
   compare, earlier_rank_has_lower_limit, fewer_lists_have_lower_limit, rank_limit, search_limit,
 }
@@ -285,9 +285,30 @@ pub fn locate<T>(lists: [[T]], bookmark: Bookmark<T>, before: fn(T, T) -> Bool) 
 // Returns a bookmark that has `rank` items behind it: the start for 0, and otherwise the one just
 // after the last of them. Returns none unless `0 <= rank <= total_size(lists)`.
 pub fn bookmark_at<T: Copy>(lists: [[T]], rank: Int, before: fn(T, T) -> Bool) -> Bookmark<T>? {
+  claim (result is not none) == (0 <= rank <= item_count(lists))
+  claim if result is some(found) {
+    found.is_valid_for(lists) and (found is :start) == (rank == 0)
+  }
+
+  claim if result is some(found) and are_sorted(lists, before) {
+    found.is_at_rank(lists, rank, before)
+  }
+
+  claim if result is some(found) and are_sorted(lists, before) and rank > 0 {
+    any at: Position {
+      has_rank(lists, at.list, at.index, rank - 1, before) and found.is_beside(lists, at, 1, before)
+    }
+  }
+
   if rank < 0 { return none }
   if rank == 0 { return :start }
-  just_after(lists, try position_at(lists, rank - 1, before), before)
+  last = try position_at(lists, rank - 1, before)
+  bookmark = just_after(lists, last, before)
+  proof if are_sorted(lists, before) {
+    beside_is_at_rank(lists, bookmark, last, rank - 1, 1, before)
+  }
+
+  bookmark
 }
 
 // Consecutive items of the combined order, and where each is. The first has the rank `start`. To go
@@ -309,6 +330,18 @@ pub fn next_page<T: Copy>(
   limit: Int,
   before: fn(T, T) -> Bool,
 ) -> Page<T>? {
+  claim (result is not none) == (limit >= 0 and bookmark.is_valid_for(lists))
+  claim if result is some(found) { found.is_part_of(lists) and found.items.size <= limit }
+  claim if result is some(found) and found.items.is_empty() {
+    identical(found.before_first, bookmark) and identical(found.after_last, bookmark)
+  }
+
+  claim if result is some(found) and bookmark.is_ordered_with(lists, before) {
+    found.is_as_merged(lists, before)
+      and bookmark.is_at_rank(lists, found.start, before)
+      and found.items.size == min(limit, item_count(lists) - found.start)
+  }
+
   if limit < 0 { return none }
   Location { cuts, rank } = try locate(lists, bookmark, before)
   size = min(limit, total_size(lists) - rank)
@@ -324,6 +357,18 @@ pub fn previous_page<T: Copy>(
   limit: Int,
   before: fn(T, T) -> Bool,
 ) -> Page<T>? {
+  claim (result is not none) == (limit >= 0 and bookmark.is_valid_for(lists))
+  claim if result is some(found) { found.is_part_of(lists) and found.items.size <= limit }
+  claim if result is some(found) and found.items.is_empty() {
+    identical(found.before_first, bookmark) and identical(found.after_last, bookmark)
+  }
+
+  claim if result is some(found) and bookmark.is_ordered_with(lists, before) {
+    found.is_as_merged(lists, before)
+      and bookmark.is_at_rank(lists, found.start + found.items.size, before)
+      and (found.items.size == limit or found.start == 0)
+  }
+
   if limit < 0 { return none }
   rank = (try locate(lists, bookmark, before)).rank
   size = min(limit, rank)
@@ -342,15 +387,23 @@ fn page_after<T: Copy>(
   size: Size,
   before: fn(T, T) -> Bool,
 ) -> Page<T> {
+  proved require fits(lists, cuts) and size >= 1 and cuts.sum() + size <= item_count(lists)
+  claim result.is_part_of(lists) and result.start == (old cuts).sum() and result.items.size == size
+  spec is_on_track =
+    are_sorted(lists, before) and old cuts == merged_cuts(lists, (old cuts).sum(), before)
+  claim if is_on_track { result.is_as_merged(lists, before) }
+
   start = cuts.sum()
   positions = next_positions(lists, cuts, size, before)
-  Page {
-    items: positions.map(at => lists[at.list][at.index]),
-    before_first: just_before(lists, positions[0], before),
-    after_last: just_after(lists, positions[size - 1], before),
-    positions,
-    start,
+  items: List<T> = positions.map(at => lists[at.list][at.index])
+  before_first = just_before(lists, positions[0], before)
+  after_last = just_after(lists, positions[size - 1], before)
+  proof if is_on_track {
+    beside_is_at_rank(lists, before_first, positions[0], start, 0, before)
+    beside_is_at_rank(lists, after_last, positions[size - 1], start + size - 1, 1, before)
   }
+
+  Page { items, positions, start, before_first, after_last }
 }
 
 // The claims above use these definitions, which are never compiled.
@@ -388,4 +441,27 @@ spec fn share_size(total: Int, count: Int, number: Int) -> Int {
   require count >= 1
 
   if number < total % count { total / count + 1 } else { total / count }
+}
+
+// Each item is the one at its position, and both bookmarks can be used with these lists.
+pub spec fn Page.is_part_of(self, lists: [[T]]) -> Bool {
+  0 <= @start <= item_count(lists) - @items.size
+    and @before_first.is_valid_for(lists)
+    and @after_last.is_valid_for(lists)
+    and @positions.size == @items.size
+    and every i, at in @positions {
+      identical(some(@items[i]), item_of(lists, at.list, at.index))
+    }
+}
+
+// The items and positions are the merge's from `start` on, and the bookmarks are at their two ends.
+pub spec fn Page.is_as_merged(self, lists: [[T]], before: fn(T, T) -> Bool) -> Bool {
+  are_merged_from(lists, @start, @items, before)
+    and (every i, at in @positions { has_rank(lists, at.list, at.index, @start + i, before) })
+    and @before_first.is_at_rank(lists, @start, before)
+    and @after_last.is_at_rank(lists, @start + @items.size, before)
+    and if @positions.size > 0 {
+      @before_first.is_beside(lists, @positions[0], 0, before)
+        and @after_last.is_beside(lists, @positions[@positions.size - 1], 1, before)
+    }
 }

@@ -154,3 +154,78 @@ pub proof fn bookmark_splits<T>(
     }
   }
 }
+
+proof fn search_counts_ties<T>(lists: [[T]], at: Position, before: fn(T, T) -> Bool) {
+  require are_sorted(lists, before), has_item(lists, at.list, at.index)
+
+  items = lists[at.list]
+  earlier = items[..at.index]
+  value = items[at.index]
+  claim earlier.is_partitioned(item => before(item, value))
+  claim tie_count(earlier, value, before) == at.index - earlier.count(item => before(item, value))
+
+  any_item_divides_list(lists, at.list, at.index, at.list, before)
+  prove not before(value, value)
+  prove every item in earlier { not before(value, item) }
+  unfold tie_count(earlier, value, before)
+}
+
+// In the item's own list, the count puts the bookmark right beside it.
+proof fn count_finds_item<T>(
+  lists: [[T]],
+  bookmark: Bookmark<T>,
+  at: Position,
+  extra: Int,
+  before: fn(T, T) -> Bool,
+) {
+  require are_sorted(lists, before), bookmark.is_beside(lists, at, extra, before), 0 <= extra <= 1
+  claim bookmark.is_at_cut(lists[at.list], at.list, at.index + extra, before)
+
+  items = lists[at.list]
+  value = items[at.index]
+  any_item_divides_list(lists, at.list, at.index, at.list, before)
+  prove not before(value, value)
+  count_divides(items, item => before(item, value))
+  count_divides(items, item => not before(value, item))
+  ties_are_together(items, value, at.index, before)
+  counts_give_cut(items, bookmark, at.list, before)
+}
+
+// The bookmark just before an item is at that item's rank, and the one just after it is at the
+// next.
+pub proof fn beside_is_at_rank<T>(
+  lists: [[T]],
+  bookmark: Bookmark<T>,
+  at: Position,
+  rank: Int,
+  extra: Int,
+  before: fn(T, T) -> Bool,
+) {
+  require are_sorted(lists, before), bookmark.is_beside(lists, at, extra, before), 0 <= extra <= 1
+  require has_rank(lists, at.list, at.index, rank, before)
+  claim bookmark.is_at_rank(lists, rank + extra, before)
+
+  earlier = merged_cuts(lists, rank, before)
+  later = merged_cuts(lists, rank + 1, before)
+  prove later == earlier.with_item_at(at.list, at.index + 1)
+  merge_splits(lists, rank, before)
+  merge_splits(lists, rank + 1, before)
+  count_finds_item(lists, bookmark, at, extra, before)
+  prove every j in 0..lists.size {
+    j == at.list or bookmark.is_at_cut(lists[j], j, earlier[j], before)
+  } by {
+    if j != at.list {
+      unfold bookmark.is_at_cut(lists[j], j, earlier[j], before)
+      prove every q in 0..lists[j].size {
+        bookmark.is_past(lists[j], j, q, before) == (q < earlier[j])
+      } by {
+        order_is_valid(lists, j, q, at.list, at.index, j, q, before)
+        if q < earlier[j] {
+          split_orders_all(lists, earlier, j, q, at.list, at.index, before)
+        } else {
+          split_orders_all(lists, later, at.list, at.index, j, q, before)
+        }
+      }
+    }
+  }
+}
