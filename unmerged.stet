@@ -456,6 +456,8 @@ pub spec fn Page.is_part_of(self, lists: [[T]]) -> Bool {
 
 // The items and positions are the merge's from `start` on, and the bookmarks are at their two ends.
 pub spec fn Page.is_as_merged(self, lists: [[T]], before: fn(T, T) -> Bool) -> Bool {
+  opaque
+
   are_merged_from(lists, @start, @items, before)
     and (every i, at in @positions { has_rank(lists, at.list, at.index, @start + i, before) })
     and @before_first.is_at_rank(lists, @start, before)
