@@ -34,6 +34,13 @@ pub proof fn powers_of_two_are_apart(smaller: Int, larger: Int) {
   if smaller > 1 { powers_of_two_are_apart(smaller / 2, larger / 2) }
 }
 
+pub proof fn fewer_bits_below_power_of_two(n: Int, power: Int) {
+  require is_power_of_two(power), n < power
+  claim bits(n) <= bits(power / 2)
+
+  if power > 1 { fewer_bits_below_power_of_two(n / 2, power / 2) }
+}
+
 pub proof fn top_bit_is_over_half(n: Size, top: Int) {
   require top == (1 << n.bit_width()) >> 1
   claim if n == 0 { top == 0 } else { is_power_of_two(top) and n < 2 * top }

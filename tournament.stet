@@ -2,7 +2,10 @@
 
 part proofs/tournament
 
-import ./bits { bits, fewer_bits, is_power_of_two, powers_of_two_are_apart, shift_is_power_of_two }
+import ./bits {
+  bits, fewer_bits, fewer_bits_below_power_of_two, is_power_of_two, powers_of_two_are_apart,
+  shift_is_power_of_two,
+}
 import ./cuts { fits, has_item, item_of }
 import ./limits { compare }
 import ./model { are_sorted, least_is_next, next_list, precedes }
@@ -53,24 +56,27 @@ internal inline fn Tournament.vacate(edit self, seat: Size) {
 internal inline fn Tournament.play(edit self, seats: Size, before: fn(T, T) -> Bool) -> Entry<T>? {
   proved require @is_sound() and seats == @seats
   claim never panics
-  claim if succeeds { compare.calls.size <= 2 * seats }
+  claim if succeeds { compare.calls.size < seats }
   claim @is_reseated(old self, vacant) and @is_played()
   claim if result is some(winner) { @holds(winner.seat, winner.item) } else { @is_empty() }
   claim @is_fair(before) and if result is some(winner) { @is_first(winner, before) }
 
   spec width = @width()
   var first = @nodes.size >> 2, matches = (seats + 1) >> 1
+  spec var players = seats  // How many of the nodes below this row are in use.
   while first > 0 {
-    invariant compare.calls.size + 2 * first <= width
+    invariant players >= 1 and matches == (players + 1) / 2
+    invariant compare.calls.size + players <= seats
     invariant @is_sound() and @has_seats_of(old self, 0)
     invariant first == 0
       or (is_power_of_two(first) and 0 <= matches <= first and 2 * first <= width)
     invariant are_decided(@nodes, max(2 * first, 1), 0)
     invariant are_fair(@nodes, max(2 * first, 1), 0, before)
     invariant first == 0 or every n in first + matches..2 * first { first_seat(width, n) >= seats }
+    invariant first == 0 or players % 2 == 0 or first_seat(width, 2 * first + players) >= seats
 
     for node in first..first + matches {
-      invariant compare.calls.size + 2 * first <= width + node - first
+      invariant compare.calls.size + players <= seats + min(node - first, players / 2)
       invariant @is_sound() and @has_seats_of(old self, 0)
       invariant are_decided(@nodes, 2 * first, 0)
         and every n in first..node { is_decided(@nodes, n) }
@@ -100,6 +106,7 @@ internal inline fn Tournament.play(edit self, seats: Size, before: fn(T, T) -> B
 
     prove every n in first + matches..2 * first { is_fair_match(@nodes, n, before) }
 
+    spec players = matches
     first >>= 1
     matches = (matches + 1) >> 1
   }
@@ -118,7 +125,7 @@ internal inline fn Tournament.replace(
 ) -> Entry<T> {
   proved require @is_sound() and @is_played() and 0 <= seat < @seats
   claim never panics
-  claim if succeeds { compare.calls.size <= bits(@seats) + 1 }
+  claim if succeeds { compare.calls.size <= bits(@seats - 1) }
   claim @is_reseated(old self, seat) and @holds(seat, item) and @is_played()
   claim @holds(result.seat, result.item)
   claim if (old self).is_fair(before) { @is_fair(before) and @is_first(result, before) }
@@ -131,7 +138,10 @@ internal inline fn Tournament.replace(
 internal inline fn Tournament.retire(edit self, seat: Int, before: fn(T, T) -> Bool) -> Entry<T>? {
   proved require @is_sound() and @is_played() and 0 <= seat < @seats
   claim never panics
-  claim if succeeds { compare.calls.size <= bits(@seats) + 1 }
+  claim if succeeds {
+    compare.calls.size <= if result is none { 0 } else { bits(@seats) - 1 }
+  }
+
   claim @is_reseated(old self, seat) and @seated(seat) is none and @is_played()
   claim if result is some(winner) { @holds(winner.seat, winner.item) } else { @is_empty() }
   claim if (old self).is_fair(before) {
@@ -175,6 +185,7 @@ inline fn Tournament.climb(
   proved require @is_sound() and @may_hold(start, entry)
   claim never panics
   claim if succeeds { compare.calls.size <= bits(start) - 1 }
+  claim if succeeds and @seats == 1 { compare.calls.size == 0 }
   claim @is_sound() and @has_seats_of(old self, start) and @is_played()
   claim if start >= @width() { identical(@nodes[start], entry) }
   claim @holds(result.seat, result.item)
@@ -184,6 +195,7 @@ inline fn Tournament.climb(
   var node = start, item: read T = entry.item, seat = entry.seat
   while node > 1 {
     invariant compare.calls.size + bits(node) <= bits(start)
+    invariant @seats > 1 or compare.calls.size == 0
     invariant @may_hold(node, Entry { item, seat })
     invariant if was_fair { @may_fairly_hold(node, Entry { item, seat }, before) }
     invariant node == start or node < @width()
@@ -239,9 +251,10 @@ pub spec fn Tournament.holds(self, seat: Int, item: T) -> Bool {
 
 // The tree has the right shape, and no entry has strayed from above its own seat.
 pub spec fn Tournament.is_sound(self) -> Bool {
-  @nodes.size == 2 * @width()
+  @seats >= 1
+    and @nodes.size == 2 * @width()
     and is_power_of_two(@width())
-    and max(@seats, 2) <= @width() <= 2 * @seats
+    and max(@seats, 2) <= @width() <= 2 * max(@seats - 1, 1)
     and every node in 1..@nodes.size { is_under(@nodes[node].seat, node, @width(), @seats) }
 }
 

@@ -305,6 +305,7 @@ proof fn rivals_are_in_order<T>(tournament: Tournament<T>, node: Size) {
 
   claim is_under(nodes[2 * parent].seat, parent, tournament.width(), tournament.seats)
   claim is_under(nodes[2 * parent + 1].seat, parent, tournament.width(), tournament.seats)
+  claim nodes[2 * parent + 1].seat == vacant or nodes[2 * parent].seat < nodes[2 * parent + 1].seat
 
   sides_are_in_order(
     nodes[2 * parent].seat,
@@ -358,7 +359,11 @@ proof fn depth_is_logarithmic<T>(tournament: Tournament<T>, seat: Int) {
   require tournament.is_sound(), 0 <= seat < tournament.seats
 
   node = tournament.width() + seat
-  claim bits(node) <= bits(tournament.seats) + 2
+  claim bits(node) <= bits(tournament.seats) + 1
+  claim tournament.seats == 1 or bits(node) <= bits(tournament.seats - 1) + 1
 
-  fewer_bits(node / 2 / 2, tournament.seats)
+  // More than half of the seats are in use.
+  fewer_bits_below_power_of_two(node / 2, tournament.width())
+  fewer_bits(tournament.width() / 2, max(tournament.seats - 1, 1))
+  fewer_bits(tournament.width() / 2, tournament.seats)
 }
