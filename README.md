@@ -82,15 +82,27 @@ Whether or not they're sorted:
 - For up to 2^40 lists, 2^48 items and 2^48 shares, each call that takes a comparison ends without a
   panic, unless memory runs out, or `slice` or `page` runs out of stack.
 - Those two recurse at most 248 calls deep, however many lists and items there are.
-- With k lists of any length, `cuts_at` makes at most (bits(rank) + 3) × (6k + 9) × (bits(k) + 2)
-  comparisons, where bits(n) is the number of n's binary digits. `position_at` and `item_at` make at
-  most 2k more. `shares` makes at most `count` times the limit for cuts, with the total as the rank.
+- With k lists of any length, `cuts_at` makes at most R × k × (1 + 2 × bits(k)) comparisons, where
+  bits(n) is the number of n's binary digits, and R is bits(rank + rank / 16) + 1. If the rank is at
+  least three times the longest list's size, R is just bits(rank).
+- `position_at` and `item_at` make at most 2k more than the first of those limits. `shares` makes at
+  most `count` times it, with the total as the rank.
 - `rank_of` and `rank_of_value` make at most k × (bits(total) + 1) comparisons.
 
-The limit for cuts is loose. It allows 53,784 comparisons for item nine million of forty lists, so
-it rules out a scan, and leaves it to the tests to notice a search that's a few times slower. Both
-limits count the calls of one helper, `compare`, and only the tests would count a comparison that
-went around it.
+These limits count the calls of one helper, `compare`, and only the tests would count a comparison
+that went around it.
+
+### Why R isn't always bits(rank)
+Before it was tuned, the search was proved to keep to that at every rank. Today's R is one more, or
+two just below a power of two. For item nine million of forty lists of any length, it allows 13,000
+comparisons and not 12,480.
+
+A round of the search is still proved to cost at most k × (1 + 2 × bits(k)) on average. But the tuned
+search starts with a stride that covers the whole rank, so it may take R rounds. Its first rounds
+are cheaper than the rest, and the proof charges them in full, since showing what they save would
+mean following each list from round to round. There's little to spare: with 15 lists, a hostile
+comparison makes rank 3 take 244 of the 270 that the old limit allows. No input is known to go over
+that limit, and the tests still hold the search to it.
 
 ### In your own proofs
 If a function of yours has a claim and calls this package, Stet proves the package's claims again for
@@ -106,7 +118,7 @@ your items and comparison. A program with no claims isn't affected.
   and on lists that are a thousand times as long.
 - The stack has room for the recursion in `slice` and `page`.
 - A slice of unsorted lists repeats no item.
-- The search for cuts keeps to a tighter limit, of bits(rank) × k × (1 + 2 × bits(k)) comparisons.
+- The search for cuts keeps to bits(rank) × k × (1 + 2 × bits(k)) comparisons at every rank.
 - The calls work on other types of item, such as records, text and borrows.
 
 The tests also compare the calls with std's stable sort on generated lists that are full of ties,

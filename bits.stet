@@ -14,6 +14,12 @@ pub proof fn fewer_bits(smaller: Int, larger: Int) {
   if smaller > 0 { fewer_bits(smaller / 2, larger / 2) }
 }
 
+pub proof fn bits_is_bit_width(n: Size) {
+  claim bits(n) == n.bit_width()
+
+  if n > 0 { bits_is_bit_width(n / 2) }
+}
+
 pub spec fn is_power_of_two(n: Int) -> Bool {
   claim if result { n >= 1 }
 

@@ -6,20 +6,35 @@ import ./bits { bits, fewer_bits }
 // comparison through this. Only the tests would count one that went around it.
 internal inline fn compare<T>(a: T, b: T, before: fn(T, T) -> Bool) -> Bool { before(a, b) }
 
-// The most comparisons that finding the cuts at this rank takes, in k lists of any length.
-pub spec fn search_limit(k: Int, rank: Int) -> Int {
-  (bits(rank) + 3) * ((6 * k + 9) * (bits(k) + 2))
+// The most comparisons that this many rounds of the search for cuts take, in k lists.
+pub spec fn rounds_limit(k: Int, rounds: Int) -> Int {
+  opaque
+
+  claim if k >= 0 and rounds >= 0 { result >= 0 }
+
+  rounds * k * (1 + 2 * bits(k))
 }
+
+// The most comparisons that finding the cuts at this rank takes, in k lists of any length. There's
+// a round for each stride, from one that covers the rank down to 1, and a stride may be up to a
+// seventeenth short of a power of two.
+pub spec fn search_limit(k: Int, rank: Int) -> Int { rounds_limit(k, bits(rank + rank / 16) + 1) }
 
 // The most comparisons that finding a rank takes, in k lists that have `total` items in all.
 pub spec fn rank_limit(k: Int, total: Int) -> Int { k * (bits(total) + 1) }
+
+pub proof fn fewer_rounds_have_lower_limit(k: Int, fewer: Int, more: Int) {
+  require k >= 0, fewer <= more
+  claim rounds_limit(k, fewer) <= rounds_limit(k, more)
+}
 
 pub proof fn earlier_rank_has_lower_limit(k: Int, earlier: Int, later: Int) {
   require k >= 0, earlier <= later
   claim search_limit(k, earlier) <= search_limit(k, later)
 
   // The limit only depends on the rank through its number of digits.
-  fewer_bits(earlier, later)
+  fewer_bits(earlier + earlier / 16, later + later / 16)
+  fewer_rounds_have_lower_limit(k, bits(earlier + earlier / 16) + 1, bits(later + later / 16) + 1)
 }
 
 pub proof fn fewer_lists_have_lower_limit(k: Int, total: Int, more_lists: Int, more_items: Int) {

@@ -11,11 +11,11 @@
 
 part proofs/search, proofs/search_order, proofs/search_work
 
-import ./bits { bits, fewer_bits }
+import ./bits { bits, bits_is_bit_width, fewer_bits }
 import ./cuts {
   are_countable, fits, has_item, is_no_further, item_count, item_of, two_cuts_are_within_sum,
 }
-import ./limits { compare, search_limit }
+import ./limits { compare, fewer_rounds_have_lower_limit, rounds_limit, search_limit }
 import ./model {
   are_sorted, is_split, parts_are_sorted, precedes, precedes_chains, split_orders_all,
 }
@@ -44,12 +44,14 @@ internal fn find_cuts<T>(lists: [[T]], rank: Size, before: fn(T, T) -> Bool) -> 
   claim never panics
   claim terminates
   claim if succeeds { compare.calls.size <= search_limit(lists.size, rank) }
+  claim if succeeds and every list in lists { 3 * list.size <= rank } {
+    compare.calls.size <= rounds_limit(lists.size, bits(rank))
+  }
+
   claim fits(lists, result) and result.sum() == rank
   claim if are_sorted(lists, before) { is_split(lists, result, before) }
 
   spec k = lists.size
-  prove search_limit(k, rank) == (bits(rank) + 3) * round_limit(k) by { unfold round_limit(k) }
-  prove search_limit(k, rank) >= round_limit(k)
   if rank == 0 { return List.filled(lists.size, 0) }
   var total = 0, longest = 0, most: Size = 0
   for list, items in lists {
@@ -66,6 +68,7 @@ internal fn find_cuts<T>(lists: [[T]], rank: Size, before: fn(T, T) -> Bool) -> 
   // The first pivot is a guess at the last item before the cuts, which is close if the lists' items
   // are all spread alike.
   guess = Size(i128(rank - 1) * i128(most) / i128(total))
+  prove guess < min(rank, most)
   var pivot = Pivot { item: lists[longest][guess], list: longest, cut: guess + 1 }
   var tournament = Tournament<T>.new(lists.size, pivot.item)
 
@@ -79,6 +82,7 @@ internal fn find_cuts<T>(lists: [[T]], rank: Size, before: fn(T, T) -> Bool) -> 
   spec fronts = items_of(lanes)
   spec widest = stride
   proof fronts_have_enough(fronts, lists, widest)
+  prove pivot.is_at(fronts, pivot.cut - 1)
   proof if are_sorted(lists, before) { parts_are_sorted(fronts, lists, lists.map(_ => 0), before) }
   average_cut = rank / lanes.size
   proof totals_are_close(lanes, fronts, stride)
@@ -86,12 +90,15 @@ internal fn find_cuts<T>(lists: [[T]], rank: Size, before: fn(T, T) -> Bool) -> 
   _ = probe_all(edit lanes, pivot, stride, before)
   proof first_probe_starts_brackets(unprobed, lanes, fronts, stride, pivot, before)
   proof totals_are_close(lanes, fronts, stride)
-  proof fewer_bits((stride - 1) / 2, rank)
-  spec var rounds = 1  // Setting up counts as one.
+  prove are_on_course(lanes, rank, 0, stride) by { prove are_short(lanes, stride) }
+  prove rank <= item_count(fronts)
+  proof setting_up_is_paid_for(k, 0, stride)
+  proof rounds_are_few(k, rank, most, widest)
+  spec var rounds = 0, debt = 0
   loop {
-    invariant are_near(lanes, rank, 2 * k + 8, stride)
-    invariant rounds + bits(stride - 1) <= bits(rank) + 2
-    invariant compare.calls.size <= rounds * round_limit(k)
+    invariant are_on_course(lanes, rank, debt, stride) and (debt == 0 or debt >= next_debt(k, 0))
+    invariant rounds + bits(stride - 1) == bits(widest - 1)
+    invariant compare.calls.size <= allowance(k, rounds, debt)
     invariant 1 <= stride <= widest and are_set(lanes, fronts, stride) and pivot.list < lanes.size
     invariant tournament.is_sound() and tournament.seats == lanes.size
     invariant if are_sorted(lists, before) { will_bracket(lanes, fronts, stride, pivot, before) }
@@ -99,12 +106,12 @@ internal fn find_cuts<T>(lists: [[T]], rank: Size, before: fn(T, T) -> Bool) -> 
 
     proof lanes_have_lists(lanes, fronts)
     proof totals_are_close(lanes, fronts, stride)
-    spec rounds += 1
-    prove rounds * round_limit(k) <= search_limit(k, rank)
+    proof round_is_paid_for(k, rounds, debt, stride)
+    prove halved(stride) == stride_after(stride)
     spec was = lanes
     probes = probe_all(edit lanes, pivot, halved(stride), before)
-    proof probing_stays_near(was, lanes, fronts, rank, stride)
-    prove k <= k * stride and k * (stride / 2) >= 0
+    proof probing_stays_on_course(was, lanes, fronts, rank, debt, stride)
+    prove k * (stride / 2) >= 0
     proof totals_are_close(lanes, fronts, halved(stride))
     proof lanes_have_lists(lanes, fronts)
     prove if are_sorted(lists, before) { all_bracket(lanes, fronts, stride, pivot, before) }
@@ -121,6 +128,7 @@ internal fn find_cuts<T>(lists: [[T]], rank: Size, before: fn(T, T) -> Bool) -> 
         stride,
         rank - estimate,
         proof_only(pivot),
+        proof_only(debt),
         before,
       ) else pivot
     } else if estimate - rank > slack {
@@ -130,6 +138,7 @@ internal fn find_cuts<T>(lists: [[T]], rank: Size, before: fn(T, T) -> Bool) -> 
         stride,
         estimate - rank,
         proof_only(pivot),
+        proof_only(debt),
         before,
       ) else pivot
     }
@@ -150,7 +159,11 @@ internal fn find_cuts<T>(lists: [[T]], rank: Size, before: fn(T, T) -> Bool) -> 
       halving_keeps_brackets(lanes, fronts, stride, halved(stride), pivot, before)
     }
 
-    proof round_ends_near(k, stride, halved(stride), cut_total(lanes) - rank)
+    spec has_moved = rank - estimate > slack or estimate - rank > slack
+    proof if has_moved { moving_clears_debt(lanes, fronts, rank, stride) }
+    prove has_moved or is_within_slack(probes, k, rank, stride)
+    spec debt = if has_moved { 0 } else { next_debt(k, debt) }
+    spec rounds += 1
     prove bits(halved(stride) - 1) == bits(stride - 1) - 1
     stride = halved(stride)
   }
@@ -195,6 +208,7 @@ internal fn find_later_cuts<T>(
 fn stride_covering(size: Size) -> Size {
   proved require 1 <= size <= 1 << 48
   claim size <= result <= 2 * size
+  claim (result - 1).bit_width() <= (size + size / 16).bit_width()
 
   shift = stride_bits.bit_width() - (size - 1).bit_width()
   stride = (stride_bits >> shift) + 1
@@ -299,6 +313,7 @@ fn move_forward<T>(
   stride: Size,
   distance: Int,
   old_pivot: ProofOnly<Pivot<T>>,
+  debt: ProofOnly<Int>,
   before: fn(T, T) -> Bool,
 ) -> Pivot<T>? {
   spec lists = items_of(old lanes)
@@ -306,10 +321,10 @@ fn move_forward<T>(
   proved require distance <= 1 << 62
   proved require are_set(lanes, lists, halved(stride)) and stride >= 1 and distance > stride / 2
   proved require tournament.is_sound() and tournament.seats == lanes.size
-  proved require are_near(lanes, goal, 3 * lanes.size + 8, stride)
+  proved require debt >= 0 and can_afford_forward(lanes, goal, debt, stride)
   claim never panics
   claim terminates
-  claim if succeeds { compare.calls.size <= move_limit(lanes.size) }
+  claim if succeeds { compare.calls.size <= move_limit(lanes.size, debt, stride) }
   claim are_set(lanes, lists, halved(stride))
     and tournament.is_sound()
     and tournament.seats == lanes.size
@@ -334,10 +349,11 @@ fn move_forward<T>(
   }
 
   next_stride = halved(stride)
+  proof setting_up_is_paid_for(lanes.size, debt, stride)
   proof totals_at_the_ends(lanes, lists, next_stride)
   var winner = try tournament.play(lanes.size, before), left = distance
   tournament.each_favorite(seat => lanes[seat].prefetch_step(stride, stride))
-  spec var whole = 0, short = 0  // How many moves were a whole stride, and how many were less.
+  spec var replaced = 0, retired = 0
   spec var last_pivot: Pivot<T> = old_pivot
   loop {
     invariant are_set(lanes, lists, next_stride)
@@ -348,13 +364,18 @@ fn move_forward<T>(
     invariant tournament.is_fair(before) and tournament.is_first(winner, before)
     invariant if is_on_track { all_bracket(lanes, lists, stride, last_pivot, before) }
     invariant left <= distance
-    invariant whole * stride <= cut_total(lanes) - cut_total(old lanes)
-    invariant short <= marks_going_forward(lanes)
-    invariant compare.calls.size <= (whole + short) * (bits(lanes.size) + 1) + 2 * lanes.size
+    invariant forward_total(old lanes, stride) + replaced * stride + retired
+      <= forward_total(lanes, stride)
+    invariant 0 <= retired <= lanes.count(lane => lane.cut == lane.items.size)
+    invariant if are_short(old lanes, stride) {
+      replaced <= if stride > 1 { lanes.count(lane => lane.cut > 0) } else { 0 }
+    }
+
+    invariant compare.calls.size <= lanes.size + steps_cost(lanes.size, replaced, retired)
     decreases item_count(lists) - cut_total(lanes)
 
     proof totals_are_close(lanes, lists, next_stride)
-    proof moves_are_few(lanes.size, whole, short, stride)
+    proof forward_steps_are_few(old lanes, lanes, lists, goal, replaced, retired, debt, stride)
     spec was = lanes
     list = winner.seat
     edit lane = lanes[list]
@@ -370,9 +391,9 @@ fn move_forward<T>(
     }
 
     spec last_pivot = pivot
-    spec is_whole = lanes[list].cut == was[list].cut + stride
-    spec whole += Int(is_whole)
-    spec short += Int(not is_whole)
+    spec will_retire = lanes[list].cut == lanes[list].items.size
+    spec replaced += Int(not will_retire)
+    spec retired += Int(will_retire)
     if left <= stride >> 1 { return pivot }
     winner = if lane.cut < lane.items.size {
       tournament.replace(list, lane.items[lane.next_cut(stride) - 1], before)
@@ -390,16 +411,17 @@ fn move_back<T>(
   stride: Size,
   distance: Int,
   old_pivot: ProofOnly<Pivot<T>>,
+  debt: ProofOnly<Int>,
   before: fn(T, T) -> Bool,
 ) -> Pivot<T>? {
   spec lists = items_of(old lanes)
   spec goal = probe_total(old lanes) - distance
   proved require are_set(lanes, lists, halved(stride)) and stride >= 1 and distance > stride / 2
   proved require tournament.is_sound() and tournament.seats == lanes.size
-  proved require are_near(lanes, goal, 3 * lanes.size + 8, stride)
+  proved require debt >= 0 and can_afford_back(lanes, goal, debt, stride)
   claim never panics
   claim terminates
-  claim if succeeds { compare.calls.size <= move_limit(lanes.size) }
+  claim if succeeds { compare.calls.size <= move_limit(lanes.size, debt, stride) }
   claim are_set(lanes, lists, halved(stride))
     and tournament.is_sound()
     and tournament.seats == lanes.size
@@ -425,10 +447,11 @@ fn move_back<T>(
   }
 
   next_stride = halved(stride)
+  proof setting_up_is_paid_for(lanes.size, debt, stride)
   proof totals_at_the_ends(lanes, lists, next_stride)
   var winner = try tournament.play(lanes.size, (a, b) => before(b, a)), left = distance
   tournament.each_favorite(seat => lanes[last - seat].prefetch_step(-stride, 0))
-  spec var whole = 0, short = 0
+  spec var replaced = 0, retired = 0
   spec var last_pivot: Pivot<T> = old_pivot
   loop {
     invariant are_set(lanes, lists, next_stride)
@@ -439,14 +462,18 @@ fn move_back<T>(
       and tournament.is_first(winner, (a, b) => before(b, a))
     invariant if is_on_track { all_bracket(lanes, lists, stride, last_pivot, before) }
     invariant left <= distance
-    invariant whole * stride <= cut_total(old lanes) - cut_total(lanes)
-    invariant short <= marks_going_back(lanes)
-    invariant compare.calls.size <= (whole + short) * (bits(lanes.size) + 1) + 2 * lanes.size
+    invariant back_total(lanes, stride) + replaced * stride + retired
+      <= back_total(old lanes, stride)
+    invariant 0 <= retired <= lanes.count(lane => lane.cut == 0)
+    invariant if are_short(old lanes, stride) {
+      replaced <= if stride > 1 { lanes.count(lane => lane.cut <= 1) } else { 0 }
+    }
+
+    invariant compare.calls.size <= lanes.size + steps_cost(lanes.size, replaced, retired)
     decreases cut_total(lanes)
 
     proof totals_are_close(lanes, lists, next_stride)
-    prove lanes.size * next_stride <= lanes.size * stride
-    proof moves_are_few(lanes.size, whole, short, stride)
+    proof back_steps_are_few(old lanes, lanes, lists, goal, replaced, retired, debt, stride)
     spec was = lanes
     list = last - winner.seat
     edit lane = lanes[list]
@@ -462,9 +489,9 @@ fn move_back<T>(
     }
 
     spec last_pivot = pivot
-    spec is_whole = lanes[list].cut == was[list].cut - stride
-    spec whole += Int(is_whole)
-    spec short += Int(not is_whole)
+    spec will_retire = lanes[list].cut == 0
+    spec replaced += Int(not will_retire)
+    spec retired += Int(will_retire)
     if left <= stride >> 1 { return pivot }
     winner = if lane.cut > 0 {
       tournament.replace(winner.seat, lane.items[lane.cut - 1], (a, b) => before(b, a))

@@ -12,11 +12,13 @@ pub module
 
 part proofs/unmerged
 
+import ./bits { bits }
 import ./bookmarks { beside_is_at_rank, bookmark_splits, just_after, just_before }
 import ./counting { are_divided, count_ahead, count_before, count_divides, count_up_to }
 import ./cuts { ends, fits, has_item, is_no_further, item_count, item_of, same_sum_same_cuts }
 import ./limits {
-  compare, earlier_rank_has_lower_limit, fewer_lists_have_lower_limit, rank_limit, search_limit,
+  compare, earlier_rank_has_lower_limit, fewer_lists_have_lower_limit, rank_limit, rounds_limit,
+  search_limit,
 }
 import ./merging { next_items, next_position, next_positions }
 import ./model {
@@ -54,6 +56,9 @@ pub fn cuts_at<T>(lists: [[T]], rank: Int, before: fn(T, T) -> Bool) -> List<Siz
 
   // It never scans.
   claim if succeeds { compare.calls.size <= search_limit(lists.size, rank) }
+  claim if succeeds and every list in lists { 3 * list.size <= rank } {
+    compare.calls.size <= rounds_limit(lists.size, bits(rank))
+  }
 
   if rank < 0 or rank > total_size(lists) { return none }
   found = find_cuts(lists, rank, before)

@@ -12,6 +12,11 @@ spec fn cut_before(cut: Int, stride: Int) -> Int {
   if cut > 1 { max(cut - stride, 1) } else { 0 }
 }
 
+// What `halved` returns.
+spec fn stride_after(stride: Int) -> Int {
+  if stride > 1 { (stride + 1) / 2 } else { 0 }
+}
+
 spec fn items_of<T>(lanes: [Lane<T>]) -> [[T]] {
   opaque
 
