@@ -2,8 +2,10 @@
 
 part proofs/bookmarks
 
+import ./bits { bits, fewer_bits }
 import ./counting { count_divides, search_before, search_up_to }
-import ./cuts { fits, has_item }
+import ./cuts { fits, has_item, item_count, list_is_within_count }
+import ./limits { compare, locate_limit, rank_limit }
 import ./model {
   are_sorted, has_rank, is_split, merge_splits, merged_cuts, order_is_valid, precedes,
   split_orders_all,
@@ -31,6 +33,9 @@ internal fn Bookmark.cuts_in(self, lists: [[T]], before: fn(T, T) -> Bool) -> Li
   claim (result is not none) == @is_valid_for(lists)
   claim if result is some(cuts) { fits(lists, cuts) }
   claim if result is some(cuts) and @is_ordered_with(lists, before) { @is_at(lists, cuts, before) }
+  claim if succeeds {
+    compare.calls.size <= locate_limit(lists.size, item_count(lists))
+  }
 
   if self is :among(_, list, count) and (list < 0 or list >= lists.size or count < 0) {
     return none
@@ -39,11 +44,15 @@ internal fn Bookmark.cuts_in(self, lists: [[T]], before: fn(T, T) -> Bool) -> Li
   var cuts = List<Size>.filled(lists.size, 0)
   for list, items in lists {
     invariant fits(lists, cuts)
+    invariant compare.calls.size
+      <= rank_limit(list + Int(self is :among(_, own, _) and own < list), item_count(lists))
     invariant if @is_ordered_with(lists, before) {
       every i in 0..list { @is_at_cut(lists[i], i, cuts[i], before) }
     }
 
     proof if @is_ordered_with(lists, before) { value_divides_list(lists, self, list, before) }
+    proof list_is_within_count(lists, list)
+    proof fewer_bits(items.size, item_count(lists))
     cuts[list] = @cut_in(items, list, before)
   }
 
@@ -55,6 +64,8 @@ fn Bookmark.cut_in(self, items: [T], list: Int, before: fn(T, T) -> Bool) -> Siz
   proved require if self is :among(_, _, count) { count >= 0 }
   claim result <= items.size
   claim if @divides(items, before) { @is_at_cut(items, list, result, before) }
+  spec searches = if self is :among(_, own, _) and own == list { 2 } else { 1 }
+  claim if succeeds { compare.calls.size <= rank_limit(searches, items.size) }
 
   proof if @divides(items, before) { counts_give_cut(items, self, list, before) }
   match self {
@@ -67,6 +78,7 @@ fn Bookmark.cut_in(self, items: [T], list: Int, before: fn(T, T) -> Bool) -> Siz
     :among(value, _, count) => {
       proof if @divides(items, before) { counted_ties_end(items, value, count, before) }
       first_tie = search_before(items, value, before)
+      proof fewer_bits(min(count, items.size - first_tie), items.size)
       first_tie + search_up_to(items[first_tie..].first_items(count), value, before)
     }
   }
@@ -81,10 +93,9 @@ internal fn just_before<T: Copy>(
   proved require has_item(lists, at.list, at.index)
   claim result.is_valid_for(lists)
   claim if are_sorted(lists, before) { result.is_beside(lists, at, 0, before) }
+  claim if succeeds { compare.calls.size <= rank_limit(1, item_count(lists)) }
 
-  proof if are_sorted(lists, before) { search_counts_ties(lists, at, before) }
-  items = lists[at.list]
-  :among(items[at.index], at.list, earlier_ties(items, at.index, before))
+  :among(lists[at.list][at.index], at.list, earlier_ties(lists, at, before))
 }
 
 // The bookmark just after it.
@@ -96,14 +107,26 @@ internal fn just_after<T: Copy>(
   proved require has_item(lists, at.list, at.index)
   claim result.is_valid_for(lists)
   claim if are_sorted(lists, before) { result.is_beside(lists, at, 1, before) }
+  claim if succeeds { compare.calls.size <= rank_limit(1, item_count(lists)) }
 
-  proof if are_sorted(lists, before) { search_counts_ties(lists, at, before) }
-  items = lists[at.list]
-  :among(items[at.index], at.list, earlier_ties(items, at.index, before) + 1)
+  :among(lists[at.list][at.index], at.list, earlier_ties(lists, at, before) + 1)
 }
 
-fn earlier_ties<T>(items: [T], index: Size, before: fn(T, T) -> Bool) -> Int {
-  index - search_before(items[..index], items[index], before)
+// How many ties the item at this position has earlier in its own list.
+fn earlier_ties<T>(lists: [[T]], at: Position, before: fn(T, T) -> Bool) -> Int {
+  proved require has_item(lists, at.list, at.index)
+  claim 0 <= result <= at.index
+  claim if are_sorted(lists, before) {
+    result == tie_count(lists[at.list][..at.index], lists[at.list][at.index], before)
+  }
+
+  claim if succeeds { compare.calls.size <= rank_limit(1, item_count(lists)) }
+
+  proof if are_sorted(lists, before) { search_counts_ties(lists, at, before) }
+  proof list_is_within_count(lists, at.list)
+  proof fewer_bits(at.index, item_count(lists))
+  items = lists[at.list]
+  at.index - search_before(items[..at.index], items[at.index], before)
 }
 
 // The claims use these definitions, which are never compiled.

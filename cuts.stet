@@ -48,6 +48,11 @@ pub proof fn some_item_is_left<T: Exact>(lists: [[T]], cuts: [Int]) {
   claim any i in 0..lists.size { cuts[i] < lists[i].size }
 }
 
+pub proof fn list_is_within_count<T: Exact>(lists: [[T]], list: Int) {
+  require 0 <= list < lists.size
+  claim lists[list].size <= item_count(lists)
+}
+
 pub proof fn two_cuts_are_within_sum(cuts: [Int], i: Int, j: Int) {
   require 0 <= i < cuts.size, 0 <= j < cuts.size, i != j, every cut in cuts { cut >= 0 }
   claim cuts[i] + cuts[j] <= cuts.sum()

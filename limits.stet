@@ -23,6 +23,14 @@ pub spec fn search_limit(k: Int, rank: Int) -> Int { rounds_limit(k, bits(rank +
 // The most comparisons that finding a rank takes, in k lists that have `total` items in all.
 pub spec fn rank_limit(k: Int, total: Int) -> Int { k * (bits(total) + 1) }
 
+// The most comparisons that locating a bookmark takes. It may search its own list twice.
+pub spec fn locate_limit(k: Int, total: Int) -> Int { rank_limit(k + 1, total) }
+
+// The most that it takes to merge a page of this size from its cuts, and make its two bookmarks.
+pub spec fn page_limit(k: Int, total: Int, size: Int) -> Int {
+  k + size * bits(k) + rank_limit(2, total)
+}
+
 pub proof fn fewer_rounds_have_lower_limit(k: Int, fewer: Int, more: Int) {
   require k >= 0, fewer <= more
   claim rounds_limit(k, fewer) <= rounds_limit(k, more)

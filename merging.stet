@@ -1,5 +1,6 @@
 // Merges the items that come after some cuts.
 
+import ./bits { bits, fewer_bits }
 import ./cascade {
   Ranks, Run, are_gaps, are_in_list_order, buffer_size, cover_gaps, items_from_all_lists,
   merge_runs, most_runs, run_total,
@@ -77,6 +78,7 @@ internal fn next_positions<T>(
   proved require fits(lists, cuts) and count >= 1 and start + count <= item_count(lists)
   claim never panics
   claim terminates
+  claim if succeeds { compare.calls.size <= lists.size + count * bits(lists.size) }
   claim result.size == count and every at in result { has_item(lists, at.list, at.index) }
   spec is_on_track = are_sorted(lists, before) and old cuts == merged_cuts(lists, start, before)
   claim if is_on_track {
@@ -85,9 +87,11 @@ internal fn next_positions<T>(
 
   var positions = List<Position>(), tournament = tournament_at(lists, cuts)
   positions.reserve_exact(count)
+  proof fewer_bits(lists.size - 1, lists.size)
   var winner = tournament.play(lists.size, before) else panic("there is an item")
   loop {
     invariant positions.size < count and fits(lists, cuts) and cuts.sum() == start + positions.size
+    invariant compare.calls.size <= lists.size + positions.size * bits(lists.size)
     invariant every at in positions { has_item(lists, at.list, at.index) }
     invariant tournament.is_won_by(winner) and tournament.is_seated_at(lists, cuts)
     invariant tournament.is_fair(before) and tournament.is_first(winner, before)

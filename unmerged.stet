@@ -17,8 +17,8 @@ import ./bookmarks { beside_is_at_rank, bookmark_splits, just_after, just_before
 import ./counting { are_divided, count_ahead, count_before, count_divides, count_up_to }
 import ./cuts { ends, fits, has_item, is_no_further, item_count, item_of, same_sum_same_cuts }
 import ./limits {
-  compare, earlier_rank_has_lower_limit, fewer_lists_have_lower_limit, rank_limit, rounds_limit,
-  search_limit,
+  compare, earlier_rank_has_lower_limit, fewer_lists_have_lower_limit, locate_limit, page_limit,
+  rank_limit, rounds_limit, search_limit,
 }
 import ./merging { next_items, next_position, next_positions }
 import ./model {
@@ -277,6 +277,10 @@ pub fn locate<T>(lists: [[T]], bookmark: Bookmark<T>, before: fn(T, T) -> Bool) 
       and found.cuts == merged_cuts(lists, found.rank, before)
   }
 
+  claim if succeeds {
+    compare.calls.size <= locate_limit(lists.size, item_count(lists))
+  }
+
   cuts = try bookmark.cuts_in(lists, before)
   proof same_sum_same_cuts(cuts, ends(lists))
   proof if bookmark.is_ordered_with(lists, before) {
@@ -303,6 +307,11 @@ pub fn bookmark_at<T: Copy>(lists: [[T]], rank: Int, before: fn(T, T) -> Bool) -
     any at: Position {
       has_rank(lists, at.list, at.index, rank - 1, before) and found.is_beside(lists, at, 1, before)
     }
+  }
+
+  claim if succeeds {
+    compare.calls.size
+      <= search_limit(lists.size, rank - 1) + 2 * lists.size + rank_limit(1, item_count(lists))
   }
 
   if rank < 0 { return none }
@@ -347,6 +356,12 @@ pub fn next_page<T: Copy>(
       and found.items.size == min(limit, item_count(lists) - found.start)
   }
 
+  spec k = lists.size
+  spec total = item_count(lists)
+  claim if succeeds {
+    compare.calls.size <= locate_limit(k, total) + page_limit(k, total, result?.items.size else 0)
+  }
+
   if limit < 0 { return none }
   Location { cuts, rank } = try locate(lists, bookmark, before)
   size = min(limit, total_size(lists) - rank)
@@ -374,10 +389,20 @@ pub fn previous_page<T: Copy>(
       and (found.items.size == limit or found.start == 0)
   }
 
+  spec k = lists.size
+  spec total = item_count(lists)
+  claim if succeeds {
+    compare.calls.size
+      <= locate_limit(k, total)
+        + search_limit(k, total)
+        + page_limit(k, total, result?.items.size else 0)
+  }
+
   if limit < 0 { return none }
   rank = (try locate(lists, bookmark, before)).rank
   size = min(limit, rank)
   if size == 0 { return empty_page(bookmark, rank) }
+  proof earlier_rank_has_lower_limit(k, rank - size, total)
   page_after(lists, try cuts_at(lists, rank - size, before), size, before)
 }
 
@@ -397,6 +422,9 @@ fn page_after<T: Copy>(
   spec is_on_track =
     are_sorted(lists, before) and old cuts == merged_cuts(lists, (old cuts).sum(), before)
   claim if is_on_track { result.is_as_merged(lists, before) }
+  claim if succeeds {
+    compare.calls.size <= page_limit(lists.size, item_count(lists), size)
+  }
 
   start = cuts.sum()
   positions = next_positions(lists, cuts, size, before)
