@@ -58,6 +58,67 @@ about 150 KB for numbers or for records that hold text. But Stet borrows a recor
 numbers by copying it, so with those a call holds up to four items a list, and the buffer about
 18,000. That's 18 MB for records of 1 KB.
 
+## Paging while the lists change
+If the lists gain or lose items between requests, paging by rank repeats some and skips others. Page
+from a *bookmark* instead. It names a gap in the combined order, and works even if its item is gone.
+
+```stet
+import my/unmerged { Bookmark }
+
+fn ascending(a: Int, b: Int) -> Bool { a < b }
+
+fn main() {
+  var results: List<List<Int>> = [[1, 4, 4], [2, 4, 9], [3]]
+  var bookmark: Bookmark<Int> = :start
+  loop {
+    lists = unmerged.borrow_all(results)
+    page = unmerged.next_page(lists, bookmark, 3, ascending) else panic("its list is still there")
+    if page.items.is_empty() { break }
+    Console.print("{page.items}")  // [1, 2, 3], then [4, 4, 4], then [9]
+    bookmark = page.after_last
+
+    for edit list in results { list.retain(n => n > 3) }  // The first three items expire.
+  }
+}
+```
+
+To page backward, begin at `:end`, and pass each page's `before_first` to `previous_page`.
+
+| Call | What it returns |
+|-|-|
+| `next_page(lists, bookmark, limit, before)` | Up to `limit` of the first items that aren't behind the bookmark |
+| `previous_page(lists, bookmark, limit, before)` | Up to `limit` of the last items behind it |
+| `locate(lists, bookmark, before)` | The cuts that divide off what's behind it, as `Location { cuts, rank }` |
+| `bookmark_at(lists, rank, before)` | `:start` for 0, and otherwise the bookmark just after the previous item |
+
+A `Page` has copies of its `items` in combined order, their `positions`, the rank of its `start`, and
+the bookmarks `before_first` and `after_last`. An empty page starts at the rank of the bookmark that
+you passed, and has that bookmark at both ends. A negative limit or count gives none, and so does a
+list that doesn't exist, or a rank that isn't from 0 to the total.
+
+| Bookmark | What's behind it |
+|-|-|
+| `:start` | Nothing |
+| `:end` | Everything |
+| `:before(value)` | The items that come strictly before the value |
+| `:after(value)` | Those, and the value's ties |
+| `:among(value, list, count)` | The items strictly before the value, its ties in earlier lists, and its first `count` ties in that list, or all if there are fewer |
+
+The bookmark just before an item is `:among` with its value, its list, and the count of its ties
+earlier in that list. Just after it, the count is one more. To send a bookmark to a client, `match`
+on it for its parts, and write the same case to make it again.
+
+- **If the ties that a bookmark counted change, its count stands,** since nothing can tell which were
+  seen. Say you've seen the first of a list's three 4s. If that one goes, the next page skips the
+  second, and if a new 4 is put ahead of it, you see it again. Going backward, a loss repeats an item
+  and a gain skips one. To rule that out, have `before` break ties by an id.
+- **Lists have to keep their numbers.** Leave an empty list in its place, and put new ones last.
+- **A bookmark has its own copy of its value,** so you can change or drop the lists. If the items are
+  borrows, such as Strs, it still borrows what they do.
+
+Locating a bookmark takes a binary search of each list, and each item of a page adds about log2(k)
+comparisons. `previous_page` also has to find the cuts where it starts.
+
 ## What's proved
 The proofs are for lists of Int, under any comparison that has no side effects and always returns.
 That includes one that calls different numbers a tie, so they cover the order of ties. The claims
@@ -69,11 +130,23 @@ If the lists are sorted, and the comparison is a valid order:
 - `rank_of_value` is the number of items that come before the value, if the order is valid for that
   value too.
 - No cut moves backward as the rank grows.
+- `bookmark_at` gives the bookmark described above, and just the first `rank` items are behind it.
+
+If the order is valid for a bookmark's value too:
+- `locate` gives the merge's cuts at its rank, and they divide off just the items behind the bookmark.
+- Its next and previous pages are the merge's items and positions on either side of that rank, and are
+  only short at an end of the order. Their bookmarks are the ones described above.
+- Page from `:start` forward or from `:end` backward, with any limits, while the lists change in any
+  way that keeps them sorted and keeps their numbers. An item that stays in its list is never seen
+  twice, or on an earlier page than one that stays and should be seen first, and has been seen by the
+  time a page is short. That supposes that it doesn't move into or out of the ties that the current
+  bookmark counted.
 
 Whether or not they're sorted:
 - A call returns none exactly when what you ask for is out of range.
 - The cuts lie inside their lists, and add up to the rank. A position is that of an item.
-- A slice or a page has the right number of items.
+- `slice` and `page` return the right number of items. A page from a bookmark has at most `limit`,
+  and each is the item at its position.
 - A rank is never negative. `rank_of` is less than the total, and `rank_of_value` is at most that.
 - There are as many shares as you asked for, and none has two items more than another. They cover
   each list with no gap or overlap.
@@ -88,6 +161,9 @@ Whether or not they're sorted:
 - `position_at` and `item_at` make at most 2k more than the first of those limits. `shares` makes at
   most `count` times it, with the total as the rank.
 - `rank_of` and `rank_of_value` make at most k × (bits(total) + 1) comparisons.
+- `locate` makes at most (k + 1) × (bits(total) + 1). For a page of n items, `next_page` makes at most
+  (k + 3) × (bits(total) + 1) + k + n × bits(k), and `previous_page` adds the limit for cuts, with the
+  total as the rank. `bookmark_at` adds bits(total) + 1 to the limit for `position_at`.
 
 These limits count the calls of one helper, `compare`, and only the tests would count a comparison
 that went around it.
@@ -115,12 +191,13 @@ your items and comparison. A program with no claims isn't affected.
 ## What's only tested
 - `slice` and `page` don't scan. Tests count the comparisons of every call.
 - No call scans a list without comparing its items. test/no_scan.stet times each one on short lists,
-  and on lists that are a thousand times as long.
+  and on lists that are a thousand times as long, and also times bookmarks among nothing but ties.
 - The stack has room for the recursion in `slice` and `page`.
-- A slice of unsorted lists repeats no item.
+- A slice or a page of unsorted lists repeats no item.
 - The search for cuts keeps to bits(rank) × k × (1 + 2 × bits(k)) comparisons at every rank.
 - The calls work on other types of item, such as records, text and borrows.
 
 The tests also compare the calls with std's stable sort on generated lists that are full of ties,
 and on up to 3,000 lists. They give them comparisons that answer at random, and find the page at
-item nine million of twenty million.
+item nine million of twenty million. They page through all of those by bookmarks in both directions,
+and through small lists that change at random.
