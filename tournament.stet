@@ -251,10 +251,10 @@ pub spec fn Tournament.holds(self, seat: Int, item: T) -> Bool {
 
 // The tree has the right shape, and no entry has strayed from above its own seat.
 pub spec fn Tournament.is_sound(self) -> Bool {
-  @seats >= 1
-    and @nodes.size == 2 * @width()
+  @nodes.size == 2 * @width()
     and is_power_of_two(@width())
-    and max(@seats, 2) <= @width() <= 2 * max(@seats - 1, 1)
+    and max(@seats, 2) <= @width() <= 2 * @seats
+    and (@width() == 2 or @width() != 2 * @seats)
     and every node in 1..@nodes.size { is_under(@nodes[node].seat, node, @width(), @seats) }
 }
 
