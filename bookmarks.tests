@@ -229,7 +229,7 @@ test "long pages of many uneven lists are a stable merge's" (seed: u32) {
   for limit in [rng.below(300), Int.max_value()] { expect_plain_pages(owned, [bookmark], limit) }
 }
 
-test "in unsorted lists, cuts add up and positions are the items', whatever the comparison answers" (
+test "cuts add up and positions hold in unsorted lists, whatever the comparison answers" (
   owned: List<List<Int>>,
   value: Int,
   seed: u32,

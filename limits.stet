@@ -16,8 +16,8 @@ pub spec fn rounds_limit(k: Int, rounds: Int) -> Int {
 }
 
 // The most comparisons that finding the cuts at this rank takes, in k lists of any length. There's
-// a round for each stride, from one that covers the rank down to 1, and a stride may be up to a
-// seventeenth short of a power of two.
+// a round for each stride, from one that covers the rank down to 1. The sixteenth is there because
+// the longer strides fall a little short of powers of two.
 pub spec fn search_limit(k: Int, rank: Int) -> Int { rounds_limit(k, bits(rank + rank / 16) + 1) }
 
 // The most comparisons that finding a rank takes, in k lists that have `total` items in all.
