@@ -42,7 +42,6 @@ pub proof fn earlier_rank_has_lower_limit(k: Int, earlier: Int, later: Int) {
 
   // The limit only depends on the rank through its number of digits.
   fewer_bits(earlier + earlier / 16, later + later / 16)
-  fewer_rounds_have_lower_limit(k, bits(earlier + earlier / 16) + 1, bits(later + later / 16) + 1)
 }
 
 pub proof fn fewer_lists_have_lower_limit(k: Int, total: Int, more_lists: Int, more_items: Int) {

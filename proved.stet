@@ -186,7 +186,6 @@ fn page_through<T: Copy>(
   var bookmark: Bookmark<T> = if is_forward { :start } else { :end }
   var sent = List<Bookmark<T>>(), near_seen = 0, far_seen = 0, is_short = false
   for _done, request in requests {
-    invariant sent.size == _done
     invariant if _done == 0 {
       near_seen == 0
         and far_seen == 0

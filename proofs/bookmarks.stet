@@ -21,10 +21,6 @@ proof fn value_divides_list<T>(
 ) {
   require bookmark.is_ordered_with(lists, before), 0 <= list < lists.size
   claim bookmark.divides(lists[list], before)
-
-  if bookmark.value() is some(value) {
-    any_item_divides_list(lists + [[value]], lists.size, 0, list, before)
-  }
 }
 
 proof fn any_item_divides_list<T>(
@@ -47,7 +43,6 @@ proof fn ties_are_together<T>(items: [T], value: T, index: Int, before: fn(T, T)
 
   claim tie_count(items[..index], value, before) == max(min(index, end) - first, 0)
 
-  count_divides(items, item => before(item, value))
   count_divides(items, item => not before(value, item))
   if index > 0 { ties_are_together(items, value, index - 1, before) }
 }
@@ -73,7 +68,6 @@ proof fn counts_give_cut<T>(
 
   claim bookmark.is_at_cut(items, list, cut, before)
 
-  unfold bookmark.is_at_cut(items, list, cut, before)
   value = bookmark.value() else return
   count_divides(items, item => before(item, value))
   count_divides(items, item => not before(value, item))
@@ -96,12 +90,6 @@ proof fn counted_ties_end<T>(items: [T], value: T, count: Int, before: fn(T, T) 
   claim first + counted.count(item => not before(value, item)) == min(first + count, end)
 
   count_divides(items, item => before(item, value))
-  count_divides(items, item => not before(value, item))
-  count_divides(counted, item => not before(value, item))
-  found = counted.count(item => not before(value, item))
-  prove first <= end
-  prove found == 0 or not before(value, counted[found - 1])
-  prove found == counted.size or before(value, counted[found])
 }
 
 // The bookmark's value lies between the two items.
@@ -120,13 +108,6 @@ proof fn behind_precedes<T>(
     i != j
   require bookmark.is_past(lists[i], i, p, before), not bookmark.is_past(lists[j], j, q, before)
   claim precedes(lists, i, p, j, q, before)
-
-  value = bookmark.value() else return
-  all = lists + [[value]]
-  own = lists.size
-  order_is_valid(all, j, q, own, 0, i, p, before)
-  order_is_valid(all, i, p, j, q, own, 0, before)
-  order_is_valid(all, own, 0, i, p, j, q, before)
 }
 
 pub proof fn bookmark_splits<T>(
@@ -148,8 +129,6 @@ pub proof fn bookmark_splits<T>(
     }
   } by {
     if i != j and cuts[i] > 0 and cuts[j] < lists[j].size {
-      unfold bookmark.is_at_cut(lists[i], i, cuts[i], before)
-      unfold bookmark.is_at_cut(lists[j], j, cuts[j], before)
       behind_precedes(lists, bookmark, i, cuts[i] - 1, j, cuts[j], before)
     }
   }
@@ -163,11 +142,6 @@ proof fn search_counts_ties<T>(lists: [[T]], at: Position, before: fn(T, T) -> B
   value = items[at.index]
   claim earlier.is_partitioned(item => before(item, value))
   claim tie_count(earlier, value, before) == at.index - earlier.count(item => before(item, value))
-
-  any_item_divides_list(lists, at.list, at.index, at.list, before)
-  prove not before(value, value)
-  prove every item in earlier { not before(value, item) }
-  unfold tie_count(earlier, value, before)
 }
 
 // In the item's own list, the count puts the bookmark right beside it.
@@ -184,11 +158,8 @@ proof fn count_finds_item<T>(
   items = lists[at.list]
   value = items[at.index]
   any_item_divides_list(lists, at.list, at.index, at.list, before)
-  prove not before(value, value)
-  count_divides(items, item => before(item, value))
   count_divides(items, item => not before(value, item))
   ties_are_together(items, value, at.index, before)
-  counts_give_cut(items, bookmark, at.list, before)
 }
 
 // The bookmark just before an item is at that item's rank, and the one just after it is at the
@@ -208,6 +179,8 @@ pub proof fn beside_is_at_rank<T>(
   earlier = merged_cuts(lists, rank, before)
   later = merged_cuts(lists, rank + 1, before)
   prove later == earlier.with_item_at(at.list, at.index + 1)
+
+  // In any other list, the items before the cut precede this one, and it precedes the rest.
   merge_splits(lists, rank, before)
   merge_splits(lists, rank + 1, before)
   count_finds_item(lists, bookmark, at, extra, before)
@@ -215,11 +188,9 @@ pub proof fn beside_is_at_rank<T>(
     j == at.list or bookmark.is_at_cut(lists[j], j, earlier[j], before)
   } by {
     if j != at.list {
-      unfold bookmark.is_at_cut(lists[j], j, earlier[j], before)
       prove every q in 0..lists[j].size {
         bookmark.is_past(lists[j], j, q, before) == (q < earlier[j])
       } by {
-        order_is_valid(lists, j, q, at.list, at.index, j, q, before)
         if q < earlier[j] {
           split_orders_all(lists, earlier, j, q, at.list, at.index, before)
         } else {

@@ -80,8 +80,6 @@ proof fn behind_is_before_cut<T>(
 
   cut = merged_cuts(lists, rank, before)[at.list]
   claim is_behind(lists, at, bookmark, before) == (at.index < cut)
-
-  unfold bookmark.is_at_cut(lists[at.list], at.list, cut, before)
 }
 
 // Between two ranks, the merge takes each item that lies between their cuts once.
@@ -127,6 +125,7 @@ proof fn page_passes_its_items<T>(
     times_passed(lists, at, next, is_forward, before) == 1
   }
 
+  // Each of the three bookmarks stands for the cuts at one end of the page.
   behind_is_before_cut(lists, at, bookmark, if is_forward { shown.start } else { end }, before)
   behind_is_before_cut(lists, at, shown.before_first, shown.start, before)
   behind_is_before_cut(lists, at, shown.after_last, end, before)
@@ -157,6 +156,8 @@ proof fn near_is_passed_first<T>(
   (first, second) = if is_forward { (near, far) } else { (far, near) }
 
   cuts = merged_cuts(lists, rank, before)
+
+  // If only the second item were before the cuts, it would precede the first.
   behind_is_before_cut(lists, first, next, rank, before)
   behind_is_before_cut(lists, second, next, rank, before)
   merge_splits(lists, rank, before)

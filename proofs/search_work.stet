@@ -82,17 +82,11 @@ spec fn can_afford_back<T>(lanes: [Lane<T>], goal: Int, debt: Int, stride: Int) 
 proof fn steps_cost_alike(k: Int) {
   require k >= 1
   claim 0 <= bits(k) - 1 <= bits(k - 1) <= bits(k) and bits(k - 1) <= 2 * (bits(k) - 1)
-
-  fewer_bits(k / 2, k - 1)
-  fewer_bits(k - 1, k)
-  if k > 1 { fewer_bits(2, k) }
 }
 
 proof fn setting_up_is_paid_for(k: Int, debt: Int, stride: Int) {
   require k >= 1, debt >= 0
   claim k <= move_limit(k, debt, stride) and allowance(k, 0, 0) == k
-
-  steps_cost_alike(k)
 }
 
 // A list that isn't retired pays for half of a `replace` instead.
@@ -103,14 +97,6 @@ proof fn few_steps_are_paid_for(k: Int, replaced: Int, retired: Int, debt: Int, 
   claim k + steps_cost(k, replaced, retired) <= move_limit(k, debt, stride)
 
   steps_cost_alike(k)
-  unfold move_limit(k, debt, stride)
-  if stride > 1 {
-    prove 2 * replaced * bits(k - 1) <= (2 * (k + debt) + (k - retired)) * bits(k - 1)
-    prove (k - retired) * bits(k - 1) <= (k - retired) * 2 * (bits(k) - 1)
-  } else {
-    prove retired * (bits(k) - 1) <= retired * bits(k - 1)
-    prove (replaced + retired) * bits(k - 1) <= (k + debt) * bits(k - 1)
-  }
 }
 
 proof fn totals_follow_probes<T>(lanes: [Lane<T>], lists: [[T]], stride: Int) {
@@ -149,11 +135,10 @@ proof fn forward_steps_are_few<T>(
 
   claim k + steps_cost(k, replaced, retired) <= move_limit(k, debt, stride)
 
-  unfold can_afford_forward(was, goal, debt, stride)
   totals_are_close(was, lists, stride_after(stride))
   totals_are_close(lanes, lists, stride_after(stride))
-  totals_follow_probes(lanes, lists, stride)
-  if not are_short(was, stride) { prove replaced * stride + retired < (k + debt + 1) * stride }
+
+  // Each `replace` has gained a stride, and the probes are still short of the goal.
   prove replaced <= k + debt
   few_steps_are_paid_for(k, replaced, retired, debt, stride)
 }
@@ -180,16 +165,13 @@ proof fn back_steps_are_few<T>(
 
   claim k + steps_cost(k, replaced, retired) <= move_limit(k, debt, stride)
 
-  unfold can_afford_back(was, goal, debt, stride)
   totals_follow_probes(was, lists, stride)
   totals_follow_probes(lanes, lists, stride)
   seated = k - lanes.count(lane => lane.cut == 0)
-  prove seated * stride >= 0 and debt * stride >= 0
   if stride > 1 and not are_short(was, stride) {
     prove 2 * replaced * stride < (2 * (k + debt) + seated + 1) * stride
   }
 
-  prove 2 * replaced <= 2 * (k + debt) + seated
   few_steps_are_paid_for(k, replaced, retired, debt, stride)
 }
 
@@ -225,11 +207,6 @@ proof fn drift_is_within_debt(
   require -(k * half) <= probes - was <= k * half, is_within_slack(probes, k, rank, stride)
 
   claim is_near(probes, total, k, rank, next_debt(k, debt), half)
-
-  prove k * (stride / 2) <= k * half
-  if debt == 0 and 2 <= k < 7 {
-    prove is_near(probes, total, k, rank, 2 * k, half) by { cases k }
-  }
 }
 
 // The pivot is only left alone if this holds.
@@ -262,8 +239,6 @@ proof fn probing_stays_on_course<T>(
 
   unfold are_on_course(was, rank, debt, stride)
   probing_stays_near(was, lanes, stride)
-  totals_are_close(lanes, lists, stride_after(stride))
-  prove if are_short(was, stride) { are_short(lanes, stride) }
   if stride > 1 and is_within_slack(probe_total(lanes), k, rank, stride) {
     drift_is_within_debt(
       probe_total(was),
@@ -287,9 +262,6 @@ proof fn moving_clears_debt<T>(lanes: [Lane<T>], lists: [[T]], rank: Int, stride
   require error <= half or cut_total(lanes) == 0
 
   claim are_on_course(lanes, rank, 0, half)
-
-  totals_are_close(lanes, lists, half)
-  totals_follow_probes(lanes, lists, stride)
 }
 
 // What the last round saves pays for the first probes.
@@ -304,16 +276,9 @@ proof fn round_is_paid_for(k: Int, rounds: Int, debt: Int, stride: Int) {
   claim if stride == 1 { moved <= rounds_limit(k, rounds + 1) }
 
   steps_cost_alike(k)
-  setting_up_is_paid_for(k, debt, stride)
-  unfold move_limit(k, debt, stride)
-  prove k * bits(k - 1) <= k * bits(k) and k * bits(k - 1) <= k * 2 * (bits(k) - 1)
-  prove (next_debt(k, debt) - debt) * bits(k - 1) <= 2 * k * bits(k) by {
-    if k > 2 {
-      prove (next_debt(k, debt) - debt) * bits(k - 1) <= 2 * k * bits(k - 1)
-    }
 
-    prove bits(0) == 0 and bits(1) == 1 and bits(2) == 2
-  }
+  // A round that only probes saves enough to pay for the debt that it adds.
+  prove (next_debt(k, debt) - debt) * bits(k - 1) <= 2 * k * bits(k)
 }
 
 // `widest` is the first stride, which covers the rank or the longest list.
@@ -327,12 +292,7 @@ proof fn rounds_are_few(k: Int, rank: Int, longest: Int, widest: Size) {
   claim limit <= search_limit(k, rank)
   claim if 3 * longest <= rank { limit <= rounds_limit(k, bits(rank)) }
 
-  bits_is_bit_width(widest - 1)
   bits_is_bit_width(size + size / 16)
   fewer_bits(size + size / 16, rank + rank / 16)
-  fewer_rounds_have_lower_limit(k, bits(widest - 1) + 1, bits(rank + rank / 16) + 1)
-  if 3 * longest <= rank {
-    fewer_bits(size + size / 16, rank / 2)
-    fewer_rounds_have_lower_limit(k, bits(widest - 1) + 1, bits(rank))
-  }
+  if 3 * longest <= rank { fewer_bits(size + size / 16, rank / 2) }
 }
