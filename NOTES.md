@@ -1,7 +1,11 @@
 # Notes
 
 ## Open questions about the spec
-None.
+- **What should a grouped page do if all of its items tie with the one beyond it?** The ticket would
+  leave them all off, as for the next 2 from (3, 2, 1) in [1, 4, 4], [2, 4, 9], [3]. That empty page
+  would give back the same bookmark, so paging would never reach the 4s or the 9, against rule 7.
+  Giving all three 4s would go over the limit. So it's the ordinary page, 4, 4, and their heading
+  comes up again on the next. Is that what you want?
 
 ## Rules that must always hold
 1. I get the same cuts, items, slices and ranks as if I had merged all the lists, with ties going to
@@ -15,9 +19,12 @@ None.
    combined order, whatever else comes and goes, unless the ties that a bookmark counted change.
 8. A bookmark's cuts and pages are exactly those that I'd get by rank in the same lists.
 9. Making or using a bookmark never scans my lists, even among millions of ties.
+10. A grouped page never has more items than my limit.
+11. A grouped page's items are consecutive in the combined order, and lie right beside the bookmark
+    that I gave.
 
-It's up to me to check that my lists are sorted. If they aren't, rules 2, 4, 5, 6 and 9 still hold,
-every call ends without a crash, and a page's positions are those of its items.
+It's up to me to check that my lists are sorted. If they aren't, rules 2, 4, 5, 6, 9 and 10 still
+hold, every call ends without a crash, and a page's positions are those of its items.
 
 ## Other rules
 - There are cuts at every rank from 0 to the total, including the total, but no item at the total.
@@ -25,7 +32,9 @@ every call ends without a crash, and a page's positions are those of its items.
   limit, is none.
 - If the shares can't all be equal, the earlier ones get the extra item. With more shares than items,
   the last are empty. Asking for fewer than one share gives none.
-- A run of tied items may be split between two shares or two pages.
+- A run of tied items may be split between two shares or two ordinary pages.
+- A grouped page is the ordinary page without the items that tie with the one just beyond it, in the
+  direction of paging. If that would leave none, it's the whole ordinary page.
 - Empty lists are allowed, and so is having no lists.
 - A bookmark is only refused if it has a negative count, or names a list that doesn't exist. An empty
   list does exist, and the bookmark's value needn't be in any list.
