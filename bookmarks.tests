@@ -1,6 +1,8 @@
 import random
 import ./plain_merge { Item, Key, by_key, merged, plain_cuts, sorted_lists, uneven_lists }
-import ./unmerged { Location, Page, bookmark_at, borrow_all, locate, next_page, previous_page }
+import ./unmerged {
+  Location, Page, bookmark_at, borrow_all, locate, next_grouped_page, next_page, previous_page,
+}
 
 // The combined order is 1, 2, 3, 4, 4, 4, 9.
 const small: List<List<Int>> = [[1, 4, 4], [2, 4, 9], [3]]
@@ -181,6 +183,46 @@ test "there's no page for a negative limit or count, or a list that doesn't exis
   expect next_in(small, :start, -1) is none and previous_in(small, :start, -1) is none
 }
 
+fn next_grouped_in(owned: [List<Int>], bookmark: Bookmark<Int>, limit: Int) -> Page<Int>? {
+  next_grouped_page(borrow_all(owned), bookmark, limit, ascending)
+}
+
+test "the next grouped page leaves off the ties of the item after it" {
+  expect next_grouped_in(small, :start, each(4, 5))
+    == page_of([1, 2, 3], [(0, 0), (1, 0), (2, 0)], 0, :among(1, 0, 0), :among(3, 2, 1))
+  expect next_in(small, :start, 5)?.items == [1, 2, 3, 4, 4]
+  expect next_grouped_in(small, :among(3, 2, 1), 3)
+    == page_of([4, 4, 4], [(0, 1), (0, 2), (1, 1)], 3, :among(4, 0, 0), :among(4, 1, 1))
+  expect next_grouped_in(small, :among(3, 2, 1), 5)
+    == page_of([4, 4, 4, 9], [(0, 1), (0, 2), (1, 1), (1, 2)], 3, :among(4, 0, 0), :among(9, 1, 1))
+}
+
+test "a grouped page stays at its bookmark, even among ties" {
+  owned: List<List<Int>> = [[1, 4, 4, 9], [2, 4, 9], [3]]
+  expect next_grouped_in(owned, :among(4, 0, 1), 3)
+    == page_of([4, 4], [(0, 2), (1, 1)], 4, :among(4, 0, 1), :among(4, 1, 1))
+}
+
+test "items are grouped by the comparison, and needn't be equal" {
+  owned: List<List<Int>> = [[10, 25], [11, 21, 30]]
+  expect next_grouped_page(borrow_all(owned), :start, 3, (a, b) => a / 10 < b / 10)
+    == page_of([10, 11], [(0, 0), (1, 0)], 0, :among(10, 0, 0), :among(11, 1, 1))
+}
+
+test "ties that don't fit on a grouped page of their own are split, so that paging goes on" {
+  expect next_grouped_in(small, :among(3, 2, 1), 2)
+    == page_of([4, 4], [(0, 1), (0, 2)], 3, :among(4, 0, 0), :among(4, 0, 2))
+  expect next_grouped_in(small, :among(4, 0, 2), 2)?.items == [4, 9]
+}
+
+test "a grouped page is empty or refused when an ordinary one is" {
+  bookmark: Bookmark<Int> = :among(3, 2, 1)
+  expect next_grouped_in(small, bookmark, 0) == page_of([], [], 3, bookmark, bookmark)
+  expect next_grouped_in(small, :end, 5) == page_of([], [], 7, :end, :end)
+  expect next_grouped_in(small, :start, -1) is none
+  expect next_grouped_in(small, :among(4, 3, 0), 3) is none
+}
+
 // The page of these items, as asked for from this bookmark.
 fn plain_page(
   lists: [List<Item>],
@@ -198,6 +240,12 @@ fn plain_page(
   Page { items, positions, start, before_first, after_last }
 }
 
+// What a grouped page keeps of an ordinary page's items, given the item just beyond them.
+fn plain_group(items: [Item], beyond: Item?) -> List<Item> {
+  kept = items.filter(item => item.key != beyond?.key)
+  if kept.is_empty() { items } else { kept }
+}
+
 fn expect_plain_pages(owned: [List<Item>], bookmarks: [Bookmark<Item>], limit: Int) {
   lists = borrow_all(owned)
   all = merged(owned)
@@ -208,6 +256,10 @@ fn expect_plain_pages(owned: [List<Item>], bookmarks: [Bookmark<Item>], limit: I
     expect next_page(lists, bookmark, limit, by_key) == plain_page(owned, next, rank, bookmark)
     expect previous_page(lists, bookmark, limit, by_key)
       == plain_page(owned, previous, rank - previous.size, bookmark)
+
+    next_kept = plain_group(next, all.get(rank + next.size))
+    expect next_grouped_page(lists, bookmark, limit, by_key)
+      == plain_page(owned, next_kept, rank, bookmark)
   }
 }
 
@@ -248,7 +300,9 @@ test "cuts add up and positions hold in unsorted lists, whatever the comparison 
     expect every i in 0..lists.size { cuts[i] <= lists[i].size }
     next = try next_page(lists, bookmark, 5, (_, _) => rng.below(2) == 0)
     previous = try previous_page(lists, bookmark, 5, (_, _) => rng.below(2) == 0)
-    for page in [next, previous] {
+    next_grouped = try next_grouped_page(lists, bookmark, 5, (_, _) => rng.below(2) == 0)
+    for page in [next, previous, next_grouped] {
+      expect page.items.size <= 5
       expect page.items == page.positions.map(at => lists[at.list][at.index])
       expect Set.of(page.positions).size == page.items.size
       expect 0 <= page.start <= total - page.items.size

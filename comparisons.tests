@@ -155,3 +155,16 @@ test "a bookmark among four million ties takes few comparisons" {
   expect page.before_first == :among(7, 2, 499_998) and page.after_last == bookmark
   for counter in [making, locating, paging] { expect counter.comparisons <= 5000 }
 }
+
+test "a grouped page doesn't merge the millions of ties that it leaves off" {
+  limit = each(100, 3_000_000)
+  sevens = List.filled(1_000_000, 7)
+  low: List<Int> = [1, 2]
+  var forward = Counter {}
+  lists = [low[..], sevens[..], sevens[..], sevens[..], sevens[..]]
+  next = try unmerged.next_grouped_page(lists, :start, limit, (a, b) => forward.less(a, b))
+  expect next.items == [1, 2] and next.start == 0
+  expect next.positions == [Position { list: 0, index: 0 }, Position { list: 0, index: 1 }]
+  expect next.before_first == :among(1, 0, 0) and next.after_last == :among(2, 0, 1)
+  expect forward.comparisons <= 5000
+}

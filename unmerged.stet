@@ -406,6 +406,28 @@ pub fn previous_page<T: Copy>(
   page_after(lists, try cuts_at(lists, rank - size, before), size, before)
 }
 
+// Like `next_page`, but leaves off the items that tie with the one just after the page, so it may
+// be short although more items follow. If they all do, it keeps them, or paging could never go on.
+pub fn next_grouped_page<T: Copy>(
+  lists: [[T]],
+  bookmark: Bookmark<T>,
+  limit: Int,
+  before: fn(T, T) -> Bool,
+) -> Page<T>? {
+  if limit < 0 { return none }
+  Location { cuts, rank } = try locate(lists, bookmark, before)
+  var size = min(limit, total_size(lists) - rank)
+  if size == 0 { return empty_page(bookmark, rank) }
+
+  // The ties are found by a search, so those that are left off are never merged.
+  if item_at(lists, rank + size, before) is some(beyond) {
+    ties_start = try locate(lists, :before(beyond), before)
+    if rank < ties_start.rank < rank + size { size = ties_start.rank - rank }
+  }
+
+  page_after(lists, cuts, size, before)
+}
+
 fn empty_page<T: Copy>(bookmark: Bookmark<T>, start: Int) -> Page<T> {
   Page { items: [], positions: [], start, before_first: bookmark, after_last: bookmark }
 }
