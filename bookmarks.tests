@@ -1,7 +1,8 @@
 import random
 import ./plain_merge { Item, Key, by_key, merged, plain_cuts, sorted_lists, uneven_lists }
 import ./unmerged {
-  Location, Page, bookmark_at, borrow_all, locate, next_grouped_page, next_page, previous_page,
+  Location, Page, bookmark_at, borrow_all, locate, next_grouped_page, next_page,
+  previous_grouped_page, previous_page,
 }
 
 // The combined order is 1, 2, 3, 4, 4, 4, 9.
@@ -187,6 +188,10 @@ fn next_grouped_in(owned: [List<Int>], bookmark: Bookmark<Int>, limit: Int) -> P
   next_grouped_page(borrow_all(owned), bookmark, limit, ascending)
 }
 
+fn previous_grouped_in(owned: [List<Int>], bookmark: Bookmark<Int>, limit: Int) -> Page<Int>? {
+  previous_grouped_page(borrow_all(owned), bookmark, limit, ascending)
+}
+
 test "the next grouped page leaves off the ties of the item after it" {
   expect next_grouped_in(small, :start, each(4, 5))
     == page_of([1, 2, 3], [(0, 0), (1, 0), (2, 0)], 0, :among(1, 0, 0), :among(3, 2, 1))
@@ -197,10 +202,19 @@ test "the next grouped page leaves off the ties of the item after it" {
     == page_of([4, 4, 4, 9], [(0, 1), (0, 2), (1, 1), (1, 2)], 3, :among(4, 0, 0), :among(9, 1, 1))
 }
 
+test "the previous grouped page leaves off the ties of the item before it" {
+  expect previous_grouped_in(small, :end, 3)
+    == page_of([9], [(1, 2)], 6, :among(9, 1, 0), :among(9, 1, 1))
+  expect previous_grouped_in(small, :among(9, 1, 0), 4)
+    == page_of([3, 4, 4, 4], [(2, 0), (0, 1), (0, 2), (1, 1)], 2, :among(3, 2, 0), :among(4, 1, 1))
+}
+
 test "a grouped page stays at its bookmark, even among ties" {
   owned: List<List<Int>> = [[1, 4, 4, 9], [2, 4, 9], [3]]
   expect next_grouped_in(owned, :among(4, 0, 1), 3)
     == page_of([4, 4], [(0, 2), (1, 1)], 4, :among(4, 0, 1), :among(4, 1, 1))
+  expect previous_grouped_in(owned, :among(4, 0, 1), 2)
+    == page_of([3, 4], [(2, 0), (0, 1)], 2, :among(3, 2, 0), :among(4, 0, 1))
 }
 
 test "items are grouped by the comparison, and needn't be equal" {
@@ -213,6 +227,9 @@ test "ties that don't fit on a grouped page of their own are split, so that pagi
   expect next_grouped_in(small, :among(3, 2, 1), 2)
     == page_of([4, 4], [(0, 1), (0, 2)], 3, :among(4, 0, 0), :among(4, 0, 2))
   expect next_grouped_in(small, :among(4, 0, 2), 2)?.items == [4, 9]
+  expect previous_grouped_in(small, :among(9, 1, 0), 2)
+    == page_of([4, 4], [(0, 2), (1, 1)], 4, :among(4, 0, 1), :among(4, 1, 1))
+  expect previous_grouped_in(small, :among(4, 0, 1), 2)?.items == [3, 4]
 }
 
 test "a grouped page is empty or refused when an ordinary one is" {
@@ -221,6 +238,11 @@ test "a grouped page is empty or refused when an ordinary one is" {
   expect next_grouped_in(small, :end, 5) == page_of([], [], 7, :end, :end)
   expect next_grouped_in(small, :start, -1) is none
   expect next_grouped_in(small, :among(4, 3, 0), 3) is none
+
+  expect previous_grouped_in(small, bookmark, 0) == page_of([], [], 3, bookmark, bookmark)
+  expect previous_grouped_in(small, :start, 5) == page_of([], [], 0, :start, :start)
+  expect previous_grouped_in(small, :start, -1) is none
+  expect previous_grouped_in(small, :among(4, 3, 0), 3) is none
 }
 
 // The page of these items, as asked for from this bookmark.
@@ -260,6 +282,9 @@ fn expect_plain_pages(owned: [List<Item>], bookmarks: [Bookmark<Item>], limit: I
     next_kept = plain_group(next, all.get(rank + next.size))
     expect next_grouped_page(lists, bookmark, limit, by_key)
       == plain_page(owned, next_kept, rank, bookmark)
+    previous_kept = plain_group(previous, all.get(rank - previous.size - 1))
+    expect previous_grouped_page(lists, bookmark, limit, by_key)
+      == plain_page(owned, previous_kept, rank - previous_kept.size, bookmark)
   }
 }
 
@@ -301,7 +326,8 @@ test "cuts add up and positions hold in unsorted lists, whatever the comparison 
     next = try next_page(lists, bookmark, 5, (_, _) => rng.below(2) == 0)
     previous = try previous_page(lists, bookmark, 5, (_, _) => rng.below(2) == 0)
     next_grouped = try next_grouped_page(lists, bookmark, 5, (_, _) => rng.below(2) == 0)
-    for page in [next, previous, next_grouped] {
+    previous_grouped = try previous_grouped_page(lists, bookmark, 5, (_, _) => rng.below(2) == 0)
+    for page in [next, previous, next_grouped, previous_grouped] {
       expect page.items.size <= 5
       expect page.items == page.positions.map(at => lists[at.list][at.index])
       expect Set.of(page.positions).size == page.items.size
@@ -322,6 +348,26 @@ test "a page of borrowed items outlives its lists, and the bookmark that it came
   expect seen.join("") == "edcba" and bookmark == :among("a", 0, 1)
 }
 
+test "a grouped page of borrowed items outlives its lists" {
+  var forward: Bookmark<Str> = :start, backward: Bookmark<Str> = :end, seen = List<Str>()
+  for texts in [["a,b", "b,c"], ["b", "b"]] {
+    owned = texts.map(text => text.split(',').list())
+    next = try next_grouped_page(borrow_all(owned), forward, 2, (a, b) => a < b)
+    previous = try previous_grouped_page(borrow_all(owned), backward, 2, (a, b) => a < b)
+    seen.extend(next.items + previous.items)
+    (forward, backward) = (next.after_last, previous.before_first)
+  }
+
+  expect seen.join("") == "acbbbb"
+}
+
+test "items that own memory can be grouped, in descending order" {
+  owned: List<List<Text>> = [["wren", "gull"], ["gull", "crow"]]
+  lists = borrow_all(owned)
+  expect next_grouped_page(lists, :start, 2, (a, b) => a > b)?.items == ["wren"]
+  expect previous_grouped_page(lists, :end, 2, (a, b) => a > b)?.items == ["crow"]
+}
+
 // A function can't be compared with `==`.
 data Job { due: F64, order: fn(Int, Int) -> Bool }
 
@@ -331,4 +377,7 @@ test "items that have no equality can be paged" {
   ]
   page = try previous_page(borrow_all(owned), :end, 1, (a, b) => a.due < b.due)
   expect page.before_first is :among(_, 0, 1)
+  next = try next_grouped_page(borrow_all(owned), :start, 1, (a, b) => a.due < b.due)
+  previous = try previous_grouped_page(borrow_all(owned), :end, 1, (a, b) => a.due < b.due)
+  expect next.after_last is :among(_, 0, 1) and previous.before_first is :among(_, 0, 1)
 }

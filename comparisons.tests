@@ -160,11 +160,18 @@ test "a grouped page doesn't merge the millions of ties that it leaves off" {
   limit = each(100, 3_000_000)
   sevens = List.filled(1_000_000, 7)
   low: List<Int> = [1, 2]
-  var forward = Counter {}
+  var forward = Counter {}, backward = Counter {}
   lists = [low[..], sevens[..], sevens[..], sevens[..], sevens[..]]
   next = try unmerged.next_grouped_page(lists, :start, limit, (a, b) => forward.less(a, b))
   expect next.items == [1, 2] and next.start == 0
   expect next.positions == [Position { list: 0, index: 0 }, Position { list: 0, index: 1 }]
   expect next.before_first == :among(1, 0, 0) and next.after_last == :among(2, 0, 1)
   expect forward.comparisons <= 5000
+
+  high: List<Int> = [8, 9]
+  mirrored = [high[..], sevens[..], sevens[..], sevens[..], sevens[..]]
+  previous =
+    try unmerged.previous_grouped_page(mirrored, :end, limit, (a, b) => backward.less(a, b))
+  expect previous.items == [8, 9] and previous.start == 4_000_000
+  expect backward.comparisons <= 5000
 }

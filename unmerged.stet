@@ -428,6 +428,28 @@ pub fn next_grouped_page<T: Copy>(
   page_after(lists, cuts, size, before)
 }
 
+// Like `previous_page`, but leaves off the items that tie with the one just before the page, unless
+// they all do.
+pub fn previous_grouped_page<T: Copy>(
+  lists: [[T]],
+  bookmark: Bookmark<T>,
+  limit: Int,
+  before: fn(T, T) -> Bool,
+) -> Page<T>? {
+  if limit < 0 { return none }
+  rank = (try locate(lists, bookmark, before)).rank
+  size = min(limit, rank)
+  if size == 0 { return empty_page(bookmark, rank) }
+  if item_at(lists, rank - size - 1, before) is some(beyond) {
+    ties_end = try locate(lists, :after(beyond), before)
+    if rank - size <= ties_end.rank < rank {
+      return page_after(lists, ties_end.cuts, rank - ties_end.rank, before)
+    }
+  }
+
+  page_after(lists, try cuts_at(lists, rank - size, before), size, before)
+}
+
 fn empty_page<T: Copy>(bookmark: Bookmark<T>, start: Int) -> Page<T> {
   Page { items: [], positions: [], start, before_first: bookmark, after_last: bookmark }
 }
