@@ -48,6 +48,7 @@ test "paging either way shows each item that stays exactly once, in order" (
   seed: u32,
   is_forward: Bool,
 ) {
+  grouped_percent = each(0, 50, 100)
   var rng = random.new(seed)
   var service = Service { lists: List.filled(1 + rng.below(5), []), key_count: 1 << rng.below(6) }
   for _ in 0..rng.below(400) { service.change(edit rng) }
@@ -57,10 +58,12 @@ test "paging either way shows each item that stays exactly once, in order" (
   loop {
     lists = unmerged.borrow_all(service.lists)
     limit = 1 + rng.below(5)
-    page = if is_forward {
-      try unmerged.next_page(lists, bookmark, limit, by_key)
-    } else {
-      try unmerged.previous_page(lists, bookmark, limit, by_key)
+    is_grouped = rng.below(100) < grouped_percent
+    page = match (is_forward, is_grouped) {
+      (true, false) => try unmerged.next_page(lists, bookmark, limit, by_key)
+      (true, true) => try unmerged.next_grouped_page(lists, bookmark, limit, by_key)
+      (false, false) => try unmerged.previous_page(lists, bookmark, limit, by_key)
+      (false, true) => try unmerged.previous_grouped_page(lists, bookmark, limit, by_key)
     }
 
     if page.items.is_empty() { break }

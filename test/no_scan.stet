@@ -18,6 +18,15 @@ const calls: List<Text> = [
   "tied bookmark_at", "tied locate", "tied next_page", "tied previous_page",
 ]
 
+const grouped_calls: List<Text> = [
+  "next_grouped_page",
+  "previous_grouped_page",
+  "tied next_grouped_page",
+  "tied previous_grouped_page",
+  "trimmed next_grouped_page",
+  "trimmed previous_grouped_page",
+]
+
 fn ascending(a: Int, b: Int) -> Bool { a < b }
 
 // The lists overlap in memory, so that together they take no more of it than one.
@@ -57,6 +66,28 @@ fn time_bookmarks(edit bench: timing.Bench, kind: Str, lists: [[Int]]) {
   bench.time("{kind} previous_page", marks, mark => {
     unmerged.previous_page(lists, mark, 100, ascending)
   })
+
+  bench.time("{kind} next_grouped_page", marks, mark => {
+    unmerged.next_grouped_page(lists, mark, 100, ascending)
+  })
+
+  bench.time("{kind} previous_grouped_page", marks, mark => {
+    unmerged.previous_grouped_page(lists, mark, 100, ascending)
+  })
+}
+
+// Each of these pages keeps one item, and leaves off half of all the ties.
+fn time_trimming(edit bench: timing.Bench, length: Str, ties: [[Int]]) {
+  outer: List<Int> = [Int.min_value(), Int.max_value()]
+  lists = ties + [outer[..]]
+  limits = timing.inputs([unmerged.total_size(lists) / 2])
+  bench.time("{length} trimmed next_grouped_page", limits, limit => {
+    unmerged.next_grouped_page(lists, :start, limit, ascending)
+  })
+
+  bench.time("{length} trimmed previous_grouped_page", limits, limit => {
+    unmerged.previous_grouped_page(lists, :end, limit, ascending)
+  })
 }
 
 fn best_time(report: timing.Report, name: Str) -> F64 {
@@ -71,10 +102,12 @@ fn main() -> u8 {
     time_calls(edit bench, "long", windows(numbers, long_size))
     time_bookmarks(edit bench, "short tied", windows(ties, short_size))
     time_bookmarks(edit bench, "long tied", windows(ties, long_size))
+    time_trimming(edit bench, "short", windows(ties, short_size))
+    time_trimming(edit bench, "long", windows(ties, long_size))
   })
 
   var exit_code: u8 = 0
-  for call in calls {
+  for call in calls + grouped_calls {
     slowdown = best_time(report, "long {call}") / best_time(report, "short {call}")
     Console.print("{call} takes {slowdown.to_fixed(1)} times as long in the long lists")
     if slowdown > most_slowdown { exit_code = 1 }

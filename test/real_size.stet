@@ -48,6 +48,22 @@ fn check_bookmarks(lists: [[Item]]) {
   }
 }
 
+// The same by grouped pages. Each limit stops one short of the end of a run of 80 ties.
+fn check_grouped_pages(lists: [[Item]]) {
+  total = list_count * list_size
+  size = 1_000_000
+  var forward: Bookmark<Item> = :start, backward: Bookmark<Item> = :end
+  for seen in 0..total by size {
+    next = unmerged.next_grouped_page(lists, forward, size + 79, by_key)
+      else fail Mismatch { what: "no page" }
+    previous = unmerged.previous_grouped_page(lists, backward, size + 79, by_key)
+      else fail Mismatch { what: "no page" }
+    check_page(next, seen, size)
+    check_page(previous, total - seen - size, size)
+    (forward, backward) = (next.after_last, previous.before_first)
+  }
+}
+
 fn main() {
   owned = List.filled_by(list_count, list => {
     List.filled_by(list_size, index => item_of(Position { list, index }))
@@ -79,4 +95,5 @@ fn main() {
   }
 
   check_bookmarks(lists)
+  check_grouped_pages(lists)
 }
