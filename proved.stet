@@ -124,6 +124,32 @@ pub fn previous_page(
   unmerged.previous_page(lists, bookmark, limit, (x, y) => pairs.has((x, y)))
 }
 
+pub fn next_grouped_page(
+  lists: [[Int]],
+  bookmark: Bookmark<Int>,
+  limit: Int,
+  pairs: Pairs,
+) -> Page<Int>? {
+  proved require fit_in_memory(lists)
+  claim never panics
+  claim terminates
+
+  unmerged.next_grouped_page(lists, bookmark, limit, (x, y) => pairs.has((x, y)))
+}
+
+pub fn previous_grouped_page(
+  lists: [[Int]],
+  bookmark: Bookmark<Int>,
+  limit: Int,
+  pairs: Pairs,
+) -> Page<Int>? {
+  proved require fit_in_memory(lists)
+  claim never panics
+  claim terminates
+
+  unmerged.previous_grouped_page(lists, bookmark, limit, (x, y) => pairs.has((x, y)))
+}
+
 // Every claim about order only applies if `are_sorted` is true, so a slip that made it too strict
 // would leave them all proved. Here 10 and 11 are different items that tie, and a list may be
 // empty.

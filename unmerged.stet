@@ -16,6 +16,9 @@ import ./bits { bits }
 import ./bookmarks { beside_is_at_rank, bookmark_splits, just_after, just_before }
 import ./counting { are_divided, count_ahead, count_before, count_divides, count_up_to }
 import ./cuts { ends, fits, has_item, is_no_further, item_count, item_of, same_sum_same_cuts }
+import ./groups {
+  item_is_ordered_with_lists, ranks_tie, ties_end_at_bookmark, ties_start_at_bookmark,
+}
 import ./limits {
   compare, earlier_rank_has_lower_limit, fewer_lists_have_lower_limit, locate_limit, page_limit,
   rank_limit, rounds_limit, search_limit,
@@ -414,6 +417,29 @@ pub fn next_grouped_page<T: Copy>(
   limit: Int,
   before: fn(T, T) -> Bool,
 ) -> Page<T>? {
+  claim (result is not none) == (limit >= 0 and bookmark.is_valid_for(lists))
+  claim if result is some(found) { found.is_part_of(lists) and found.items.size <= limit }
+  claim if result is some(found) and found.items.is_empty() {
+    (limit == 0 or found.start == item_count(lists))
+      and identical(found.before_first, bookmark)
+      and identical(found.after_last, bookmark)
+  }
+
+  claim if result is some(found) and bookmark.is_ordered_with(lists, before) {
+    ordinary_end = min(found.start + limit, item_count(lists))
+    found.is_as_merged(lists, before)
+      and bookmark.is_at_rank(lists, found.start, before)
+      and found.is_trimmed_from(lists, found.start, ordinary_end, ordinary_end, before)
+  }
+
+  // It only ends among ties if they fill it.
+  claim if result is some(found) and bookmark.is_ordered_with(lists, before) and limit > 0 {
+    end = found.start + found.items.size
+    if ranks_tie(lists, end - 1, end, before) {
+      found.items.size == limit and ranks_tie(lists, found.start, end, before)
+    }
+  }
+
   if limit < 0 { return none }
   Location { cuts, rank } = try locate(lists, bookmark, before)
   var size = min(limit, total_size(lists) - rank)
@@ -422,6 +448,11 @@ pub fn next_grouped_page<T: Copy>(
   // The ties are found by a search, so those that are left off are never merged.
   if item_at(lists, rank + size, before) is some(beyond) {
     ties_start = try locate(lists, :before(beyond), before)
+    proof if are_sorted(lists, before) {
+      item_is_ordered_with_lists(lists, :before(beyond), rank + size, before)
+      ties_start_at_bookmark(lists, beyond, rank + size, ties_start.rank, before)
+    }
+
     if rank < ties_start.rank < rank + size { size = ties_start.rank - rank }
   }
 
@@ -436,12 +467,41 @@ pub fn previous_grouped_page<T: Copy>(
   limit: Int,
   before: fn(T, T) -> Bool,
 ) -> Page<T>? {
+  claim (result is not none) == (limit >= 0 and bookmark.is_valid_for(lists))
+  claim if result is some(found) { found.is_part_of(lists) and found.items.size <= limit }
+  claim if result is some(found) and found.items.is_empty() {
+    (limit == 0 or found.start == 0)
+      and identical(found.before_first, bookmark)
+      and identical(found.after_last, bookmark)
+  }
+
+  claim if result is some(found) and bookmark.is_ordered_with(lists, before) {
+    end = found.start + found.items.size
+    ordinary_start = max(end - limit, 0)
+    found.is_as_merged(lists, before)
+      and bookmark.is_at_rank(lists, end, before)
+      and found.is_trimmed_from(lists, ordinary_start, end, ordinary_start - 1, before)
+  }
+
+  // It only starts among ties if they fill it.
+  claim if result is some(found) and bookmark.is_ordered_with(lists, before) and limit > 0 {
+    if ranks_tie(lists, found.start - 1, found.start, before) {
+      found.items.size == limit
+        and ranks_tie(lists, found.start + limit - 1, found.start - 1, before)
+    }
+  }
+
   if limit < 0 { return none }
   rank = (try locate(lists, bookmark, before)).rank
   size = min(limit, rank)
   if size == 0 { return empty_page(bookmark, rank) }
   if item_at(lists, rank - size - 1, before) is some(beyond) {
     ties_end = try locate(lists, :after(beyond), before)
+    proof if are_sorted(lists, before) {
+      item_is_ordered_with_lists(lists, :after(beyond), rank - size - 1, before)
+      ties_end_at_bookmark(lists, beyond, rank - size - 1, ties_end.rank, before)
+    }
+
     if rank - size <= ties_end.rank < rank {
       return page_after(lists, ties_end.cuts, rank - ties_end.rank, before)
     }
@@ -543,4 +603,21 @@ pub spec fn Page.is_as_merged(self, lists: [[T]], before: fn(T, T) -> Bool) -> B
       @before_first.is_beside(lists, @positions[0], 0, before)
         and @after_last.is_beside(lists, @positions[@positions.size - 1], 1, before)
     }
+}
+
+// The page has just those of the ranks `start..end` that don't tie with the rank `beyond`, or all
+// of them if they all do.
+pub spec fn Page.is_trimmed_from(
+  self,
+  lists: [[T]],
+  start: Int,
+  end: Int,
+  beyond: Int,
+  before: fn(T, T) -> Bool,
+) -> Bool {
+  all_tie = every rank in start..end { ranks_tie(lists, rank, beyond, before) }
+  start <= @start and @start + @items.size <= end and every rank in start..end {
+    is_kept = @start <= rank < @start + @items.size
+    is_kept == (all_tie or not ranks_tie(lists, rank, beyond, before))
+  }
 }

@@ -51,7 +51,7 @@ pub proof fn order_is_valid<T>(
   }
 }
 
-proof fn list_is_sorted<T>(lists: [[T]], list: Int, p: Int, q: Int, before: fn(T, T) -> Bool) {
+pub proof fn list_is_sorted<T>(lists: [[T]], list: Int, p: Int, q: Int, before: fn(T, T) -> Bool) {
   require are_sorted(lists, before), has_item(lists, list, q), 0 <= p <= q
   claim not before(lists[list][q], lists[list][p])
 }
