@@ -26,6 +26,11 @@ pub spec fn rank_limit(k: Int, total: Int) -> Int { k * (bits(total) + 1) }
 // The most comparisons that locating a bookmark takes. It may search its own list twice.
 pub spec fn locate_limit(k: Int, total: Int) -> Int { rank_limit(k + 1, total) }
 
+// The most that it takes to find the item at a rank, and then one end of its ties.
+pub spec fn ties_limit(k: Int, total: Int) -> Int {
+  search_limit(k, total) + 2 * k + locate_limit(k, total)
+}
+
 // The most that it takes to merge a page of this size from its cuts, and make its two bookmarks.
 pub spec fn page_limit(k: Int, total: Int, size: Int) -> Int {
   k + size * bits(k) + rank_limit(2, total)

@@ -21,7 +21,7 @@ import ./groups {
 }
 import ./limits {
   compare, earlier_rank_has_lower_limit, fewer_lists_have_lower_limit, locate_limit, page_limit,
-  rank_limit, rounds_limit, search_limit,
+  rank_limit, rounds_limit, search_limit, ties_limit,
 }
 import ./merging { next_items, next_position, next_positions }
 import ./model {
@@ -440,10 +440,20 @@ pub fn next_grouped_page<T: Copy>(
     }
   }
 
+  spec k = lists.size
+  spec total = item_count(lists)
+  claim if succeeds {
+    compare.calls.size
+      <= locate_limit(k, total)
+        + ties_limit(k, total)
+        + page_limit(k, total, result?.items.size else 0)
+  }
+
   if limit < 0 { return none }
   Location { cuts, rank } = try locate(lists, bookmark, before)
   var size = min(limit, total_size(lists) - rank)
   if size == 0 { return empty_page(bookmark, rank) }
+  proof earlier_rank_has_lower_limit(k, rank + size, total)
 
   // The ties are found by a search, so those that are left off are never merged.
   if item_at(lists, rank + size, before) is some(beyond) {
@@ -491,10 +501,21 @@ pub fn previous_grouped_page<T: Copy>(
     }
   }
 
+  spec k = lists.size
+  spec total = item_count(lists)
+  claim if succeeds {
+    compare.calls.size
+      <= locate_limit(k, total)
+        + ties_limit(k, total)
+        + search_limit(k, total)
+        + page_limit(k, total, result?.items.size else 0)
+  }
+
   if limit < 0 { return none }
   rank = (try locate(lists, bookmark, before)).rank
   size = min(limit, rank)
   if size == 0 { return empty_page(bookmark, rank) }
+  proof earlier_rank_has_lower_limit(k, rank - size - 1, total)
   if item_at(lists, rank - size - 1, before) is some(beyond) {
     ties_end = try locate(lists, :after(beyond), before)
     proof if are_sorted(lists, before) {
@@ -507,6 +528,7 @@ pub fn previous_grouped_page<T: Copy>(
     }
   }
 
+  proof earlier_rank_has_lower_limit(k, rank - size, total)
   page_after(lists, try cuts_at(lists, rank - size, before), size, before)
 }
 
