@@ -188,10 +188,16 @@ fn cuts_at_both(
 
 // A request for a page, with the lists as they are by then. `near` and `far` are where two items
 // are that stay in their lists. The reader should come to `near` first, unless they're the same.
-pub data Request<T> { lists: [[T]], limit: Size, near: Position, far: Position }
+pub data Request<T> { lists: [[T]], limit: Size, is_grouped: Bool, near: Position, far: Position }
+
+// The reader takes it that nothing follows an ordinary page that's short, or a grouped one that's
+// also empty.
+fn Request.ends_with(self, shown: Page<T>) -> Bool {
+  shown.items.size < @limit and (not @is_grouped or shown.items.is_empty())
+}
 
 // The bookmark that each request sent, how often each item was seen, and how the last page ended.
-pub data Reading<T> { sent: List<Bookmark<T>>, near_seen: Int, far_seen: Int, is_short: Bool }
+pub data Reading<T> { sent: List<Bookmark<T>>, near_seen: Int, far_seen: Int, is_at_end: Bool }
 
 pub fn read_pages(requests: [Request<Int>], is_forward: Bool, pairs: Pairs) -> Reading<Int> {
   page_through(requests, is_forward, (x, y) => pairs.has((x, y)))
@@ -203,25 +209,25 @@ fn page_through<T: Copy>(
   is_forward: Bool,
   before: fn(T, T) -> Bool,
 ) -> Reading<T> {
-  // Neither item is seen twice, `far` isn't seen first, and both have been once a page is short.
+  // Neither item is seen twice, `far` isn't seen first, and both have been by the end.
   claim if both_stay(requests, result.sent, is_forward, before) {
     result.sent.size == requests.size
-      and Int(result.is_short) <= result.far_seen <= result.near_seen <= 1
+      and Int(result.is_at_end) <= result.far_seen <= result.near_seen <= 1
   }
 
   var bookmark: Bookmark<T> = if is_forward { :start } else { :end }
-  var sent = List<Bookmark<T>>(), near_seen = 0, far_seen = 0, is_short = false
+  var sent = List<Bookmark<T>>(), near_seen = 0, far_seen = 0, is_at_end = false
   for _done, request in requests {
     invariant if _done == 0 {
       near_seen == 0
         and far_seen == 0
-        and not is_short
+        and not is_at_end
         and if is_forward { bookmark is :start } else { bookmark is :end }
     }
 
     invariant if _done > 0 and both_stay(requests, sent, is_forward, before) {
       requests[_done - 1].has_passed(near_seen, far_seen, bookmark, is_forward, before)
-        and Int(is_short) <= far_seen <= near_seen
+        and Int(is_at_end) <= far_seen <= near_seen
         and bookmark.is_valid_for(requests[_done - 1].lists)
     }
 
@@ -241,11 +247,11 @@ fn page_through<T: Copy>(
     shown = turn_page(request, bookmark, is_forward, before) else break
     near_seen += shown.positions.count(at => at == request.near)
     far_seen += shown.positions.count(at => at == request.far)
-    is_short = shown.items.size < request.limit
+    is_at_end = request.ends_with(shown)
     bookmark = if is_forward { shown.after_last } else { shown.before_first }
   }
 
-  Reading { sent, near_seen, far_seen, is_short }
+  Reading { sent, near_seen, far_seen, is_at_end }
 }
 
 fn turn_page<T: Copy>(
@@ -262,10 +268,11 @@ fn turn_page<T: Copy>(
   }
 
   lists = request.lists
-  shown = if is_forward {
-    try unmerged.next_page(lists, bookmark, request.limit, before)
-  } else {
-    try unmerged.previous_page(lists, bookmark, request.limit, before)
+  shown = match (is_forward, request.is_grouped) {
+    (true, false) => try unmerged.next_page(lists, bookmark, request.limit, before)
+    (true, true) => try unmerged.next_grouped_page(lists, bookmark, request.limit, before)
+    (false, false) => try unmerged.previous_page(lists, bookmark, request.limit, before)
+    (false, true) => try unmerged.previous_grouped_page(lists, bookmark, request.limit, before)
   }
 
   proof if is_on_track {

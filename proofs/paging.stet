@@ -40,7 +40,7 @@ spec fn Request.is_answered_by(
     times_passed(@lists, @far, bookmark, is_forward, before) + shown.positions.count_of(@far)
   next.is_valid_for(@lists)
     and @has_passed(near_seen, far_seen, next, is_forward, before)
-    and Int(shown.items.size < @limit) <= far_seen <= near_seen
+    and Int(@ends_with(shown)) <= far_seen <= near_seen
 }
 
 spec fn is_behind<T>(
