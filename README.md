@@ -88,6 +88,8 @@ To page backward, begin at `:end`, and pass each page's `before_first` to `previ
 |-|-|
 | `next_page(lists, bookmark, limit, before)` | Up to `limit` of the first items that aren't behind the bookmark |
 | `previous_page(lists, bookmark, limit, before)` | Up to `limit` of the last items behind it |
+| `next_grouped_page(lists, bookmark, limit, before)` | The next page, without the items that tie with the one just after it |
+| `previous_grouped_page(lists, bookmark, limit, before)` | The previous page, without the items that tie with the one just before it |
 | `locate(lists, bookmark, before)` | The cuts that divide off what's behind it, as `Location { cuts, rank }` |
 | `bookmark_at(lists, rank, before)` | `:start` for 0, and otherwise the bookmark just after the previous item |
 
@@ -119,6 +121,21 @@ on it for its parts, and write the same case to make it again.
 Locating a bookmark takes a binary search of each list, and each item of a page adds about log2(k)
 comparisons. `previous_page` also has to find the cuts where it starts.
 
+### Keeping tied items together
+If you show tied items under one heading, ask for *grouped* pages. In the loop above,
+`next_grouped_page` with a limit of 5 gives 1, 2, 3 and then 4, 4, 4, 9, where `next_page` would end
+its first page between two 4s. Items tie if `before` puts neither first, whichever lists they're in.
+
+- **A grouped page may be short although more items follow.** Stop at an empty page, and not at a
+  short one.
+- **Ties that don't fit in the limit are still split.** If all of a page's items tie with the one
+  beyond it, you get the ordinary page, since an empty one would never move on. With a limit of 2,
+  those lists give 1, 2, then 3, then 4, 4, then 4, 9.
+- **The page's other edge stays at your bookmark,** even if that's among ties.
+
+Its positions, start and bookmarks are those of the items that it keeps. It searches for the item
+beyond the page, and then for the end of that item's ties, so it never merges what it leaves off.
+
 ## What's proved
 The proofs are for lists of Int, under any comparison that has no side effects and always returns.
 That includes one that calls different numbers a tie, so they cover the order of ties. The claims
@@ -134,19 +151,23 @@ If the lists are sorted, and the comparison is a valid order:
 
 If the order is valid for a bookmark's value too:
 - `locate` gives the merge's cuts at its rank, and they divide off just the items behind the bookmark.
-- Its next and previous pages are the merge's items and positions on either side of that rank, and are
+- Its ordinary pages are the merge's items and positions on either side of that rank, and are
   only short at an end of the order. Their bookmarks are the ones described above.
+- A grouped page is consecutive items of the merge, right beside the bookmark. They're the ordinary
+  page's, without those that tie with the item beyond it, unless they all do. Its far edge only
+  splits a run of ties if that run fills the limit.
 - Page from `:start` forward or from `:end` backward, with any limits, while the lists change in any
   way that keeps them sorted and keeps their numbers. An item that stays in its list is never seen
   twice, or on an earlier page than one that stays and should be seen first, and has been seen by the
-  time a page is short. That supposes that it doesn't move into or out of the ties that the current
-  bookmark counted.
+  time an ordinary page is short, or a grouped one is empty with a limit above 0. You may mix the two
+  kinds. That supposes that it doesn't move into or out of the ties that the current bookmark counted.
 
 Whether or not they're sorted:
 - A call returns none exactly when what you ask for is out of range.
 - The cuts lie inside their lists, and add up to the rank. A position is that of an item.
 - `slice` and `page` return the right number of items. A page from a bookmark has at most `limit`,
-  and each is the item at its position.
+  and each is the item at its position. A grouped page is only empty if its limit is 0, or its
+  `start` is at the end of the order that it's heading for.
 - A rank is never negative. `rank_of` is less than the total, and `rank_of_value` is at most that.
 - There are as many shares as you asked for, and none has two items more than another. They cover
   each list with no gap or overlap.
@@ -164,6 +185,8 @@ Whether or not they're sorted:
 - `locate` makes at most (k + 1) × (bits(total) + 1). For a page of n items, `next_page` makes at most
   (k + 3) × (bits(total) + 1) + k + n × bits(k), and `previous_page` adds the limit for cuts, with the
   total as the rank. `bookmark_at` adds bits(total) + 1 to the limit for `position_at`.
+- A grouped page that keeps n items has the limit of an ordinary page of n, plus those for `locate`
+  and for `item_at`, with the total as the rank.
 
 These limits count the calls of one helper, `compare`, and only the tests would count a comparison
 that went around it.
@@ -200,4 +223,4 @@ your items and comparison. A program with no claims isn't affected.
 The tests also compare the calls with std's stable sort on generated lists that are full of ties,
 and on up to 3,000 lists. They give them comparisons that answer at random, and find the page at
 item nine million of twenty million. They page through all of those by bookmarks in both directions,
-and through small lists that change at random.
+with ordinary and grouped pages, and through small lists that change at random.
