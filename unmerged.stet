@@ -15,7 +15,9 @@ part proofs/unmerged
 import ./bits { bits }
 import ./bookmarks { beside_is_at_rank, bookmark_splits, just_after, just_before }
 import ./counting { are_divided, count_ahead, count_before, count_divides, count_up_to }
-import ./cuts { ends, fits, has_item, is_no_further, item_count, item_of, same_sum_same_cuts }
+import ./cuts {
+  are_countable, ends, fits, has_item, is_no_further, item_count, item_of, same_sum_same_cuts,
+}
 import ./groups {
   item_is_ordered_with_lists, ranks_tie, ties_end_at_bookmark, ties_start_at_bookmark,
 }
@@ -544,6 +546,8 @@ fn page_after<T: Copy>(
   before: fn(T, T) -> Bool,
 ) -> Page<T> {
   proved require fits(lists, cuts) and size >= 1 and cuts.sum() + size <= item_count(lists)
+  proved require are_countable(lists)
+  claim never panics
   claim result.is_part_of(lists) and result.start == (old cuts).sum() and result.items.size == size
   spec is_on_track =
     are_sorted(lists, before) and old cuts == merged_cuts(lists, (old cuts).sum(), before)
