@@ -128,7 +128,7 @@ proof fn page_passes_its_items<T>(
   // Each of the three bookmarks stands for the cuts at one end of the page.
   behind_is_before_cut(lists, at, bookmark, if is_forward { shown.start } else { end }, before)
   behind_is_before_cut(lists, at, shown.before_first, shown.start, before)
-  behind_is_before_cut(lists, at, shown.after_last, end, before)
+  behind_is_before_cut(lists, at, shown.after_last, end, before)  // This is the other end.
   merge_takes_once(lists, shown.positions, shown.start, at, before)
   merge_counts(lists, end, before)
   same_sum_same_cuts(merged_cuts(lists, end, before), ends(lists))
@@ -159,7 +159,7 @@ proof fn near_is_passed_first<T>(
 
   // If only the second item were before the cuts, it would precede the first.
   behind_is_before_cut(lists, first, next, rank, before)
-  behind_is_before_cut(lists, second, next, rank, before)
+  behind_is_before_cut(lists, second, next, rank, before)  // The same cuts decide for both.
   merge_splits(lists, rank, before)
   if second.index < cuts[second.list] and first.index >= cuts[first.list] {
     split_orders_all(lists, cuts, second.list, second.index, first.list, first.index, before)
