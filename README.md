@@ -45,8 +45,8 @@ is out of range.
 - **`before(a, b)` is true if `a` comes strictly first,** as for `sort_with`. Use `<` or `>`, not `<=`.
   If a float may be NaN, `<` isn't a valid order. Unlike `sort_with`'s, the comparison can't `fail`.
 - **Each list has to be sorted by `before`.** That isn't checked, since it would take a scan. If one
-  isn't, the answers are in no useful order, and paging through them may repeat an item and miss
-  another.
+  isn't, the answers are in no useful order, and paging through them may repeat an item, miss
+  another, or never reach an empty page.
 
 With k lists, finding cuts takes a few times k × log2(rank) comparisons, which is about 2,000 for
 item nine million of forty lists. Each item of a slice adds about log2(k), or as little as one where
@@ -141,7 +141,7 @@ The proofs are for lists of Int, under any comparison that has no side effects a
 That includes one that calls different numbers a tie, so they cover the order of ties. The claims
 are in unmerged.stet and proved.stet.
 
-If the lists are sorted, and the comparison is a valid order:
+If the lists are sorted, and the comparison is a valid order (as `<` is, and `<=` isn't):
 - Cuts, positions, items, slices, pages, `rank_of` and the shares' cuts are exactly those of a plain
   stable merge that takes one item at a time (model.stet).
 - `rank_of_value` is the number of items that come before the value, if the order is valid for that
@@ -151,57 +151,68 @@ If the lists are sorted, and the comparison is a valid order:
 
 If the order is valid for a bookmark's value too:
 - `locate` gives the merge's cuts at its rank, and they divide off just the items behind the bookmark.
-- Its ordinary pages are the merge's items and positions on either side of that rank, and are
-  only short at an end of the order. Their bookmarks are the ones described above.
+- An ordinary page is the merge's items and positions just after or just before the bookmark, and is
+  only short at an end of the order. Its two bookmarks are the ones described above.
 - A grouped page is consecutive items of the merge, right beside the bookmark. They're the ordinary
-  page's, without those that tie with the item beyond it, unless they all do. Its far edge only
-  splits a run of ties if that run fills the limit.
-- Page from `:start` forward or from `:end` backward, with any limits, while the lists change in any
-  way that keeps them sorted and keeps their numbers. An item that stays in its list is never seen
-  twice, or on an earlier page than one that stays and should be seen first, and has been seen by the
-  time an ordinary page is short, or a grouped one is empty with a limit above 0. You may mix the two
-  kinds. That supposes that it doesn't move into or out of the ties that the current bookmark counted.
+  page's, without those that tie with the item beyond it, unless they all do. The edge away from the
+  bookmark only splits a run of ties if that run fills the limit.
+- Paging from `:start` or `:end` shows each item that stays in its list exactly once, and in order,
+  while other items come and go. You may vary the limit, and mix ordinary and grouped pages. The
+  lists have to stay sorted and keep their numbers. You've reached the end when an ordinary page is
+  short, or a grouped one is empty with a limit above 0.
+
+  **There's one exception.** If the ties that your bookmark counted lose or gain an item, another of
+  that list's ties may be skipped or seen twice, even though it stayed.
 
 Whether or not they're sorted:
 - A call returns none exactly when what you ask for is out of range.
 - The cuts lie inside their lists, and add up to the rank. A position is that of an item.
 - `slice` and `page` return the right number of items. A page from a bookmark has at most `limit`,
   and each is the item at its position. A grouped page is only empty if its limit is 0, or its
-  `start` is at the end of the order that it's heading for.
+  `start` is the total (going forward) or 0 (going backward).
 - A rank is never negative. `rank_of` is less than the total, and `rank_of_value` is at most that.
 - There are as many shares as you asked for, and none has two items more than another. They cover
   each list with no gap or overlap.
 - `borrow_all` returns each list whole, and `share.parts` returns the part of each list between the
-  share's cuts. It checks at run time that the share fits the lists, and panics if it doesn't.
+  share's cuts. It checks on every call that those cuts lie inside the lists, and panics if they
+  don't. It can't tell whether the lists have changed since you divided them.
 - For up to 2^40 lists, 2^48 items and 2^48 shares, each call that takes a comparison ends without a
-  panic, unless memory runs out, or `slice` or `page` runs out of stack.
-- Those two recurse at most 248 calls deep, however many lists and items there are.
-- With k lists of any length, `cuts_at` makes at most R × k × (1 + 2 × bits(k)) comparisons, where
-  bits(n) is the number of n's binary digits, and R is bits(rank + rank / 16) + 1. If the rank is at
-  least three times the longest list's size, R is just bits(rank).
-- `position_at` and `item_at` make at most 2k more than the first of those limits. `shares` makes at
-  most `count` times it, with the total as the rank.
-- `rank_of` and `rank_of_value` make at most k × (bits(total) + 1) comparisons.
-- `locate` makes at most (k + 1) × (bits(total) + 1). For a page of n items, `next_page` makes at most
-  (k + 3) × (bits(total) + 1) + k + n × bits(k), and `previous_page` adds the limit for cuts, with the
-  total as the rank. `bookmark_at` adds bits(total) + 1 to the limit for `position_at`.
-- A grouped page that keeps n items has the limit of an ordinary page of n, plus those for `locate`
-  and for `item_at`, with the total as the rank.
+  panic, unless memory runs out, or `slice` or `page` runs out of stack. That's about one call: with
+  unsorted lists or an invalid order, a loop that follows bookmarks may never end.
+- `slice` and `page` recurse at most 248 calls deep, however many lists and items there are.
+
+### Limits on comparisons
+These are proved whether or not the lists are sorted. There are k lists, and bits(n) is the number
+of n's binary digits.
+- Searching one list takes at most B = bits(total) + 1 comparisons.
+- Finding the cuts at a rank takes at most C(rank) = R × k × (1 + 2 × bits(k)), however long the lists
+  are. R is bits(rank + rank / 16) + 1, the most rounds that the search can take.
+
+| Call | The most comparisons that it makes |
+|-|-|
+| `cuts_at` | C(rank) |
+| `position_at`, `item_at` | C(rank) + 2k |
+| `bookmark_at` | C(rank) + 2k + B |
+| `shares` | `count` × C(total) |
+| `rank_of`, `rank_of_value` | k × B |
+| `locate` | (k + 1) × B |
+| `next_page`, returning n items | (k + 3) × B + k + n × bits(k) |
+| `previous_page`, returning n items | The same, plus C(total) |
+| A grouped page that keeps n items | As for an ordinary page of n, plus C(total) + 2k + (k + 1) × B |
 
 These limits count the calls of one helper, `compare`, and only the tests would count a comparison
 that went around it.
 
-### Why R isn't always bits(rank)
-Before it was tuned, the search was proved to keep to that at every rank. Today's R is one more, or
-two just below a power of two. For item nine million of forty lists of any length, it allows 13,000
-comparisons and not 12,480.
+**A tighter limit for `cuts_at`, with bits(rank) in place of R, is only partly proved.** It's proved
+if the rank is at least three times the longest list's size. At other ranks it's tested, and no input
+is known to go over it. For item nine million of forty lists, it allows 12,480 comparisons where C
+allows 13,000.
 
-A round of the search is still proved to cost at most k × (1 + 2 × bits(k)) on average. But the tuned
-search starts with a stride that covers the whole rank, so it may take R rounds. Its first rounds
-are cheaper than the rest, and the proof charges them in full, since showing what they save would
-mean following each list from round to round. There's little to spare: with 15 lists, a hostile
-comparison makes rank 3 take 244 of the 270 that the old limit allows. No input is known to go over
-that limit, and the tests still hold the search to it.
+It was proved at every rank until the search was tuned. The search may now take one more round, or
+two just below a power of two. Its first rounds are cheaper than the rest, but the proof charges them
+in full, since showing what they save would mean following each list from round to round. There's
+little to spare: with 15 lists, a hostile comparison makes rank 3 take 244 of the 270 that the tighter
+limit allows.
 
 ### In your own proofs
 If a function of yours has a claim and calls this package, Stet proves the package's claims again for
