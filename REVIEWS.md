@@ -41,3 +41,89 @@ seen, gives no warning, and could hurt a user. The worst is first. L is [1, 4, 4
 5. **A grouped page that splits ties doesn't say so.** In L, grouped pages of 2 are 1, 2, then 3,
    then 4, 4, then 4, 9, so the heading for 4 comes twice. This departs from the ticket, whose rule
    would stop paging at the 4s, and is the open question in NOTES.md.
+
+## 2027-01-08, at c731bb3 (what the last review left out)
+**Three bugs, each of which stops a program that imports the package from being released.** No call
+gave a wrong answer for sorted lists and a valid order.
+
+Tried from new programs, each made by `stet new DIR tool empty` and `stet add PATH my/unmerged`:
+- Releasing about 40 of them, most with a claim of their own or `must only panic explicitly`. With a
+  claim, those that order Ints, bytes, text, tuples or records by `<` or `>` took about a minute at
+  most, and passed.
+- The calls against a plain sort in development, optimized, release, JavaScript and Wasm builds, with
+  seven types of item and at least 140 sets of lists in each build. That included slices at a batch's
+  borders, 247 to 249 and 2,048 or 2,049 lists, lists that halve in length, and shares of a share.
+- Workers that slice their shares at once, a slice computed at build time, the same list passed
+  twice, and a slice stored back in one of its lists.
+- Comparisons that sleep, are stored, or call the package; items that can't be copied; records of
+  512 KB; and a bookmark written as JSON.
+
+### Bugs
+The README's "In your own proofs" puts two limits on importers: the comparison mustn't be able to
+panic, and `must not panic` and `claim never panics` are refused. These programs keep to both, so
+`stet release` should pass. Each prints the right answer under `stet run`.
+
+1. **A program that says `must only panic explicitly` is refused if it reads its shares.** The README
+   says that this line works, and that shares are proved to cover each list.
+
+   ```stet
+   must only panic explicitly
+
+   import my/unmerged
+
+   fn ascending(a: Int, b: Int) -> Bool { a < b }
+
+   fn show(lists: [[Int]]) {
+     shares = unmerged.shares(lists, 2, ascending) else panic("two workers")
+     for share in shares { Console.print("{share.parts(lists)}") }
+   }
+
+   fn main() {
+     results: List<List<Int>> = [[1, 4, 4], [2, 4, 9], [3]]
+     show(unmerged.borrow_all(results))
+   }
+   ```
+
+   The release fails, with `--fresh` too, since it can't prove either `require` of `share.parts`,
+   although these are the lists that were just divided. demo/main.stet gets the same two errors if
+   it's given that line. The program above is released without its first line, or if it tests every
+   cut by hand, in a loop with an invariant.
+
+2. **A program with a claim can't be released if it pages floats by a named comparison.**
+
+   ```stet
+   import my/unmerged
+
+   fn ascending(a: F64, b: F64) -> Bool { a < b }
+
+   fn first_ten(lists: [[F64]]) -> List<F64>? {
+     claim if result is some(items) { items.size <= 10 }
+
+     unmerged.page(lists, 0, 10, ascending)
+   }
+
+   fn main() {
+     results: List<List<F64>> = [[1.0, 4.0], [2.0]]
+     if first_ten(unmerged.borrow_all(results)) is some(items) { Console.print("{items}") }
+   }
+   ```
+
+   After a minute, the release fails on one of the package's own claims: "the claim at
+   deps/my.unmerged/unmerged.stet:58 isn't proved". So it does with `--fresh`, and with F32. A
+   function that makes ten different calls on F64s fails at search.stet:180 instead. The program above
+   is released with Int, without its claim, or with `(a, b) => a < b` in place of `ascending`.
+
+3. **Nor can one that compares text by `unicode.lower`.** In the second program, write Text for F64,
+   compare by `unicode.lower(a) < unicode.lower(b)`, with `import unicode`, and use the lists
+   ["a", "C"], ["B"]. After nearly five minutes, the release fails on four of the package's claims,
+   such as cascade.stet:44. With a closure, it fails on three. Stet says that the comparison's text
+   might grow past 2^48 bytes, but it proves `claim never panics` and `claim terminates` of that same
+   comparison, so a user would take it to meet the README's limit. The program is released without
+   its claim, and one with a claim that compares records by `title.lower_ascii()` is released too.
+
+### For the owner to decide
+The README says that `<` isn't a valid order if a float may be NaN, so this isn't a bug.
+
+- **One NaN can make a paging loop run forever, even in lists that `sort_by` has sorted.** In [1, 5],
+  [2, NaN], [3, 4], the next pages of 2 by `<` are 1, 2, then 3, 4, then 5, then NaN, and then 3, 4
+  again. Should the README show a comparison that's safe for NaN?
