@@ -245,6 +245,31 @@ test "a grouped page is empty or refused when an ordinary one is" {
   expect previous_grouped_in(small, :among(4, 3, 0), 3) is none
 }
 
+test "polling from the latest page of an empty feed finds what has been added" {
+  empty = List.filled(each(0, 1, 2), List<Int>())
+  limit = each(0, 3)
+  for latest in [try previous_in(empty, :end, limit), try previous_grouped_in(empty, :end, limit)] {
+    expect latest == page_of([], [], 0, :end, :start)
+    expect next_in([[1]], latest.after_last, 3)?.items == [1]
+    expect next_in([[2], [1]], latest.after_last, 3)
+      == page_of([1, 2], [(1, 0), (0, 0)], 0, :among(1, 1, 0), :among(2, 0, 1))
+  }
+}
+
+test "any other empty page has its own bookmark at both ends" {
+  empty: List<List<Int>> = [[], []]
+  among: Bookmark<Int> = :among(4, 0, 1)
+  expect next_in(empty, :end, 3) == page_of([], [], 0, :end, :end)
+  expect previous_in(empty, among, 3) == page_of([], [], 0, among, among)
+  expect previous_in(empty, :end, -1) is none
+  expect previous_in(small, :end, 0) == page_of([], [], 7, :end, :end)
+
+  expect next_grouped_in(empty, :end, 3) == page_of([], [], 0, :end, :end)
+  expect previous_grouped_in(empty, among, 3) == page_of([], [], 0, among, among)
+  expect previous_grouped_in(empty, :end, -1) is none
+  expect previous_grouped_in(small, :end, 0) == page_of([], [], 7, :end, :end)
+}
+
 // The page of these items, as asked for from this bookmark.
 fn plain_page(
   lists: [List<Item>],
