@@ -77,6 +77,33 @@ test "paging either way shows each item that stays exactly once, in order" (
   expect Set.of(seen).size == seen.size and seen.map(post => post.key).is_sorted()
 }
 
+test "polling from the latest page shows each later post exactly once, in order" (seed: u32) {
+  is_grouped = each(false, true)
+  var rng = random.new(seed)
+  var service = Service { lists: List.filled(1 + rng.below(5), []), key_count: 4 }
+  for _ in 0..each(0, 2, 20) { service.change(edit rng) }
+  at_first = unmerged.borrow_all(service.lists)
+  latest = if is_grouped {
+    try unmerged.previous_grouped_page(at_first, :end, 1 + rng.below(5), by_key)
+  } else {
+    try unmerged.previous_page(at_first, :end, 1 + rng.below(5), by_key)
+  }
+
+  var bookmark = latest.after_last, added = List<Post>(), seen = List<Post>()
+  for _ in 0..5 {
+    for _ in 0..rng.below(4) {
+      post = Post { key: service.key_count + added.size, id: service.next_id + added.size }
+      service.lists[rng.below(service.lists.size)].push(post)
+      added.push(post)
+    }
+
+    page = try unmerged.next_page(unmerged.borrow_all(service.lists), bookmark, 3, by_key)
+    seen.extend(page.items)
+    bookmark = page.after_last
+    expect seen == added
+  }
+}
+
 // The next page after the first of a list's ties, once that list has the ties with these ids.
 fn ids_after_one_tie(ids: [Int]) -> List<Int>? {
   posts = ids.map(id => Post { key: 4, id })

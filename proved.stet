@@ -7,8 +7,8 @@ part proofs/paging
 import ./bookmarks { are_tied, tie_count }
 import ./cuts { ends, has_item, is_no_further, item_count, same_sum_same_cuts }
 import ./model {
-  are_sorted, has_rank, merge_counts, merge_moves_forward, merge_splits, merged_cuts, precedes,
-  split_orders_all,
+  are_merged_from, are_sorted, has_rank, merge_counts, merge_moves_forward, merge_splits,
+  merged_cuts, precedes, split_orders_all,
 }
 import ./unmerged { Bookmark, Location, Page, Position, Share }
 
@@ -184,6 +184,35 @@ fn cuts_at_both(
   // The merge's own cuts only move forward, and `cuts_at` claims to return those.
   proof if earlier <= later { merge_moves_forward(lists, earlier, later, before) }
   (try unmerged.cuts_at(lists, earlier, before), try unmerged.cuts_at(lists, later, before))
+}
+
+// A reader is shown the latest page of the lists `was`, and polls once they've become `now`.
+pub data Feed<T> { was: [[T]], latest_limit: Size, is_grouped: Bool, now: [[T]] }
+
+pub fn poll(feed: Feed<Int>, limit: Size, pairs: Pairs) -> Page<Int>? {
+  poll_from_latest(feed, limit, (x, y) => pairs.has((x, y)))
+}
+
+fn poll_from_latest<T: Copy>(feed: Feed<T>, limit: Size, before: fn(T, T) -> Bool) -> Page<T>? {
+  // If the feed was empty, the poll shows whatever has been added, from the first item on.
+  claim if item_count(feed.was) == 0 and are_sorted(feed.now, before) {
+    result is some(polled)
+      and polled.items.size == min(limit, item_count(feed.now))
+      and are_merged_from(feed.now, 0, polled.items, before)
+  }
+
+  latest = if feed.is_grouped {
+    try unmerged.previous_grouped_page(feed.was, :end, feed.latest_limit, before)
+  } else {
+    try unmerged.previous_page(feed.was, :end, feed.latest_limit, before)
+  }
+
+  shown = try unmerged.next_page(feed.now, latest.after_last, limit, before)
+  proof if item_count(feed.was) == 0 and are_sorted(feed.now, before) {
+    start_has_rank_zero(feed.now, latest.after_last, shown.start, before)
+  }
+
+  shown
 }
 
 // A request for a page, with the lists as they are by then. `near` and `far` are where two items
