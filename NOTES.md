@@ -22,6 +22,7 @@
 10. A grouped page never has more items than my limit.
 11. A grouped page's items are consecutive in the combined order, and lie right beside the bookmark
     that I gave.
+12. Polling from the latest page of an empty feed shows me whatever has been added since.
 
 It's up to me to check that my lists are sorted. If they aren't, rules 2, 4, 5, 6, 9 and 10 still
 hold, every call ends without a crash, and a page's positions are those of its items.

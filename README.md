@@ -95,8 +95,9 @@ To page backward, begin at `:end`, and pass each page's `before_first` to `previ
 
 A `Page` has copies of its `items` in combined order, their `positions`, the rank of its `start`, and
 the bookmarks `before_first` and `after_last`. An empty page starts at the rank of the bookmark that
-you passed, and has that bookmark at both ends. A negative limit or count gives none, and so does a
-list that doesn't exist, or a rank that isn't from 0 to the total.
+you passed, and has that bookmark at both ends, except for the latest page of an empty feed (see
+"Polling for new items"). A negative limit or count gives none, and so does a list that doesn't
+exist, or a rank that isn't from 0 to the total.
 
 | Bookmark | What's behind it |
 |-|-|
@@ -120,6 +121,39 @@ on it for its parts, and write the same case to make it again.
 
 Locating a bookmark takes a binary search of each list, and each item of a page adds about log2(k)
 comparisons. `previous_page` also has to find the cuts where it starts.
+
+### Polling for new items
+Show the latest page, which is the previous page from `:end`, and keep its `after_last`. To poll, ask
+for the next page from that bookmark, and keep that page's `after_last`, even if it's empty.
+
+```stet
+import my/unmerged
+
+fn ascending(a: Int, b: Int) -> Bool { a < b }
+
+fn main() {
+  var feed: List<List<Int>> = [[], []]
+  latest = unmerged.previous_page(unmerged.borrow_all(feed), :end, 3, ascending)
+    else panic("the limit isn't negative")
+  var bookmark = latest.after_last
+  for time in 1..=2 {
+    feed[time % 2].push(time)  // An item arrives.
+
+    page = unmerged.next_page(unmerged.borrow_all(feed), bookmark, 3, ascending)
+      else panic("its list is still there")
+    Console.print("{page.items}")  // [1], then [2]
+    bookmark = page.after_last
+  }
+}
+```
+
+- **The feed may start out empty.** If the lists hold no items, a previous page from `:end`, grouped
+  or not, has `:start` as its `after_last`. Its `before_first` is still `:end`.
+- **Don't poll from `:end`,** since nothing ever comes after it. That's the bookmark that you get with
+  a limit of 0, if the lists do hold items. To begin without showing any, poll from
+  `bookmark_at(lists, total_size(lists), before)`.
+- **A poll only finds what comes after its bookmark** in the combined order, so it misses a new item
+  that sorts earlier.
 
 ### Keeping tied items together
 If you show tied items under one heading, ask for *grouped* pages. In the loop above,

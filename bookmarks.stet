@@ -4,7 +4,7 @@ part proofs/bookmarks
 
 import ./bits { bits, fewer_bits }
 import ./counting { count_divides, search_before, search_up_to }
-import ./cuts { fits, has_item, item_count, list_is_within_count }
+import ./cuts { ends, fits, has_item, item_count, list_is_within_count }
 import ./limits { compare, locate_limit, rank_limit }
 import ./model {
   are_sorted, has_rank, is_split, merge_splits, merged_cuts, order_is_valid, precedes,
@@ -32,6 +32,7 @@ pub type Bookmark<T> =
 internal fn Bookmark.cuts_in(self, lists: [[T]], before: fn(T, T) -> Bool) -> List<Size>? {
   claim (result is not none) == @is_valid_for(lists)
   claim if result is some(cuts) { fits(lists, cuts) }
+  claim if result is some(cuts) and self is :end { cuts == ends(lists) }
   claim if result is some(cuts) and @is_ordered_with(lists, before) { @is_at(lists, cuts, before) }
   claim if succeeds {
     compare.calls.size <= locate_limit(lists.size, item_count(lists))
@@ -44,6 +45,7 @@ internal fn Bookmark.cuts_in(self, lists: [[T]], before: fn(T, T) -> Bool) -> Li
   var cuts = List<Size>.filled(lists.size, 0)
   for list, items in lists {
     invariant fits(lists, cuts)
+    invariant self is not :end or every i in 0..list { cuts[i] == lists[i].size }
     invariant compare.calls.size
       <= rank_limit(list + Int(self is :among(_, own, _) and own < list), item_count(lists))
     invariant if @is_ordered_with(lists, before) {
@@ -63,6 +65,7 @@ internal fn Bookmark.cuts_in(self, lists: [[T]], before: fn(T, T) -> Bool) -> Li
 fn Bookmark.cut_in(self, items: [T], list: Int, before: fn(T, T) -> Bool) -> Size {
   proved require if self is :among(_, _, count) { count >= 0 }
   claim result <= items.size
+  claim if self is :end { result == items.size }
   claim if @divides(items, before) { @is_at_cut(items, list, result, before) }
   spec searches = if self is :among(_, own, _) and own == list { 2 } else { 1 }
   claim if succeeds { compare.calls.size <= rank_limit(searches, items.size) }

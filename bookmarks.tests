@@ -287,6 +287,18 @@ fn plain_page(
   Page { items, positions, start, before_first, after_last }
 }
 
+// When the lists hold no items, a previous page from the end has the start as its later bookmark.
+fn plain_previous_page(
+  lists: [List<Item>],
+  items: [Item],
+  end: Int,
+  bookmark: Bookmark<Item>,
+) -> Page<Item> {
+  var page = plain_page(lists, items, end - items.size, bookmark)
+  if bookmark is :end and lists.all(list => list.is_empty()) { page.after_last = :start }
+  page
+}
+
 // What a grouped page keeps of an ordinary page's items, given the item just beyond them.
 fn plain_group(items: [Item], beyond: Item?) -> List<Item> {
   kept = items.filter(item => item.key != beyond?.key)
@@ -302,14 +314,14 @@ fn expect_plain_pages(owned: [List<Item>], bookmarks: [Bookmark<Item>], limit: I
     previous = all[..rank].last_items(limit)
     expect next_page(lists, bookmark, limit, by_key) == plain_page(owned, next, rank, bookmark)
     expect previous_page(lists, bookmark, limit, by_key)
-      == plain_page(owned, previous, rank - previous.size, bookmark)
+      == plain_previous_page(owned, previous, rank, bookmark)
 
     next_kept = plain_group(next, all.get(rank + next.size))
     expect next_grouped_page(lists, bookmark, limit, by_key)
       == plain_page(owned, next_kept, rank, bookmark)
     previous_kept = plain_group(previous, all.get(rank - previous.size - 1))
     expect previous_grouped_page(lists, bookmark, limit, by_key)
-      == plain_page(owned, previous_kept, rank - previous_kept.size, bookmark)
+      == plain_previous_page(owned, previous_kept, rank, bookmark)
   }
 }
 

@@ -277,6 +277,7 @@ pub fn locate<T>(lists: [[T]], bookmark: Bookmark<T>, before: fn(T, T) -> Bool) 
       and 0 <= found.rank <= item_count(lists)
   }
 
+  claim if result is some(found) and bookmark is :end { found.rank == item_count(lists) }
   claim if result is some(found) and bookmark.is_ordered_with(lists, before) {
     bookmark.is_at(lists, found.cuts, before)
       and found.cuts == merged_cuts(lists, found.rank, before)
@@ -332,7 +333,8 @@ pub fn bookmark_at<T: Copy>(lists: [[T]], rank: Int, before: fn(T, T) -> Bool) -
 
 // Consecutive items of the combined order, and where each is. The first has the rank `start`. To go
 // on, pass `after_last` to `next_page`, or `before_first` to `previous_page`. An empty page has the
-// bookmark that it was asked from at both ends, and starts at that bookmark's rank.
+// bookmark that it was asked from at both ends, and starts at that bookmark's rank. But if the
+// lists hold no items, a previous page from `:end` has `:start` as its `after_last`, to poll from.
 pub data Page<T> {
   items: List<T>,
   positions: List<Position>,
@@ -385,7 +387,7 @@ pub fn previous_page<T: Copy>(
   claim (result is not none) == (limit >= 0 and bookmark.is_valid_for(lists))
   claim if result is some(found) { found.is_part_of(lists) and found.items.size <= limit }
   claim if result is some(found) and found.items.is_empty() {
-    identical(found.before_first, bookmark) and identical(found.after_last, bookmark)
+    found.has_empty_previous_bookmarks(lists, bookmark)
   }
 
   claim if result is some(found) and bookmark.is_ordered_with(lists, before) {
@@ -406,7 +408,7 @@ pub fn previous_page<T: Copy>(
   if limit < 0 { return none }
   rank = (try locate(lists, bookmark, before)).rank
   size = min(limit, rank)
-  if size == 0 { return empty_page(bookmark, rank) }
+  if size == 0 { return empty_previous_page(bookmark, rank) }
   proof earlier_rank_has_lower_limit(k, rank - size, total)
   page_after(lists, try cuts_at(lists, rank - size, before), size, before)
 }
@@ -482,9 +484,7 @@ pub fn previous_grouped_page<T: Copy>(
   claim (result is not none) == (limit >= 0 and bookmark.is_valid_for(lists))
   claim if result is some(found) { found.is_part_of(lists) and found.items.size <= limit }
   claim if result is some(found) and found.items.is_empty() {
-    (limit == 0 or found.start == 0)
-      and identical(found.before_first, bookmark)
-      and identical(found.after_last, bookmark)
+    (limit == 0 or found.start == 0) and found.has_empty_previous_bookmarks(lists, bookmark)
   }
 
   claim if result is some(found) and bookmark.is_ordered_with(lists, before) {
@@ -516,7 +516,7 @@ pub fn previous_grouped_page<T: Copy>(
   if limit < 0 { return none }
   rank = (try locate(lists, bookmark, before)).rank
   size = min(limit, rank)
-  if size == 0 { return empty_page(bookmark, rank) }
+  if size == 0 { return empty_previous_page(bookmark, rank) }
   proof earlier_rank_has_lower_limit(k, rank - size - 1, total)
   if item_at(lists, rank - size - 1, before) is some(beyond) {
     ties_end = try locate(lists, :after(beyond), before)
@@ -536,6 +536,13 @@ pub fn previous_grouped_page<T: Copy>(
 
 fn empty_page<T: Copy>(bookmark: Bookmark<T>, start: Int) -> Page<T> {
   Page { items: [], positions: [], start, before_first: bookmark, after_last: bookmark }
+}
+
+// Nothing ever comes after the end. So if there are no items, a reader polls from the start.
+fn empty_previous_page<T: Copy>(bookmark: Bookmark<T>, start: Int) -> Page<T> {
+  var empty = empty_page(bookmark, start)
+  if bookmark is :end and start == 0 { empty.after_last = :start }
+  empty
 }
 
 // The page of the first `size` items after the cuts. There have to be that many, and at least one.
@@ -614,6 +621,16 @@ pub spec fn Page.is_part_of(self, lists: [[T]]) -> Bool {
     and @positions.size == @items.size
     and every i, at in @positions {
       identical(some(@items[i]), item_of(lists, at.list, at.index))
+    }
+}
+
+// Both bookmarks are the one that was sent, except that the end of no items leads on to the start.
+pub spec fn Page.has_empty_previous_bookmarks(self, lists: [[T]], sent: Bookmark<T>) -> Bool {
+  identical(@before_first, sent)
+    and if sent is :end and item_count(lists) == 0 {
+      @after_last is :start
+    } else {
+      identical(@after_last, sent)
     }
 }
 
