@@ -1,4 +1,6 @@
 import random
+import sim
+import tasks
 import ./plain_merge {
   Item, Key, by_key, labeled, long_lists, merged, plain_cuts, sorted_lists, uneven_lists,
 }
@@ -361,6 +363,27 @@ test "seven items make shares of three, two and two, which split a tie" {
   ]
 
   expect divided[1].parts(lists).map(part => copy part) == [[4], [], [4], []]
+}
+
+fn reading_panics(share: Share, owned: [List<Int>]) -> Bool {
+  _ = tasks.isolated(() => share.parts(borrow_all(owned)).size) catch stop {
+    return stop.reason is :panic
+  }
+
+  false
+}
+
+test "reading a share panics unless its cuts lie inside the lists" {
+  sim.allow_panics(7)
+  share = Share { start: 1, end: 3, start_cuts: [1, 0], end_cuts: [2, 1] }
+  expect not reading_panics(share, [[1, 2], [3]])
+  expect reading_panics(share, [[1], [3]])
+  expect reading_panics(share, [[1, 2], []])
+  expect reading_panics(share, [[1, 2]])
+  expect reading_panics(share, [[1, 2], [3], []])
+  expect reading_panics(Share { ..share, end_cuts: [0, 1] }, [[1, 2], [3]])
+  expect reading_panics(Share { ..share, start_cuts: [1, 0, 0] }, [[1, 2], [3]])
+  expect reading_panics(Share { ..share, end_cuts: [2, 1, 0] }, [[1, 2], [3]])
 }
 
 test "there has to be at least one share, but it may be empty" {
