@@ -209,7 +209,8 @@ Whether or not they're sorted:
   each list with no gap or overlap.
 - `borrow_all` returns each list whole, and `share.parts` returns the part of each list between the
   share's cuts. It checks on every call that those cuts lie inside the lists, and panics if they
-  don't. It can't tell whether the lists have changed since you divided them.
+  don't, which never happens with the lists that you divided. It can't tell whether they've changed
+  since, if the cuts still fit.
 - For up to 2^40 lists, 2^48 items and 2^48 shares, each call that takes a comparison ends without a
   panic, unless memory runs out, or `slice` or `page` runs out of stack. That's about one call: with
   unsorted lists or an invalid order, a loop that follows bookmarks may never end.
@@ -254,7 +255,8 @@ your items and comparison. A program with no claims isn't affected.
 - **The comparison then mustn't be able to panic, for any two values,** even if your claim isn't about
   the call. `scores[a] < scores[b]` is refused, so compare a key that the item holds.
 - **The proof that calls don't panic doesn't carry over.** Stet refuses `must not panic` and
-  `claim never panics` on code that searches the lists. `must only panic explicitly` works.
+  `claim never panics` on code that searches the lists. `must only panic explicitly` works, and no
+  call leaves you anything to prove, not even `share.parts`.
 
 ## What's only tested
 - `slice` and `page` don't scan. Tests count the comparisons of every call.

@@ -71,6 +71,15 @@ pub fn shares(lists: [[Int]], count: Int, pairs: Pairs) -> List<Share>? {
   unmerged.shares(lists, count, (x, y) => pairs.has((x, y)))
 }
 
+// A share can always be read from the lists that were divided.
+pub fn read_shares(lists: [[Int]], count: Int, pairs: Pairs) {
+  proved require fit_in_memory(lists) and count <= 1 << 48
+  claim never panics
+
+  divided = unmerged.shares(lists, count, (x, y) => pairs.has((x, y))) else return
+  for share in divided { _ = share.parts(lists) }
+}
+
 pub fn rank_of(lists: [[Int]], at: Position, pairs: Pairs) -> Int? {
   proved require fit_in_memory(lists)
   claim never panics

@@ -246,14 +246,18 @@ pub fn shares<T>(lists: [[T]], count: Int, before: fn(T, T) -> Bool) -> List<Sha
 }
 
 // Borrows this share's part of each list. The parts are sorted lists themselves, so they can be
-// passed to any function here. Pass the lists that were divided, since others may be too short.
+// passed to any function here. Pass the lists that were divided. It panics if a cut doesn't fit.
 pub fn Share.parts<T>(self, lists: [[T]]) -> List<[T]> {
   from lists
-  require @start_cuts.size == lists.size and @end_cuts.size == lists.size
-  require every i, list in lists { @start_cuts[i] <= @end_cuts[i] <= list.size }
+  claim fits(lists, @end_cuts) and is_no_further(@start_cuts, @end_cuts)
   claim result.size == lists.size
   claim every i, part in result { identical(part, lists[i][@start_cuts[i]..@end_cuts[i]]) }
 
+  // A caller that may only panic explicitly would have to prove a `require`, and often couldn't.
+  is_inside = @start_cuts.size == lists.size
+    and @end_cuts.size == lists.size
+    and every i, list in lists { @start_cuts[i] <= @end_cuts[i] <= list.size }
+  if not is_inside { panic("a share's cuts have to lie inside its lists") }
   List.filled_by(lists.size, i => lists[i][@start_cuts[i]..@end_cuts[i]])
 }
 
