@@ -28,3 +28,8 @@ END
 floats='[[1.0, 4.0], [2.0]]'
 first_ten F64 "$floats" 'a < b' | expect_release page_of_f64 '[1, 2, 4]'
 first_ten F32 "$floats" 'a < b' | expect_release page_of_f32 '[1, 2, 4]'
+
+texts='[["a", "C"], ["B"]]'
+lower_case='unicode.lower(a) < unicode.lower(b)'
+first_ten Text "$texts" "$lower_case" 'import unicode' |
+  expect_release page_of_text '["a", "B", "C"]'
