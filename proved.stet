@@ -4,6 +4,7 @@
 
 part proofs/paging
 
+import unicode
 import ./bookmarks { are_tied, tie_count }
 import ./cuts { ends, has_item, is_no_further, item_count, same_sum_same_cuts }
 import ./model {
@@ -157,6 +158,44 @@ pub fn previous_grouped_page(
   claim terminates
 
   unmerged.previous_grouped_page(lists, bookmark, limit, (x, y) => pairs.has((x, y)))
+}
+
+// An importer proves the claims again for its own items and comparison. These two stand for the
+// kinds that the prover finds harder than Ints: floats, and a comparison that builds a value.
+pub fn call_on_floats(lists: [[F64]], n: Int, at: Position, value: F64, bookmark: Bookmark<F64>) {
+  make_every_call(lists, n, at, value, bookmark, by_number)
+}
+
+pub fn call_on_text(lists: [[Text]], n: Int, at: Position, value: Text, bookmark: Bookmark<Text>) {
+  make_every_call(lists, n, at, value, bookmark, by_lower_case)
+}
+
+fn by_number(a: F64, b: F64) -> Bool { a < b }
+fn by_lower_case(a: Text, b: Text) -> Bool { unicode.lower(a) < unicode.lower(b) }
+
+fn make_every_call<T: Copy>(
+  lists: [[T]],
+  n: Int,
+  at: Position,
+  value: T,
+  bookmark: Bookmark<T>,
+  before: fn(T, T) -> Bool,
+) {
+  _ = unmerged.cuts_at(lists, n, before)
+  _ = unmerged.position_at(lists, n, before)
+  _ = unmerged.item_at(lists, n, before)
+  _ = unmerged.slice(lists, 0, n, before)
+  _ = unmerged.page(lists, n, n, before)
+  _ = unmerged.rank_of(lists, at, before)
+  _ = unmerged.rank_of_value(lists, value, before)
+  _ = unmerged.locate(lists, bookmark, before)
+  _ = unmerged.bookmark_at(lists, n, before)
+  _ = unmerged.next_page(lists, bookmark, n, before)
+  _ = unmerged.previous_page(lists, bookmark, n, before)
+  _ = unmerged.next_grouped_page(lists, bookmark, n, before)
+  _ = unmerged.previous_grouped_page(lists, bookmark, n, before)
+  divided = unmerged.shares(lists, n, before) else return
+  for share in divided { _ = share.parts(lists) }
 }
 
 // Every claim about order only applies if `are_sorted` is true, so a slip that made it too strict

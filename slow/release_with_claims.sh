@@ -25,9 +25,44 @@ fn main() {
 END
 }
 
+# every_call FLOAT COMPARISON: prints one whose function with a claim makes each of the calls.
+every_call() {
+  cat <<END
+import my/unmerged
+
+fn ascending(a: $1, b: $1) -> Bool { $2 }
+
+fn first_ten(results: [List<$1>], n: Int) -> List<$1>? {
+  claim if result is some(items) { items.size <= 10 }
+
+  lists = unmerged.borrow_all(results)
+  _ = unmerged.total_size(lists)
+  _ = unmerged.cuts_at(lists, n, ascending)
+  _ = unmerged.rank_of(lists, try unmerged.position_at(lists, n, ascending), ascending)
+  _ = unmerged.rank_of_value(lists, try unmerged.item_at(lists, n, ascending), ascending)
+  _ = unmerged.slice(lists, 0, n, ascending)
+  for share in try unmerged.shares(lists, n, ascending) { _ = share.parts(lists) }
+  bookmark = try unmerged.bookmark_at(lists, n, ascending)
+  _ = unmerged.locate(lists, bookmark, ascending)
+  _ = unmerged.next_page(lists, bookmark, n, ascending)
+  _ = unmerged.previous_page(lists, bookmark, n, ascending)
+  _ = unmerged.next_grouped_page(lists, bookmark, n, ascending)
+  _ = unmerged.previous_grouped_page(lists, bookmark, n, ascending)
+  unmerged.page(lists, 0, 10, ascending)
+}
+
+fn main() {
+  results: List<List<$1>> = [[1.0, 4.0], [2.0]]
+  if first_ten(results, 2) is some(items) { Console.print("{items}") }
+}
+END
+}
+
 floats='[[1.0, 4.0], [2.0]]'
 first_ten F64 "$floats" 'a < b' | expect_release page_of_f64 '[1, 2, 4]'
 first_ten F32 "$floats" 'a < b' | expect_release page_of_f32 '[1, 2, 4]'
+every_call F64 'a < b' | expect_release calls_on_f64 '[1, 2, 4]'
+every_call F32 'a < b' | expect_release calls_on_f32 '[1, 2, 4]'
 
 texts='[["a", "C"], ["B"]]'
 lower_case='unicode.lower(a) < unicode.lower(b)'
