@@ -173,7 +173,8 @@ beyond the page, and then for the end of that item's ties, so it never merges wh
 ## What's proved
 The proofs are for lists of Int, under any comparison that has no side effects and always returns.
 That includes one that calls different numbers a tie, so they cover the order of ties. The claims
-are in unmerged.stet and proved.stet.
+are in unmerged.stet and proved.stet. Those in unmerged.stet, on what one call returns and how many
+comparisons it makes, are also proved for F64s by `<`, and for text by `unicode.lower`.
 
 If the lists are sorted, and the comparison is a valid order (as `<` is, and `<=` isn't):
 - Cuts, positions, items, slices, pages, `rank_of` and the shares' cuts are exactly those of a plain
@@ -251,9 +252,11 @@ limit allows.
 
 ### In your own proofs
 If a function of yours has a claim and calls this package, Stet proves the package's claims again for
-your items and comparison. A program with no claims isn't affected.
+your items and comparison. That may take a few minutes the first time. A program with no claims isn't
+affected.
 - **The comparison then mustn't be able to panic, for any two values,** even if your claim isn't about
-  the call. `scores[a] < scores[b]` is refused, so compare a key that the item holds.
+  the call. `scores[a] < scores[b]` is refused, so compare a key that the item holds. It may compare
+  floats, or build values, as `unicode.lower(a) < unicode.lower(b)` does.
 - **The proof that calls don't panic doesn't carry over.** Stet refuses `must not panic` and
   `claim never panics` on code that searches the lists. `must only panic explicitly` works, and no
   call leaves you anything to prove, not even `share.parts`.
@@ -266,6 +269,9 @@ your items and comparison. A program with no claims isn't affected.
 - A slice or a page of unsorted lists repeats no item.
 - The search for cuts keeps to bits(rank) × k × (1 + 2 × bits(k)) comparisons at every rank.
 - The calls work on other types of item, such as records, text and borrows.
+- Programs that import the package can be released. test/release_shares.sh releases some that may
+  only panic explicitly. slow/release_with_claims.sh releases some that have claims, on floats and on
+  text. It takes too long for `stet test --scripts`, so run it yourself after you change a proof.
 
 The tests also compare the calls with std's stable sort on generated lists that are full of ties,
 and on up to 3,000 lists. They give them comparisons that answer at random, and find the page at

@@ -10,6 +10,7 @@ import ./model {
   are_sorted, has_rank, is_split, merge_splits, merged_cuts, order_is_valid, precedes,
   split_orders_all,
 }
+import ./order { is_before }
 import ./position { Position }
 
 // A gap in the combined order. It has its own copy of the value, which needn't be in any list, so
@@ -163,17 +164,17 @@ pub spec fn Bookmark.is_past(
   match self {
     :start => false
     :end => true
-    :before(value) => before(item, value)
-    :after(value) => before(item, value) or are_tied(item, value, before)
+    :before(value) => is_before(item, value, before)
+    :after(value) => is_before(item, value, before) or are_tied(item, value, before)
     :among(value, own, count) => {
       is_counted = list < own or (list == own and tie_count(items[..index], value, before) < count)
-      before(item, value) or (are_tied(item, value, before) and is_counted)
+      is_before(item, value, before) or (are_tied(item, value, before) and is_counted)
     }
   }
 }
 
 pub spec fn are_tied<T>(a: T, b: T, before: fn(T, T) -> Bool) -> Bool {
-  not before(a, b) and not before(b, a)
+  not is_before(a, b, before) and not is_before(b, a, before)
 }
 
 pub spec fn tie_count<T>(items: [T], value: T, before: fn(T, T) -> Bool) -> Int {

@@ -9,6 +9,7 @@ import ./model {
   are_merged_from, are_sorted, merge_counts, merge_moves_forward, merge_splits, merged_cuts,
   next_list,
 }
+import ./order { is_before }
 
 // The items `lists[list][start..start + size]`.
 internal data Run { list: Size, start: Size, size: Size }

@@ -5,6 +5,7 @@ part proofs/counting
 import ./bits { bits, fewer_bits, is_power_of_two, top_bit_is_over_half }
 import ./cuts { item_count }
 import ./limits { compare, rank_limit }
+import ./order { is_before }
 
 // A search in progress, whose answer is in `low..=low + span`.
 type Search<T> { items: [T], low: Size, span: Size }
@@ -106,26 +107,44 @@ internal fn count_ahead<T>(
     invariant wide == 0 or is_power_of_two(wide)
     invariant every search in searches { search.is_inside() and search.span < max(2 * wide, 1) }
     invariant if is_divided {
-      all_seek(searches[..first_later], long_earlier, item => not before(value, item))
+      all_seek(searches[..first_later], long_earlier, item => not is_before(value, item, before))
     }
 
     invariant if is_divided {
-      all_seek(searches[first_later..], long_later, item => before(item, value))
+      all_seek(searches[first_later..], long_later, item => is_before(item, value, before))
     }
 
     spec compared_before = compare.calls.size
+    spec was = searches
     halve(edit searches[..first_later], wide, item => not compare(value, item, before))
     prove compare.calls.size <= compared_before + first_later
     halve(edit searches[first_later..], wide, item => compare(item, value, before))
     prove compare.calls.size <= compared_before + searches.size
+    proof if is_divided {
+      steps_keep_seeking(
+        was[..first_later],
+        searches[..first_later],
+        long_earlier,
+        wide,
+        item => not is_before(value, item, before),
+      )
+      steps_keep_seeking(
+        was[first_later..],
+        searches[first_later..],
+        long_later,
+        wide,
+        item => is_before(item, value, before),
+      )
+    }
+
     prove bits(wide >> 1) == bits(wide) - 1
     prove searches.size * bits(wide >> 1) == searches.size * bits(wide) - searches.size
     wide >>= 1
   }
 
   proof if is_divided {
-    lows_add_up(searches[..first_later], long_earlier, item => not before(value, item))
-    lows_add_up(searches[first_later..], long_later, item => before(item, value))
+    lows_add_up(searches[..first_later], long_earlier, item => not is_before(value, item, before))
+    lows_add_up(searches[first_later..], long_later, item => is_before(item, value, before))
   }
 
   proof lows_are_inside(searches, long_earlier + long_later)
@@ -136,11 +155,11 @@ internal fn count_ahead<T>(
 internal inline fn search_up_to<T>(items: [T], value: T, before: fn(T, T) -> Bool) -> Int {
   claim 0 <= result <= items.size
   claim if succeeds { compare.calls.size <= bits(items.size) + 1 }
-  claim if items.is_partitioned(item => not before(value, item)) {
-    result == items.count(item => not before(value, item))
+  claim if items.is_partitioned(item => not is_before(value, item, before)) {
+    result == items.count(item => not is_before(value, item, before))
   }
 
-  proof count_divides(items, item => not before(value, item))
+  proof count_divides(items, item => not is_before(value, item, before))
   items.partition_point(item => not compare(value, item, before))
 }
 
@@ -148,11 +167,11 @@ internal inline fn search_up_to<T>(items: [T], value: T, before: fn(T, T) -> Boo
 internal inline fn search_before<T>(items: [T], value: T, before: fn(T, T) -> Bool) -> Int {
   claim 0 <= result <= items.size
   claim if succeeds { compare.calls.size <= bits(items.size) + 1 }
-  claim if items.is_partitioned(item => before(item, value)) {
-    result == items.count(item => before(item, value))
+  claim if items.is_partitioned(item => is_before(item, value, before)) {
+    result == items.count(item => is_before(item, value, before))
   }
 
-  proof count_divides(items, item => before(item, value))
+  proof count_divides(items, item => is_before(item, value, before))
   items.partition_point(item => compare(item, value, before))
 }
 
@@ -179,12 +198,12 @@ inline fn halve<T>(edit searches: [Search<T>], wide: Int, is_ahead: fn(T) -> Boo
 
 // How many items come strictly before `value`.
 pub spec fn count_before<T>(lists: [[T]], value: T, before: fn(T, T) -> Bool) -> Int {
-  lists.sum(list => list.count(item => before(item, value)))
+  lists.sum(list => list.count(item => is_before(item, value, before)))
 }
 
 // How many items come before `value`, or tie with it.
 pub spec fn count_up_to<T>(lists: [[T]], value: T, before: fn(T, T) -> Bool) -> Int {
-  lists.sum(list => list.count(item => not before(value, item)))
+  lists.sum(list => list.count(item => not is_before(value, item, before)))
 }
 
 // In each list, the items that are ahead of `value` come first.
@@ -194,6 +213,7 @@ pub spec fn are_divided<T>(
   value: T,
   before: fn(T, T) -> Bool,
 ) -> Bool {
-  (every items in earlier { items.is_partitioned(item => not before(value, item)) })
-    and every items in later { items.is_partitioned(item => before(item, value)) }
+  (every items in earlier {
+    items.is_partitioned(item => not is_before(value, item, before))
+  }) and every items in later { items.is_partitioned(item => is_before(item, value, before)) }
 }

@@ -8,6 +8,7 @@ import ./model {
   are_sorted, list_is_sorted, merge_counts, merge_moves_forward, merge_splits, merged_cuts,
   merged_item, next_list, order_is_valid, split_orders_all,
 }
+import ./order { is_before }
 
 // The merge has items at both ranks, and they tie.
 pub spec fn ranks_tie<T>(lists: [[T]], one: Int, other: Int, before: fn(T, T) -> Bool) -> Bool {

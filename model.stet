@@ -4,12 +4,13 @@
 part proofs/model
 
 import ./cuts { fits, has_item, is_no_further, item_count, same_sum_same_cuts }
+import ./order { is_before }
 
 // `before` is a valid order on the lists' items, and each list is sorted by it.
 pub spec fn are_sorted<T>(lists: [[T]], before: fn(T, T) -> Bool) -> Bool {
   opaque
 
-  (every list in lists { list.sorted(before) }) and every xs in lists {
+  (every list in lists { list.sorted((a, b) => is_before(a, b, before)) }) and every xs in lists {
     every ys in lists {
       every zs in lists { is_order_among(xs, ys, zs, before) }
     }
@@ -20,8 +21,9 @@ pub spec fn are_sorted<T>(lists: [[T]], before: fn(T, T) -> Bool) -> Bool {
 spec fn is_order_among<T>(xs: [T], ys: [T], zs: [T], before: fn(T, T) -> Bool) -> Bool {
   every x in xs {
     every y in ys {
-      not (before(x, y) and before(y, x))
-        and every z in zs { not before(x, z) or before(x, y) or before(y, z) }
+      not (is_before(x, y, before) and is_before(y, x, before)) and every z in zs {
+        not is_before(x, z, before) or is_before(x, y, before) or is_before(y, z, before)
+      }
     }
   }
 }
@@ -40,7 +42,7 @@ pub spec fn next_list<T>(lists: [[T]], cuts: [Int], count: Int, before: fn(T, T)
   earlier = next_list(lists, cuts, last, before)
   if not has_item(lists, last, cuts[last]) { return earlier }
   best = earlier else return last
-  if before(lists[last][cuts[last]], lists[best][cuts[best]]) { last } else { best }
+  if is_before(lists[last][cuts[last]], lists[best][cuts[best]], before) { last } else { best }
 }
 
 // How many items the merge has taken from each list, once it has taken `rank` in all.

@@ -11,6 +11,7 @@ import ./model {
   are_merged_from, are_sorted, has_rank, merge_counts, merge_moves_forward, merge_splits,
   merged_cuts, precedes, split_orders_all,
 }
+import ./order { is_before }
 import ./unmerged { Bookmark, Location, Page, Position, Share }
 
 pub type Pairs = Set<(Int, Int)>
@@ -196,6 +197,11 @@ fn make_every_call<T: Copy>(
   _ = unmerged.previous_grouped_page(lists, bookmark, n, before)
   divided = unmerged.shares(lists, n, before) else return
   for share in divided { _ = share.parts(lists) }
+}
+
+// The claims say `is_before` for the comparison's own answer.
+pub proof fn is_before_is_the_comparison(a: Int, b: Int, pairs: Pairs) {
+  claim is_before(a, b, (x, y) => pairs.has((x, y))) == pairs.has((a, b))
 }
 
 // Every claim about order only applies if `are_sorted` is true, so a slip that made it too strict

@@ -9,6 +9,7 @@ import ./bits {
 import ./cuts { fits, has_item, item_of }
 import ./limits { compare }
 import ./model { are_sorted, least_is_next, next_list, precedes }
+import ./order { is_before }
 
 // An item, and the number of the seat that entered it. A `read T` is the item itself if that's a
 // number or a plain record, so most matches don't have to look in the lists.
@@ -297,7 +298,11 @@ pub spec fn Tournament.is_first(self, winner: Entry<T>, before: fn(T, T) -> Bool
 
 // This entry comes before that seat's item, or ties with it and doesn't have a higher seat.
 pub spec fn Entry.leads(self, seat: Int, item: T, before: fn(T, T) -> Bool) -> Bool {
-  if seat < @seat { before(@item, item) } else { seat == @seat or not before(item, @item) }
+  if seat < @seat {
+    is_before(@item, item, before)
+  } else {
+    seat == @seat or not is_before(item, @item, before)
+  }
 }
 
 // `before` is a strict weak order on the seats' items.
@@ -315,5 +320,6 @@ pub spec fn Tournament.orders(self, a: Int, b: Int, c: Int, before: fn(T, T) -> 
   x = @seated(a) else return true
   y = @seated(b) else return true
   z = @seated(c) else return true
-  not (before(x, y) and before(y, x)) and (not before(x, z) or before(x, y) or before(y, z))
+  not (is_before(x, y, before) and is_before(y, x, before))
+    and (not is_before(x, z, before) or is_before(x, y, before) or is_before(y, z, before))
 }

@@ -30,6 +30,7 @@ import ./model {
   are_merged_from, are_sorted, has_rank, is_split, least_is_next, merged_cuts, merged_item,
   precedes, precedes_chains, split_is_merged,
 }
+import ./order { is_before }
 import ./position
 import ./search { find_cuts, find_later_cuts }
 
@@ -155,7 +156,7 @@ pub fn rank_of<T>(lists: [[T]], at: Position, before: fn(T, T) -> Bool) -> Int? 
 pub fn rank_of_value<T>(lists: [[T]], value: T, before: fn(T, T) -> Bool) -> Int {
   claim 0 <= result <= item_count(lists)
   claim if are_sorted(lists + [[value]], before) {
-    result == lists.sum(list => list.count(item => before(item, value)))
+    result == lists.sum(list => list.count(item => is_before(item, value, before)))
   }
 
   claim if succeeds {

@@ -4,9 +4,11 @@ part of bookmarks
 
 // The items that come before the value are first, and its ties are next.
 spec fn is_divided_by<T>(items: [T], value: T, before: fn(T, T) -> Bool) -> Bool {
-  items.is_partitioned(item => before(item, value))
-    and items.is_partitioned(item => not before(value, item))
-    and every item in items { not (before(item, value) and before(value, item)) }
+  items.is_partitioned(item => is_before(item, value, before))
+    and items.is_partitioned(item => not is_before(value, item, before))
+    and every item in items {
+      not (is_before(item, value, before) and is_before(value, item, before))
+    }
 }
 
 spec fn Bookmark.divides(self, items: [T], before: fn(T, T) -> Bool) -> Bool {
@@ -36,22 +38,22 @@ proof fn any_item_divides_list<T>(
 
 // The value's ties lie between the answers of the two searches.
 proof fn ties_are_together<T>(items: [T], value: T, index: Int, before: fn(T, T) -> Bool) {
-  first = items.count(item => before(item, value))
-  end = items.count(item => not before(value, item))
+  first = items.count(item => is_before(item, value, before))
+  end = items.count(item => not is_before(value, item, before))
 
   require is_divided_by(items, value, before), 0 <= index <= items.size
 
   claim tie_count(items[..index], value, before) == max(min(index, end) - first, 0)
 
-  count_divides(items, item => not before(value, item))
+  count_divides(items, item => not is_before(value, item, before))
   if index > 0 { ties_are_together(items, value, index - 1, before) }
 }
 
 // What `cut_in` returns, if its searches are exact.
 spec fn Bookmark.counted_cut(self, items: [T], list: Int, before: fn(T, T) -> Bool) -> Int {
   value = @value() else return if self is :end { items.size } else { 0 }
-  first = items.count(item => before(item, value))
-  end = items.count(item => not before(value, item))
+  first = items.count(item => is_before(item, value, before))
+  end = items.count(item => not is_before(value, item, before))
   :among(_, own, count) = self else return if self is :after(_) { end } else { first }
   if list < own { end } else if list > own { first } else { min(first + max(count, 0), end) }
 }
@@ -69,8 +71,8 @@ proof fn counts_give_cut<T>(
   claim bookmark.is_at_cut(items, list, cut, before)
 
   value = bookmark.value() else return
-  count_divides(items, item => before(item, value))
-  count_divides(items, item => not before(value, item))
+  count_divides(items, item => is_before(item, value, before))
+  count_divides(items, item => not is_before(value, item, before))
   prove every index in 0..items.size {
     bookmark.is_past(items, list, index, before) == (index < cut)
   } by {
@@ -80,16 +82,16 @@ proof fn counts_give_cut<T>(
 
 // A search of just the first `count` items from the first tie stops at the last of them.
 proof fn counted_ties_end<T>(items: [T], value: T, count: Int, before: fn(T, T) -> Bool) {
-  first = items.count(item => before(item, value))
-  end = items.count(item => not before(value, item))
+  first = items.count(item => is_before(item, value, before))
+  end = items.count(item => not is_before(value, item, before))
 
   require is_divided_by(items, value, before), count >= 0
 
   counted = items[first..][..min(count, items.size - first)]
-  claim counted.is_partitioned(item => not before(value, item))
-  claim first + counted.count(item => not before(value, item)) == min(first + count, end)
+  claim counted.is_partitioned(item => not is_before(value, item, before))
+  claim first + counted.count(item => not is_before(value, item, before)) == min(first + count, end)
 
-  count_divides(items, item => before(item, value))
+  count_divides(items, item => is_before(item, value, before))
 }
 
 // The bookmark's value lies between the two items.
@@ -140,8 +142,9 @@ proof fn search_counts_ties<T>(lists: [[T]], at: Position, before: fn(T, T) -> B
   items = lists[at.list]
   earlier = items[..at.index]
   value = items[at.index]
-  claim earlier.is_partitioned(item => before(item, value))
-  claim tie_count(earlier, value, before) == at.index - earlier.count(item => before(item, value))
+  claim earlier.is_partitioned(item => is_before(item, value, before))
+  claim tie_count(earlier, value, before)
+    == at.index - earlier.count(item => is_before(item, value, before))
 }
 
 // In the item's own list, the count puts the bookmark right beside it.
@@ -158,7 +161,7 @@ proof fn count_finds_item<T>(
   items = lists[at.list]
   value = items[at.index]
   any_item_divides_list(lists, at.list, at.index, at.list, before)
-  count_divides(items, item => not before(value, item))
+  count_divides(items, item => not is_before(value, item, before))
   ties_are_together(items, value, at.index, before)
 }
 

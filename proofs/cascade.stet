@@ -11,7 +11,7 @@ spec fn merged_two<T>(left: [read T], right: [read T], before: fn(T, T) -> Bool)
 
   if left.size == 0 { return right }
   if right.size == 0 { return left }
-  if before(right[0], left[0]) {
+  if is_before(right[0], left[0], before) {
     [right[0]] + merged_two(left, right[1..], before)
   } else {
     [left[0]] + merged_two(left[1..], right, before)
@@ -148,7 +148,7 @@ spec fn is_step_in<T>(
 
   0 <= at.left < buffer.size
     and 0 <= at.right < buffer.size
-    and if before(buffer[at.right], buffer[at.left]) {
+    and if is_before(buffer[at.right], buffer[at.left], before) {
       next.left == at.left and identical(item, buffer[at.right])
     } else {
       next.right == at.right and identical(item, buffer[at.left])

@@ -40,10 +40,12 @@ proof fn taken_item_precedes<T>(
 
   items = items_from(lists, runs, start, end, before)
   claim if items.size > 0 and (every run in runs { run.list > i }) {
-    not before(items[0], lists[i][p])
+    not is_before(items[0], lists[i][p], before)
   }
 
-  claim if items.size > 0 and (every run in runs { run.list < i }) { before(lists[i][p], items[0]) }
+  claim if items.size > 0 and (every run in runs { run.list < i }) {
+    is_before(lists[i][p], items[0], before)
+  }
 
   if start >= end { return }
   taken_item_precedes(lists, runs, i, p, start + 1, end, before)
@@ -94,11 +96,11 @@ proof fn sides_merge<T>(
 
 proof fn first_item_leads_merge<T>(item: T, left: [T], right: [T], before: fn(T, T) -> Bool) {
   whole = [item] + merged_two(left, right, before)
-  claim if right.size == 0 or not before(right[0], item) {
+  claim if right.size == 0 or not is_before(right[0], item, before) {
     identical(merged_two([item] + left, right, before), whole)
   }
 
-  claim if left.size == 0 or before(item, left[0]) {
+  claim if left.size == 0 or is_before(item, left[0], before) {
     identical(merged_two(left, [item] + right, before), whole)
   }
 }

@@ -28,10 +28,30 @@ spec fn all_seek<T>(searches: [Search<T>], lists: [[T]], is_ahead: fn(T) -> Bool
 
 // What one round does to a search.
 spec fn Search.is_step_from(self, was: Search<T>, wide: Int, is_ahead: fn(T) -> Bool) -> Bool {
+  middle = was.low + was.span / 2
+  moves_on = was.span >= wide and middle < was.items.size and is_ahead(was.items[middle])
   identical(@items, was.items)
     and @is_inside()
     and @span == (if was.span < wide { was.span } else { was.span / 2 })
-    and (@seeks(is_ahead) or not was.seeks(is_ahead))
+    and @low == if moves_on { was.low + was.span - @span } else { was.low }
+}
+
+proof fn steps_keep_seeking<T>(
+  was: [Search<T>],
+  searches: [Search<T>],
+  lists: [[T]],
+  wide: Int,
+  is_ahead: fn(T) -> Bool,
+) {
+  require wide >= 1, searches.size == was.size, all_seek(was, lists, is_ahead)
+  require every search in was { search.is_inside() }
+  require every i, search in searches { search.is_step_from(was[i], wide, is_ahead) }
+  claim all_seek(searches, lists, is_ahead)
+
+  // The middle item says which half the answer is in.
+  prove every i in 0..searches.size { searches[i].seeks(is_ahead) } by {
+    count_divides(was[i].items, is_ahead)
+  }
 }
 
 // If the items that pass come first, their count says which they are.

@@ -16,7 +16,7 @@ proof fn merge_is_sorted<T>(lists: [[T]], earlier: Int, later: Int, before: fn(T
   require are_sorted(lists, before), 0 <= earlier <= later < item_count(lists)
   claim merged_item(lists, earlier, before) is some(a)
     and merged_item(lists, later, before) is some(b)
-    and not before(b, a)
+    and not is_before(b, a, before)
 
   merge_counts(lists, earlier, before)
   merge_counts(lists, later, before)
@@ -43,8 +43,9 @@ proof fn rank_gives_side<T>(
 ) {
   require bookmark.is_at_rank(lists, gap, before), 0 <= rank < item_count(lists)
   claim merged_item(lists, rank, before) is some(item) and match bookmark {
-    :before(value) => before(item, value) == (rank < gap)
-    :after(value) => (before(item, value) or are_tied(item, value, before)) == (rank < gap)
+    :before(value) => is_before(item, value, before) == (rank < gap)
+    :after(value) =>
+      (is_before(item, value, before) or are_tied(item, value, before)) == (rank < gap)
     else => true
   }
 
@@ -60,11 +61,37 @@ proof fn rank_gives_side<T>(
   prove bookmark.is_past(lists[list], list, cuts[list], before) == (rank < gap)
 }
 
+proof fn merged_order_chains<T>(lists: [[T]], a: Int, b: Int, c: Int, before: fn(T, T) -> Bool) {
+  require are_sorted(lists, before)
+  claim if merged_item(lists, a, before) is some(x)
+      and merged_item(lists, b, before) is some(y)
+      and merged_item(lists, c, before) is some(z)
+      and is_before(x, z, before) {
+    is_before(x, y, before) or is_before(y, z, before)
+  }
+
+  cuts_a = merged_cuts(lists, a, before)
+  cuts_b = merged_cuts(lists, b, before)
+  cuts_c = merged_cuts(lists, c, before)
+  i = next_list(lists, cuts_a, lists.size, before) else return
+  j = next_list(lists, cuts_b, lists.size, before) else return
+  k = next_list(lists, cuts_c, lists.size, before) else return
+  order_is_valid(lists, i, cuts_a[i], j, cuts_b[j], k, cuts_c[k], before)
+}
+
 proof fn ties_chain<T>(lists: [[T]], a: Int, b: Int, c: Int, before: fn(T, T) -> Bool) {
   require are_sorted(lists, before)
   claim if ranks_tie(lists, a, b, before) {
     ranks_tie(lists, a, c, before) == ranks_tie(lists, b, c, before)
   }
+
+  unfold ranks_tie(lists, a, b, before)
+  unfold ranks_tie(lists, a, c, before)
+  unfold ranks_tie(lists, b, c, before)
+  merged_order_chains(lists, a, b, c, before)
+  merged_order_chains(lists, b, a, c, before)
+  merged_order_chains(lists, c, a, b, before)
+  merged_order_chains(lists, c, b, a, before)
 }
 
 pub proof fn ties_start_at_bookmark<T>(

@@ -16,9 +16,9 @@ pub spec fn precedes<T>(
     and if i == j {
       p < q
     } else if i < j {
-      not before(lists[j][q], lists[i][p])
+      not is_before(lists[j][q], lists[i][p], before)
     } else {
-      before(lists[i][p], lists[j][q])
+      is_before(lists[i][p], lists[j][q], before)
     }
 }
 
@@ -45,15 +45,16 @@ pub proof fn order_is_valid<T>(
 ) {
   require are_sorted(lists, before)
   require has_item(lists, i, p), has_item(lists, j, q), has_item(lists, k, r)
-  claim not (before(lists[i][p], lists[j][q]) and before(lists[j][q], lists[i][p]))
-  claim if before(lists[i][p], lists[k][r]) {
-    before(lists[i][p], lists[j][q]) or before(lists[j][q], lists[k][r])
+  claim not (is_before(lists[i][p], lists[j][q], before)
+    and is_before(lists[j][q], lists[i][p], before))
+  claim if is_before(lists[i][p], lists[k][r], before) {
+    is_before(lists[i][p], lists[j][q], before) or is_before(lists[j][q], lists[k][r], before)
   }
 }
 
 pub proof fn list_is_sorted<T>(lists: [[T]], list: Int, p: Int, q: Int, before: fn(T, T) -> Bool) {
   require are_sorted(lists, before), has_item(lists, list, q), 0 <= p <= q
-  claim not before(lists[list][q], lists[list][p])
+  claim not is_before(lists[list][q], lists[list][p], before)
 }
 
 pub proof fn precedes_chains<T>(
@@ -236,7 +237,7 @@ pub proof fn tie_is_next<T>(
   require are_sorted(lists, before), has_rank(lists, list, index - 1, rank - 1, before)
   require has_item(lists, list, index),
     0 <= first < index,
-    not before(lists[list][first], lists[list][index])
+    not is_before(lists[list][first], lists[list][index], before)
   claim has_rank(lists, list, index, rank, before)
 
   earlier = merged_cuts(lists, rank - 1, before)
@@ -246,7 +247,7 @@ pub proof fn tie_is_next<T>(
   prove cuts == earlier.with_item_at(list, index)
 
   // The item before this one lies between two that tie, so it ties too.
-  prove not before(lists[list][index - 1], lists[list][index]) by {
+  prove not is_before(lists[list][index - 1], lists[list][index], before) by {
     list_is_sorted(lists, list, first, index - 1, before)  // It isn't before the first of them.
 
     // So if it came before this one, the first would too.

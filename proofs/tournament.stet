@@ -106,7 +106,7 @@ spec fn Entry.is_one_of(self, left: Entry<T>, right: Entry<T>) -> Bool {
 spec fn Entry.wins(self, left: Entry<T>, right: Entry<T>, before: fn(T, T) -> Bool) -> Bool {
   left.seat == vacant
     or right.seat == vacant
-    or @seat == if before(right.item, left.item) { right.seat } else { left.seat }
+    or @seat == if is_before(right.item, left.item, before) { right.seat } else { left.seat }
 }
 
 // A match is *decided* if either side has gone up, and *fair* if that's the proper one. They're

@@ -7,9 +7,9 @@ spec fn cut_before<T>(lists: [[T]], j: Int, at: Position, before: fn(T, T) -> Bo
   if not has_item(lists, at.list, at.index) or j < 0 or j >= lists.size { return 0 }
   value = lists[at.list][at.index]
   if j < at.list {
-    lists[j].count(item => not before(value, item))
+    lists[j].count(item => not is_before(value, item, before))
   } else if j > at.list {
-    lists[j].count(item => before(item, value))
+    lists[j].count(item => is_before(item, value, before))
   } else {
     at.index
   }
@@ -45,8 +45,8 @@ proof fn item_divides_list<T>(lists: [[T]], j: Int, at: Position, before: fn(T, 
   require are_sorted(lists, before), has_item(lists, at.list, at.index), 0 <= j < lists.size
 
   value = lists[at.list][at.index]
-  claim lists[j].is_partitioned(item => not before(value, item))
-  claim lists[j].is_partitioned(item => before(item, value))
+  claim lists[j].is_partitioned(item => not is_before(value, item, before))
+  claim lists[j].is_partitioned(item => is_before(item, value, before))
 }
 
 proof fn item_is_at_cut<T>(lists: [[T]], j: Int, at: Position, before: fn(T, T) -> Bool) {
@@ -58,8 +58,8 @@ proof fn item_is_at_cut<T>(lists: [[T]], j: Int, at: Position, before: fn(T, T) 
 
   value = lists[at.list][at.index]
   item_divides_list(lists, j, at, before)
-  count_divides(lists[j], item => not before(value, item))
-  count_divides(lists[j], item => before(item, value))
+  count_divides(lists[j], item => not is_before(value, item, before))
+  count_divides(lists[j], item => is_before(item, value, before))
 }
 
 proof fn counts_give_rank<T>(lists: [[T]], at: Position, before: fn(T, T) -> Bool) {
@@ -73,8 +73,8 @@ proof fn counts_give_rank<T>(lists: [[T]], at: Position, before: fn(T, T) -> Boo
   claim has_rank(lists, at.list, at.index, rank, before)
 
   prove every j in 0..lists.size {
-    lists[j].is_partitioned(item => not before(value, item))
-      and lists[j].is_partitioned(item => before(item, value))
+    lists[j].is_partitioned(item => not is_before(value, item, before))
+      and lists[j].is_partitioned(item => is_before(item, value, before))
   }
 
   cuts = cuts_before(lists, lists.size, at, before)
