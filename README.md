@@ -43,7 +43,13 @@ is out of range.
 - **`lists` is a list of slices,** so nothing is copied. `borrow_all` makes one from a list of lists.
   If the lists are fields, write `shards.map(shard => shard.hits[..])`, and don't leave out the `[..]`.
 - **`before(a, b)` is true if `a` comes strictly first,** as for `sort_with`. Use `<` or `>`, not `<=`.
-  If a float may be NaN, `<` isn't a valid order. Unlike `sort_with`'s, the comparison can't `fail`.
+  Unlike `sort_with`'s, the comparison can't `fail`.
+- **If a float may be NaN, `<` isn't a valid order,** and one NaN can send a paging loop round in a
+  circle. Sort and search by this instead, which puts NaN last:
+
+  ```stet
+  fn nan_last(a: F64, b: F64) -> Bool { a < b or (b.is_nan() and not a.is_nan()) }
+  ```
 - **Each list has to be sorted by `before`.** That isn't checked, since it would take a scan. If one
   isn't, the answers are in no useful order, and paging through them may repeat an item, miss
   another, or never reach an empty page.

@@ -418,3 +418,25 @@ test "items that have no equality can be paged" {
   previous = try previous_grouped_page(borrow_all(owned), :end, 1, (a, b) => a.due < b.due)
   expect next.after_last is :among(_, 0, 1) and previous.before_first is :among(_, 0, 1)
 }
+
+// This is the README's comparison.
+fn nan_last(a: F64, b: F64) -> Bool { a < b or (b.is_nan() and not a.is_nan()) }
+
+const nan = 0.0 / 0.0
+
+test "putting NaN last is a valid order" {
+  values = [nan, -nan, -F64.infinity(), -1.0, -0.0, 0.0, F64.infinity()]
+  (a, b, c) = (each(values), each(values), each(values))
+  expect not (nan_last(a, b) and nan_last(b, a))
+  expect not nan_last(a, c) or nan_last(a, b) or nan_last(b, c)
+}
+
+test "paging with NaN last reaches the end" {
+  owned: List<List<F64>> = [[1.0, 5.0], [2.0, nan], [3.0, 4.0]]
+  var bookmark: Bookmark<F64> = :start
+  for expected in ["[1, 2] at 0", "[3, 4] at 2", "[5, NaN] at 4", "[] at 6"] {
+    page = try next_page(borrow_all(owned), bookmark, 2, nan_last)
+    expect "{page.items} at {page.start}" == expected
+    bookmark = page.after_last
+  }
+}

@@ -64,6 +64,10 @@ first_ten F32 "$floats" 'a < b' | expect_release page_of_f32 '[1, 2, 4]'
 every_call F64 'a < b' | expect_release calls_on_f64 '[1, 2, 4]'
 every_call F32 'a < b' | expect_release calls_on_f32 '[1, 2, 4]'
 
+nan_last='a < b or (b.is_nan() and not a.is_nan())'
+first_ten F64 "$floats" "$nan_last" | expect_release page_with_nan_last '[1, 2, 4]'
+every_call F32 "$nan_last" | expect_release calls_with_nan_last '[1, 2, 4]'
+
 texts='[["a", "C"], ["B"]]'
 lower_case='unicode.lower(a) < unicode.lower(b)'
 first_ten Text "$texts" "$lower_case" 'import unicode' |
