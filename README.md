@@ -120,7 +120,11 @@ on it for its parts, and write the same case to make it again.
 - **If the ties that a bookmark counted change, its count stands,** since nothing can tell which were
   seen. Say you've seen the first of a list's three 4s. If that one goes, the next page skips the
   second, and if a new 4 is put ahead of it, you see it again. Going backward, a loss repeats an item
-  and a gain skips one. To rule that out, have `before` break ties by an id.
+  and a gain skips one. To rule that out, have `before` break ties by an id, though that leaves no
+  ties to group.
+- **If you delete all the items that you've handled, ask for each page from `:start`.** That skips
+  nothing, and works with grouped pages too. A page's `after_last` would still count the ties that
+  you deleted, and skip as many of those that are left.
 - **Lists have to keep their numbers.** Leave an empty list in its place, and put new ones last.
 - **A bookmark has its own copy of its value,** so you can change or drop the lists. If the items are
   borrows, such as Strs, it still borrows what they do.

@@ -116,3 +116,22 @@ test "if the ties that a bookmark counted change, its count stands" {
   expect ids_after_one_tie([2, 3]) == [3]
   expect ids_after_one_tie([0, 1, 2, 3]) == [1, 2, 3]
 }
+
+fn by_tens(a: Int, b: Int) -> Bool { a / 10 < b / 10 }
+
+test "a reader who deletes each page, and asks again from the start, skips no ties" {
+  is_grouped = each(false, true)
+  var waiting: List<Int> = [40, 41, 42, 43, 44, 50], pages = List<List<Int>>()
+  for _ in 0..4 {
+    page = if is_grouped {
+      try unmerged.next_grouped_page([waiting[..]], :start, 2, by_tens)
+    } else {
+      try unmerged.next_page([waiting[..]], :start, 2, by_tens)
+    }
+
+    for at in reverse page.positions { _ = waiting.remove(at.index) }
+    pages.push(page.items)
+  }
+
+  expect pages == [[40, 41], [42, 43], [44, 50], []]
+}
