@@ -1,11 +1,7 @@
 # Notes
 
 ## Open questions about the spec
-- **What should a grouped page do if all of its items tie with the one beyond it?** The ticket would
-  leave them all off, as for the next 2 from (3, 2, 1) in [1, 4, 4], [2, 4, 9], [3]. That empty page
-  would give back the same bookmark, so paging would never reach the 4s or the 9, against rule 7.
-  Giving all three 4s would go over the limit. So it's the ordinary page, 4, 4, and their heading
-  comes up again on the next. Is that what you want?
+None.
 
 ## Rules that must always hold
 1. I get the same cuts, items, slices and ranks as if I had merged all the lists, with ties going to
@@ -23,9 +19,12 @@
 11. A grouped page's items are consecutive in the combined order, and lie right beside the bookmark
     that I gave.
 12. Polling from the latest page of an empty feed shows me whatever has been added since.
+13. If my program keeps to the README's limits, it isn't refused a release over the package's own
+    claims, or for reading shares from the lists that it has just divided.
 
-It's up to me to check that my lists are sorted. If they aren't, rules 2, 4, 5, 6, 9 and 10 still
-hold, every call ends without a crash, and a page's positions are those of its items.
+It's up to me to pass sorted lists and a valid order, and to use a bookmark or a share with the right
+lists. If my lists aren't sorted, rules 2, 4, 5, 6, 9 and 10 still hold, every call ends without a
+crash, and a page's positions are those of its items.
 
 ## Other rules
 - There are cuts at every rank from 0 to the total, including the total, but no item at the total.
