@@ -82,6 +82,9 @@ internal fn find_cuts<T>(lists: [[T]], rank: Size, before: fn(T, T) -> Bool) -> 
 
   spec fronts = items_of(lanes)
   spec widest = stride
+
+  // The fronts leave out nothing that a cut could reach.
+  prove rank <= widest or every list in lists { list.size <= widest }
   proof fronts_have_enough(fronts, lists, widest)
   prove pivot.is_at(fronts, pivot.cut - 1)
   proof if are_sorted(lists, before) { parts_are_sorted(fronts, lists, lists.map(_ => 0), before) }
@@ -144,6 +147,8 @@ internal fn find_cuts<T>(lists: [[T]], rank: Size, before: fn(T, T) -> Bool) -> 
       ) else pivot
     }
 
+    // Whichever way the pivot moved, the cuts still bracket it.
+    prove if are_sorted(lists, before) { all_bracket(lanes, fronts, stride, pivot, before) }
     proof totals_are_close(lanes, fronts, halved(stride))
     if stride == 1 {
       cuts = lanes.map(lane => lane.cut)
@@ -283,14 +288,14 @@ inline fn probe_each<T>(
   claim every i, lane in lanes { lane.is_probed_from((old lanes)[i], next_stride) }
   claim result == probe_total(lanes)
   claim 0 <= result <= item_total(old lanes)
-  claim every i, lane in old lanes { lanes[i].cut == lane.tested_cut(is_ahead) }
+  claim every i, lane in old lanes { lane.is_tested_to(lanes[i].cut, is_ahead) }
 
   var probes = 0
   spec compared_before = compare.calls.size
   for _done, edit lane in lanes {
     invariant every i in 0.._done { lanes[i].is_probed_from((old lanes)[i], next_stride) }
     invariant every i in _done..lanes.size { identical(lanes[i], (old lanes)[i]) }
-    invariant every i in 0.._done { lanes[i].cut == (old lanes)[i].tested_cut(is_ahead) }
+    invariant every i in 0.._done { (old lanes)[i].is_tested_to(lanes[i].cut, is_ahead) }
     invariant compare.calls.size <= compared_before + _done
     invariant probes == probe_total(lanes[.._done])
     invariant 0 <= probes <= item_total((old lanes)[.._done])

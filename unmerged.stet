@@ -55,6 +55,7 @@ pub fn total_size<T>(lists: [[T]]) -> Int {
 // `lists[i][..cuts[i]]`. Returns none unless `0 <= rank <= total_size(lists)`.
 pub fn cuts_at<T>(lists: [[T]], rank: Int, before: fn(T, T) -> Bool) -> List<Size>? {
   claim (result is not none) == (0 <= rank <= item_count(lists))
+  claim result is none or are_countable(lists)
   claim if result is some(cuts) { fits(lists, cuts) and cuts.sum() == rank }
   claim if result is some(cuts) and are_sorted(lists, before) {
     cuts == merged_cuts(lists, rank, before)
@@ -75,6 +76,7 @@ pub fn cuts_at<T>(lists: [[T]], rank: Int, before: fn(T, T) -> Bool) -> List<Siz
 // Returns where the item of this rank is, or none unless `0 <= rank < total_size(lists)`.
 pub fn position_at<T>(lists: [[T]], rank: Int, before: fn(T, T) -> Bool) -> Position? {
   claim (result is not none) == (0 <= rank < item_count(lists))
+  claim result is none or are_countable(lists)
   claim if result is some(found) { has_item(lists, found.list, found.index) }
   claim if result is some(found) and are_sorted(lists, before) {
     has_rank(lists, found.list, found.index, rank, before)
@@ -91,6 +93,7 @@ pub fn position_at<T>(lists: [[T]], rank: Int, before: fn(T, T) -> Bool) -> Posi
 // Returns the item of this rank without copying it, or none unless `0 <= rank < total_size(lists)`.
 pub fn item_at<T>(lists: [[T]], rank: Int, before: fn(T, T) -> Bool) -> read T? {
   claim (result is not none) == (0 <= rank < item_count(lists))
+  claim result is none or are_countable(lists)
   claim if result is some(item) and are_sorted(lists, before) {
     identical(some(item), merged_item(lists, rank, before))
   }

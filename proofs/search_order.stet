@@ -66,9 +66,16 @@ spec fn Lane.probed_cut(
   if is_ahead(lists, i, @probe - 1, pivot, before) { @probe } else { @cut }
 }
 
-// The same, for any test of an item.
-spec fn Lane.tested_cut(self, passes: fn([T], Int) -> Bool) -> Int {
-  if 0 < @probe <= @items.size and passes(@items, @probe - 1) { @probe } else { @cut }
+// The test of the probed item gave an answer, and that answer leads to this cut.
+spec fn Lane.is_tested_to(self, cut: Int, passes: fn([T], Int) -> Bool) -> Bool {
+  if @probe == 0 or @probe > @items.size { return cut == @cut }
+  run_test(@items, @probe - 1, passes) returns _
+    and cut == if run_test(@items, @probe - 1, passes) { @probe } else { @cut }
+}
+
+// A claim can only ask whether a call returns if it's an ordinary function's.
+inline fn run_test<T>(items: [T], at: Int, passes: fn([T], Int) -> Bool) -> Bool {
+  passes(items, at)
 }
 
 spec fn will_bracket<T>(

@@ -25,12 +25,13 @@ fn main() {
 END
 }
 
-# every_call FLOAT COMPARISON: prints one whose function with a claim makes each of the calls.
+# The same, but its function with a claim makes each of the calls.
 every_call() {
   cat <<END
 import my/unmerged
+${4-}
 
-fn ascending(a: $1, b: $1) -> Bool { $2 }
+fn ascending(a: $1, b: $1) -> Bool { $3 }
 
 fn first_ten(results: [List<$1>], n: Int) -> List<$1>? {
   claim if result is some(items) { items.size <= 10 }
@@ -52,7 +53,7 @@ fn first_ten(results: [List<$1>], n: Int) -> List<$1>? {
 }
 
 fn main() {
-  results: List<List<$1>> = [[1.0, 4.0], [2.0]]
+  results: List<List<$1>> = $2
   if first_ten(results, 2) is some(items) { Console.print("{items}") }
 }
 END
@@ -61,14 +62,18 @@ END
 floats='[[1.0, 4.0], [2.0]]'
 first_ten F64 "$floats" 'a < b' | expect_release page_of_f64 '[1, 2, 4]'
 first_ten F32 "$floats" 'a < b' | expect_release page_of_f32 '[1, 2, 4]'
-every_call F64 'a < b' | expect_release calls_on_f64 '[1, 2, 4]'
-every_call F32 'a < b' | expect_release calls_on_f32 '[1, 2, 4]'
+every_call F64 "$floats" 'a < b' | expect_release calls_on_f64 '[1, 2, 4]'
+every_call F32 "$floats" 'a < b' | expect_release calls_on_f32 '[1, 2, 4]'
 
 nan_last='a < b or (b.is_nan() and not a.is_nan())'
 first_ten F64 "$floats" "$nan_last" | expect_release page_with_nan_last '[1, 2, 4]'
-every_call F32 "$nan_last" | expect_release calls_with_nan_last '[1, 2, 4]'
+every_call F32 "$floats" "$nan_last" | expect_release calls_with_nan_last '[1, 2, 4]'
 
 texts='[["a", "C"], ["B"]]'
 lower_case='unicode.lower(a) < unicode.lower(b)'
 first_ten Text "$texts" "$lower_case" 'import unicode' |
   expect_release page_of_text '["a", "B", "C"]'
+every_call Str "$texts" "$lower_case" 'import unicode' |
+  sed "/^fn ascending/d; s/n: Int/&, ascending: fn(Str, Str) -> Bool/" |
+  sed "s/results, 2/&, (a, b) => $lower_case/" |
+  expect_release calls_by_a_closure '["a", "B", "C"]'
