@@ -267,6 +267,9 @@ affected.
 - **The comparison then mustn't be able to panic, for any two values,** even if your claim isn't about
   the call. `scores[a] < scores[b]` is refused, so compare a key that the item holds. It may compare
   floats, or build values, as `unicode.lower(a) < unicode.lower(b)` does.
+- **A comparison that does much more work may be too hard for the prover.** The only one that's known
+  to be is `unicode.name_key(a) < unicode.name_key(b)`, whose proof stalls in search.stet's
+  `move_back`. Keep such a key in each item, and compare those, which is faster too.
 - **The proof that calls don't panic doesn't carry over.** Stet refuses `must not panic` and
   `claim never panics` on code that searches the lists. `must only panic explicitly` works, and no
   call leaves you anything to prove, not even `share.parts`.
