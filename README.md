@@ -193,6 +193,8 @@ If the lists are sorted, and the comparison is a valid order (as `<` is, and `<=
   value too.
 - No cut moves backward as the rank grows.
 - `bookmark_at` gives the bookmark described above, and just the first `rank` items are behind it.
+- If your latest page, grouped or not, was of lists with no items, `next_page` from its `after_last`
+  gives the first items of whatever they hold by then, up to your limit.
 
 If the order is valid for a bookmark's value too:
 - `locate` gives the merge's cuts at its rank, and they divide off just the items behind the bookmark.
@@ -278,6 +280,7 @@ affected.
 - `slice` and `page` don't scan. Tests count the comparisons of every call.
 - No call scans a list without comparing its items. test/no_scan.stet times each one on short lists,
   and on lists that are a thousand times as long, and also times bookmarks among nothing but ties.
+- Polling from the latest page of a feed that had items shows each later one exactly once.
 - The stack has room for the recursion in `slice` and `page`.
 - A slice or a page of unsorted lists repeats no item.
 - The search for cuts keeps to bits(rank) × k × (1 + 2 × bits(k)) comparisons at every rank.
