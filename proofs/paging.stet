@@ -93,12 +93,8 @@ proof fn start_has_rank_zero<T>(
     bookmark.is_at_rank(lists, rank, before)
   claim rank == 0
 
-  merge_counts(lists, rank, before)
   cuts = merged_cuts(lists, rank, before)
-  prove every i in 0..lists.size { cuts[i] == 0 } by {
-    unfold bookmark.is_at_cut(lists[i], i, cuts[i], before)
-    prove not bookmark.is_past(lists[i], i, 0, before)
-  }
+  prove every i in 0..lists.size { cuts[i] == 0 }
 }
 
 // Between two ranks, the merge takes each item that lies between their cuts once.
