@@ -162,6 +162,17 @@ test "the next page can start among ties" {
     == page_of([4, 4, 9], [(1, 2), (3, 0), (1, 3)], 7, :among(4, 1, 1), :among(9, 1, 1))
 }
 
+test "the bookmark at the total finds only the new items that come after the last one" {
+  bookmark = try small_bookmark_at(7)
+  expect next_in([[1, 4, 4, 5, 9], [2, 4, 9], [3, 9]], bookmark, 5)
+    == page_of([9], [(2, 1)], 9, :among(9, 2, 0), :among(9, 2, 1))
+}
+
+test "a new list's ties come after a bookmark in an earlier list" {
+  expect next_in([[1, 4, 4], [2, 4, 9], [3], [4, 5]], :among(4, 1, 1), 3)
+    == page_of([4, 5, 9], [(3, 0), (3, 1), (1, 2)], 6, :among(4, 3, 0), :among(9, 1, 1))
+}
+
 test "the previous page is in combined order, and is short at the start" {
   expect previous_in(small, :end, 3)
     == page_of([4, 4, 9], [(0, 2), (1, 1), (1, 2)], 4, :among(4, 0, 1), :among(9, 1, 1))
@@ -207,6 +218,16 @@ test "the previous grouped page leaves off the ties of the item before it" {
     == page_of([9], [(1, 2)], 6, :among(9, 1, 0), :among(9, 1, 1))
   expect previous_grouped_in(small, :among(9, 1, 0), 4)
     == page_of([3, 4, 4, 4], [(2, 0), (0, 1), (0, 2), (1, 1)], 2, :among(3, 2, 0), :among(4, 1, 1))
+}
+
+test "a previous grouped page from before a value ends there, whatever its limit" {
+  expect previous_grouped_in(small, :before(5), 1)
+    == page_of([4], [(1, 1)], 5, :among(4, 1, 0), :among(4, 1, 1))
+  expect previous_grouped_in(small, :before(5), 3)
+    == page_of([4, 4, 4], [(0, 1), (0, 2), (1, 1)], 3, :among(4, 0, 0), :among(4, 1, 1))
+  longest = try previous_grouped_in(small, :before(5), Int.max_value())
+  expect longest.items == [1, 2, 3, 4, 4, 4] and longest.start == 0
+  expect longest.after_last == :among(4, 1, 1)
 }
 
 test "a grouped page stays at its bookmark, even among ties" {
@@ -268,6 +289,16 @@ test "any other empty page has its own bookmark at both ends" {
   expect previous_grouped_in(empty, among, 3) == page_of([], [], 0, among, among)
   expect previous_grouped_in(empty, :end, -1) is none
   expect previous_grouped_in(small, :end, 0) == page_of([], [], 7, :end, :end)
+}
+
+test "a page beyond the first or the last value is empty, and keeps its bookmark" {
+  for page in [previous_in(small, :before(1), 3), previous_grouped_in(small, :before(1), 3)] {
+    expect page == page_of([], [], 0, :before(1), :before(1))
+  }
+
+  for page in [next_in(small, :after(9), 3), next_grouped_in(small, :after(9), 3)] {
+    expect page == page_of([], [], 7, :after(9), :after(9))
+  }
 }
 
 // The page of these items, as asked for from this bookmark.

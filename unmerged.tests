@@ -246,6 +246,16 @@ test "a slice is right at each size where it changes how it merges" {
   }
 }
 
+test "a list that's passed twice counts as two lists" {
+  twice: List<Int> = [1, 2]
+  lists = [twice[..], twice[..]]
+  first = try next_page(lists, :start, 9, ascending)
+  expect first.items == [1, 1, 2, 2]
+  expect first.positions.map(at => (at.list, at.index)) == [(0, 0), (1, 0), (0, 1), (1, 1)]
+  expect cuts_at(lists, 3, ascending) == [2, 1]
+  expect rank_of(lists, Position { list: 1, index: 0 }, ascending) == 1
+}
+
 data Shard { names: List<Text> }
 
 test "lists can be fields of other values, hold text, and run from high to low" {
@@ -362,7 +372,32 @@ test "seven items make shares of three, two and two, which split a tie" {
     Share { start: 5, end: 7, start_cuts: [3, 0, 2, 0], end_cuts: [3, 0, 3, 1] },
   ]
 
-  expect divided[1].parts(lists).map(part => copy part) == [[4], [], [4], []]
+  expect copied(divided[1].parts(lists)) == [[4], [], [4], []]
+}
+
+// The combined order is 1, 2, 3, 4, 4, 4, 9.
+const small: List<List<Int>> = [[1, 4, 4], [2, 4, 9], [3]]
+
+fn copied(parts: [[Int]]) -> List<List<Int>> { parts.map(part => copy part) }
+
+test "with more shares than items, the last are empty, and lie at the end of every list" {
+  lists = borrow_all(small)
+  divided = try shares(lists, 9, ascending)
+  expect divided.map(share => share.end - share.start) == [1, 1, 1, 1, 1, 1, 1, 0, 0]
+  expect copied(divided[3].parts(lists)) == [[4], [], []]
+  for share in divided[7..] {
+    expect share == Share { start: 7, end: 7, start_cuts: [3, 3, 1], end_cuts: [3, 3, 1] }
+    expect copied(share.parts(lists)) == [[], [], []]
+  }
+}
+
+test "a share's parts can be divided again" {
+  lists = borrow_all(small)
+  parts = (try shares(lists, 2, ascending))[1].parts(lists)
+  expect copied(parts) == [[4], [4, 9], []]
+  divided = try shares(parts, 2, ascending)
+  expect divided.map(share => (share.start, share.end)) == [(0, 2), (2, 3)]
+  expect divided.map(share => copied(share.parts(parts))) == [[[4], [4], []], [[], [9], []]]
 }
 
 fn reading_panics(share: Share, owned: [List<Int>]) -> Bool {
