@@ -24,3 +24,16 @@ pub spec fn ranks_tie<T>(lists: [[T]], one: Int, other: Int, before: fn(T, T) ->
     and merged_item(lists, other, before) is some(b)
     and are_tied(a, b, before)
 }
+
+// Either all of the ranks `start..end` tie with the rank `beyond`, or none of them does.
+pub spec fn all_or_none_tie<T>(
+  lists: [[T]],
+  start: Int,
+  end: Int,
+  beyond: Int,
+  before: fn(T, T) -> Bool,
+) -> Bool {
+  every rank in start..end {
+    ranks_tie(lists, rank, beyond, before) == ranks_tie(lists, start, beyond, before)
+  }
+}

@@ -114,11 +114,9 @@ pub fn next_page<T: Copy>(
     compare.calls.size <= locate_limit(k, total) + page_limit(k, total, result?.items.size else 0)
   }
 
-  if limit < 0 { return none }
-  Location { cuts, rank } = try locate(lists, bookmark, before)
-  size = min(limit, total_size(lists) - rank)
-  if size == 0 { return empty_page(bookmark, rank) }
-  page_after(lists, cuts, size, before)
+  Span { start, end, bookmark_cuts } = try ordinary_span(lists, bookmark, limit, :next, before)
+  if start == end { return empty_page(bookmark, start, :next) }
+  page_after(lists, bookmark_cuts, end - start, before)
 }
 
 // Returns up to `limit` of the last items that are behind the bookmark, in combined order. Returns
@@ -150,12 +148,10 @@ pub fn previous_page<T: Copy>(
         + page_limit(k, total, result?.items.size else 0)
   }
 
-  if limit < 0 { return none }
-  rank = (try locate(lists, bookmark, before)).rank
-  size = min(limit, rank)
-  if size == 0 { return empty_previous_page(bookmark, rank) }
-  proof earlier_rank_has_lower_limit(k, rank - size, total)
-  page_after(lists, try cuts_at(lists, rank - size, before), size, before)
+  Span { start, end, .. } = try ordinary_span(lists, bookmark, limit, :previous, before)
+  if start == end { return empty_page(bookmark, start, :previous) }
+  proof earlier_rank_has_lower_limit(k, start, total)
+  page_after(lists, try cuts_at(lists, start, before), end - start, before)
 }
 
 // Like `next_page`, but leaves off the items that tie with the one just after the page, so it may
@@ -198,24 +194,10 @@ pub fn next_grouped_page<T: Copy>(
         + page_limit(k, total, result?.items.size else 0)
   }
 
-  if limit < 0 { return none }
-  Location { cuts, rank } = try locate(lists, bookmark, before)
-  var size = min(limit, total_size(lists) - rank)
-  if size == 0 { return empty_page(bookmark, rank) }
-  proof earlier_rank_has_lower_limit(k, rank + size, total)
-
-  // The ties are found by a search, so those that are left off are never merged.
-  if item_at(lists, rank + size, before) is some(beyond) {
-    ties_start = try locate(lists, :before(beyond), before)
-    proof if are_sorted(lists, before) {
-      item_is_ordered_with_lists(lists, :before(beyond), rank + size, before)
-      ties_start_at_bookmark(lists, beyond, rank + size, ties_start.rank, before)
-    }
-
-    if rank < ties_start.rank < rank + size { size = ties_start.rank - rank }
-  }
-
-  page_after(lists, cuts, size, before)
+  Span { start, end, bookmark_cuts } = try ordinary_span(lists, bookmark, limit, :next, before)
+  if start == end { return empty_page(bookmark, start, :next) }
+  kept_end = end_before_ties(lists, start, end, before) else end
+  page_after(lists, bookmark_cuts, kept_end - start, before)
 }
 
 // Like `previous_page`, but leaves off the items that tie with the one just before the page, unless
@@ -258,36 +240,121 @@ pub fn previous_grouped_page<T: Copy>(
         + page_limit(k, total, result?.items.size else 0)
   }
 
-  if limit < 0 { return none }
-  rank = (try locate(lists, bookmark, before)).rank
-  size = min(limit, rank)
-  if size == 0 { return empty_previous_page(bookmark, rank) }
-  proof earlier_rank_has_lower_limit(k, rank - size - 1, total)
-  if item_at(lists, rank - size - 1, before) is some(beyond) {
-    ties_end = try locate(lists, :after(beyond), before)
-    proof if are_sorted(lists, before) {
-      item_is_ordered_with_lists(lists, :after(beyond), rank - size - 1, before)
-      ties_end_at_bookmark(lists, beyond, rank - size - 1, ties_end.rank, before)
-    }
+  Span { start, end, .. } = try ordinary_span(lists, bookmark, limit, :previous, before)
+  if start == end { return empty_page(bookmark, start, :previous) }
+  proof earlier_rank_has_lower_limit(k, start, total)
+  kept_start = start_after_ties(lists, start, end, before)
+    else Location { cuts: try cuts_at(lists, start, before), rank: start }
+  page_after(lists, kept_start.cuts, end - kept_start.rank, before)
+}
 
-    if rank - size <= ties_end.rank < rank {
-      return page_after(lists, ties_end.cuts, rank - ties_end.rank, before)
-    }
+// Which side of its bookmark a page lies on.
+type Direction = next | previous
+
+// A page's ranks are `start..end`. Its bookmark is at one end of those, and has these cuts.
+data Span { start: Int, end: Int, bookmark_cuts: List<Size> }
+
+// Where the ordinary page beside the bookmark lies, or none if the request is refused.
+inline fn ordinary_span<T>(
+  lists: [[T]],
+  bookmark: Bookmark<T>,
+  limit: Int,
+  direction: Direction,
+  before: fn(T, T) -> Bool,
+) -> Span? {
+  if limit < 0 { return none }
+  Location { cuts, rank } = try locate(lists, bookmark, before)
+  (start, end) = match direction {
+    :next => (rank, rank + min(limit, total_size(lists) - rank))
+    :previous => (rank - min(limit, rank), rank)
   }
 
-  proof earlier_rank_has_lower_limit(k, rank - size, total)
-  page_after(lists, try cuts_at(lists, rank - size, before), size, before)
+  Span { start, end, bookmark_cuts: cuts }
 }
 
-fn empty_page<T: Copy>(bookmark: Bookmark<T>, start: Int) -> Page<T> {
-  Page { items: [], positions: [], start, before_first: bookmark, after_last: bookmark }
+// Where the ranks `start..end` end without the ties of the item just after them, or none if that
+// would keep them all or leave none. The ties are found by a search, so they're never merged.
+fn end_before_ties<T: Copy>(lists: [[T]], start: Int, end: Int, before: fn(T, T) -> Bool) -> Int? {
+  proved require 0 <= start < end <= item_count(lists)
+  claim if result is some(edge) { start < edge < end }
+  claim if are_sorted(lists, before) and result is some(edge) {
+    not ranks_tie(lists, edge - 1, edge, before)
+      and every rank in start..end { ranks_tie(lists, rank, end, before) == (rank >= edge) }
+  }
+
+  claim if are_sorted(lists, before) and result is none {
+    all_or_none_tie(lists, start, end, end, before)
+  }
+
+  claim if succeeds {
+    compare.calls.size <= ties_limit(lists.size, item_count(lists))
+  }
+
+  proof earlier_rank_has_lower_limit(lists.size, end, item_count(lists))
+  beyond = try item_at(lists, end, before)
+  ties_start = try locate(lists, :before(beyond), before)
+  proof if are_sorted(lists, before) {
+    item_is_ordered_with_lists(lists, :before(beyond), end, before)
+    ties_start_at_bookmark(lists, beyond, end, ties_start.rank, before)
+  }
+
+  if start < ties_start.rank < end { ties_start.rank } else { none }
 }
 
-// Nothing ever comes after the end. So if there are no items, a reader polls from the start.
-fn empty_previous_page<T: Copy>(bookmark: Bookmark<T>, start: Int) -> Page<T> {
-  var empty = empty_page(bookmark, start)
-  if bookmark is :end and start == 0 { empty.after_last = :start }
-  empty
+// Where the ranks `start..end` begin without the ties of the item just before them, or none if
+// there's no such item or that would leave none.
+fn start_after_ties<T: Copy>(
+  lists: [[T]],
+  start: Int,
+  end: Int,
+  before: fn(T, T) -> Bool,
+) -> Location? {
+  proved require 0 <= start < end <= item_count(lists)
+  claim if result is some(edge) {
+    start <= edge.rank < end and fits(lists, edge.cuts) and edge.cuts.sum() == edge.rank
+  }
+
+  claim result is none or are_countable(lists)
+  claim if are_sorted(lists, before) and result is some(edge) {
+    edge.cuts == merged_cuts(lists, edge.rank, before)
+      and not ranks_tie(lists, edge.rank - 1, edge.rank, before)
+      and every rank in start..end {
+        ranks_tie(lists, rank, start - 1, before) == (rank < edge.rank)
+      }
+  }
+
+  claim if are_sorted(lists, before) and result is none {
+    all_or_none_tie(lists, start, end, start - 1, before)
+  }
+
+  claim if succeeds {
+    compare.calls.size <= ties_limit(lists.size, item_count(lists))
+  }
+
+  proof earlier_rank_has_lower_limit(lists.size, start - 1, item_count(lists))
+  beyond = try item_at(lists, start - 1, before)
+  ties_end = try locate(lists, :after(beyond), before)
+  proof if are_sorted(lists, before) {
+    item_is_ordered_with_lists(lists, :after(beyond), start - 1, before)
+    ties_end_at_bookmark(lists, beyond, start - 1, ties_end.rank, before)
+  }
+
+  if start <= ties_end.rank < end { ties_end } else { none }
+}
+
+// The page of no items at a bookmark, which has this rank.
+fn empty_page<T: Copy>(bookmark: Bookmark<T>, rank: Int, direction: Direction) -> Page<T> {
+  // Every item is behind the end, so it only has rank 0 if the lists hold none.
+  is_end_of_empty_feed = bookmark is :end and rank == 0
+
+  // A reader polls from the latest page's `after_last`, and nothing would ever come after the end.
+  after_last: Bookmark<T> = if direction is :previous and is_end_of_empty_feed {
+    :start
+  } else {
+    bookmark
+  }
+
+  Page { items: [], positions: [], start: rank, before_first: bookmark, after_last }
 }
 
 // The page of the first `size` items after the cuts. There have to be that many, and at least one.

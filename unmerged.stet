@@ -22,7 +22,8 @@ import ./cuts {
   are_countable, ends, fits, has_item, is_no_further, item_count, item_of, same_sum_same_cuts,
 }
 import ./groups {
-  item_is_ordered_with_lists, ranks_tie, ties_end_at_bookmark, ties_start_at_bookmark,
+  all_or_none_tie, item_is_ordered_with_lists, ranks_tie, ties_end_at_bookmark,
+  ties_start_at_bookmark,
 }
 import ./limits {
   compare, earlier_rank_has_lower_limit, fewer_lists_have_lower_limit, locate_limit, page_limit,
