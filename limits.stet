@@ -32,8 +32,18 @@ pub spec fn ties_limit(k: Int, total: Int) -> Int {
 }
 
 // The most that it takes to merge a page of this size from its cuts, and make its two bookmarks.
-pub spec fn page_limit(k: Int, total: Int, size: Int) -> Int {
+pub spec fn merge_page_limit(k: Int, total: Int, size: Int) -> Int {
   k + size * bits(k) + rank_limit(2, total)
+}
+
+// A next page is merged from its bookmark's cuts.
+pub spec fn next_page_limit(k: Int, total: Int, size: Int) -> Int {
+  locate_limit(k, total) + merge_page_limit(k, total, size)
+}
+
+// A previous page also has to search for the cuts where it starts.
+pub spec fn previous_page_limit(k: Int, total: Int, size: Int) -> Int {
+  next_page_limit(k, total, size) + search_limit(k, total)
 }
 
 pub proof fn fewer_rounds_have_lower_limit(k: Int, fewer: Int, more: Int) {

@@ -96,22 +96,14 @@ pub fn next_page<T: Copy>(
   limit: Int,
   before: fn(T, T) -> Bool,
 ) -> Page<T>? {
-  claim (result is not none) == (limit >= 0 and bookmark.is_valid_for(lists))
-  claim if result is some(found) { found.is_part_of(lists) and found.items.size <= limit }
-  claim if result is some(found) and found.items.is_empty() {
-    identical(found.before_first, bookmark) and identical(found.after_last, bookmark)
-  }
-
+  claim is_page_unless_refused(result, lists, bookmark, limit)
+  claim if result is some(found) { found.is_next_from(lists, bookmark, limit, before) }
   claim if result is some(found) and bookmark.is_ordered_with(lists, before) {
-    found.is_as_merged(lists, before)
-      and bookmark.is_at_rank(lists, found.start, before)
-      and found.items.size == min(limit, item_count(lists) - found.start)
+    found.items.size == min(limit, item_count(lists) - found.start)
   }
 
-  spec k = lists.size
-  spec total = item_count(lists)
   claim if succeeds {
-    compare.calls.size <= locate_limit(k, total) + page_limit(k, total, result?.items.size else 0)
+    compare.calls.size <= next_page_limit(lists.size, item_count(lists), result?.items.size else 0)
   }
 
   Span { start, end, bookmark_cuts } = try ordinary_span(lists, bookmark, limit, :next, before)
@@ -127,30 +119,20 @@ pub fn previous_page<T: Copy>(
   limit: Int,
   before: fn(T, T) -> Bool,
 ) -> Page<T>? {
-  claim (result is not none) == (limit >= 0 and bookmark.is_valid_for(lists))
-  claim if result is some(found) { found.is_part_of(lists) and found.items.size <= limit }
-  claim if result is some(found) and found.items.is_empty() {
-    found.has_empty_previous_bookmarks(lists, bookmark)
-  }
-
+  claim is_page_unless_refused(result, lists, bookmark, limit)
+  claim if result is some(found) { found.is_previous_from(lists, bookmark, limit, before) }
   claim if result is some(found) and bookmark.is_ordered_with(lists, before) {
-    found.is_as_merged(lists, before)
-      and bookmark.is_at_rank(lists, found.start + found.items.size, before)
-      and (found.items.size == limit or found.start == 0)
+    found.items.size == limit or found.start == 0
   }
 
-  spec k = lists.size
-  spec total = item_count(lists)
   claim if succeeds {
     compare.calls.size
-      <= locate_limit(k, total)
-        + search_limit(k, total)
-        + page_limit(k, total, result?.items.size else 0)
+      <= previous_page_limit(lists.size, item_count(lists), result?.items.size else 0)
   }
 
   Span { start, end, .. } = try ordinary_span(lists, bookmark, limit, :previous, before)
   if start == end { return empty_page(bookmark, start, :previous) }
-  proof earlier_rank_has_lower_limit(k, start, total)
+  proof earlier_rank_has_lower_limit(lists.size, start, item_count(lists))
   page_after(lists, try cuts_at(lists, start, before), end - start, before)
 }
 
@@ -162,19 +144,11 @@ pub fn next_grouped_page<T: Copy>(
   limit: Int,
   before: fn(T, T) -> Bool,
 ) -> Page<T>? {
-  claim (result is not none) == (limit >= 0 and bookmark.is_valid_for(lists))
-  claim if result is some(found) { found.is_part_of(lists) and found.items.size <= limit }
-  claim if result is some(found) and found.items.is_empty() {
-    (limit == 0 or found.start == item_count(lists))
-      and identical(found.before_first, bookmark)
-      and identical(found.after_last, bookmark)
-  }
-
+  claim is_page_unless_refused(result, lists, bookmark, limit)
+  claim if result is some(found) { found.is_next_from(lists, bookmark, limit, before) }
   claim if result is some(found) and bookmark.is_ordered_with(lists, before) {
     ordinary_end = min(found.start + limit, item_count(lists))
-    found.is_as_merged(lists, before)
-      and bookmark.is_at_rank(lists, found.start, before)
-      and found.is_trimmed_from(lists, found.start, ordinary_end, ordinary_end, before)
+    found.is_trimmed_from(lists, found.start, ordinary_end, ordinary_end, before)
   }
 
   // It only ends among ties if they fill it.
@@ -185,13 +159,10 @@ pub fn next_grouped_page<T: Copy>(
     }
   }
 
-  spec k = lists.size
-  spec total = item_count(lists)
   claim if succeeds {
     compare.calls.size
-      <= locate_limit(k, total)
-        + ties_limit(k, total)
-        + page_limit(k, total, result?.items.size else 0)
+      <= next_page_limit(lists.size, item_count(lists), result?.items.size else 0)
+        + ties_limit(lists.size, item_count(lists))
   }
 
   Span { start, end, bookmark_cuts } = try ordinary_span(lists, bookmark, limit, :next, before)
@@ -208,18 +179,12 @@ pub fn previous_grouped_page<T: Copy>(
   limit: Int,
   before: fn(T, T) -> Bool,
 ) -> Page<T>? {
-  claim (result is not none) == (limit >= 0 and bookmark.is_valid_for(lists))
-  claim if result is some(found) { found.is_part_of(lists) and found.items.size <= limit }
-  claim if result is some(found) and found.items.is_empty() {
-    (limit == 0 or found.start == 0) and found.has_empty_previous_bookmarks(lists, bookmark)
-  }
-
+  claim is_page_unless_refused(result, lists, bookmark, limit)
+  claim if result is some(found) { found.is_previous_from(lists, bookmark, limit, before) }
   claim if result is some(found) and bookmark.is_ordered_with(lists, before) {
     end = found.start + found.items.size
     ordinary_start = max(end - limit, 0)
-    found.is_as_merged(lists, before)
-      and bookmark.is_at_rank(lists, end, before)
-      and found.is_trimmed_from(lists, ordinary_start, end, ordinary_start - 1, before)
+    found.is_trimmed_from(lists, ordinary_start, end, ordinary_start - 1, before)
   }
 
   // It only starts among ties if they fill it.
@@ -230,19 +195,16 @@ pub fn previous_grouped_page<T: Copy>(
     }
   }
 
-  spec k = lists.size
-  spec total = item_count(lists)
   claim if succeeds {
     compare.calls.size
-      <= locate_limit(k, total)
-        + ties_limit(k, total)
-        + search_limit(k, total)
-        + page_limit(k, total, result?.items.size else 0)
+      <= previous_page_limit(lists.size, item_count(lists), result?.items.size else 0)
+        + ties_limit(lists.size, item_count(lists))
   }
 
   Span { start, end, .. } = try ordinary_span(lists, bookmark, limit, :previous, before)
   if start == end { return empty_page(bookmark, start, :previous) }
-  proof earlier_rank_has_lower_limit(k, start, total)
+  proof earlier_rank_has_lower_limit(lists.size, start, item_count(lists))
+  proof ties_go_both_ways(lists, start - 1, start, before)  // This saves a long search.
   kept_start = start_after_ties(lists, start, end, before)
     else Location { cuts: try cuts_at(lists, start, before), rank: start }
   page_after(lists, kept_start.cuts, end - kept_start.rank, before)
@@ -372,7 +334,7 @@ fn page_after<T: Copy>(
     are_sorted(lists, before) and old cuts == merged_cuts(lists, (old cuts).sum(), before)
   claim if is_on_track { result.is_as_merged(lists, before) }
   claim if succeeds {
-    compare.calls.size <= page_limit(lists.size, item_count(lists), size)
+    compare.calls.size <= merge_page_limit(lists.size, item_count(lists), size)
   }
 
   start = cuts.sum()
@@ -389,6 +351,50 @@ fn page_after<T: Copy>(
 }
 
 // The claims above use these definitions, which are never compiled.
+
+// There's a page unless the limit or the bookmark is refused, and it keeps to that limit.
+pub spec fn is_page_unless_refused<T>(
+  answer: Page<T>?,
+  lists: [[T]],
+  bookmark: Bookmark<T>,
+  limit: Int,
+) -> Bool {
+  (answer is not none) == (limit >= 0 and bookmark.is_valid_for(lists))
+    and if answer is some(found) { found.is_part_of(lists) and found.items.size <= limit }
+}
+
+// The page is only empty if it has to be, and then has the bookmark at both ends. In sorted lists,
+// it's the merge's items just after the bookmark.
+pub spec fn Page.is_next_from(
+  self,
+  lists: [[T]],
+  bookmark: Bookmark<T>,
+  limit: Int,
+  before: fn(T, T) -> Bool,
+) -> Bool {
+  may_be_empty = (limit == 0 or @start == item_count(lists))
+    and identical(@before_first, bookmark)
+    and identical(@after_last, bookmark)
+  (may_be_empty or not @items.is_empty())
+    and if bookmark.is_ordered_with(lists, before) {
+      @is_as_merged(lists, before) and bookmark.is_at_rank(lists, @start, before)
+    }
+}
+
+// The same, for the items just before the bookmark.
+pub spec fn Page.is_previous_from(
+  self,
+  lists: [[T]],
+  bookmark: Bookmark<T>,
+  limit: Int,
+  before: fn(T, T) -> Bool,
+) -> Bool {
+  may_be_empty = (limit == 0 or @start == 0) and @has_empty_previous_bookmarks(lists, bookmark)
+  (may_be_empty or not @items.is_empty())
+    and if bookmark.is_ordered_with(lists, before) {
+      @is_as_merged(lists, before) and bookmark.is_at_rank(lists, @start + @items.size, before)
+    }
+}
 
 // Each item is the one at its position, and both bookmarks can be used with these lists.
 pub spec fn Page.is_part_of(self, lists: [[T]]) -> Bool {

@@ -22,12 +22,13 @@ import ./cuts {
   are_countable, ends, fits, has_item, is_no_further, item_count, item_of, same_sum_same_cuts,
 }
 import ./groups {
-  all_or_none_tie, item_is_ordered_with_lists, ranks_tie, ties_end_at_bookmark,
+  all_or_none_tie, item_is_ordered_with_lists, ranks_tie, ties_end_at_bookmark, ties_go_both_ways,
   ties_start_at_bookmark,
 }
 import ./limits {
-  compare, earlier_rank_has_lower_limit, fewer_lists_have_lower_limit, locate_limit, page_limit,
-  rank_limit, rounds_limit, search_limit, ties_limit,
+  compare, earlier_rank_has_lower_limit, fewer_lists_have_lower_limit, locate_limit,
+  merge_page_limit, next_page_limit, previous_page_limit, rank_limit, rounds_limit, search_limit,
+  ties_limit,
 }
 import ./merging { next_items, next_position, next_positions }
 import ./model {

@@ -79,6 +79,10 @@ proof fn merged_order_chains<T>(lists: [[T]], a: Int, b: Int, c: Int, before: fn
   order_is_valid(lists, i, cuts_a[i], j, cuts_b[j], k, cuts_c[k], before)
 }
 
+pub proof fn ties_go_both_ways<T>(lists: [[T]], a: Int, b: Int, before: fn(T, T) -> Bool) {
+  claim ranks_tie(lists, a, b, before) == ranks_tie(lists, b, a, before)
+}
+
 proof fn ties_chain<T>(lists: [[T]], a: Int, b: Int, c: Int, before: fn(T, T) -> Bool) {
   require are_sorted(lists, before)
   claim if ranks_tie(lists, a, b, before) {
