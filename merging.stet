@@ -61,7 +61,7 @@ internal fn next_position<T>(lists: [[T]], cuts: [Size], before: fn(T, T) -> Boo
 
   proof some_item_is_left(lists, cuts)
   var tournament = tournament_at(lists, cuts)
-  winner = tournament.play(lists.size, before) else panic("there is an item")
+  winner = tournament.play(lists.size, before, :forward) else panic("there is an item")
   proof if are_sorted(lists, before) { winner_is_next(tournament, winner, lists, cuts, before) }
   Position { list: winner.seat, index: cuts[winner.seat] }
 }
@@ -88,13 +88,13 @@ internal fn next_positions<T>(
   var positions = List<Position>(), tournament = tournament_at(lists, cuts)
   positions.reserve_exact(count)
   proof fewer_bits(lists.size - 1, lists.size)
-  var winner = tournament.play(lists.size, before) else panic("there is an item")
+  var winner = tournament.play(lists.size, before, :forward) else panic("there is an item")
   loop {
     invariant positions.size < count and fits(lists, cuts) and cuts.sum() == start + positions.size
     invariant compare.calls.size <= lists.size + positions.size * bits(lists.size)
     invariant every at in positions { has_item(lists, at.list, at.index) }
     invariant tournament.is_won_by(winner) and tournament.is_seated_at(lists, cuts)
-    invariant tournament.is_fair(before) and tournament.is_first(winner, before)
+    invariant tournament.is_fair(before, :forward) and tournament.is_first(winner, before, :forward)
     invariant if is_on_track {
       cuts == merged_cuts(lists, start + positions.size, before)
         and every i, at in positions { has_rank(lists, at.list, at.index, start + i, before) }
@@ -111,9 +111,9 @@ internal fn next_positions<T>(
     items.prefetch(cuts[list] + 3)
     proof some_item_is_left(lists, cuts)
     winner = if cuts[list] < items.size {
-      tournament.replace(list, items[cuts[list]], before)
+      tournament.replace(list, items[cuts[list]], before, :forward)
     } else {
-      tournament.retire(list, before) else panic("there are enough items")
+      tournament.retire(list, before, :forward) else panic("there are enough items")
     }
   }
 }
@@ -244,11 +244,11 @@ fn merge_by_tournament<T>(
   }
 
   var tournament = tournament_at(lists, cuts), done: Size = 0, turns = 0
-  var winner = tournament.play(lists.size, before) else panic("there is an item")
+  var winner = tournament.play(lists.size, before, :forward) else panic("there is an item")
   loop {
     invariant 0 <= turns <= done < out.size and fits(lists, cuts) and cuts.sum() == start + done
     invariant tournament.is_won_by(winner) and tournament.is_seated_at(lists, cuts)
-    invariant tournament.is_fair(before) and tournament.is_first(winner, before)
+    invariant tournament.is_fair(before, :forward) and tournament.is_first(winner, before, :forward)
     invariant if is_on_track {
       cuts == merged_cuts(lists, start + done, before)
         and are_merged_from(lists, start, out[..done], before)
@@ -290,9 +290,9 @@ fn merge_by_tournament<T>(
     items.prefetch(cut + 3)
     proof some_item_is_left(lists, cuts)
     winner = if cut < items.size {
-      tournament.replace(list, items[cut], before)
+      tournament.replace(list, items[cut], before, :forward)
     } else {
-      tournament.retire(list, before) else panic("there are enough items")
+      tournament.retire(list, before, :forward) else panic("there are enough items")
     }
   }
 }

@@ -3,6 +3,9 @@
 // Each importer proves the claims again for its own comparison, so they have to suit any. Proof
 // code therefore never calls `before` itself, and always goes through one of these.
 
+// Which way to go through the combined order.
+internal type Direction = forward | backward
+
 // The comparison puts `a` strictly before `b`.
 //
 // One that builds a value, such as a text's lower case, could run out of room for it, and a lemma
@@ -15,9 +18,4 @@ pub spec fn is_before<T>(a: T, b: T, before: fn(T, T) -> Bool) -> Bool {
 
 // The prover can't follow proof code's own call of a function that compares floats, but it can
 // follow a call that ordinary code makes. Unlike `limits.compare`, this one isn't counted.
-internal inline fn ask<T>(a: T, b: T, before: fn(T, T) -> Bool) -> Bool { before(a, b) }
-
-pub proof fn reversing_swaps_items<T>(x: T, y: T, before: fn(T, T) -> Bool) {
-  claim is_before(x, y, (a, b) => ask(b, a, before)) == is_before(y, x, before)
-  claim is_before(y, x, (a, b) => ask(b, a, before)) == is_before(x, y, before)
-}
+inline fn ask<T>(a: T, b: T, before: fn(T, T) -> Bool) -> Bool { before(a, b) }

@@ -106,8 +106,8 @@ pub fn next_page<T: Copy>(
     compare.calls.size <= next_page_limit(lists.size, item_count(lists), result?.items.size else 0)
   }
 
-  Span { start, end, bookmark_cuts } = try ordinary_span(lists, bookmark, limit, :next, before)
-  if start == end { return empty_page(bookmark, start, :next) }
+  Span { start, end, bookmark_cuts } = try ordinary_span(lists, bookmark, limit, :forward, before)
+  if start == end { return empty_page(bookmark, start, :forward) }
   page_after(lists, bookmark_cuts, end - start, before)
 }
 
@@ -130,8 +130,8 @@ pub fn previous_page<T: Copy>(
       <= previous_page_limit(lists.size, item_count(lists), result?.items.size else 0)
   }
 
-  Span { start, end, .. } = try ordinary_span(lists, bookmark, limit, :previous, before)
-  if start == end { return empty_page(bookmark, start, :previous) }
+  Span { start, end, .. } = try ordinary_span(lists, bookmark, limit, :backward, before)
+  if start == end { return empty_page(bookmark, start, :backward) }
   proof earlier_rank_has_lower_limit(lists.size, start, item_count(lists))
   page_after(lists, try cuts_at(lists, start, before), end - start, before)
 }
@@ -165,8 +165,8 @@ pub fn next_grouped_page<T: Copy>(
         + ties_limit(lists.size, item_count(lists))
   }
 
-  Span { start, end, bookmark_cuts } = try ordinary_span(lists, bookmark, limit, :next, before)
-  if start == end { return empty_page(bookmark, start, :next) }
+  Span { start, end, bookmark_cuts } = try ordinary_span(lists, bookmark, limit, :forward, before)
+  if start == end { return empty_page(bookmark, start, :forward) }
   kept_end = end_before_ties(lists, start, end, before) else end
   page_after(lists, bookmark_cuts, kept_end - start, before)
 }
@@ -201,17 +201,14 @@ pub fn previous_grouped_page<T: Copy>(
         + ties_limit(lists.size, item_count(lists))
   }
 
-  Span { start, end, .. } = try ordinary_span(lists, bookmark, limit, :previous, before)
-  if start == end { return empty_page(bookmark, start, :previous) }
+  Span { start, end, .. } = try ordinary_span(lists, bookmark, limit, :backward, before)
+  if start == end { return empty_page(bookmark, start, :backward) }
   proof earlier_rank_has_lower_limit(lists.size, start, item_count(lists))
   proof ties_go_both_ways(lists, start - 1, start, before)  // This saves a long search.
   kept_start = start_after_ties(lists, start, end, before)
     else Location { cuts: try cuts_at(lists, start, before), rank: start }
   page_after(lists, kept_start.cuts, end - kept_start.rank, before)
 }
-
-// Which side of its bookmark a page lies on.
-type Direction = next | previous
 
 // A page's ranks are `start..end`. Its bookmark is at one end of those, and has these cuts.
 data Span { start: Int, end: Int, bookmark_cuts: List<Size> }
@@ -227,8 +224,8 @@ inline fn ordinary_span<T>(
   if limit < 0 { return none }
   Location { cuts, rank } = try locate(lists, bookmark, before)
   (start, end) = match direction {
-    :next => (rank, rank + min(limit, total_size(lists) - rank))
-    :previous => (rank - min(limit, rank), rank)
+    :forward => (rank, rank + min(limit, total_size(lists) - rank))
+    :backward => (rank - min(limit, rank), rank)
   }
 
   Span { start, end, bookmark_cuts: cuts }
@@ -310,7 +307,7 @@ fn empty_page<T: Copy>(bookmark: Bookmark<T>, rank: Int, direction: Direction) -
   is_end_of_empty_feed = bookmark is :end and rank == 0
 
   // A reader polls from the latest page's `after_last`, and nothing would ever come after the end.
-  after_last: Bookmark<T> = if direction is :previous and is_end_of_empty_feed {
+  after_last: Bookmark<T> = if direction is :backward and is_end_of_empty_feed {
     :start
   } else {
     bookmark

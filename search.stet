@@ -19,7 +19,7 @@ import ./limits { compare, fewer_rounds_have_lower_limit, rounds_limit, search_l
 import ./model {
   are_sorted, is_split, parts_are_sorted, precedes, precedes_chains, split_orders_all,
 }
-import ./order { ask, is_before, reversing_swaps_items }
+import ./order { is_before }
 import ./tournament { Entry, Tournament, winner_precedes }
 
 // `probe` is where the cut moves in the next round, if the item before there is ahead of the pivot.
@@ -357,7 +357,7 @@ fn move_forward<T>(
   next_stride = halved(stride)
   proof setting_up_is_paid_for(lanes.size, debt, stride)
   proof totals_at_the_ends(lanes, lists, next_stride)
-  var winner = try tournament.play(lanes.size, before), left = distance
+  var winner = try tournament.play(lanes.size, before, :forward), left = distance
   tournament.each_favorite(seat => lanes[seat].prefetch_step(stride, stride))
   spec var replaced = 0, retired = 0
   spec var last_pivot: Pivot<T> = old_pivot
@@ -367,7 +367,7 @@ fn move_forward<T>(
       and left > stride / 2
     invariant tournament.is_won_by(winner)
       and seats_next_samples(tournament, lanes, lanes.size, stride)
-    invariant tournament.is_fair(before) and tournament.is_first(winner, before)
+    invariant tournament.is_fair(before, :forward) and tournament.is_first(winner, before, :forward)
     invariant if is_on_track { all_bracket(lanes, lists, stride, last_pivot, before) }
     invariant left <= distance
     invariant forward_total(old lanes, stride) + replaced * stride + retired
@@ -402,9 +402,9 @@ fn move_forward<T>(
     spec retired += Int(will_retire)
     if left <= stride >> 1 { return pivot }
     winner = if lane.cut < lane.items.size {
-      tournament.replace(list, lane.items[lane.next_cut(stride) - 1], before)
+      tournament.replace(list, lane.items[lane.next_cut(stride) - 1], before, :forward)
     } else {
-      tournament.retire(list, before) else return pivot
+      tournament.retire(list, before, :forward) else return pivot
     }
   }
 }
@@ -455,7 +455,7 @@ fn move_back<T>(
   next_stride = halved(stride)
   proof setting_up_is_paid_for(lanes.size, debt, stride)
   proof totals_at_the_ends(lanes, lists, next_stride)
-  var winner = try tournament.play(lanes.size, (a, b) => ask(b, a, before)), left = distance
+  var winner = try tournament.play(lanes.size, before, :backward), left = distance
   tournament.each_favorite(seat => lanes[last - seat].prefetch_step(-stride, 0))
   spec var replaced = 0, retired = 0
   spec var last_pivot: Pivot<T> = old_pivot
@@ -464,8 +464,8 @@ fn move_back<T>(
       and left == probe_total(lanes) - goal
       and left > stride / 2
     invariant tournament.is_won_by(winner) and seats_last_samples(tournament, lanes, lanes.size)
-    invariant tournament.is_fair((a, b) => ask(b, a, before))
-      and tournament.is_first(winner, (a, b) => ask(b, a, before))
+    invariant tournament.is_fair(before, :backward)
+      and tournament.is_first(winner, before, :backward)
     invariant if is_on_track { all_bracket(lanes, lists, stride, last_pivot, before) }
     invariant left <= distance
     invariant back_total(lanes, stride) + replaced * stride + retired
@@ -500,9 +500,9 @@ fn move_back<T>(
     spec retired += Int(will_retire)
     if left <= stride >> 1 { return pivot }
     winner = if lane.cut > 0 {
-      tournament.replace(winner.seat, lane.items[lane.cut - 1], (a, b) => ask(b, a, before))
+      tournament.replace(winner.seat, lane.items[lane.cut - 1], before, :backward)
     } else {
-      tournament.retire(winner.seat, (a, b) => ask(b, a, before)) else return pivot
+      tournament.retire(winner.seat, before, :backward) else return pivot
     }
   }
 }

@@ -9,7 +9,7 @@ import ./bits {
 import ./cuts { fits, has_item, item_of }
 import ./limits { compare }
 import ./model { are_sorted, least_is_next, next_list, precedes }
-import ./order { is_before }
+import ./order { Direction, is_before }
 
 // An item, and the number of the seat that entered it. A `read T` is the item itself if that's a
 // number or a plain record, so most matches don't have to look in the lists.
@@ -23,7 +23,8 @@ const vacant = -1
 // seats is a power of two, which puts lower seats on the left of every match, and the left wins a
 // tie. Only the first `seats` are ever used.
 //
-// Every call on one tournament has to pass the same comparison, until its next `play`.
+// Going backward, the last item wins instead of the first. Every call on one tournament has to pass
+// the same comparison and direction, until its next `play`.
 internal type Tournament<T> { nodes: List<Entry<T>>, pub readonly seats: ProofOnly<Int> }
 
 // Every seat starts out empty. `filler` can be any item. There are at least two seats, so that
@@ -54,13 +55,19 @@ internal inline fn Tournament.vacate(edit self, seat: Size) {
 }
 
 // Plays every match among the first `seats`, and returns the winner, or none if all are empty.
-internal inline fn Tournament.play(edit self, seats: Size, before: fn(T, T) -> Bool) -> Entry<T>? {
+internal inline fn Tournament.play(
+  edit self,
+  seats: Size,
+  before: fn(T, T) -> Bool,
+  direction: Direction,
+) -> Entry<T>? {
   proved require @is_sound() and seats == @seats
   claim never panics
   claim if succeeds { compare.calls.size < seats }
   claim @is_reseated(old self, vacant) and @is_played()
   claim if result is some(winner) { @holds(winner.seat, winner.item) } else { @is_empty() }
-  claim @is_fair(before) and if result is some(winner) { @is_first(winner, before) }
+  claim @is_fair(before, direction)
+    and if result is some(winner) { @is_first(winner, before, direction) }
 
   spec width = @width()
   var first = @nodes.size >> 2, matches = (seats + 1) >> 1
@@ -72,7 +79,7 @@ internal inline fn Tournament.play(edit self, seats: Size, before: fn(T, T) -> B
     invariant first == 0
       or (is_power_of_two(first) and 0 <= matches <= first and 2 * first <= width)
     invariant are_decided(@nodes, max(2 * first, 1), 0)
-    invariant are_fair(@nodes, max(2 * first, 1), 0, before)
+    invariant are_fair(@nodes, max(2 * first, 1), 0, before, direction)
     invariant first == 0 or every n in first + matches..2 * first { first_seat(width, n) >= seats }
     invariant first == 0 or players % 2 == 0 or first_seat(width, 2 * first + players) >= seats
 
@@ -81,8 +88,8 @@ internal inline fn Tournament.play(edit self, seats: Size, before: fn(T, T) -> B
       invariant @is_sound() and @has_seats_of(old self, 0)
       invariant are_decided(@nodes, 2 * first, 0)
         and every n in first..node { is_decided(@nodes, n) }
-      invariant are_fair(@nodes, 2 * first, 0, before)
-        and every n in first..node { is_fair_match(@nodes, n, before) }
+      invariant are_fair(@nodes, 2 * first, 0, before, direction)
+        and every n in first..node { is_fair_match(@nodes, n, before, direction) }
 
       spec was = @nodes
       left = @nodes[2 * node]
@@ -92,20 +99,20 @@ internal inline fn Tournament.play(edit self, seats: Size, before: fn(T, T) -> B
       if (left.seat | right.seat) < 0 {
         @nodes[node] = if left.seat == vacant { right } else { left }
       } else {
-        right_wins = compare(right.item, left.item, before)
+        right_wins = beats(right.item, left.item, before, direction)
         item: read T = if right_wins { right.item } else { left.item }
         @nodes[node] = Entry { item, seat: if right_wins { right.seat } else { left.seat } }
       }
 
       proof others_stay_decided(was, @nodes, node)
-      proof others_stay_fair(was, @nodes, node, before)
+      proof others_stay_fair(was, @nodes, node, before, direction)
     }
 
     prove every n in first + matches..2 * first { is_decided(@nodes, n) } by {
       unused_is_decided(self, n)
     }
 
-    prove every n in first + matches..2 * first { is_fair_match(@nodes, n, before) }
+    prove every n in first + matches..2 * first { is_fair_match(@nodes, n, before, direction) }
 
     spec players = matches
     first >>= 1
@@ -113,7 +120,7 @@ internal inline fn Tournament.play(edit self, seats: Size, before: fn(T, T) -> B
   }
 
   proof final_winner_is_seated(self, @nodes[1])
-  proof final_winner_leads(self, @nodes[1], before)
+  proof final_winner_leads(self, @nodes[1], before, direction)
   if @nodes[1].seat == vacant { none } else { @nodes[1] }
 }
 
@@ -123,20 +130,28 @@ internal inline fn Tournament.replace(
   seat: Int,
   take item: read T,
   before: fn(T, T) -> Bool,
+  direction: Direction,
 ) -> Entry<T> {
   proved require @is_sound() and @is_played() and 0 <= seat < @seats
   claim never panics
   claim if succeeds { compare.calls.size <= bits(@seats - 1) }
   claim @is_reseated(old self, seat) and @holds(seat, item) and @is_played()
   claim @holds(result.seat, result.item)
-  claim if (old self).is_fair(before) { @is_fair(before) and @is_first(result, before) }
+  claim if (old self).is_fair(before, direction) {
+    @is_fair(before, direction) and @is_first(result, before, direction)
+  }
 
   proof depth_is_logarithmic(self, seat)
-  @climb((@nodes.size >> 1) + seat, Entry { item, seat }, before)
+  @climb((@nodes.size >> 1) + seat, Entry { item, seat }, before, direction)
 }
 
 // Empties the last winner's seat, and returns the new winner, or none if every seat is empty.
-internal inline fn Tournament.retire(edit self, seat: Int, before: fn(T, T) -> Bool) -> Entry<T>? {
+internal inline fn Tournament.retire(
+  edit self,
+  seat: Int,
+  before: fn(T, T) -> Bool,
+  direction: Direction,
+) -> Entry<T>? {
   proved require @is_sound() and @is_played() and 0 <= seat < @seats
   claim never panics
   claim if succeeds {
@@ -145,8 +160,9 @@ internal inline fn Tournament.retire(edit self, seat: Int, before: fn(T, T) -> B
 
   claim @is_reseated(old self, seat) and @seated(seat) is none and @is_played()
   claim if result is some(winner) { @holds(winner.seat, winner.item) } else { @is_empty() }
-  claim if (old self).is_fair(before) {
-    @is_fair(before) and if result is some(winner) { @is_first(winner, before) }
+  claim if (old self).is_fair(before, direction) {
+    @is_fair(before, direction)
+      and if result is some(winner) { @is_first(winner, before, direction) }
   }
 
   var node = (@nodes.size >> 1) + seat
@@ -155,7 +171,10 @@ internal inline fn Tournament.retire(edit self, seat: Int, before: fn(T, T) -> B
   while node > 1 {
     invariant compare.calls.size == 0 and bits(node) <= bits(start)
     invariant @is_sound() and @has_seats_of(old self, start) and are_decided(@nodes, 2, node)
-    invariant if (old self).is_fair(before) { are_fair(@nodes, 2, node, before) }
+    invariant if (old self).is_fair(before, direction) {
+      are_fair(@nodes, 2, node, before, direction)
+    }
+
     invariant node == start
       or (1 <= node < @width()
         and @nodes[start].seat == vacant
@@ -165,9 +184,12 @@ internal inline fn Tournament.retire(edit self, seat: Int, before: fn(T, T) -> B
     spec was = @nodes
     @nodes[node].seat = vacant
     proof others_stay_decided(was, @nodes, node)
-    proof others_stay_fair(was, @nodes, node, before)
+    proof others_stay_fair(was, @nodes, node, before, direction)
     proof rivals_are_in_order(self, node)
-    if @nodes[node ^ 1].seat != vacant { return @climb(node >> 1, @nodes[node ^ 1], before) }
+    if @nodes[node ^ 1].seat != vacant {
+      return @climb(node >> 1, @nodes[node ^ 1], before, direction)
+    }
+
     node >>= 1
   }
 
@@ -182,6 +204,7 @@ inline fn Tournament.climb(
   start: Int,
   take entry: Entry<T>,
   before: fn(T, T) -> Bool,
+  direction: Direction,
 ) -> Entry<T> {
   proved require @is_sound() and @may_hold(start, entry)
   claim never panics
@@ -190,15 +213,20 @@ inline fn Tournament.climb(
   claim @is_sound() and @has_seats_of(old self, start) and @is_played()
   claim if start >= @width() { identical(@nodes[start], entry) }
   claim @holds(result.seat, result.item)
-  spec was_fair = (old self).may_fairly_hold(start, old entry, before)
-  claim if was_fair { @is_fair(before) and @is_first(result, before) }
+  spec was_fair = (old self).may_fairly_hold(start, old entry, before, direction)
+  claim if was_fair {
+    @is_fair(before, direction) and @is_first(result, before, direction)
+  }
 
   var node = start, item: read T = entry.item, seat = entry.seat
   while node > 1 {
     invariant compare.calls.size + bits(node) <= bits(start)
     invariant @seats > 1 or compare.calls.size == 0
     invariant @may_hold(node, Entry { item, seat })
-    invariant if was_fair { @may_fairly_hold(node, Entry { item, seat }, before) }
+    invariant if was_fair {
+      @may_fairly_hold(node, Entry { item, seat }, before, direction)
+    }
+
     invariant node == start or node < @width()
     invariant if start >= @width() {
       identical(entry, if node == start { Entry { item, seat } } else { @nodes[start] })
@@ -211,7 +239,7 @@ inline fn Tournament.climb(
       is_right = (node & 1) == 1
       left: read T = if is_right { rival.item } else { item }
       right: read T = if is_right { item } else { rival.item }
-      right_wins = compare(right, left, before)
+      right_wins = beats(right, left, before, direction)
       item = if right_wins { right } else { left }
       seat = if right_wins == is_right { seat } else { rival.seat }
     }
@@ -220,8 +248,19 @@ inline fn Tournament.climb(
   }
 
   proof final_winner_is_seated(self, Entry { item, seat })
-  proof if was_fair { final_winner_leads(self, Entry { item, seat }, before) }
+  proof if was_fair {
+    final_winner_leads(self, Entry { item, seat }, before, direction)
+  }
+
   Entry { item, seat }
+}
+
+// Whether `a` wins a match against `b` outright.
+inline fn beats<T>(a: T, b: T, before: fn(T, T) -> Bool, direction: Direction) -> Bool {
+  match direction {
+    :forward => compare(a, b, before)
+    :backward => compare(b, a, before)
+  }
 }
 
 // Calls `visit` with up to eight seats that won their part of the draw, so are likely to win soon.
@@ -268,8 +307,8 @@ pub spec fn Tournament.is_reseated(self, was: Tournament<T>, seat: Int) -> Bool 
 
 pub spec fn Tournament.is_played(self) -> Bool { are_decided(@nodes, 2, 0) }
 
-pub spec fn Tournament.is_fair(self, before: fn(T, T) -> Bool) -> Bool {
-  are_fair(@nodes, 2, 0, before)
+pub spec fn Tournament.is_fair(self, before: fn(T, T) -> Bool, direction: Direction) -> Bool {
+  are_fair(@nodes, 2, 0, before, direction)
 }
 
 pub spec fn Tournament.is_won_by(self, winner: Entry<T>) -> Bool {
@@ -288,21 +327,37 @@ pub spec fn Tournament.is_empty(self) -> Bool {
 }
 
 // If the comparison is a valid order, the winner comes first among the seats' items.
-pub spec fn Tournament.is_first(self, winner: Entry<T>, before: fn(T, T) -> Bool) -> Bool {
+pub spec fn Tournament.is_first(
+  self,
+  winner: Entry<T>,
+  before: fn(T, T) -> Bool,
+  direction: Direction,
+) -> Bool {
   opaque
 
   not @is_ordered(before) or every seat in 0..@seats {
-    if @seated(seat) is some(item) { winner.leads(seat, item, before) }
+    if @seated(seat) is some(item) { winner.leads(seat, item, before, direction) }
   }
 }
 
 // This entry comes before that seat's item, or ties with it and doesn't have a higher seat.
-pub spec fn Entry.leads(self, seat: Int, item: T, before: fn(T, T) -> Bool) -> Bool {
+pub spec fn Entry.leads(
+  self,
+  seat: Int,
+  item: T,
+  before: fn(T, T) -> Bool,
+  direction: Direction,
+) -> Bool {
   if seat < @seat {
-    is_before(@item, item, before)
+    is_met_first(@item, item, before, direction)
   } else {
-    seat == @seat or not is_before(item, @item, before)
+    seat == @seat or not is_met_first(item, @item, before, direction)
   }
+}
+
+// Going in this direction, `a` comes strictly before `b`.
+pub spec fn is_met_first<T>(a: T, b: T, before: fn(T, T) -> Bool, direction: Direction) -> Bool {
+  if direction is :forward { is_before(a, b, before) } else { is_before(b, a, before) }
 }
 
 // `before` is a strict weak order on the seats' items.

@@ -35,7 +35,7 @@ import ./model {
   are_merged_from, are_sorted, has_rank, is_split, least_is_next, merged_cuts, merged_item,
   precedes, precedes_chains, split_is_merged,
 }
-import ./order { is_before }
+import ./order { Direction, is_before }
 import ./position
 import ./search { find_cuts, find_later_cuts }
 

@@ -159,7 +159,7 @@ proof fn forward_step_keeps_brackets<T>(
   require are_sorted(lists, before), stride >= 1, are_inside(was, lists)
   require all_bracket(was, lists, stride, old_pivot, before)
   require seats_next_samples(tournament, was, was.size, stride)
-  require tournament.holds(winner.seat, winner.item), tournament.is_first(winner, before)
+  require tournament.holds(winner.seat, winner.item), tournament.is_first(winner, before, :forward)
   require pivot.list == winner.seat, identical(pivot.item, winner.item)
   require pivot.cut == cut_after(was[pivot.list].cut, lists[pivot.list].size, stride)
   require only_moves(was, lanes, pivot.list, pivot.cut)
@@ -196,8 +196,7 @@ proof fn back_step_keeps_brackets<T>(
   require are_sorted(lists, before), stride >= 1, are_inside(was, lists)
   require all_bracket(was, lists, stride, old_pivot, before)
   require seats_last_samples(tournament, was, was.size)
-  require tournament.holds(winner.seat, winner.item),
-    tournament.is_first(winner, (a, b) => ask(b, a, before))
+  require tournament.holds(winner.seat, winner.item), tournament.is_first(winner, before, :backward)
   require pivot.list == was.size - 1 - winner.seat, identical(pivot.item, winner.item)
   require pivot.cut == was[pivot.list].cut - 1
   require only_moves(was, lanes, pivot.list, cut_before(pivot.cut + 1, stride))
@@ -205,14 +204,13 @@ proof fn back_step_keeps_brackets<T>(
 
   own = pivot.list
   last_samples_are_ordered(tournament, was, lists, before)
-  unfold tournament.is_first(winner, (a, b) => ask(b, a, before))
+  unfold tournament.is_first(winner, before, :backward)
   unfold brackets(lists, own, was[own].cut, stride, old_pivot, before)
   prove pivot.is_at(lists, pivot.cut) and is_ahead(lists, own, pivot.cut, old_pivot, before)
   prove every i, lane in lanes { brackets(lists, i, lane.cut, stride, pivot, before) } by {
     unfold brackets(lists, i, was[i].cut, stride, old_pivot, before)
     unfold brackets(lists, i, lane.cut, stride, pivot, before)
     prove identical(tournament.seated(was.size - 1 - i), was[i].last_sample())
-    if was[i].last_sample() is some(item) { reversing_swaps_items(item, winner.item, before) }
     prove i == own or was[i].cut == 0 or is_ahead(lists, i, was[i].cut - 1, pivot, before)
     ahead_precedes(
       lists,
@@ -251,24 +249,7 @@ proof fn last_samples_are_ordered<T>(
   require are_sorted(lists, before),
     are_inside(lanes, lists),
     seats_last_samples(tournament, lanes, lanes.size)
-  claim tournament.is_ordered((a, b) => ask(b, a, before))
-
-  // The order is valid for any three samples, so its reverse is too.
-  prove tournament.is_ordered(before)
-  prove every i in 0..tournament.seats {
-    every j in 0..tournament.seats {
-      every k in 0..tournament.seats { tournament.orders(i, j, k, (a, b) => ask(b, a, before)) }
-    }
-  } by {
-    prove tournament.orders(k, j, i, before) and tournament.orders(i, j, k, before)
-    if tournament.seated(i) is some(x)
-        and tournament.seated(j) is some(y)
-        and tournament.seated(k) is some(z) {
-      reversing_swaps_items(x, y, before)
-      reversing_swaps_items(x, z, before)
-      reversing_swaps_items(y, z, before)
-    }
-  }
+  claim tournament.is_ordered(before)
 }
 
 proof fn lanes_have_lists<T>(lanes: [Lane<T>], lists: [[T]]) {

@@ -26,10 +26,11 @@ spec fn Tournament.may_fairly_hold(
   node: Int,
   entry: Entry<T>,
   before: fn(T, T) -> Bool,
+  direction: Direction,
 ) -> Bool {
   node >= 1
-    and are_fair(@nodes, 2, node, before)
-    and (node >= @width() or entry.wins(@nodes[2 * node], @nodes[2 * node + 1], before))
+    and are_fair(@nodes, 2, node, before, direction)
+    and (node >= @width() or entry.wins(@nodes[2 * node], @nodes[2 * node + 1], before, direction))
 }
 
 // The seats under a node are `first_seat..end_seat`, in a tournament that has `width` of them.
@@ -103,10 +104,17 @@ spec fn Entry.is_one_of(self, left: Entry<T>, right: Entry<T>) -> Bool {
 }
 
 // The right entry only wins if it comes strictly first.
-spec fn Entry.wins(self, left: Entry<T>, right: Entry<T>, before: fn(T, T) -> Bool) -> Bool {
+spec fn Entry.wins(
+  self,
+  left: Entry<T>,
+  right: Entry<T>,
+  before: fn(T, T) -> Bool,
+  direction: Direction,
+) -> Bool {
   left.seat == vacant
     or right.seat == vacant
-    or @seat == if is_before(right.item, left.item, before) { right.seat } else { left.seat }
+    or @seat
+      == if is_met_first(right.item, left.item, before, direction) { right.seat } else { left.seat }
 }
 
 // A match is *decided* if either side has gone up, and *fair* if that's the proper one. They're
@@ -119,12 +127,17 @@ spec fn is_decided<T>(nodes: [Entry<T>], node: Int) -> Bool {
     and nodes[node].is_one_of(nodes[2 * node], nodes[2 * node + 1])
 }
 
-spec fn is_fair_match<T>(nodes: [Entry<T>], node: Int, before: fn(T, T) -> Bool) -> Bool {
+spec fn is_fair_match<T>(
+  nodes: [Entry<T>],
+  node: Int,
+  before: fn(T, T) -> Bool,
+  direction: Direction,
+) -> Bool {
   opaque
 
   1 <= node
     and 2 * node + 1 < nodes.size
-    and nodes[node].wins(nodes[2 * node], nodes[2 * node + 1], before)
+    and nodes[node].wins(nodes[2 * node], nodes[2 * node + 1], before, direction)
 }
 
 // Every match from `first` on is decided, except perhaps the one at `pending`.
@@ -132,8 +145,16 @@ spec fn are_decided<T>(nodes: [Entry<T>], first: Int, pending: Int) -> Bool {
   every node in first..nodes.size / 2 { node == pending or is_decided(nodes, node) }
 }
 
-spec fn are_fair<T>(nodes: [Entry<T>], first: Int, pending: Int, before: fn(T, T) -> Bool) -> Bool {
-  every node in first..nodes.size / 2 { node == pending or is_fair_match(nodes, node, before) }
+spec fn are_fair<T>(
+  nodes: [Entry<T>],
+  first: Int,
+  pending: Int,
+  before: fn(T, T) -> Bool,
+  direction: Direction,
+) -> Bool {
+  every node in first..nodes.size / 2 {
+    node == pending or is_fair_match(nodes, node, before, direction)
+  }
 }
 
 // Writing to a node can only upset its own match, and the one above it.
@@ -151,12 +172,15 @@ proof fn others_stay_fair<T>(
   nodes: [Entry<T>],
   node: Int,
   before: fn(T, T) -> Bool,
+  direction: Direction,
 ) {
   require 0 <= node < was.size,
     nodes.size == was.size,
     identical(nodes, was.with_item_at(node, nodes[node]))
   claim every n in 1..nodes.size / 2 {
-    n == node or n == node / 2 or is_fair_match(nodes, n, before) == is_fair_match(was, n, before)
+    n == node
+      or n == node / 2
+      or is_fair_match(nodes, n, before, direction) == is_fair_match(was, n, before, direction)
   }
 }
 
@@ -207,15 +231,16 @@ proof fn winner_leads<T>(
   seat: Int,
   item: T,
   before: fn(T, T) -> Bool,
+  direction: Direction,
 ) {
   nodes = tournament.nodes
   width = tournament.width()
 
   require tournament.is_sound(), tournament.is_played(), 1 <= node < nodes.size
-  require tournament.is_fair(before), tournament.is_ordered(before)
+  require tournament.is_fair(before, direction), tournament.is_ordered(before)
   require if node < width {
     winner.is_one_of(nodes[2 * node], nodes[2 * node + 1])
-      and winner.wins(nodes[2 * node], nodes[2 * node + 1], before)
+      and winner.wins(nodes[2 * node], nodes[2 * node + 1], before, direction)
   } else {
     identical(winner, nodes[node])
   }
@@ -223,7 +248,7 @@ proof fn winner_leads<T>(
   require tournament.holds(seat, item), first_seat(width, node) <= seat < end_seat(width, node)
   decreases 2 * width - node
 
-  claim winner.leads(seat, item, before)
+  claim winner.leads(seat, item, before, direction)
 
   if node >= width { return }
   left = nodes[2 * node]
@@ -232,9 +257,9 @@ proof fn winner_leads<T>(
   winner_is_seated(tournament, left, 2 * node, seat)
   winner_is_seated(tournament, right, 2 * node + 1, seat)
   if seat < end_seat(width, 2 * node) {
-    winner_leads(tournament, left, 2 * node, seat, item, before)
+    winner_leads(tournament, left, 2 * node, seat, item, before, direction)
   } else {
-    winner_leads(tournament, right, 2 * node + 1, seat, item, before)
+    winner_leads(tournament, right, 2 * node + 1, seat, item, before, direction)
   }
 }
 
@@ -272,20 +297,21 @@ proof fn final_winner_leads<T>(
   tournament: Tournament<T>,
   winner: Entry<T>,
   before: fn(T, T) -> Bool,
+  direction: Direction,
 ) {
   require tournament.is_sound(),
     tournament.is_played(),
-    tournament.may_fairly_hold(1, winner, before)
+    tournament.may_fairly_hold(1, winner, before, direction)
   require winner.is_one_of(tournament.nodes[2], tournament.nodes[3])
-  claim tournament.is_first(winner, before)
+  claim tournament.is_first(winner, before, direction)
 
   if not tournament.is_ordered(before) { return }
   edges_reach_the_ends(tournament.width(), 1)
   prove every seat in 0..tournament.seats {
-    if tournament.seated(seat) is some(item) { winner.leads(seat, item, before) }
+    if tournament.seated(seat) is some(item) { winner.leads(seat, item, before, direction) }
   } by {
     if tournament.seated(seat) is some(its_item) {
-      winner_leads(tournament, winner, 1, seat, its_item, before)
+      winner_leads(tournament, winner, 1, seat, its_item, before, direction)
     }
   }
 }
@@ -330,7 +356,7 @@ pub proof fn winner_precedes<T>(
   before: fn(T, T) -> Bool,
 ) {
   require are_sorted(lists, before), tournament.is_seated_at(lists, indexes)
-  require tournament.holds(winner.seat, winner.item), tournament.is_first(winner, before)
+  require tournament.holds(winner.seat, winner.item), tournament.is_first(winner, before, :forward)
   claim every j in 0..lists.size {
     j == winner.seat
       or not has_item(lists, j, indexes[j])
@@ -347,7 +373,7 @@ pub proof fn winner_is_next<T>(
   before: fn(T, T) -> Bool,
 ) {
   require are_sorted(lists, before), fits(lists, cuts), tournament.is_seated_at(lists, cuts)
-  require tournament.holds(winner.seat, winner.item), tournament.is_first(winner, before)
+  require tournament.holds(winner.seat, winner.item), tournament.is_first(winner, before, :forward)
   claim next_list(lists, cuts, lists.size, before) == winner.seat
 
   // The winner precedes every other list's next item.
