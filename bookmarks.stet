@@ -5,12 +5,12 @@ part proofs/bookmarks
 import ./bits { bits, fewer_bits }
 import ./counting { count_divides, search_before, search_up_to }
 import ./cuts { ends, fits, has_item, item_count, list_is_within_count }
-import ./limits { compare, locate_limit, rank_limit }
+import ./limits { locate_limit, rank_limit }
 import ./model {
   are_sorted, has_rank, is_split, merge_splits, merged_cuts, order_is_valid, precedes,
   split_orders_all,
 }
-import ./order { is_before }
+import ./order { compare, is_before }
 import ./position { Position }
 
 // A gap in the combined order. It has its own copy of the value, which needn't be in any list, so

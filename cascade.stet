@@ -9,7 +9,7 @@ import ./model {
   are_merged_from, are_sorted, merge_counts, merge_moves_forward, merge_splits, merged_cuts,
   next_list,
 }
-import ./order { is_before }
+import ./order { compare, is_before }
 
 // The items `lists[list][start..start + size]`.
 internal data Run { list: Size, start: Size, size: Size }
@@ -148,7 +148,7 @@ inline fn step<T>(edit buffer: [read T], at: Cursor, out: Int, before: fn(T, T) 
 
   left: read T = buffer[at.left]
   right: read T = buffer[at.right]
-  takes_right = before(right, left)
+  takes_right = compare(right, left, before)
   buffer[out] = if takes_right { right } else { left }
   Cursor { left: at.left + 1 - Int(takes_right), right: at.right + Int(takes_right) }
 }
@@ -219,10 +219,10 @@ fn contested<T>(left: [read T], right: [read T], before: fn(T, T) -> Bool) -> Si
 
   last_left = left[left.size - 1]
   last_right = right[right.size - 1]
-  if before(last_right, last_left) {
-    right.size + left.partition_point(item => not before(last_right, item))
+  if compare(last_right, last_left, before) {
+    right.size + left.partition_point(item => not compare(last_right, item, before))
   } else {
-    left.size + right.partition_point(item => before(item, last_left))
+    left.size + right.partition_point(item => compare(item, last_left, before))
   }
 }
 
@@ -246,7 +246,7 @@ fn Cursor.after<T>(
       and low + span <= min(count, left.size)
 
     half = span >> 1
-    is_ahead = not before(right[count - 1 - low - half], left[low + half])
+    is_ahead = not compare(right[count - 1 - low - half], left[low + half], before)
     low += if is_ahead { span - half } else { 0 }
     span = half
   }

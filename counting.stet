@@ -4,8 +4,8 @@ part proofs/counting
 
 import ./bits { bits, fewer_bits, is_power_of_two, top_bit_is_over_half }
 import ./cuts { item_count }
-import ./limits { compare, rank_limit }
-import ./order { is_before }
+import ./limits { rank_limit }
+import ./order { compare, is_before }
 
 // A search in progress, whose answer is in `low..=low + span`.
 type Search<T> { items: [T], low: Size, span: Size }

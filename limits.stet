@@ -1,10 +1,6 @@
-// How the claims count comparisons, and the limit that they put on them.
+// The limits that the claims put on the number of comparisons. Nothing here is compiled.
 
 import ./bits { bits, fewer_bits }
-
-// A claim can't count the calls of a closure, so the searches and the tournament make every
-// comparison through this. Only the tests would count one that went around it.
-internal inline fn compare<T>(a: T, b: T, before: fn(T, T) -> Bool) -> Bool { before(a, b) }
 
 // The most comparisons that this many rounds of the search for cuts take, in k lists.
 pub spec fn rounds_limit(k: Int, rounds: Int) -> Int {

@@ -6,11 +6,11 @@ import ./cascade {
   merge_runs, most_runs, run_total,
 }
 import ./cuts { are_countable, fits, has_item, item_count, some_item_is_left }
-import ./limits { compare }
 import ./model {
   are_merged_from, are_sorted, has_rank, merge_splits, merged_cuts, next_list, split_is_merged,
   tie_is_next,
 }
+import ./order { compare }
 import ./position { Position }
 import ./search { find_later_cuts }
 import ./tournament { Tournament, winner_is_next }
@@ -265,7 +265,7 @@ fn merge_by_tournament<T>(
     done += 1
 
     // An item that ties with the winner would win too, so it needs no matches.
-    while done < out.size and cut < items.size and not before(winner.item, items[cut]) {
+    while done < out.size and cut < items.size and not compare(winner.item, items[cut], before) {
       invariant done <= out.size
         and cuts[list] < cut <= items.size
         and done - done_before == cut - cuts[list]

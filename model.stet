@@ -1,5 +1,6 @@
 // The plain stable merge that the claims compare the package with. It takes one item at a time, and
-// calls none of the package's code. Nothing here is compiled.
+// shares no code with the calls that it checks: it even asks the caller's comparison by a route of
+// its own, `is_before`. Nothing here is compiled.
 
 part proofs/model
 

@@ -15,11 +15,11 @@ import ./bits { bits, bits_is_bit_width, fewer_bits }
 import ./cuts {
   are_countable, fits, has_item, is_no_further, item_count, item_of, two_cuts_are_within_sum,
 }
-import ./limits { compare, fewer_rounds_have_lower_limit, rounds_limit, search_limit }
+import ./limits { fewer_rounds_have_lower_limit, rounds_limit, search_limit }
 import ./model {
   are_sorted, is_split, parts_are_sorted, precedes, precedes_chains, split_orders_all,
 }
-import ./order { is_before }
+import ./order { compare, is_before }
 import ./tournament { Entry, Tournament, winner_precedes }
 
 // `probe` is where the cut moves in the next round, if the item before there is ahead of the pivot.

@@ -7,9 +7,8 @@ import ./bits {
   shift_is_power_of_two,
 }
 import ./cuts { fits, has_item, item_of }
-import ./limits { compare }
 import ./model { are_sorted, least_is_next, next_list, precedes }
-import ./order { Direction, is_before }
+import ./order { Direction, compare, is_before }
 
 // An item, and the number of the seat that entered it. A `read T` is the item itself if that's a
 // number or a plain record, so most matches don't have to look in the lists.

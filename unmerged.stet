@@ -26,16 +26,15 @@ import ./groups {
   ties_start_at_bookmark,
 }
 import ./limits {
-  compare, earlier_rank_has_lower_limit, fewer_lists_have_lower_limit, locate_limit,
-  merge_page_limit, next_page_limit, previous_page_limit, rank_limit, rounds_limit, search_limit,
-  ties_limit,
+  earlier_rank_has_lower_limit, fewer_lists_have_lower_limit, locate_limit, merge_page_limit,
+  next_page_limit, previous_page_limit, rank_limit, rounds_limit, search_limit, ties_limit,
 }
 import ./merging { next_items, next_position, next_positions }
 import ./model {
   are_merged_from, are_sorted, has_rank, is_split, least_is_next, merged_cuts, merged_item,
   precedes, precedes_chains, split_is_merged,
 }
-import ./order { Direction, is_before }
+import ./order { Direction, compare, is_before }
 import ./position
 import ./search { find_cuts, find_later_cuts }
 
