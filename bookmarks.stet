@@ -5,7 +5,7 @@ part proofs/bookmarks
 import ./bits { bits, fewer_bits }
 import ./counting { count_divides, search_before, search_up_to }
 import ./cuts { ends, fits, has_item, item_count, list_is_within_count }
-import ./limits { locate_limit, rank_limit }
+import ./limits { binary_search_limit, locate_limit }
 import ./model {
   are_sorted, has_rank, is_split, merge_splits, merged_cuts, order_is_valid, precedes,
   split_orders_all,
@@ -48,7 +48,8 @@ internal fn Bookmark.cuts_in(self, lists: [[T]], before: fn(T, T) -> Bool) -> Li
     invariant fits(lists, cuts)
     invariant self is not :end or every i in 0..list { cuts[i] == lists[i].size }
     invariant compare.calls.size
-      <= rank_limit(list + Int(self is :among(_, own, _) and own < list), item_count(lists))
+      <= (list + Int(self is :among(_, own, _) and own < list))
+        * binary_search_limit(item_count(lists))
     invariant if @is_ordered_with(lists, before) {
       every i in 0..list { @is_at_cut(lists[i], i, cuts[i], before) }
     }
@@ -69,7 +70,9 @@ fn Bookmark.cut_in(self, items: [T], list: Int, before: fn(T, T) -> Bool) -> Siz
   claim if self is :end { result == items.size }
   claim if @divides(items, before) { @is_at_cut(items, list, result, before) }
   spec searches = if self is :among(_, own, _) and own == list { 2 } else { 1 }
-  claim if succeeds { compare.calls.size <= rank_limit(searches, items.size) }
+  claim if succeeds {
+    compare.calls.size <= searches * binary_search_limit(items.size)
+  }
 
   proof if @divides(items, before) { counts_give_cut(items, self, list, before) }
   match self {
@@ -97,7 +100,7 @@ internal fn just_before<T: Copy>(
   proved require has_item(lists, at.list, at.index)
   claim result.is_valid_for(lists)
   claim if are_sorted(lists, before) { result.is_beside(lists, at, 0, before) }
-  claim if succeeds { compare.calls.size <= rank_limit(1, item_count(lists)) }
+  claim if succeeds { compare.calls.size <= binary_search_limit(item_count(lists)) }
 
   :among(lists[at.list][at.index], at.list, earlier_ties(lists, at, before))
 }
@@ -111,7 +114,7 @@ internal fn just_after<T: Copy>(
   proved require has_item(lists, at.list, at.index)
   claim result.is_valid_for(lists)
   claim if are_sorted(lists, before) { result.is_beside(lists, at, 1, before) }
-  claim if succeeds { compare.calls.size <= rank_limit(1, item_count(lists)) }
+  claim if succeeds { compare.calls.size <= binary_search_limit(item_count(lists)) }
 
   :among(lists[at.list][at.index], at.list, earlier_ties(lists, at, before) + 1)
 }
@@ -124,7 +127,7 @@ fn earlier_ties<T>(lists: [[T]], at: Position, before: fn(T, T) -> Bool) -> Int 
     result == tie_count(lists[at.list][..at.index], lists[at.list][at.index], before)
   }
 
-  claim if succeeds { compare.calls.size <= rank_limit(1, item_count(lists)) }
+  claim if succeeds { compare.calls.size <= binary_search_limit(item_count(lists)) }
 
   proof if are_sorted(lists, before) { search_counts_ties(lists, at, before) }
   proof list_is_within_count(lists, at.list)

@@ -1,6 +1,8 @@
-// No call scans the lists. Each test counts one call's comparisons, in lists that are long enough
-// for a scan of just one of them to go over the limit.
+// No call scans the lists. Each test counts one call's comparisons. Most use lists that are long
+// enough for a scan of just one of them to go over the limit, and the last two give false answers.
 
+import random
+import ./plain_merge { Item, by_key, long_unsorted_lists, uneven_lists }
 import ./unmerged { Bookmark, Position }
 
 const list_size = 50_000
@@ -34,8 +36,9 @@ fn sample_ranks(lists: [[Int]]) -> List<Int> {
   [0, 1, list_size, total - list_size / 3, total - 1]
 }
 
-// What one search for the cuts at this rank may take.
-fn search_limit(lists: [[Int]], rank: Int) -> Int {
+// What one search for the cuts at this rank may take. It allows a round or two fewer than
+// `limits.cuts_limit`, which is the limit that's proved at every rank.
+fn tighter_cuts_limit<T>(lists: [[T]], rank: Int) -> Int {
   rank.bit_width() * lists.size * (1 + 2 * lists.size.bit_width())
 }
 
@@ -60,8 +63,8 @@ test "a position or an item takes one search, and one more comparison a list" {
     position = try unmerged.position_at(lists, rank, (a, b) => for_position.less(a, b))
     item = try unmerged.item_at(lists, rank, (a, b) => for_item.less(a, b))
     expect item == lists[position.list][position.index]
-    expect for_position.comparisons <= search_limit(lists, rank) + lists.size
-    expect for_item.comparisons <= search_limit(lists, rank) + lists.size
+    expect for_position.comparisons <= tighter_cuts_limit(lists, rank) + lists.size
+    expect for_item.comparisons <= tighter_cuts_limit(lists, rank) + lists.size
   }
 }
 
@@ -74,7 +77,8 @@ test "a page or a slice takes one search, and then only merges its own items" {
       var for_page = Counter {}, for_slice = Counter {}
       page = try unmerged.page(lists, start, limit, (a, b) => for_page.less(a, b))
       slice = try unmerged.slice(lists, start, start + page.size, (a, b) => for_slice.less(a, b))
-      most = search_limit(lists, start) + lists.size + page.size * (1 + lists.size.bit_width())
+      most =
+        tighter_cuts_limit(lists, start) + lists.size + page.size * (1 + lists.size.bit_width())
       expect slice == page
       expect for_page.comparisons <= most and for_slice.comparisons <= most
     }
@@ -89,7 +93,8 @@ test "a slice of several batches only merges its own items" {
   size = 20_000
   var counter = Counter {}
   _ = try unmerged.slice(lists, start, start + size, (a, b) => counter.less(a, b))
-  expect counter.comparisons <= search_limit(lists, start) + size * (2 + lists.size.bit_width())
+  expect counter.comparisons
+    <= tighter_cuts_limit(lists, start) + size * (2 + lists.size.bit_width())
 }
 
 test "a rank takes one binary search of each list" {
@@ -114,7 +119,7 @@ test "shares take one search each" {
   for count in [1, 2, 7] {
     var counter = Counter {}
     divided = try unmerged.shares(lists, count, (a, b) => counter.less(a, b))
-    expect counter.comparisons <= count * search_limit(lists, divided[0].end)
+    expect counter.comparisons <= count * tighter_cuts_limit(lists, divided[0].end)
   }
 }
 
@@ -127,7 +132,7 @@ test "a bookmark takes a few binary searches, and its pages then only merge thei
   for rank in sample_ranks(lists) {
     var making = Counter {}
     made = try unmerged.bookmark_at(lists, rank, (a, b) => making.less(a, b))
-    expect making.comparisons <= search_limit(lists, rank) + lists.size + one_search
+    expect making.comparisons <= tighter_cuts_limit(lists, rank) + lists.size + one_search
     value = unmerged.item_at(lists, rank, (a, b) => a < b) else Int.max_value()
     bookmarks: List<Bookmark<Int>> = [made, :end, :before(value), :after(value)]
     for bookmark in bookmarks {
@@ -136,7 +141,7 @@ test "a bookmark takes a few binary searches, and its pages then only merge thei
       _ = try unmerged.next_page(lists, bookmark, 100, (a, b) => next.less(a, b))
       _ = try unmerged.previous_page(lists, bookmark, 100, (a, b) => previous.less(a, b))
       expect locating.comparisons <= to_locate and next.comparisons <= to_page
-      expect previous.comparisons <= to_page + search_limit(lists, found.rank)
+      expect previous.comparisons <= to_page + tighter_cuts_limit(lists, found.rank)
     }
   }
 }
@@ -174,4 +179,61 @@ test "a grouped page doesn't merge the millions of ties that it leaves off" {
     try unmerged.previous_grouped_page(mirrored, :end, limit, (a, b) => backward.less(a, b))
   expect previous.items == [8, 9] and previous.start == 4_000_000
   expect backward.comparisons <= 5000
+}
+
+type Answers = truthful | always | random | mostly_no
+
+fn Answers.give(self, a: Item, b: Item, edit rng: random.Rng) -> Bool {
+  match self {
+    :truthful => by_key(a, b)
+    :always => true
+    :random => rng.below(2) == 0
+    :mostly_no => rng.below(20) == 0
+  }
+}
+
+test "comparisons have a logarithmic limit, whatever they answer" (seed: u32, answers: Answers) {
+  owned = uneven_lists(seed, 500)
+  lists = unmerged.borrow_all(owned)
+  var rng = random.new(seed)
+  for _ in 0..20 {
+    rank = rng.below(unmerged.total_size(lists) + 1) >> rng.below(12)
+    var comparisons = 0
+    cuts = try unmerged.cuts_at(lists, rank, (a, b) => {
+      comparisons += 1
+      answers.give(a, b, edit rng)
+    })
+
+    expect cuts.sum() == rank and every i in 0..lists.size { cuts[i] <= lists[i].size }
+    expect comparisons <= tighter_cuts_limit(lists, rank)
+  }
+}
+
+test "ranks in long unsorted lists stay in range and don't scan, whatever the comparison answers" (
+  seed: u32,
+  answers: Answers,
+) {
+  var rng = random.new(seed)
+  owned = long_unsorted_lists(edit rng)
+  lists = unmerged.borrow_all(owned)
+  total = owned.flatten().size
+  most_comparisons = lists.sum(items => items.size.bit_width() + 1)
+  for list, items in lists {
+    index = rng.below(items.size)
+    var by_position = 0, by_value = 0
+    rank = try unmerged.rank_of(lists, Position { list, index }, (a, b) => {
+      by_position += 1
+      answers.give(a, b, edit rng)
+    })
+
+    value_rank = unmerged.rank_of_value(lists, items[index], (a, b) => {
+      by_value += 1
+      answers.give(a, b, edit rng)
+    })
+
+    // The rest of the item's own list has to fit on either side of it.
+    expect index <= rank <= total - (items.size - index)
+    expect 0 <= value_rank <= total
+    expect by_position <= most_comparisons and by_value <= most_comparisons
+  }
 }

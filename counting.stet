@@ -4,7 +4,7 @@ part proofs/counting
 
 import ./bits { bits, fewer_bits, is_power_of_two, top_bit_is_over_half }
 import ./cuts { item_count }
-import ./limits { rank_limit }
+import ./limits { binary_search_limit, rank_limit }
 import ./order { compare, is_before }
 
 // A search in progress, whose answer is in `low..=low + span`.
@@ -32,7 +32,7 @@ internal fn count_ahead<T>(
   }
 
   spec total = item_count(earlier) + item_count(later)
-  spec per_list = bits(total) + 1
+  spec per_list = binary_search_limit(total)
   claim if succeeds {
     compare.calls.size <= rank_limit(earlier.size + later.size, total)
   }
@@ -154,7 +154,7 @@ internal fn count_ahead<T>(
 // Searches one list by itself, for how many of its items come before `value` or tie with it.
 internal inline fn search_up_to<T>(items: [T], value: T, before: fn(T, T) -> Bool) -> Int {
   claim 0 <= result <= items.size
-  claim if succeeds { compare.calls.size <= bits(items.size) + 1 }
+  claim if succeeds { compare.calls.size <= binary_search_limit(items.size) }
   claim if items.is_partitioned(item => not is_before(value, item, before)) {
     result == items.count(item => not is_before(value, item, before))
   }
@@ -166,7 +166,7 @@ internal inline fn search_up_to<T>(items: [T], value: T, before: fn(T, T) -> Boo
 // The same, but ties don't count.
 internal inline fn search_before<T>(items: [T], value: T, before: fn(T, T) -> Bool) -> Int {
   claim 0 <= result <= items.size
-  claim if succeeds { compare.calls.size <= bits(items.size) + 1 }
+  claim if succeeds { compare.calls.size <= binary_search_limit(items.size) }
   claim if items.is_partitioned(item => is_before(item, value, before)) {
     result == items.count(item => is_before(item, value, before))
   }

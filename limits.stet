@@ -14,22 +14,25 @@ pub spec fn rounds_limit(k: Int, rounds: Int) -> Int {
 // The most comparisons that finding the cuts at this rank takes, in k lists of any length. There's
 // a round for each stride, from one that covers the rank down to 1. The sixteenth is there because
 // the longer strides fall a little short of powers of two.
-pub spec fn search_limit(k: Int, rank: Int) -> Int { rounds_limit(k, bits(rank + rank / 16) + 1) }
+pub spec fn cuts_limit(k: Int, rank: Int) -> Int { rounds_limit(k, bits(rank + rank / 16) + 1) }
+
+// The most comparisons that one binary search of this many items takes.
+pub spec fn binary_search_limit(size: Int) -> Int { bits(size) + 1 }
 
 // The most comparisons that finding a rank takes, in k lists that have `total` items in all.
-pub spec fn rank_limit(k: Int, total: Int) -> Int { k * (bits(total) + 1) }
+pub spec fn rank_limit(k: Int, total: Int) -> Int { k * binary_search_limit(total) }
 
 // The most comparisons that locating a bookmark takes. It may search its own list twice.
-pub spec fn locate_limit(k: Int, total: Int) -> Int { rank_limit(k + 1, total) }
+pub spec fn locate_limit(k: Int, total: Int) -> Int { (k + 1) * binary_search_limit(total) }
 
 // The most that it takes to find the item at a rank, and then one end of its ties.
 pub spec fn ties_limit(k: Int, total: Int) -> Int {
-  search_limit(k, total) + 2 * k + locate_limit(k, total)
+  cuts_limit(k, total) + 2 * k + locate_limit(k, total)
 }
 
 // The most that it takes to merge a page of this size from its cuts, and make its two bookmarks.
 pub spec fn merge_page_limit(k: Int, total: Int, size: Int) -> Int {
-  k + size * bits(k) + rank_limit(2, total)
+  k + size * bits(k) + 2 * binary_search_limit(total)
 }
 
 // A next page is merged from its bookmark's cuts.
@@ -39,7 +42,7 @@ pub spec fn next_page_limit(k: Int, total: Int, size: Int) -> Int {
 
 // A previous page also has to search for the cuts where it starts.
 pub spec fn previous_page_limit(k: Int, total: Int, size: Int) -> Int {
-  next_page_limit(k, total, size) + search_limit(k, total)
+  next_page_limit(k, total, size) + cuts_limit(k, total)
 }
 
 pub proof fn fewer_rounds_have_lower_limit(k: Int, fewer: Int, more: Int) {
@@ -49,7 +52,7 @@ pub proof fn fewer_rounds_have_lower_limit(k: Int, fewer: Int, more: Int) {
 
 pub proof fn earlier_rank_has_lower_limit(k: Int, earlier: Int, later: Int) {
   require k >= 0, earlier <= later
-  claim search_limit(k, earlier) <= search_limit(k, later)
+  claim cuts_limit(k, earlier) <= cuts_limit(k, later)
 
   // The limit only depends on the rank through its number of digits.
   fewer_bits(earlier + earlier / 16, later + later / 16)

@@ -62,7 +62,7 @@ pub fn bookmark_at<T: Copy>(lists: [[T]], rank: Int, before: fn(T, T) -> Bool) -
 
   claim if succeeds {
     compare.calls.size
-      <= search_limit(lists.size, rank - 1) + 2 * lists.size + rank_limit(1, item_count(lists))
+      <= cuts_limit(lists.size, rank - 1) + 2 * lists.size + binary_search_limit(item_count(lists))
   }
 
   if rank < 0 { return none }

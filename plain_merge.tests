@@ -62,3 +62,11 @@ pub fn uneven_lists(seed: u32, longest: Size) -> List<List<Item>> {
 
   lists
 }
+
+// Lists of 64 items or more are searched in turns, so these lie on both sides of that.
+pub fn long_unsorted_lists(edit rng: random.Rng) -> List<List<Item>> {
+  List.filled_by(4 + rng.below(6), list => {
+    size = [1, 63, 64, 65, 127, 128, 64 + rng.below(1000)][rng.below(7)]
+    labeled(List.filled_by(size, _ => rng.below(50)), list)
+  })
+}

@@ -15,7 +15,7 @@ import ./bits { bits, bits_is_bit_width, fewer_bits }
 import ./cuts {
   are_countable, fits, has_item, is_no_further, item_count, item_of, two_cuts_are_within_sum,
 }
-import ./limits { fewer_rounds_have_lower_limit, rounds_limit, search_limit }
+import ./limits { cuts_limit, fewer_rounds_have_lower_limit, rounds_limit }
 import ./model {
   are_sorted, is_split, parts_are_sorted, precedes, precedes_chains, split_orders_all,
 }
@@ -44,7 +44,7 @@ internal fn find_cuts<T>(lists: [[T]], rank: Size, before: fn(T, T) -> Bool) -> 
   proved require are_countable(lists) and rank <= item_count(lists)
   claim never panics
   claim terminates
-  claim if succeeds { compare.calls.size <= search_limit(lists.size, rank) }
+  claim if succeeds { compare.calls.size <= cuts_limit(lists.size, rank) }
   claim if succeeds and every list in lists { 3 * list.size <= rank } {
     compare.calls.size <= rounds_limit(lists.size, bits(rank))
   }
@@ -187,7 +187,7 @@ internal fn find_later_cuts<T>(
   proved require fits(lists, cuts) and cuts.sum() + count <= item_count(lists)
   claim never panics
   claim terminates
-  claim if succeeds { compare.calls.size <= search_limit(lists.size, count) }
+  claim if succeeds { compare.calls.size <= cuts_limit(lists.size, count) }
   claim fits(lists, result) and result.sum() == cuts.sum() + count and is_no_further(cuts, result)
   spec is_on_track = are_sorted(lists, before) and is_split(lists, cuts, before)
   claim if is_on_track { is_split(lists, result, before) }

@@ -31,7 +31,7 @@ pub fn shares<T>(lists: [[T]], count: Int, before: fn(T, T) -> Bool) -> List<Sha
   }
 
   claim if succeeds {
-    compare.calls.size <= max(count, 0) * search_limit(lists.size, item_count(lists))
+    compare.calls.size <= max(count, 0) * cuts_limit(lists.size, item_count(lists))
   }
 
   if count < 1 { return none }
@@ -40,7 +40,7 @@ pub fn shares<T>(lists: [[T]], count: Int, before: fn(T, T) -> Bool) -> List<Sha
   for number in 0..count {
     // The shares so far are even, and cover everything before `cuts`.
     invariant all.size == number and start == number * (total / count) + min(number, total % count)
-    invariant compare.calls.size <= number * search_limit(lists.size, total)
+    invariant compare.calls.size <= number * cuts_limit(lists.size, total)
     invariant fits(lists, cuts) and cuts.sum() == start
 
     // Each share lies inside the lists.

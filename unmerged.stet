@@ -26,8 +26,9 @@ import ./groups {
   ties_start_at_bookmark,
 }
 import ./limits {
-  earlier_rank_has_lower_limit, fewer_lists_have_lower_limit, locate_limit, merge_page_limit,
-  next_page_limit, previous_page_limit, rank_limit, rounds_limit, search_limit, ties_limit,
+  binary_search_limit, cuts_limit, earlier_rank_has_lower_limit, fewer_lists_have_lower_limit,
+  locate_limit, merge_page_limit, next_page_limit, previous_page_limit, rank_limit, rounds_limit,
+  ties_limit,
 }
 import ./merging { next_items, next_position, next_positions }
 import ./model {
@@ -66,7 +67,7 @@ pub fn cuts_at<T>(lists: [[T]], rank: Int, before: fn(T, T) -> Bool) -> List<Siz
   }
 
   // It never scans.
-  claim if succeeds { compare.calls.size <= search_limit(lists.size, rank) }
+  claim if succeeds { compare.calls.size <= cuts_limit(lists.size, rank) }
   claim if succeeds and every list in lists { 3 * list.size <= rank } {
     compare.calls.size <= rounds_limit(lists.size, bits(rank))
   }
@@ -87,7 +88,7 @@ pub fn position_at<T>(lists: [[T]], rank: Int, before: fn(T, T) -> Bool) -> Posi
   }
 
   claim if succeeds {
-    compare.calls.size <= search_limit(lists.size, rank) + 2 * lists.size
+    compare.calls.size <= cuts_limit(lists.size, rank) + 2 * lists.size
   }
 
   if rank >= total_size(lists) { return none }
@@ -103,7 +104,7 @@ pub fn item_at<T>(lists: [[T]], rank: Int, before: fn(T, T) -> Bool) -> read T? 
   }
 
   claim if succeeds {
-    compare.calls.size <= search_limit(lists.size, rank) + 2 * lists.size
+    compare.calls.size <= cuts_limit(lists.size, rank) + 2 * lists.size
   }
 
   found = try position_at(lists, rank, before)

@@ -2,7 +2,8 @@ import random
 import sim
 import tasks
 import ./plain_merge {
-  Item, Key, by_key, labeled, long_lists, merged, plain_cuts, sorted_lists, uneven_lists,
+  Item, Key, by_key, labeled, long_lists, long_unsorted_lists, merged, plain_cuts, sorted_lists,
+  uneven_lists,
 }
 
 const tied: List<List<Int>> = [[1, 4, 4], [], [2, 4, 9], [4]]
@@ -89,34 +90,6 @@ test "cuts add up and stay inside unsorted lists, whatever the comparison answer
     cuts = try cuts_at(lists, rank, (_, _) => rng.below(2) == 0)
     expect cuts.size == lists.size and cuts.sum() == rank
     expect every i in 0..lists.size { cuts[i] <= lists[i].size }
-  }
-}
-
-type Answers = truthful | always | random | mostly_no
-
-fn Answers.give(self, a: Item, b: Item, edit rng: random.Rng) -> Bool {
-  match self {
-    :truthful => by_key(a, b)
-    :always => true
-    :random => rng.below(2) == 0
-    :mostly_no => rng.below(20) == 0
-  }
-}
-
-test "comparisons have a logarithmic limit, whatever they answer" (seed: u32, answers: Answers) {
-  owned = uneven_lists(seed, 500)
-  lists = borrow_all(owned)
-  var rng = random.new(seed)
-  for _ in 0..20 {
-    rank = rng.below(total_size(lists) + 1) >> rng.below(12)
-    var comparisons = 0
-    cuts = try cuts_at(lists, rank, (a, b) => {
-      comparisons += 1
-      answers.give(a, b, edit rng)
-    })
-
-    expect cuts.sum() == rank and every i in 0..lists.size { cuts[i] <= lists[i].size }
-    expect comparisons <= rank.bit_width() * lists.size * (1 + 2 * lists.size.bit_width())
   }
 }
 
@@ -315,43 +288,6 @@ test "ranks are those of a stable merge" (seed: u32) {
   for key in -1..=500 by 25 {
     value = Item { key, list: 0, index: 0 }
     expect rank_of_value(lists, value, by_key) == all.count(item => item.key < key)
-  }
-}
-
-// Lists of 64 items or more are searched in turns, so these lie on both sides of that.
-fn long_unsorted_lists(edit rng: random.Rng) -> List<List<Item>> {
-  List.filled_by(4 + rng.below(6), list => {
-    size = [1, 63, 64, 65, 127, 128, 64 + rng.below(1000)][rng.below(7)]
-    labeled(List.filled_by(size, _ => rng.below(50)), list)
-  })
-}
-
-test "ranks in long unsorted lists stay in range and don't scan, whatever the comparison answers" (
-  seed: u32,
-  answers: Answers,
-) {
-  var rng = random.new(seed)
-  owned = long_unsorted_lists(edit rng)
-  lists = borrow_all(owned)
-  total = owned.flatten().size
-  most_comparisons = lists.sum(items => items.size.bit_width() + 1)
-  for list, items in lists {
-    index = rng.below(items.size)
-    var by_position = 0, by_value = 0
-    rank = try rank_of(lists, Position { list, index }, (a, b) => {
-      by_position += 1
-      answers.give(a, b, edit rng)
-    })
-
-    value_rank = rank_of_value(lists, items[index], (a, b) => {
-      by_value += 1
-      answers.give(a, b, edit rng)
-    })
-
-    // The rest of the item's own list has to fit on either side of it.
-    expect index <= rank <= total - (items.size - index)
-    expect 0 <= value_rank <= total
-    expect by_position <= most_comparisons and by_value <= most_comparisons
   }
 }
 

@@ -289,7 +289,7 @@ proof fn rounds_are_few(k: Int, rank: Int, longest: Int, widest: Size) {
   require k >= 0, 1 <= size <= 1 << 48, widest >= 1
   require (widest - 1).bit_width() <= (size + size / 16).bit_width()
 
-  claim limit <= search_limit(k, rank)
+  claim limit <= cuts_limit(k, rank)
   claim if 3 * longest <= rank { limit <= rounds_limit(k, bits(rank)) }
 
   bits_is_bit_width(size + size / 16)
