@@ -16,7 +16,9 @@ pub module
 part shares, pages, proofs/unmerged
 
 import ./bits { bits }
-import ./bookmarks { beside_is_at_rank, bookmark_splits, just_after, just_before }
+import ./bookmarks {
+  beside_is_at_rank, bookmark_splits, item_divides_list, just_after, just_before,
+}
 import ./counting { are_divided, count_ahead, count_before, count_divides, count_up_to }
 import ./cuts {
   are_countable, ends, fits, has_item, is_no_further, item_count, item_of, same_sum_same_cuts,

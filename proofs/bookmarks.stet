@@ -3,7 +3,7 @@
 part of bookmarks
 
 // The items that come before the value are first, and its ties are next.
-spec fn is_divided_by<T>(items: [T], value: T, before: fn(T, T) -> Bool) -> Bool {
+pub spec fn is_divided_by<T>(items: [T], value: T, before: fn(T, T) -> Bool) -> Bool {
   items.is_partitioned(item => is_before(item, value, before))
     and items.is_partitioned(item => not is_before(value, item, before))
     and every item in items {
@@ -25,15 +25,9 @@ proof fn value_divides_list<T>(
   claim bookmark.divides(lists[list], before)
 }
 
-proof fn any_item_divides_list<T>(
-  lists: [[T]],
-  own: Int,
-  index: Int,
-  list: Int,
-  before: fn(T, T) -> Bool,
-) {
-  require are_sorted(lists, before), has_item(lists, own, index), 0 <= list < lists.size
-  claim is_divided_by(lists[list], lists[own][index], before)
+pub proof fn item_divides_list<T>(lists: [[T]], at: Position, list: Int, before: fn(T, T) -> Bool) {
+  require are_sorted(lists, before), has_item(lists, at.list, at.index), 0 <= list < lists.size
+  claim is_divided_by(lists[list], lists[at.list][at.index], before)
 }
 
 // The value's ties lie between the answers of the two searches.
@@ -160,7 +154,7 @@ proof fn count_finds_item<T>(
 
   items = lists[at.list]
   value = items[at.index]
-  any_item_divides_list(lists, at.list, at.index, at.list, before)
+  item_divides_list(lists, at, at.list, before)
   count_divides(items, item => not is_before(value, item, before))
   ties_are_together(items, value, at.index, before)
 }

@@ -3,7 +3,7 @@
 part of unmerged
 
 // How many items of list j precede the item at `at`.
-spec fn cut_before<T>(lists: [[T]], j: Int, at: Position, before: fn(T, T) -> Bool) -> Int {
+spec fn preceding_count<T>(lists: [[T]], j: Int, at: Position, before: fn(T, T) -> Bool) -> Int {
   if not has_item(lists, at.list, at.index) or j < 0 or j >= lists.size { return 0 }
   value = lists[at.list][at.index]
   if j < at.list {
@@ -15,21 +15,31 @@ spec fn cut_before<T>(lists: [[T]], j: Int, at: Position, before: fn(T, T) -> Bo
   }
 }
 
-// Those cuts, for the first `count` lists.
-spec fn cuts_before<T>(lists: [[T]], count: Int, at: Position, before: fn(T, T) -> Bool) -> [Int] {
+// The same for each of the first `count` lists. These are the cuts at that item's rank.
+spec fn preceding_counts<T>(
+  lists: [[T]],
+  count: Int,
+  at: Position,
+  before: fn(T, T) -> Bool,
+) -> [Int] {
   require count >= 0
   claim result.size == count
-  claim every j in 0..count { result[j] == cut_before(lists, j, at, before) }
+  claim every j in 0..count { result[j] == preceding_count(lists, j, at, before) }
 
   if count == 0 { return [] }
-  cuts_before(lists, count - 1, at, before) + [cut_before(lists, count - 1, at, before)]
+  preceding_counts(lists, count - 1, at, before) + [preceding_count(lists, count - 1, at, before)]
 }
 
-proof fn cuts_before_add_up<T>(lists: [[T]], count: Int, at: Position, before: fn(T, T) -> Bool) {
+proof fn preceding_counts_add_up<T>(
+  lists: [[T]],
+  count: Int,
+  at: Position,
+  before: fn(T, T) -> Bool,
+) {
   require has_item(lists, at.list, at.index), 0 <= count <= lists.size
 
   value = lists[at.list][at.index]
-  claim cuts_before(lists, count, at, before).sum()
+  claim preceding_counts(lists, count, at, before).sum()
     == if count <= at.list {
       count_up_to(lists[..count], value, before)
     } else {
@@ -38,26 +48,18 @@ proof fn cuts_before_add_up<T>(lists: [[T]], count: Int, at: Position, before: f
         + count_before(lists[at.list + 1..count], value, before)
     }
 
-  if count > 0 { cuts_before_add_up(lists, count - 1, at, before) }
-}
-
-proof fn item_divides_list<T>(lists: [[T]], j: Int, at: Position, before: fn(T, T) -> Bool) {
-  require are_sorted(lists, before), has_item(lists, at.list, at.index), 0 <= j < lists.size
-
-  value = lists[at.list][at.index]
-  claim lists[j].is_partitioned(item => not is_before(value, item, before))
-  claim lists[j].is_partitioned(item => is_before(item, value, before))
+  if count > 0 { preceding_counts_add_up(lists, count - 1, at, before) }
 }
 
 proof fn item_is_at_cut<T>(lists: [[T]], j: Int, at: Position, before: fn(T, T) -> Bool) {
   require are_sorted(lists, before), has_item(lists, at.list, at.index), 0 <= j < lists.size
 
-  cut = cut_before(lists, j, at, before)
+  cut = preceding_count(lists, j, at, before)
   claim cut == 0 or precedes(lists, j, cut - 1, at.list, at.index, before)
   claim j == at.list or cut == lists[j].size or precedes(lists, at.list, at.index, j, cut, before)
 
   value = lists[at.list][at.index]
-  item_divides_list(lists, j, at, before)
+  item_divides_list(lists, at, j, before)
   count_divides(lists[j], item => not is_before(value, item, before))
   count_divides(lists[j], item => is_before(item, value, before))
 }
@@ -77,7 +79,7 @@ proof fn counts_give_rank<T>(lists: [[T]], at: Position, before: fn(T, T) -> Boo
       and lists[j].is_partitioned(item => is_before(item, value, before))
   }
 
-  cuts = cuts_before(lists, lists.size, at, before)
+  cuts = preceding_counts(lists, lists.size, at, before)
   prove every j in 0..lists.size {
     j == at.list
       or cuts[j] == lists[j].size
@@ -99,5 +101,5 @@ proof fn counts_give_rank<T>(lists: [[T]], at: Position, before: fn(T, T) -> Boo
 
   split_is_merged(lists, cuts, before)
   least_is_next(lists, cuts, at.list, before)
-  cuts_before_add_up(lists, lists.size, at, before)
+  preceding_counts_add_up(lists, lists.size, at, before)
 }
