@@ -99,7 +99,7 @@ internal fn just_before<T: Copy>(
 ) -> Bookmark<T> {
   proved require has_item(lists, at.list, at.index)
   claim result.is_valid_for(lists)
-  claim if are_sorted(lists, before) { result.is_beside(lists, at, 0, before) }
+  claim if are_sorted(lists, before) { result.is_just_before(lists, at, before) }
   claim if succeeds { compare.calls.size <= binary_search_limit(item_count(lists)) }
 
   :among(lists[at.list][at.index], at.list, earlier_ties(lists, at, before))
@@ -113,7 +113,7 @@ internal fn just_after<T: Copy>(
 ) -> Bookmark<T> {
   proved require has_item(lists, at.list, at.index)
   claim result.is_valid_for(lists)
-  claim if are_sorted(lists, before) { result.is_beside(lists, at, 1, before) }
+  claim if are_sorted(lists, before) { result.is_just_after(lists, at, before) }
   claim if succeeds { compare.calls.size <= binary_search_limit(item_count(lists)) }
 
   :among(lists[at.list][at.index], at.list, earlier_ties(lists, at, before) + 1)
@@ -210,7 +210,26 @@ pub spec fn Bookmark.is_at_rank(self, lists: [[T]], rank: Int, before: fn(T, T) 
   @is_at(lists, merged_cuts(lists, rank, before), before)
 }
 
+pub spec fn Bookmark.is_just_before(
+  self,
+  lists: [[T]],
+  at: Position,
+  before: fn(T, T) -> Bool,
+) -> Bool {
+  @is_beside(lists, at, 0, before)
+}
+
+pub spec fn Bookmark.is_just_after(
+  self,
+  lists: [[T]],
+  at: Position,
+  before: fn(T, T) -> Bool,
+) -> Bool {
+  @is_beside(lists, at, 1, before)  // It counts the item itself too.
+}
+
 // It has this item's value and list, and counts `extra` more than the ties that are earlier there.
+// The two above are easier to read. This is `pub` because an importer's claims may name it.
 pub spec fn Bookmark.is_beside(
   self,
   lists: [[T]],

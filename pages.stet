@@ -56,7 +56,8 @@ pub fn bookmark_at<T: Copy>(lists: [[T]], rank: Int, before: fn(T, T) -> Bool) -
 
   claim if result is some(found) and are_sorted(lists, before) and rank > 0 {
     any at: Position {
-      has_rank(lists, at.list, at.index, rank - 1, before) and found.is_beside(lists, at, 1, before)
+      has_rank(lists, at.list, at.index, rank - 1, before)
+        and found.is_just_after(lists, at, before)
     }
   }
 
@@ -69,9 +70,7 @@ pub fn bookmark_at<T: Copy>(lists: [[T]], rank: Int, before: fn(T, T) -> Bool) -
   if rank == 0 { return :start }
   last = try position_at(lists, rank - 1, before)
   bookmark = just_after(lists, last, before)
-  proof if are_sorted(lists, before) {
-    beside_is_at_rank(lists, bookmark, last, rank - 1, 1, before)
-  }
+  proof if are_sorted(lists, before) { beside_is_at_rank(lists, bookmark, last, rank - 1, before) }
 
   bookmark
 }
@@ -340,8 +339,8 @@ fn page_after<T: Copy>(
   before_first = just_before(lists, positions[0], before)
   after_last = just_after(lists, positions[size - 1], before)
   proof if is_on_track {
-    beside_is_at_rank(lists, before_first, positions[0], start, 0, before)
-    beside_is_at_rank(lists, after_last, positions[size - 1], start + size - 1, 1, before)
+    beside_is_at_rank(lists, before_first, positions[0], start, before)
+    beside_is_at_rank(lists, after_last, positions[size - 1], start + size - 1, before)
   }
 
   Page { items, positions, start, before_first, after_last }
@@ -423,8 +422,8 @@ pub spec fn Page.is_as_merged(self, lists: [[T]], before: fn(T, T) -> Bool) -> B
     and @before_first.is_at_rank(lists, @start, before)
     and @after_last.is_at_rank(lists, @start + @items.size, before)
     and if @positions.size > 0 {
-      @before_first.is_beside(lists, @positions[0], 0, before)
-        and @after_last.is_beside(lists, @positions[@positions.size - 1], 1, before)
+      @before_first.is_just_before(lists, @positions[0], before)
+        and @after_last.is_just_after(lists, @positions[@positions.size - 1], before)
     }
 }
 

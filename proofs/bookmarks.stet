@@ -146,11 +146,13 @@ proof fn count_finds_item<T>(
   lists: [[T]],
   bookmark: Bookmark<T>,
   at: Position,
-  extra: Int,
   before: fn(T, T) -> Bool,
 ) {
-  require are_sorted(lists, before), bookmark.is_beside(lists, at, extra, before), 0 <= extra <= 1
-  claim bookmark.is_at_cut(lists[at.list], at.list, at.index + extra, before)
+  is_after = bookmark.is_just_after(lists, at, before)
+
+  require are_sorted(lists, before), is_after or bookmark.is_just_before(lists, at, before)
+
+  claim bookmark.is_at_cut(lists[at.list], at.list, at.index + Int(is_after), before)
 
   items = lists[at.list]
   value = items[at.index]
@@ -166,12 +168,14 @@ pub proof fn beside_is_at_rank<T>(
   bookmark: Bookmark<T>,
   at: Position,
   rank: Int,
-  extra: Int,
   before: fn(T, T) -> Bool,
 ) {
-  require are_sorted(lists, before), bookmark.is_beside(lists, at, extra, before), 0 <= extra <= 1
+  is_after = bookmark.is_just_after(lists, at, before)
+
+  require are_sorted(lists, before), is_after or bookmark.is_just_before(lists, at, before)
   require has_rank(lists, at.list, at.index, rank, before)
-  claim bookmark.is_at_rank(lists, rank + extra, before)
+
+  claim bookmark.is_at_rank(lists, rank + Int(is_after), before)
 
   earlier = merged_cuts(lists, rank, before)
   later = merged_cuts(lists, rank + 1, before)
@@ -180,7 +184,7 @@ pub proof fn beside_is_at_rank<T>(
   // In any other list, the items before the cut precede this one, and it precedes the rest.
   merge_splits(lists, rank, before)
   merge_splits(lists, rank + 1, before)
-  count_finds_item(lists, bookmark, at, extra, before)
+  count_finds_item(lists, bookmark, at, before)
   prove every j in 0..lists.size {
     j == at.list or bookmark.is_at_cut(lists[j], j, earlier[j], before)
   } by {
