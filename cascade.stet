@@ -18,6 +18,10 @@ internal data Run { list: Size, start: Size, size: Size }
 data Cursor { left: Int, right: Int }
 
 // `merge_runs` recurses no deeper than it has runs, so this limits the stack that it needs.
+//
+// It's the most lists for which a batch is long enough for a cascade, which by merging.stet's
+// constants is (usual_batch - trial_size) / cascade_items_per_list. It's written out so that tuning
+// those can't deepen the recursion unnoticed: `merge_by_cascade`'s caller has to prove this limit.
 internal const most_runs = 248
 
 // Merges shorter than this aren't worth dividing into quarters.

@@ -14,7 +14,8 @@ import ./order { Direction, compare, is_before }
 // number or a plain record, so most matches don't have to look in the lists.
 internal data Entry<T> { item: read T, seat: Int }
 
-// The seat of an entry that stands for no item. Its `item` is never compared.
+// The seat of an entry that stands for no item. Its `item` is never compared. This has to be
+// negative, since `play` tells it from a real seat by its sign.
 const vacant = -1
 
 // The second half of the nodes are the seats. Any other node n, from 1 on, holds the winner of
@@ -94,7 +95,9 @@ internal inline fn Tournament.play(
       left = @nodes[2 * node]
       right = @nodes[2 * node + 1]
       proof sides_are_in_order(left.seat, right.seat, node, width, seats)
-      proof either_is_negative(left.seat, right.seat)
+
+      // Only a vacant seat is negative, so one test of the sign bit covers both sides.
+      proof sign_shows_vacancy(left.seat, right.seat)
       if (left.seat | right.seat) < 0 {
         @nodes[node] = if left.seat == vacant { right } else { left }
       } else {
@@ -290,10 +293,11 @@ pub spec fn Tournament.holds(self, seat: Int, item: T) -> Bool {
 
 // The tree has the right shape, and no entry has strayed from above its own seat.
 pub spec fn Tournament.is_sound(self) -> Bool {
+  // A wider tree would take more comparisons to climb. Even one seat needs a match, for node 1.
+  is_narrowest = if @seats == 1 { @width() == 2 } else { @seats <= @width() < 2 * @seats }
   @nodes.size == 2 * @width()
     and is_power_of_two(@width())
-    and max(@seats, 2) <= @width() <= 2 * @seats
-    and (@width() == 2 or @width() != 2 * @seats)
+    and is_narrowest
     and every node in 1..@nodes.size { is_under(@nodes[node].seat, node, @width(), @seats) }
 }
 

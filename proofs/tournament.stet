@@ -342,9 +342,9 @@ proof fn rivals_are_in_order<T>(tournament: Tournament<T>, node: Size) {
   )
 }
 
-proof fn either_is_negative(a: Int, b: Int) {
-  require -1 <= a <= 1 << 56, -1 <= b <= 1 << 56
-  claim ((a | b) < 0) == (a < 0 or b < 0) by bits
+proof fn sign_shows_vacancy(left: Int, right: Int) {
+  require vacant <= left <= 1 << 56, vacant <= right <= 1 << 56
+  claim ((left | right) < 0) == (left == vacant or right == vacant) by bits
 }
 
 // If each seat has an item of a sorted list, the merge takes the winner before the others.
