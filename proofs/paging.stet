@@ -82,21 +82,6 @@ proof fn behind_is_before_cut<T>(
   claim is_behind(lists, at, bookmark, before) == (at.index < cut)
 }
 
-proof fn start_has_rank_zero<T>(
-  lists: [[T]],
-  bookmark: Bookmark<T>,
-  rank: Int,
-  before: fn(T, T) -> Bool,
-) {
-  require bookmark is :start,
-    0 <= rank <= item_count(lists),
-    bookmark.is_at_rank(lists, rank, before)
-  claim rank == 0
-
-  cuts = merged_cuts(lists, rank, before)
-  prove every i in 0..lists.size { cuts[i] == 0 }
-}
-
 // Between two ranks, the merge takes each item that lies between their cuts once.
 proof fn merge_takes_once<T>(
   lists: [[T]],
