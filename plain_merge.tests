@@ -1,7 +1,14 @@
-// The model that the package is tested against. It builds the whole merged list with std's stable
-// sort, and calls nothing of the package's.
+// The model that the package is tested against, and the lists that tests share. The model builds
+// the whole merged list with std's stable sort, and calls nothing of the package's.
 
 import random
+
+// The combined order is 1, 2, 3, 4, 4, 4, 9.
+pub const small: List<List<Int>> = [[1, 4, 4], [2, 4, 9], [3]]
+pub const tied: List<List<Int>> = [[1, 4, 4], [], [2, 4, 9], [4]]
+pub const more_ties: List<List<Int>> = [[1, 4, 4, 4], [2, 4, 4, 9], [3], [4]]
+
+pub fn ascending(a: Int, b: Int) -> Bool { a < b }
 
 // With so few keys, most generated items tie with others.
 pub type Key = Int where 0 <= it <= 5
