@@ -23,6 +23,14 @@ fn previous_in(owned: [List<Int>], bookmark: Bookmark<Int>, limit: Int) -> Page<
   previous_page(borrow_all(owned), bookmark, limit, ascending)
 }
 
+fn next_grouped_in(owned: [List<Int>], bookmark: Bookmark<Int>, limit: Int) -> Page<Int>? {
+  next_grouped_page(borrow_all(owned), bookmark, limit, ascending)
+}
+
+fn previous_grouped_in(owned: [List<Int>], bookmark: Bookmark<Int>, limit: Int) -> Page<Int>? {
+  previous_grouped_page(borrow_all(owned), bookmark, limit, ascending)
+}
+
 test "the next page has the same items when earlier ones come or go" {
   expect next_in(small, :start, 3)
     == page_of([1, 2, 3], [(0, 0), (1, 0), (2, 0)], 0, :among(1, 0, 0), :among(3, 2, 1))
@@ -55,29 +63,6 @@ test "the previous page is in combined order, and is short at the start" {
     == page_of([4, 4, 9], [(0, 2), (1, 1), (1, 2)], 4, :among(4, 0, 1), :among(9, 1, 1))
   expect previous_in(small, :among(4, 0, 1), 10)
     == page_of([1, 2, 3, 4], [(0, 0), (1, 0), (2, 0), (0, 1)], 0, :among(1, 0, 0), :among(4, 0, 1))
-}
-
-test "an empty page keeps its bookmark, which finds the items that come later" {
-  last: Bookmark<Int> = :among(9, 1, 1)
-  expect next_in(small, last, 5) == page_of([], [], 7, last, last)
-  expect next_in([[1, 4, 4], [2, 4, 9], [3, 12]], last, 5)
-    == page_of([12], [(2, 1)], 7, :among(12, 2, 0), :among(12, 2, 1))
-  expect next_in([], :end, 5) == page_of([], [], 0, :end, :end)
-}
-
-test "there's no page for a negative limit or count, or a list that doesn't exist" {
-  bookmark: Bookmark<Int> = each(:among(4, 3, 0), :among(4, -1, 0), :among(4, 0, -1))
-  limit = each(0, 3)
-  expect next_in(small, bookmark, limit) is none and previous_in(small, bookmark, limit) is none
-  expect next_in(small, :start, -1) is none and previous_in(small, :start, -1) is none
-}
-
-fn next_grouped_in(owned: [List<Int>], bookmark: Bookmark<Int>, limit: Int) -> Page<Int>? {
-  next_grouped_page(borrow_all(owned), bookmark, limit, ascending)
-}
-
-fn previous_grouped_in(owned: [List<Int>], bookmark: Bookmark<Int>, limit: Int) -> Page<Int>? {
-  previous_grouped_page(borrow_all(owned), bookmark, limit, ascending)
 }
 
 test "the next grouped page leaves off the ties of the item after it" {
@@ -130,52 +115,64 @@ test "ties that don't fit on a grouped page of their own are split, so that pagi
   expect previous_grouped_in(small, :among(4, 0, 1), 2)?.items == [3, 4]
 }
 
-test "a grouped page is empty or refused when an ordinary one is" {
-  bookmark: Bookmark<Int> = :among(3, 2, 1)
-  expect next_grouped_in(small, bookmark, 0) == page_of([], [], 3, bookmark, bookmark)
-  expect next_grouped_in(small, :end, 5) == page_of([], [], 7, :end, :end)
-  expect next_grouped_in(small, :start, -1) is none
-  expect next_grouped_in(small, :among(4, 3, 0), 3) is none
+// A grouped page is empty or refused just when an ordinary one is, so these two ask for both.
+fn both_next(owned: [List<Int>], bookmark: Bookmark<Int>, limit: Int) -> Page<Int>? {
+  ordinary = next_in(owned, bookmark, limit)
+  expect next_grouped_in(owned, bookmark, limit) == ordinary
+  ordinary
+}
 
-  expect previous_grouped_in(small, bookmark, 0) == page_of([], [], 3, bookmark, bookmark)
-  expect previous_grouped_in(small, :start, 5) == page_of([], [], 0, :start, :start)
-  expect previous_grouped_in(small, :start, -1) is none
-  expect previous_grouped_in(small, :among(4, 3, 0), 3) is none
+fn both_previous(owned: [List<Int>], bookmark: Bookmark<Int>, limit: Int) -> Page<Int>? {
+  ordinary = previous_in(owned, bookmark, limit)
+  expect previous_grouped_in(owned, bookmark, limit) == ordinary
+  ordinary
+}
+
+fn empty_at(start: Int, bookmark: Bookmark<Int>) -> Page<Int> {
+  page_of([], [], start, bookmark, bookmark)
+}
+
+test "there's no page for a negative count, or a list that doesn't exist" {
+  bookmark: Bookmark<Int> = each(:among(4, 3, 0), :among(4, -1, 0), :among(4, 0, -1))
+  limit = each(0, 3)
+  expect both_next(small, bookmark, limit) is none and both_previous(small, bookmark, limit) is none
+}
+
+test "there's no page for a negative limit, even of an empty feed" {
+  expect both_next(small, :start, -1) is none and both_previous(small, :start, -1) is none
+  expect both_previous([[], []], :end, -1) is none
+}
+
+// An empty page has the bookmark that it was asked from at both ends.
+test both_next {
+  small, :among(3, 2, 1), 0 => empty_at(3, :among(3, 2, 1))
+  small, :among(9, 1, 1), 5 => empty_at(7, :among(9, 1, 1))
+  small, :after(9), 3       => empty_at(7, :after(9))
+  small, :end, 5            => empty_at(7, :end)
+  [[], []], :end, 3         => empty_at(0, :end)
+  [], :end, 5               => empty_at(0, :end)
+}
+
+test both_previous {
+  small, :among(3, 2, 1), 0    => empty_at(3, :among(3, 2, 1))
+  small, :before(1), 3         => empty_at(0, :before(1))
+  small, :start, 5             => empty_at(0, :start)
+  small, :end, 0               => empty_at(7, :end)
+  [[], []], :among(4, 0, 1), 3 => empty_at(0, :among(4, 0, 1))
+}
+
+test "polling from an empty next page finds the items that come later" {
+  empty = try both_next(small, :among(9, 1, 1), 5)
+  expect next_in([[1, 4, 4], [2, 4, 9], [3, 12]], empty.after_last, 5)
+    == page_of([12], [(2, 1)], 7, :among(12, 2, 0), :among(12, 2, 1))
 }
 
 test "polling from the latest page of an empty feed finds what has been added" {
-  empty = List.filled(each(0, 1, 2), List<Int>())
-  limit = each(0, 3)
-  for latest in [try previous_in(empty, :end, limit), try previous_grouped_in(empty, :end, limit)] {
-    expect latest == page_of([], [], 0, :end, :start)
-    expect next_in([[1]], latest.after_last, 3)?.items == [1]
-    expect next_in([[2], [1]], latest.after_last, 3)
-      == page_of([1, 2], [(1, 0), (0, 0)], 0, :among(1, 1, 0), :among(2, 0, 1))
-  }
-}
-
-test "any other empty page has its own bookmark at both ends" {
-  empty: List<List<Int>> = [[], []]
-  among: Bookmark<Int> = :among(4, 0, 1)
-  expect next_in(empty, :end, 3) == page_of([], [], 0, :end, :end)
-  expect previous_in(empty, among, 3) == page_of([], [], 0, among, among)
-  expect previous_in(empty, :end, -1) is none
-  expect previous_in(small, :end, 0) == page_of([], [], 7, :end, :end)
-
-  expect next_grouped_in(empty, :end, 3) == page_of([], [], 0, :end, :end)
-  expect previous_grouped_in(empty, among, 3) == page_of([], [], 0, among, among)
-  expect previous_grouped_in(empty, :end, -1) is none
-  expect previous_grouped_in(small, :end, 0) == page_of([], [], 7, :end, :end)
-}
-
-test "a page beyond the first or the last value is empty, and keeps its bookmark" {
-  for page in [previous_in(small, :before(1), 3), previous_grouped_in(small, :before(1), 3)] {
-    expect page == page_of([], [], 0, :before(1), :before(1))
-  }
-
-  for page in [next_in(small, :after(9), 3), next_grouped_in(small, :after(9), 3)] {
-    expect page == page_of([], [], 7, :after(9), :after(9))
-  }
+  latest = try both_previous(List.filled(each(0, 1, 2), List<Int>()), :end, each(0, 3))
+  expect latest == page_of([], [], 0, :end, :start)
+  expect next_in([[1]], latest.after_last, 3)?.items == [1]
+  expect next_in([[2], [1]], latest.after_last, 3)
+    == page_of([1, 2], [(1, 0), (0, 0)], 0, :among(1, 1, 0), :among(2, 0, 1))
 }
 
 fn expect_plain_pages(owned: [List<Item>], bookmarks: [Bookmark<Item>], limit: Int) {
