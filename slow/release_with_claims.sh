@@ -25,15 +25,8 @@ fn main() {
 END
 }
 
-# The same, but its function with a claim makes each of the calls.
-every_call() {
-  cat <<END
-import my/unmerged
-${4-}
-
-fn ascending(a: $1, b: $1) -> Bool { $3 }
-
-fn first_ten(results: [List<$1>], n: Int) -> List<$1>? {
+# The body of a function that has a claim, and makes each of the calls on `results` by `ascending`.
+body_with_every_call='{
   claim if result is some(items) { items.size <= 10 }
 
   lists = unmerged.borrow_all(results)
@@ -50,11 +43,40 @@ fn first_ten(results: [List<$1>], n: Int) -> List<$1>? {
   _ = unmerged.next_grouped_page(lists, bookmark, n, ascending)
   _ = unmerged.previous_grouped_page(lists, bookmark, n, ascending)
   unmerged.page(lists, 0, 10, ascending)
-}
+}'
+
+# Like first_ten, but the program makes every call.
+every_call() {
+  cat <<END
+import my/unmerged
+${4-}
+
+fn ascending(a: $1, b: $1) -> Bool { $3 }
+
+fn first_ten(results: [List<$1>], n: Int) -> List<$1>? $body_with_every_call
 
 fn main() {
   results: List<List<$1>> = $2
   if first_ten(results, 2) is some(items) { Console.print("{items}") }
+}
+END
+}
+
+# The same, but main passes the comparison in as a closure, which the prover treats differently.
+every_call_by_closure() {
+  cat <<END
+import my/unmerged
+${4-}
+
+fn first_ten(
+  results: [List<$1>],
+  n: Int,
+  ascending: fn($1, $1) -> Bool,
+) -> List<$1>? $body_with_every_call
+
+fn main() {
+  results: List<List<$1>> = $2
+  if first_ten(results, 2, (a, b) => $3) is some(items) { Console.print("{items}") }
 }
 END
 }
@@ -73,7 +95,5 @@ texts='[["a", "C"], ["B"]]'
 lower_case='unicode.lower(a) < unicode.lower(b)'
 first_ten Text "$texts" "$lower_case" 'import unicode' |
   expect_release page_of_text '["a", "B", "C"]'
-every_call Str "$texts" "$lower_case" 'import unicode' |
-  sed "/^fn ascending/d; s/n: Int/&, ascending: fn(Str, Str) -> Bool/" |
-  sed "s/results, 2/&, (a, b) => $lower_case/" |
+every_call_by_closure Str "$texts" "$lower_case" 'import unicode' |
   expect_release calls_by_a_closure '["a", "B", "C"]'

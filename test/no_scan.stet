@@ -13,14 +13,24 @@ const long_size = 1000 * short_size
 const most_slowdown = 10.0
 
 const calls: List<Text> = [
-  "cuts_at", "position_at", "item_at", "page", "slice", "rank_of", "rank_of_value", "shares",
-  "bookmark_at", "locate", "next_page", "previous_page",
-  "tied bookmark_at", "tied locate", "tied next_page", "tied previous_page",
-]
-
-const grouped_calls: List<Text> = [
+  "cuts_at",
+  "position_at",
+  "item_at",
+  "page",
+  "slice",
+  "rank_of",
+  "rank_of_value",
+  "shares",
+  "bookmark_at",
+  "locate",
+  "next_page",
+  "previous_page",
   "next_grouped_page",
   "previous_grouped_page",
+  "tied bookmark_at",
+  "tied locate",
+  "tied next_page",
+  "tied previous_page",
   "tied next_grouped_page",
   "tied previous_grouped_page",
   "trimmed next_grouped_page",
@@ -107,7 +117,7 @@ fn main() -> u8 {
   })
 
   var exit_code: u8 = 0
-  for call in calls + grouped_calls {
+  for call in calls {
     slowdown = best_time(report, "long {call}") / best_time(report, "short {call}")
     Console.print("{call} takes {slowdown.to_fixed(1)} times as long in the long lists")
     if slowdown > most_slowdown { exit_code = 1 }

@@ -25,42 +25,41 @@ fn check(holds: Bool, what: Str) {
   if not holds { fail Mismatch { what } }
 }
 
-fn check_page(page: Page<Item>, start: Int, size: Size) {
+// Returns the page, once it's known to have the `size` items from the rank `start` on.
+fn checked(take answer: Page<Item>?, start: Int, size: Size) -> Page<Item> {
+  page = answer else fail Mismatch { what: "no page from {start}" }
   positions = List.filled_by(size, i => position_of(start + i))
   check(page.start == start and page.positions == positions, "the positions from {start}")
   check(page.items == positions.map(item_of), "the items from {start}")
+  page
 }
 
-// Pages through all of the items in both directions. The limit is odd, so it splits runs of ties.
-fn check_bookmarks(lists: [[Item]]) {
+// Each limit ends among a run of 80 ties. An ordinary page splits that run, and a grouped one
+// leaves off the 79 that it would have had.
+table Paging | limit: Size | page_size: Size {
+  ordinary   | 1_000_001   | 1_000_001
+  grouped    | 1_000_079   | 1_000_000
+}
+
+// Pages through all of the items in both directions.
+fn check_paging(lists: [[Item]], paging: Paging) {
   total = list_count * list_size
-  limit = 1_000_001
   var forward: Bookmark<Item> = :start, backward: Bookmark<Item> = :end
-  for seen in 0..total by limit {
-    size = min(limit, total - seen)
-    next = unmerged.next_page(lists, forward, limit, by_key) else fail Mismatch { what: "no page" }
-    previous = unmerged.previous_page(lists, backward, limit, by_key)
-      else fail Mismatch { what: "no page" }
-    check_page(next, seen, size)
-    check_page(previous, total - seen - size, size)
+  for seen in 0..total by paging.page_size {
     check(unmerged.bookmark_at(lists, seen, by_key) == forward, "the bookmark at {seen}")
-    (forward, backward) = (next.after_last, previous.before_first)
-  }
-}
+    next = match paging {
+      :ordinary => unmerged.next_page(lists, forward, paging.limit, by_key)
+      :grouped => unmerged.next_grouped_page(lists, forward, paging.limit, by_key)
+    }
 
-// The same by grouped pages. Each limit stops one short of the end of a run of 80 ties.
-fn check_grouped_pages(lists: [[Item]]) {
-  total = list_count * list_size
-  size = 1_000_000
-  var forward: Bookmark<Item> = :start, backward: Bookmark<Item> = :end
-  for seen in 0..total by size {
-    next = unmerged.next_grouped_page(lists, forward, size + 79, by_key)
-      else fail Mismatch { what: "no page" }
-    previous = unmerged.previous_grouped_page(lists, backward, size + 79, by_key)
-      else fail Mismatch { what: "no page" }
-    check_page(next, seen, size)
-    check_page(previous, total - seen - size, size)
-    (forward, backward) = (next.after_last, previous.before_first)
+    previous = match paging {
+      :ordinary => unmerged.previous_page(lists, backward, paging.limit, by_key)
+      :grouped => unmerged.previous_grouped_page(lists, backward, paging.limit, by_key)
+    }
+
+    size = min(paging.page_size, total - seen)
+    forward = checked(next, seen, size).after_last
+    backward = checked(previous, total - seen - size, size).before_first
   }
 }
 
@@ -94,6 +93,5 @@ fn main() {
     check(items == expected, "the items of the share at {share.start}")
   }
 
-  check_bookmarks(lists)
-  check_grouped_pages(lists)
+  for paging in Paging.all { check_paging(lists, paging) }
 }
