@@ -97,3 +97,46 @@ first_ten Text "$texts" "$lower_case" 'import unicode' |
   expect_release page_of_text '["a", "B", "C"]'
 every_call_by_closure Str "$texts" "$lower_case" 'import unicode' |
   expect_release calls_by_a_closure '["a", "B", "C"]'
+
+name_key='unicode.name_key(a) < unicode.name_key(b)'
+first_ten Text "$texts" "$name_key" 'import unicode' |
+  expect_release page_by_name_key '["a", "B", "C"]'
+
+# An importer's claims can name the package's definitions, so those are part of its interface.
+expect_release claims_by_definitions '[2, 4]
+[1, 2]' <<'END'
+import my/unmerged { Bookmark, Page }
+
+fn ascending(a: Int, b: Int) -> Bool { a < b }
+
+fn latest(lists: [[Int]], before: fn(Int, Int) -> Bool) -> Page<Int>? {
+  claim result is some(page) and page.is_part_of(lists) and page.items.size <= 2
+  claim if result is some(page) and page.items.is_empty() {
+    page.has_empty_previous_bookmarks(lists, :end)
+  }
+
+  unmerged.previous_grouped_page(lists, :end, 2, before)
+}
+
+fn next_two(lists: [[Int]], bookmark: Bookmark<Int>, before: fn(Int, Int) -> Bool) -> Page<Int>? {
+  claim (result is not none) == bookmark.is_valid_for(lists)
+  claim if result is some(page) and page.items.is_empty() { identical(page.after_last, bookmark) }
+  claim if result is some(page) and bookmark.is_ordered_with(lists, before) {
+    page.is_as_merged(lists, before)
+      and bookmark.is_at_rank(lists, page.start, before)
+      and if page.positions.first() is some(at) {
+        page.before_first.is_beside(lists, at, 0, before)
+      }
+  }
+
+  unmerged.next_page(lists, bookmark, 2, before)
+}
+
+fn main() {
+  results: List<List<Int>> = [[1, 4], [2]]
+  lists = unmerged.borrow_all(results)
+  for found in [latest(lists, ascending), next_two(lists, :start, ascending)] {
+    if found is some(page) { Console.print("{page.items}") }
+  }
+}
+END
