@@ -1,9 +1,20 @@
 # unmerged
-Finds any position, slice or equal division of several sorted lists' combined order by binary
-search, without building the merged list. In forty lists of a million numbers, any page takes about
-10 µs to find, where merging up to item nine million takes over 100 ms.
+This Stet package lets you read several sorted lists as if they were one, without merging them. A
+service that keeps its results in forty lists can fetch the page that starts at item nine million,
+look up an item's rank, or divide the items equally among workers. It works by binary search. In
+forty lists of a million numbers, any page takes about 10 µs to find, where merging up to item nine
+million takes over 100 ms.
 
-Add it to your program with `stet add PATH/TO/THIS/FOLDER my/unmerged`, and then:
+## A first program
+Make a program, and add the package to it:
+
+```sh
+stet new pager tool empty
+cd pager
+stet add PATH/TO/THIS/FOLDER my/unmerged
+```
+
+Put this in src/main.stet. It asks for three items, after skipping the first two.
 
 ```stet
 import my/unmerged
@@ -14,22 +25,37 @@ fn main() {
   results: List<List<Int>> = [[1, 4, 4], [2, 4, 9], [3]]
   lists = unmerged.borrow_all(results)  // The combined order is 1, 2, 3, 4, 4, 4, 9.
 
-  if unmerged.page(lists, 2, 3, ascending) is some(items) { Console.print("{items}") }  // [3, 4, 4]
-  if unmerged.cuts_at(lists, 5, ascending) is some(cuts) { Console.print("{cuts}") }  // [3, 1, 1]
+  items = unmerged.page(lists, 2, 3, ascending) else panic("the page is in range")
+  Console.print("{items}")
 }
 ```
 
-demo/main.stet also looks up a rank and divides the items among workers. bench/main.stet times the
-calls, and bench/service.stet times a service's requests against uneven lists.
+Then `stet run src/main.stet` prints `[3, 4, 4]`. For a longer example, see demo/main.stet, which also
+looks up a rank and divides the items among workers.
+
+## What you can rely on
+If your lists are sorted, and your comparison is a valid order such as `<`, these are **proved**:
+- Every item, page, rank and share is exactly what a full stable merge would give.
+- Paging by bookmarks shows each item that stays in its list exactly once, while others come and go.
+  The one exception is when the tied items that a bookmark counted change.
+- Every item goes to exactly one worker, and no worker gets two items more than another.
+- Finding a place in the order takes few comparisons, and doubling the lists adds only a few more.
+
+The proofs are for lists of Int, and those about a single call are repeated for floats and text.
+
+It's **only tested** that the calls work on other types of item, that `slice` and `page` make few
+comparisons and fit on the stack, and that no call scans a list without comparing its items. Polling
+a feed for new items is proved if the feed began empty, and otherwise only tested. The full lists are
+under "What's proved, in detail" and "What's only tested, in detail".
 
 ## Calls
 The combined order is a stable merge's: ties go to the earlier list, and each list keeps its own
-order. An item's *rank* is its index in that order, from 0. A call returns none if what you ask for
-is out of range.
+order. An item's *rank* is its index in that order, from 0. The *cuts* at a rank say how many of
+each list's items come before it. A call returns none if what you ask for is out of range.
 
 | Call | What it returns |
 |-|-|
-| `cuts_at(lists, rank, before)` | For each list, how many of its items come before that rank |
+| `cuts_at(lists, rank, before)` | The cuts at that rank, such as `[3, 1, 1]` for rank 5 of the lists above |
 | `item_at(lists, rank, before)` | The item of that rank, borrowed |
 | `position_at(lists, rank, before)` | Where that item is, as `Position { list, index }` |
 | `slice(lists, start, end, before)` | Copies of the items whose ranks are `start..end`, in order |
@@ -66,7 +92,8 @@ numbers by copying it, so with those a call holds up to four items a list, and t
 
 ## Paging while the lists change
 If the lists gain or lose items between requests, paging by rank repeats some and skips others. Page
-from a *bookmark* instead. It names a gap in the combined order, and works even if its item is gone.
+from a *bookmark* instead. It names a gap in the combined order by a value, and works even if no list
+has that value any more.
 
 ```stet
 import my/unmerged { Bookmark }
@@ -166,9 +193,10 @@ fn main() {
   that sorts earlier.
 
 ### Keeping tied items together
-If you show tied items under one heading, ask for *grouped* pages. In the loop above,
-`next_grouped_page` with a limit of 5 gives 1, 2, 3 and then 4, 4, 4, 9, where `next_page` would end
-its first page between two 4s. Items tie if `before` puts neither first, whichever lists they're in.
+If you show tied items under one heading, ask for *grouped* pages. In the lists [1, 4, 4], [2, 4, 9]
+and [3], `next_grouped_page` with a limit of 5 gives 1, 2, 3 and then 4, 4, 4, 9, where `next_page`
+would end its first page between two 4s. Items tie if `before` puts neither first, whichever lists
+they're in.
 
 - **A grouped page may be short although more items follow.** Stop at an empty page, and not at a
   short one.
@@ -180,11 +208,25 @@ its first page between two 4s. Items tie if `before` puts neither first, whichev
 Its positions, start and bookmarks are those of the items that it keeps. It searches for the item
 beyond the page, and then for the end of that item's ties, so it never merges what it leaves off.
 
-## What's proved
+## In your own proofs
+If a function of yours has a claim and calls this package, Stet proves the package's claims again for
+your items and comparison. That may take a few minutes the first time. A program with no claims isn't
+affected.
+- **The comparison then mustn't be able to panic, for any two values,** even if your claim isn't about
+  the call. `scores[a] < scores[b]` is refused, so compare a key that the item holds. It may compare
+  floats, or build values, as `unicode.lower(a) < unicode.lower(b)` does.
+- **A comparison that does more work takes longer to prove.** The heaviest that has been tried is
+  `unicode.name_key(a) < unicode.name_key(b)`, and that program is released in a few minutes. If
+  yours stalls, keep its key in each item, and compare those, which is faster too.
+- **The proof that calls don't panic doesn't carry over.** Stet refuses `must not panic` and
+  `claim never panics` on code that searches the lists. `must only panic explicitly` works, and no
+  call leaves you anything to prove, not even `share.parts`.
+
+## What's proved, in detail
 The proofs are for lists of Int, under any comparison that has no side effects and always returns.
-That includes one that calls different numbers a tie, so they cover the order of ties. The claims
-are in unmerged.stet and proved.stet. Those in unmerged.stet, on what one call returns and how many
-comparisons it makes, are also proved for F64s by `<`, and for text by `unicode.lower`.
+That includes one that calls different numbers a tie, so they cover the order of ties. The claims on
+what one call returns, and on how many comparisons it makes, are also proved for F64s by `<`, and for
+text by `unicode.lower`.
 
 If the lists are sorted, and the comparison is a valid order (as `<` is, and `<=` isn't):
 - Cuts, positions, items, slices, pages, `rank_of` and the shares' cuts are exactly those of a plain
@@ -251,32 +293,10 @@ of n's binary digits.
 These limits count the calls of one helper, `compare`, and only the tests would count a comparison
 that went around it.
 
-**A tighter limit for `cuts_at`, with bits(rank) in place of R, is only partly proved.** It's proved
-if the rank is at least three times the longest list's size. At other ranks it's tested, and no input
-is known to go over it. For item nine million of forty lists, it allows 12,480 comparisons where C
-allows 13,000.
+A tighter limit for `cuts_at`, with bits(rank) in place of R, is proved if the rank is at least three
+times the longest list's size. At other ranks it's only tested.
 
-It was proved at every rank until the search was tuned. The search may now take one more round, or
-two just below a power of two. Its first rounds are cheaper than the rest, but the proof charges them
-in full, since showing what they save would mean following each list from round to round. There's
-little to spare: with 15 lists, a hostile comparison makes rank 3 take 244 of the 270 that the tighter
-limit allows.
-
-### In your own proofs
-If a function of yours has a claim and calls this package, Stet proves the package's claims again for
-your items and comparison. That may take a few minutes the first time. A program with no claims isn't
-affected.
-- **The comparison then mustn't be able to panic, for any two values,** even if your claim isn't about
-  the call. `scores[a] < scores[b]` is refused, so compare a key that the item holds. It may compare
-  floats, or build values, as `unicode.lower(a) < unicode.lower(b)` does.
-- **A comparison that does much more work may be too hard for the prover.** The only one that's known
-  to be is `unicode.name_key(a) < unicode.name_key(b)`, whose proof stalls in search.stet's
-  `move_back`. Keep such a key in each item, and compare those, which is faster too.
-- **The proof that calls don't panic doesn't carry over.** Stet refuses `must not panic` and
-  `claim never panics` on code that searches the lists. `must only panic explicitly` works, and no
-  call leaves you anything to prove, not even `share.parts`.
-
-## What's only tested
+## What's only tested, in detail
 - `slice` and `page` don't scan. Tests count the comparisons of every call.
 - No call scans a list without comparing its items. test/no_scan.stet times each one on short lists,
   and on lists that are a thousand times as long, and also times bookmarks among nothing but ties.
@@ -287,9 +307,27 @@ affected.
 - The calls work on other types of item, such as records, text and borrows.
 - Programs that import the package can be released. test/release_shares.sh releases some that may
   only panic explicitly. slow/release_with_claims.sh releases some that have claims, on floats and on
-  text. It takes too long for `stet test --scripts`, so run it yourself after you change a proof.
+  text.
 
 The tests also compare the calls with std's stable sort on generated lists that are full of ties,
 and on up to 3,000 lists. They give them comparisons that answer at random, and find the page at
 item nine million of twenty million. They page through all of those by bookmarks in both directions,
 with ordinary and grouped pages, and through small lists that change at random.
+
+## Working on the package
+Run `stet test` after an edit. Before you finish, run `stet prove --thorough` and then
+`stet test --thorough --scripts`. If you changed a proof, also run `sh slow/release_with_claims.sh`,
+which takes too long to be one of those scripts.
+
+| Files | What they hold |
+|-|-|
+| unmerged.stet, shares.stet, pages.stet | The public calls, and what each one claims |
+| search.stet, counting.stet, bookmarks.stet | The searches for cuts, for ranks and for bookmarks |
+| merging.stet, tournament.stet, cascade.stet | The merge of a page's own items |
+| order.stet | How code and claims use the caller's comparison |
+| model.stet, cuts.stet, groups.stet, limits.stet | The plain merge and the other definitions that claims use |
+| proved.stet | The items and comparisons that the calls are proved for |
+| rules/ | The rules that take several calls, such as paging, and checks on the definitions |
+| proofs/ | The lemmas |
+| plain_merge.tests, plain_bookmarks.tests | The slow models that tests compare with |
+| bench/ | Timings of the calls, and of a service's requests against uneven lists |
